@@ -1,0 +1,71 @@
+// Who is calling, and which rows they may reach. The service keeps one merchant's books, so rows
+// have no owner, and what a caller may do depends on their role alone.
+
+import json { Json }
+import keys
+import sql { Row }
+import server/auth
+import server/http { SignedIn, Staff }
+import server/row_ids
+import server/tables
+
+// ## Callers
+
+// In order of rank, since the library knows a role by its number.
+pub type Role = clerk | accountant
+pub Role is Json
+pub Role is Row
+
+pub type Accountant = Staff<Text>
+
+// A clerk or an accountant.
+pub type Employee = SignedIn<Text>
+
+// The first migration adds this account, which is an accountant's.
+const admin_id: Str = "1"
+
+data TokenOwner is Row { id: Int, role: Role }
+
+// The admin's token is a setting. Every other is stored, as its hash.
+pub fn sign_in(request: http.SignInRequest, admin_token: keys.Key) -> auth.SignIn<Text> {
+  proof = auth.verify_key("ADMIN_TOKEN", request.bearer(), admin_token) catch e {
+    return auth.key_unavailable(e)
+  }
+
+  if proof is not none {
+    return auth.by_proof_lookup(proof, _ => :found(copy admin_id, Int(Role.accountant)))
+  }
+
+  auth.by_hash(request.bearer(), hash => {
+    owner = Accounts.whole().find_by_token<TokenOwner>("token_hash", hash) else return :unknown
+    :found("{owner.id}", Int(owner.role))
+  })
+}
+
+// ## Tables
+
+pub type Accounts {}
+
+Accounts is tables.OfMember {
+  name = "account"
+  member_column = "id"
+}
+
+pub fn accounts(accountant: Accountant) -> sql.Writable<Accounts, sql.Everyone> {
+  Accounts.whole().for_staff(accountant)
+}
+
+pub type Pools {}
+
+Pools is tables.Shared {
+  name = "pool"
+  fixed = ["first_year"]
+}
+
+pub Pools is row_ids.Table {
+  Key = Int
+  fn column() -> row_ids.Column { Pools.whole().ids_in("id") }
+}
+
+pub fn pools() -> sql.Rows<Pools> { Pools.rows().read_only() }
+pub fn pools_to_change(_: Accountant) -> sql.Writable<Pools, sql.Everyone> { Pools.rows() }

@@ -1,0 +1,26 @@
+// Helpers for the tests that run the real server beside an empty database. Their clock starts on
+// 2027-03-01.
+import json
+import server/scenarios { Reply, TestClient, as_user }
+
+pub const admin_token: Str = "the admin's token for tests"
+
+pub fn with_token(name: Str, token: Str) -> TestClient {
+  as_user(name).with_header("authorization", "Bearer {token}")
+}
+
+pub fn accountant() -> TestClient { with_token("admin", admin_token) }
+
+pub fn hire(name: Str, role: Str = "clerk") -> TestClient {
+  body = json.object().put("name", name).put("role", role).finish()
+  id = accountant().post("/accounts", body).int_at("id")
+  with_token(name, accountant().post("/accounts/{id}/token", "").text_at("token"))
+}
+
+pub fn add_pool(name: Str, first_year: Int) -> Int {
+  body = json.object().put("name", name).put("first_year", first_year).finish()
+  accountant().post("/pools", body).int_at("id")
+}
+
+// The status and the code of a refusal, as in "409 year_closed".
+pub fn refusal(reply: Reply) -> Text { "{reply.status()} {reply.text_at("code")}" }
