@@ -1,0 +1,57 @@
+// A pool's cost layers. A list of them always has the oldest first.
+import json { Json }
+import sql { Row }
+import ./amounts { Amount, Money, PositiveAmount, Year, share }
+
+// What's left of one year's real growth. `base` measures it at the prices of the pool's base year,
+// and `value` is what it cost at its own year's prices.
+pub data Layer is Json, Row { year: Year, base: PositiveAmount, value: Amount }
+
+pub fn total_base(layers: [Layer]) -> Money { layers.sum(layer => layer.base) }
+pub fn total_value(layers: [Layer]) -> Money { layers.sum(layer => layer.value) }
+
+// Whether `after` is `before` with some of its newest end taken off. Only the newest layer that's
+// left may have changed, and it can't have grown.
+pub spec fn is_peeled(after: [Layer], before: [Layer]) -> Bool {
+  after.size <= before.size and every i in 0..after.size {
+    after[i].year == before[i].year
+      and after[i].base <= before[i].base
+      and after[i].value <= before[i].value
+      and (i == after.size - 1 or after[i] == before[i])
+  }
+}
+
+// Returns what's left of the layers once the stock is down to `base`.
+pub fn peel(layers: [Layer], base: Amount) -> List<Layer> {
+  claim is_peeled(result, layers)
+  claim result.sum(l => l.base.units) == min(base.units, layers.sum(l => l.base.units))
+
+  // A layer isn't touched while there's stock enough for it and the older ones.
+  claim every count in 0..=layers.size {
+    if layers[..count].sum(l => l.base.units) <= base.units {
+      count <= result.size and result[..count] == layers[..count]
+    }
+  }
+
+  var kept = List<Layer>(), left: Amount = base
+  for at, layer in layers {
+    invariant kept == layers[..at] and left.units == base.units - kept.sum(l => l.base.units)
+
+    if left < layer.base {
+      if left > 0 {
+        kept.push(Layer {
+          year: layer.year,
+          base: left,
+          value: share(layer.value, left, layer.base),
+        })
+      }
+
+      return kept
+    }
+
+    kept.push(layer)
+    left -= layer.base
+  }
+
+  kept
+}
