@@ -10,14 +10,15 @@ pub data Layer is Json, Row { year: Year, base: PositiveAmount, value: Amount }
 pub fn total_base(layers: [Layer]) -> Money { layers.sum(layer => layer.base) }
 pub fn total_value(layers: [Layer]) -> Money { layers.sum(layer => layer.value) }
 
+spec fn is_part(part: Layer, whole: Layer) -> Bool {
+  part.year == whole.year and part.base < whole.base and part.value <= whole.value
+}
+
 // Whether `after` is `before` with some of its newest end taken off. Only the newest layer that's
-// left may have changed, and it can't have grown.
+// left may have changed, and only by shrinking.
 pub spec fn is_peeled(after: [Layer], before: [Layer]) -> Bool {
   after.size <= before.size and every i in 0..after.size {
-    after[i].year == before[i].year
-      and after[i].base <= before[i].base
-      and after[i].value <= before[i].value
-      and (i == after.size - 1 or after[i] == before[i])
+    after[i] == before[i] or (i == after.size - 1 and is_part(after[i], before[i]))
   }
 }
 

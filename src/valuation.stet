@@ -1,0 +1,98 @@
+// Works out a pool's year: the layers that it ends with, and the old costs that it releases.
+import ./amounts { Amount, Money, PositiveAmount, TooLarge, Year, share, to_cents }
+import ./layers { Layer, is_peeled }
+import ./price_index { Line }
+
+// All that a year's valuation depends on. `layers` are those that the year began with.
+pub data Books { year: Year, layers: List<Layer>, lines: List<Line> }
+
+// The part of a layer that a year used up. Its old `cost` is set against the year's sales, so
+// profit is higher by however much more it would cost to replace.
+pub data Release { year: Year, base: PositiveAmount, cost: Amount, replacement_cost: Amount }
+
+pub fn Release.profit(self) -> Money { @replacement_cost - @cost }
+
+pub type Valuation {
+  pub readonly layers: List<Layer>,
+  pub readonly value: Amount,
+  pub readonly current_cost: Amount,
+  pub readonly releases: List<Release>,
+}
+  claim @value.units == @layers.sum(layer => layer.value.units)
+
+// Whether `after` is `before`, untouched, with one layer for `year` on top.
+spec fn is_topped(after: [Layer], before: [Layer], year: Year) -> Bool {
+  after.size == before.size + 1
+    and after[..before.size] == before
+    and after[before.size].year == year
+}
+
+pub fn Books.valuation(self) -> Valuation {
+  // Either the newest layers go, or this year's is added. An earlier year's never appears or grows.
+  claim if succeeds {
+    is_peeled(result.layers, @layers) or is_topped(result.layers, @layers, @year)
+  }
+
+  // With unchanged quantities the layers stay as they are, whatever prices did.
+  claim if succeeds and (every line in @lines { line.closing == line.opening }) {
+    result.layers == @layers and result.releases.is_empty()
+  }
+
+  // Unless some fabric's stock grew, no layer is added. Unless some shrank, none is released.
+  claim if succeeds and (every line in @lines { line.closing <= line.opening }) {
+    is_peeled(result.layers, @layers)
+  }
+
+  claim if succeeds and (every line in @lines { line.closing >= line.opening }) {
+    result.releases.is_empty()
+  }
+
+  // No cent goes missing: what leaves the layers is what's reported as released.
+  claim if succeeds and is_peeled(result.layers, @layers) {
+    result.value.units + result.releases.sum(release => release.cost.units)
+      == @layers.sum(layer => layer.value.units)
+  }
+
+  costs = price_index.costs_of(@lines)
+  opening_base = Amount.of(layers.total_base(@layers)) else fail TooLarge {}
+  base = price_index.closing_base(opening_base, costs)
+  current_cost = to_cents(costs.closing_now)
+
+  var kept = layers.peel(@layers, base)
+  releases = releases_of(@layers, kept, to_cents(costs.opening_now))
+  if base > opening_base {
+    growth = base - opening_base
+    kept.push(Layer { year: @year, base: growth, value: share(current_cost, growth, base) })
+  }
+
+  value = Amount.of(layers.total_value(kept)) else fail TooLarge {}
+  Valuation { layers: kept, value, current_cost, releases }
+}
+
+// Returns what was peeled off, oldest first. `replacement` is what all of the opening stock would
+// cost at this year's prices.
+fn releases_of(opening: [Layer], kept: [Layer], replacement: Amount) -> List<Release> {
+  proved require is_peeled(kept, opening)
+  claim result.sum(release => release.cost.units)
+    == opening.sum(layer => layer.value.units) - kept.sum(layer => layer.value.units)
+  claim if kept == opening { result.is_empty() }
+
+  var releases = List<Release>()
+  for at, layer in opening {
+    invariant releases.sum(release => release.cost.units)
+      == opening[..at].sum(l => l.value.units) - kept[..min(at, kept.size)].sum(l => l.value.units)
+
+    (base, cost) = if kept.get(at) is some(left) {
+      (layer.base - left.base, layer.value - left.value)
+    } else {
+      (layer.base, layer.value)
+    }
+
+    if base == 0 { continue }
+
+    replacement_cost = share(replacement, base, layers.total_base(opening))
+    releases.push(Release { year: layer.year, base, cost, replacement_cost })
+  }
+
+  releases
+}
