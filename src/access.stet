@@ -69,3 +69,14 @@ pub Pools is row_ids.Table {
 
 pub fn pools() -> sql.Rows<Pools> { Pools.rows().read_only() }
 pub fn pools_to_change(_: Accountant) -> sql.Writable<Pools, sql.Everyone> { Pools.rows() }
+
+pub type Fabrics {}
+Fabrics is tables.Shared { name = "fabric" }
+
+pub Fabrics is row_ids.Table {
+  Key = Int
+  fn column() -> row_ids.Column { Fabrics.whole().ids_in("id") }
+}
+
+pub fn fabrics() -> sql.Rows<Fabrics> { Fabrics.rows().read_only() }
+pub fn fabrics_to_change(_: Accountant) -> sql.Writable<Fabrics, sql.Everyone> { Fabrics.rows() }

@@ -33,5 +33,15 @@ pub Migrations is db.Schema {
           open_year int not null check (open_year >= first_year))
         """,
     ),
+    db.step(
+      "create_fabric",
+      """
+        create table fabric (
+          id bigserial primary key,
+          name text not null unique,
+          pool_id bigint not null references pool);
+        create index fabric_by_pool on fabric (pool_id, id)
+        """,
+    ),
   ]
 }

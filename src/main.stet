@@ -12,11 +12,13 @@ import server/http
 import ./access { Role }
 import ./accounts
 import ./database
+import ./fabrics
 import ./pools
 
 fn add_routes(edit router: http.Router<Text>) {
   accounts.add_routes(edit router)
   pools.add_routes(edit router)
+  fabrics.add_routes(edit router)
   router.health("/healthz", () => true)
 }
 

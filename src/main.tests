@@ -3,7 +3,7 @@ import keys { FakeKeys }
 import server/db { Schema }
 import server/scenarios { anonymous }
 import server/test_db
-import ./shop { accountant, add_pool, admin_token, hire, refusal }
+import ./shop { accountant, add_fabric, add_pool, admin_token, hire, refusal }
 
 with scenarios
 
@@ -32,5 +32,19 @@ test "a pool has a name of its own, and a first year that has begun" {
     expect refusal(add.post("/pools", `{"name":"Wool","first_year":2020}`)) == "409 name_taken"
     expect refusal(add.post("/pools", `{"name":"Silk","first_year":2028}`)) == "400 future"
     expect add.post("/pools", `{"name":" ","first_year":2020}`).status() == 400
+  })
+}
+
+test "an accountant groups fabrics into pools, and a clerk can list them" {
+  with_server(() => {
+    (wool, silk, clerk) = (add_pool("Wool", 2025), add_pool("Silk", 2025), hire("ann"))
+    _ = (add_fabric("Tweed", wool), add_fabric("Satin", silk), add_fabric("Serge", wool))
+    expect clerk.get("/pools").text_at("items.1.name") == "Silk"
+    expect clerk.get("/fabrics").int_at("items.size") == 3
+    expect clerk.get("/fabrics?pool_id={wool}").text_at("items.1.name") == "Serge"
+
+    taken = accountant().post("/fabrics", `{"name":"Tweed","pool_id":2}`)
+    expect refusal(taken) == "409 name_taken"
+    expect accountant().post("/fabrics", `{"name":"Lace","pool_id":9}`).status() == 404
   })
 }

@@ -3,17 +3,32 @@ import error
 import json { Json }
 import sql { Row }
 import time
-import server/db { Tx }
+import server/db { Page, Tx }
 import server/http { Created }
+import server/owned
 import server/row_ids { Id }
 import server/verbs { Verbs }
-import ./access { Accountant, Pools }
+import ./access { Accountant, Employee, Pools }
 import ./amounts { Year }
 
-pub fn add_routes(edit router: http.Router<Text>) { router.change("POST /pools", add_pool) }
+pub fn add_routes(edit router: http.Router<Text>) {
+  router.change("POST /pools", add_pool)
+  router.read("GET /pools", list_pools)
+}
 
 // The years from first_year up to open_year, but not including it, are closed.
 pub data Pool is Json, Row { id: Id<Pools>, name: Text, first_year: Year, open_year: Year }
+
+pub fn find(edit tx: Tx, id: Int) -> Pool {
+  tx.find<Pool>(access.pools(), id) else fail error.not_found("there's no such pool")
+}
+
+// Reads a list's `after` and `limit` from the query string.
+pub type Paging = owned.Wanted<200>
+
+fn list_pools(_: Employee, paging: Paging) -> Page<Pool> {
+  db.page<Pool>(access.pools(), "id", paging.page())
+}
 
 pub type Name = Text
   where it.char_count() <= 100 and not it.is_blank(), "must have 1 to 100 characters"

@@ -22,5 +22,10 @@ pub fn add_pool(name: Str, first_year: Int) -> Int {
   accountant().post("/pools", body).int_at("id")
 }
 
+pub fn add_fabric(name: Str, pool: Int) -> Int {
+  body = json.object().put("name", name).put("pool_id", pool).finish()
+  accountant().post("/fabrics", body).int_at("id")
+}
+
 // The status and the code of a refusal, as in "409 year_closed".
 pub fn refusal(reply: Reply) -> Text { "{reply.status()} {reply.text_at("code")}" }

@@ -1,0 +1,37 @@
+// The fabrics that the merchant stocks. An accountant puts each in a pool.
+import error
+import json { Json }
+import sql { Row }
+import server/db { Page, Tx }
+import server/http { Created }
+import server/row_ids { Id }
+import server/verbs { Verbs }
+import ./access { Accountant, Employee, Fabrics }
+import ./pools { Name, Paging }
+
+pub fn add_routes(edit router: http.Router<Text>) {
+  router.change("POST /fabrics", add_fabric)
+  router.read("GET /fabrics", list_fabrics)
+}
+
+pub data Fabric is Json, Row { id: Id<Fabrics>, name: Text, pool_id: Int }
+
+data NewFabric is Json { name: Name, pool_id: Int }
+
+fn add_fabric(accountant: Accountant, edit tx: Tx, new: NewFabric) -> Created<Fabric> {
+  pool = pools.find(edit tx, new.pool_id)
+  added = tx.execute_one<Fabric>("""
+    insert into {access.fabrics_to_change(accountant)} (name, pool_id)
+    values ({new.name}, {pool.id})
+    on conflict (name) do nothing returning *
+    """)
+  Created(added else fail error.conflict("another fabric has that name", "name_taken"))
+}
+
+data Filter is http.Query { pool_id: Int? = none }
+
+fn list_fabrics(_: Employee, filter: Filter, paging: Paging) -> Page<Fabric> {
+  var rows = access.fabrics()
+  if filter.pool_id is some(pool_id) { rows = rows.where("pool_id = {pool_id}") }
+  db.page<Fabric>(rows, "id", paging.page())
+}
