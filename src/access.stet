@@ -21,6 +21,10 @@ pub type Accountant = Staff<Text>
 // A clerk or an accountant.
 pub type Employee = SignedIn<Text>
 
+pub fn account_id(caller: Employee) -> Int {
+  caller.id.to_int() else panic("sign_in gives an account's number")
+}
+
 // The first migration adds this account, which is an accountant's.
 const admin_id: Str = "1"
 
@@ -80,3 +84,14 @@ pub Fabrics is row_ids.Table {
 
 pub fn fabrics() -> sql.Rows<Fabrics> { Fabrics.rows().read_only() }
 pub fn fabrics_to_change(_: Accountant) -> sql.Writable<Fabrics, sql.Everyone> { Fabrics.rows() }
+
+pub type Entries {}
+Entries is tables.Shared { name = "entry" }
+
+pub Entries is row_ids.Table {
+  Key = Int
+  fn column() -> row_ids.Column { Entries.whole().ids_in("id") }
+}
+
+pub fn entries() -> sql.Rows<Entries> { Entries.rows().read_only() }
+pub fn entries_to_change(_: Employee) -> sql.Writable<Entries, sql.Everyone> { Entries.rows() }

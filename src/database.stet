@@ -43,5 +43,24 @@ pub Migrations is db.Schema {
         create index fabric_by_pool on fabric (pool_id, id)
         """,
     ),
+    db.step(
+      "create_entry",
+      """
+        create table entry (
+          id bigserial primary key,
+          kind text not null check (kind in ('receipt', 'sale')),
+          fabric_id bigint not null references fabric,
+          date date not null,
+          metres numeric(9, 2) not null check (metres > 0),
+          change numeric(9, 2) not null
+            generated always as (case kind when 'receipt' then metres else -metres end) stored,
+          price numeric(11, 4) check (price > 0),
+          reference text,
+          recorded_by bigint not null references account,
+          check ((kind = 'receipt') = (price is not null)));
+        create index entry_by_fabric on entry (fabric_id, date, id);
+        create index entry_by_date on entry (date, id)
+        """,
+    ),
   ]
 }

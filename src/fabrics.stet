@@ -7,14 +7,21 @@ import server/http { Created }
 import server/row_ids { Id }
 import server/verbs { Verbs }
 import ./access { Accountant, Employee, Fabrics }
+import ./amounts { Length }
 import ./pools { Name, Paging }
+import ./stock
 
 pub fn add_routes(edit router: http.Router<Text>) {
   router.change("POST /fabrics", add_fabric)
   router.read("GET /fabrics", list_fabrics)
+  router.query("GET /fabrics/:id", show_fabric)
 }
 
 pub data Fabric is Json, Row { id: Id<Fabrics>, name: Text, pool_id: Int }
+
+pub fn find(edit tx: Tx, id: Int) -> Fabric {
+  tx.find<Fabric>(access.fabrics(), id) else fail error.not_found("there's no such fabric")
+}
 
 data NewFabric is Json { name: Name, pool_id: Int }
 
@@ -34,4 +41,17 @@ fn list_fabrics(_: Employee, filter: Filter, paging: Paging) -> Page<Fabric> {
   var rows = access.fabrics()
   if filter.pool_id is some(pool_id) { rows = rows.where("pool_id = {pool_id}") }
   db.page<Fabric>(rows, "id", paging.page())
+}
+
+data Stocked is Json { id: Int, name: Text, pool_id: Int, metres: Length }
+
+fn show_fabric(_: Employee, edit tx: Tx, id: Int) -> Stocked {
+  fabric = find(edit tx, id)
+  pool = pools.find(edit tx, fabric.pool_id)
+  Stocked {
+    id,
+    name: fabric.name,
+    pool_id: fabric.pool_id,
+    metres: stock.on_hand(edit tx, pool, id),
+  }
 }

@@ -12,6 +12,7 @@ import server/http
 import ./access { Role }
 import ./accounts
 import ./database
+import ./entries
 import ./fabrics
 import ./pools
 
@@ -19,6 +20,7 @@ fn add_routes(edit router: http.Router<Text>) {
   accounts.add_routes(edit router)
   pools.add_routes(edit router)
   fabrics.add_routes(edit router)
+  entries.add_routes(edit router)
   router.health("/healthz", () => true)
 }
 

@@ -1,9 +1,12 @@
 // These tests run the real server beside an empty database, on a simulated network and clock.
 import keys { FakeKeys }
+import tasks
 import server/db { Schema }
 import server/scenarios { anonymous }
 import server/test_db
-import ./shop { accountant, add_fabric, add_pool, admin_token, hire, refusal }
+import ./shop {
+  accountant, add_fabric, add_pool, admin_token, hire, on_hand, receive, refusal, sell,
+}
 
 with scenarios
 
@@ -46,5 +49,74 @@ test "an accountant groups fabrics into pools, and a clerk can list them" {
     taken = accountant().post("/fabrics", `{"name":"Tweed","pool_id":2}`)
     expect refusal(taken) == "409 name_taken"
     expect accountant().post("/fabrics", `{"name":"Lace","pool_id":9}`).status() == 404
+  })
+}
+
+// ## Entries
+
+fn tweed_from(first_year: Int) -> Int { add_fabric("Tweed", add_pool("Wool", first_year)) }
+
+test "a clerk records receipts and sales, and can remove a mistake" {
+  with_server(() => {
+    (tweed, clerk) = (tweed_from(2026), hire("ann"))
+    expect receive(tweed, "2026-02-01", "50", "31.5", clerk).int_at("recorded_by") == 2
+    mistake = sell(tweed, "2026-03-01", "32.5", clerk).int_at("id")
+    expect sell(tweed, "2026-02-10", "3.25", clerk).status() == 201
+    expect on_hand(tweed) == "14.25"
+
+    listed = clerk.get("/entries?fabric_id={tweed}&from=2026-02-10&to=2026-03-01")
+    expect listed.int_at("items.size") == 2 and listed.int_at("items.1.id") == mistake
+    expect clerk.delete("/entries/{mistake}").status() == 204
+    expect on_hand(tweed) == "46.75"
+  })
+}
+
+test "an entry needs a fabric, a length, a price and a date in the open books" {
+  with_server(() => {
+    tweed = tweed_from(2026)
+    expect receive(9, "2026-02-01", "1", "1").status() == 404
+    for bad in ["0", "-1", "0.00001", "1000000.01"] {
+      expect receive(tweed, "2026-02-01", bad, "1").status() == 400
+      expect receive(tweed, "2026-02-01", "1", bad).status() == 400
+      expect sell(tweed, "2026-02-01", bad).status() == 400
+    }
+
+    expect refusal(receive(tweed, "2025-12-31", "1", "1")) == "409 year_closed"
+    expect refusal(receive(tweed, "2027-03-02", "1", "1")) == "400 future"
+    expect receive(tweed, "2027-03-01", "1", "1").status() == 201
+  })
+}
+
+test "stock is never short on any day" {
+  with_server(() => {
+    tweed = tweed_from(2026)
+    first = receive(tweed, "2026-02-01", "10", "30").int_at("id")
+    expect refusal(sell(tweed, "2026-01-31", "1")) == "409 not_enough_stock"
+    expect refusal(sell(tweed, "2026-02-01", "10.01")) == "409 not_enough_stock"
+    expect sell(tweed, "2026-04-01", "10").status() == 201
+    expect receive(tweed, "2026-05-01", "99", "30").status() == 201
+
+    // There's cloth on this day and at the end, but April's sale would be left short.
+    expect refusal(sell(tweed, "2026-03-01", "1")) == "409 not_enough_stock"
+    expect refusal(accountant().delete("/entries/{first}")) == "409 not_enough_stock"
+    expect on_hand(tweed) == "99.00"
+  })
+}
+
+test "when three clerks sell the last length at once, only one does" {
+  with_server(() => {
+    (tweed, clerks) = (tweed_from(2026), [hire("ann"), hire("bo"), hire("cy")])
+    _ = receive(tweed, "2026-02-01", "10", "30")
+    statuses = tasks.map_index(3, i => sell(tweed, "2026-03-01", "6", clerks[i]).status())
+    expect statuses.sorted() == [201, 409, 409] and on_hand(tweed) == "4.00"
+  })
+}
+
+test "a retry isn't counted twice, even if a reply is lost" {
+  with_server(() => {
+    (tweed, clerk) = (tweed_from(2026), accountant().with_header("idempotency-key", "k"))
+    _ = simulate(only: [:lost_reply], () => receive(tweed, "2026-02-01", "10", "30", clerk))
+    expect receive(tweed, "2026-02-01", "10", "30", clerk).status() == 201
+    expect on_hand(tweed) == "10.00"
   })
 }

@@ -2,7 +2,7 @@
 import error
 import json { Json }
 import sql { Row }
-import time
+import time { Date }
 import server/db { Page, Tx }
 import server/http { Created }
 import server/owned
@@ -18,6 +18,8 @@ pub fn add_routes(edit router: http.Router<Text>) {
 
 // The years from first_year up to open_year, but not including it, are closed.
 pub data Pool is Json, Row { id: Id<Pools>, name: Text, first_year: Year, open_year: Year }
+
+pub fn Pool.open_from(self) -> Date { Date { year: @open_year, month: 1, day: 1 } }
 
 pub fn find(edit tx: Tx, id: Int) -> Pool {
   tx.find<Pool>(access.pools(), id) else fail error.not_found("there's no such pool")

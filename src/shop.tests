@@ -27,5 +27,24 @@ pub fn add_fabric(name: Str, pool: Int) -> Int {
   accountant().post("/fabrics", body).int_at("id")
 }
 
+pub fn receive(
+  fabric: Int,
+  date: Str,
+  metres: Str,
+  price: Str,
+  by: TestClient = accountant(),
+) -> Reply {
+  by.post(
+    "/receipts",
+    "\{\"fabric_id\":{fabric},\"date\":\"{date}\",\"metres\":{metres},\"price\":{price}}",
+  )
+}
+
+pub fn sell(fabric: Int, date: Str, metres: Str, by: TestClient = accountant()) -> Reply {
+  by.post("/sales", "\{\"fabric_id\":{fabric},\"date\":\"{date}\",\"metres\":{metres}}")
+}
+
+pub fn on_hand(fabric: Int) -> Text { accountant().get("/fabrics/{fabric}").json_at("metres") }
+
 // The status and the code of a refusal, as in "409 year_closed".
 pub fn refusal(reply: Reply) -> Text { "{reply.status()} {reply.text_at("code")}" }
