@@ -15,12 +15,14 @@ import ./database
 import ./entries
 import ./fabrics
 import ./pools
+import ./years
 
 fn add_routes(edit router: http.Router<Text>) {
   accounts.add_routes(edit router)
   pools.add_routes(edit router)
   fabrics.add_routes(edit router)
   entries.add_routes(edit router)
+  years.add_routes(edit router)
   router.health("/healthz", () => true)
 }
 

@@ -5,7 +5,7 @@ import server/db { Schema }
 import server/scenarios { anonymous }
 import server/test_db
 import ./shop {
-  accountant, add_fabric, add_pool, admin_token, hire, on_hand, receive, refusal, sell,
+  accountant, add_fabric, add_pool, admin_token, hire, on_hand, preview, receive, refusal, sell,
 }
 
 with scenarios
@@ -118,5 +118,37 @@ test "a retry isn't counted twice, even if a reply is lost" {
     _ = simulate(only: [:lost_reply], () => receive(tweed, "2026-02-01", "10", "30", clerk))
     expect receive(tweed, "2026-02-01", "10", "30", clerk).status() == 201
     expect on_hand(tweed) == "10.00"
+  })
+}
+
+// ## Valuing a year
+
+test "a year is valued at the average price of the pool's own purchases in that year" {
+  with_server(() => {
+    wool = add_pool("Wool", 2026)
+    (tweed, satin) = (add_fabric("Tweed", wool), add_fabric("Satin", add_pool("Silk", 2026)))
+    expect preview(wool).json_at("value") == "0.00" and preview(wool).json_at("index") == "null"
+
+    _ = receive(tweed, "2026-01-01", "100", "10")
+    _ = receive(tweed, "2026-12-31", "50", "14")
+    _ = sell(tweed, "2026-12-31", "30")
+    _ = receive(tweed, "2027-01-01", "70", "99")
+    _ = receive(satin, "2026-06-01", "70", "99")
+
+    year = preview(wool)
+    expect year.json_at("fabrics.0.price") == "11.3333" and year.json_at("value") == "1360.00"
+    expect year.json_at("layers") == `[{"year":2026,"base":1360.00,"index":1.0000,"value":1360.00}]`
+  })
+}
+
+test "a pool that's worth over a trillion is refused until the entry is removed" {
+  with_server(() => {
+    tweed = tweed_from(2026)
+    _ = receive(tweed, "2026-02-01", "1000000", "1000000")
+    expect preview(1).json_at("value") == "1000000000000.00"
+    extra = receive(tweed, "2026-02-01", "0.01", "1000000").int_at("id")
+    expect refusal(preview(1)) == "422 too_large"
+    _ = accountant().delete("/entries/{extra}")
+    expect preview(1).status() == 200
   })
 }

@@ -46,5 +46,7 @@ pub fn sell(fabric: Int, date: Str, metres: Str, by: TestClient = accountant()) 
 
 pub fn on_hand(fabric: Int) -> Text { accountant().get("/fabrics/{fabric}").json_at("metres") }
 
+pub fn preview(pool: Int) -> Reply { accountant().get("/pools/{pool}/preview") }
+
 // The status and the code of a refusal, as in "409 year_closed".
 pub fn refusal(reply: Reply) -> Text { "{reply.status()} {reply.text_at("code")}" }

@@ -20,6 +20,8 @@ pub type Valuation {
 }
   claim @value.units == @layers.sum(layer => layer.value.units)
 
+pub fn Valuation.released_profit(self) -> Money { @releases.sum(release => release.profit()) }
+
 // Whether `after` is `before`, untouched, with one layer for `year` on top.
 spec fn is_topped(after: [Layer], before: [Layer], year: Year) -> Bool {
   after.size == before.size + 1

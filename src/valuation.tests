@@ -36,7 +36,7 @@ test "running stock down releases old costs into profit" {
 test "selling out releases every layer" {
   year = year_ending_with(0, 50)
   expect year.layers.is_empty() and year.value == 0
-  expect year.releases.sum(release => release.profit()) == 15_000 - 2900
+  expect year.released_profit() == 15_000 - 2900
 }
 
 test "after prices fall, a release lowers profit" {

@@ -1,0 +1,69 @@
+// What an accountant is shown of a pool's year.
+import json { Json }
+import ./amounts { Amount, Money, Year }
+import ./layers { Layer }
+import ./price_index { Index, Line, index_of }
+import ./valuation { Release, Valuation }
+
+// `reserve` is how far the books' value is below what the stock costs at this year's prices. An
+// empty pool has no `index`.
+pub type Report {
+  pool_id: Int,
+  year: Year,
+  value: Amount,
+  current_cost: Amount,
+  reserve: Money,
+  index: Index?,
+  layers: List<ShownLayer>,
+  released_profit: Money,
+  releases: List<ShownRelease>,
+  fabrics: List<Line>,
+}
+  claim @value.units == @layers.sum(layer => layer.value.units)
+
+pub Report is Json { writes_null = true }
+
+data ShownLayer { year: Year, base: Money, index: Index, value: Amount }
+
+fn ShownLayer.of(layer: Layer) -> ShownLayer {
+  index = index_of(layer.value, layer.base)
+  ShownLayer { year: layer.year, base: layer.base, index, value: layer.value }
+}
+
+data ShownRelease {
+  year: Year,
+  age: Int,
+  is_whole_layer: Bool,
+  base: Money,
+  cost: Amount,
+  replacement_cost: Amount,
+  profit: Money,
+}
+
+fn ShownRelease.of(release: Release, year: Year, left: [Layer]) -> ShownRelease {
+  ShownRelease {
+    year: release.year,
+    age: year - release.year,
+    is_whole_layer: not left.any(layer => layer.year == release.year),
+    base: release.base,
+    cost: release.cost,
+    replacement_cost: release.replacement_cost,
+    profit: release.profit(),
+  }
+}
+
+pub fn Report.of(pool_id: Int, year: Year, valued: Valuation, take fabrics: List<Line>) -> Report {
+  base = layers.total_base(valued.layers)
+  Report {
+    pool_id,
+    year,
+    value: valued.value,
+    current_cost: valued.current_cost,
+    reserve: valued.current_cost - valued.value,
+    index: if base > 0 { index_of(valued.current_cost, base) } else { none },
+    layers: valued.layers.map(layer => ShownLayer.of(layer)),
+    released_profit: valued.released_profit(),
+    releases: valued.releases.map(release => ShownRelease.of(release, year, valued.layers)),
+    fabrics,
+  }
+}
