@@ -21,8 +21,8 @@ pub type Accountant = Staff<Text>
 // A clerk or an accountant.
 pub type Employee = SignedIn<Text>
 
-pub fn account_id(caller: Employee) -> Int {
-  caller.id.to_int() else panic("sign_in gives an account's number")
+pub fn account_id(caller_id: Str) -> Int {
+  caller_id.to_int() else panic("sign_in gives an account's number")
 }
 
 // The first migration adds this account, which is an accountant's.
@@ -95,3 +95,21 @@ pub Entries is row_ids.Table {
 
 pub fn entries() -> sql.Rows<Entries> { Entries.rows().read_only() }
 pub fn entries_to_change(_: Employee) -> sql.Writable<Entries, sql.Everyone> { Entries.rows() }
+
+pub type YearEnds {}
+YearEnds is tables.Shared { name = "year_end" }
+pub fn year_ends(_: Accountant) -> sql.Writable<YearEnds, sql.Everyone> { YearEnds.rows() }
+
+pub type Layers {}
+Layers is tables.Shared { name = "layer" }
+pub fn layers(_: Accountant) -> sql.Writable<Layers, sql.Everyone> { Layers.rows() }
+
+pub type Releases {}
+Releases is tables.Shared { name = "released" }
+pub fn releases(_: Accountant) -> sql.Writable<Releases, sql.Everyone> { Releases.rows() }
+
+// A clerk's sale is checked against the stock that the last closed year ended with.
+pub type Lines {}
+Lines is tables.Shared { name = "stock_line" }
+pub fn lines() -> sql.Rows<Lines> { Lines.rows().read_only() }
+pub fn lines_to_change(_: Accountant) -> sql.Writable<Lines, sql.Everyone> { Lines.rows() }

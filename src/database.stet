@@ -62,5 +62,46 @@ pub Migrations is db.Schema {
         create index entry_by_date on entry (date, id)
         """,
     ),
+    db.step(
+      "create_year_end",
+      """
+        create table year_end (
+          pool_id bigint not null references pool,
+          closed_year int not null,
+          value numeric(15, 2) not null,
+          current_cost numeric(15, 2) not null check (current_cost >= 0),
+          closed_by bigint not null references account,
+          closed_at timestamptz not null default now(),
+          primary key (pool_id, closed_year));
+        create table layer (
+          pool_id bigint not null,
+          closed_year int not null,
+          year int not null check (year <= closed_year),
+          base numeric(15, 2) not null check (base > 0),
+          value numeric(15, 2) not null check (value >= 0),
+          primary key (pool_id, closed_year, year),
+          foreign key (pool_id, closed_year) references year_end on delete cascade);
+        create table released (
+          pool_id bigint not null,
+          closed_year int not null,
+          year int not null check (year < closed_year),
+          base numeric(15, 2) not null check (base > 0),
+          cost numeric(15, 2) not null check (cost >= 0),
+          replacement_cost numeric(15, 2) not null check (replacement_cost >= 0),
+          primary key (pool_id, closed_year, year),
+          foreign key (pool_id, closed_year) references year_end on delete cascade);
+        create table stock_line (
+          pool_id bigint not null,
+          closed_year int not null,
+          fabric_id bigint not null references fabric,
+          opening numeric(18, 2) not null check (opening >= 0),
+          closing numeric(18, 2) not null check (closing >= 0),
+          last_price numeric(11, 4) not null check (last_price > 0),
+          price numeric(11, 4) not null check (price > 0),
+          primary key (pool_id, closed_year, fabric_id),
+          unique (fabric_id, closed_year),
+          foreign key (pool_id, closed_year) references year_end on delete cascade)
+        """,
+    ),
   ]
 }

@@ -58,7 +58,7 @@ fn receive(clerk: Employee, edit tx: Tx, new: Receipt) -> Created<Entry> {
     insert into {access.entries_to_change(clerk)}
       (kind, fabric_id, date, metres, price, reference, recorded_by)
     values ('receipt', {new.fabric_id}, {new.date}, {new.metres}, {new.price}, {new.reference},
-      {access.account_id(clerk)})
+      {access.account_id(clerk.id)})
     returning *
     """)))
 }
@@ -69,7 +69,7 @@ fn sell(clerk: Employee, edit tx: Tx, new: Sale) -> Created<Entry> {
     insert into {access.entries_to_change(clerk)}
       (kind, fabric_id, date, metres, reference, recorded_by)
     values ('sale', {new.fabric_id}, {new.date}, {new.metres}, {new.reference},
-      {access.account_id(clerk)})
+      {access.account_id(clerk.id)})
     returning *
     """))
   stock.refuse_shortage(edit tx, pool, [new.fabric_id])

@@ -5,7 +5,8 @@ import server/db { Schema }
 import server/scenarios { anonymous }
 import server/test_db
 import ./shop {
-  accountant, add_fabric, add_pool, admin_token, hire, on_hand, preview, receive, refusal, sell,
+  accountant, add_fabric, add_pool, admin_token, agreeing_to, close, hire, layers_in, on_hand,
+  preview, receive, refusal, sell,
 }
 
 with scenarios
@@ -150,5 +151,68 @@ test "a pool that's worth over a trillion is refused until the entry is removed"
     expect refusal(preview(1)) == "422 too_large"
     _ = accountant().delete("/entries/{extra}")
     expect preview(1).status() == 200
+  })
+}
+
+// ## Closing
+
+test "layers come and go over the years, and one that has gone never returns" {
+  with_server(() => {
+    tweed = tweed_from(2020)
+    _ = receive(tweed, "2020-05-01", "100", "10")
+    expect layers_in(close(1, 2020)) == "2020=1000.00"
+
+    _ = receive(tweed, "2021-05-01", "50", "12")
+    expect layers_in(close(1, 2021)) == "2020=1000.00 2021=600.00"
+
+    // The price rises, and the quantity stays.
+    _ = (sell(tweed, "2022-01-01", "150"), receive(tweed, "2022-05-01", "150", "15"))
+    dearer = close(1, 2022)
+    expect layers_in(dearer) == "2020=1000.00 2021=600.00" and dearer.json_at("index") == "1.5000"
+
+    _ = sell(tweed, "2023-05-01", "70")
+    seen = preview(1)
+    expect layers_in(seen) == "2020=800.00" and seen.json_at("released_profit") == "250.00"
+    expect seen.json_at("releases.1.is_whole_layer") == "true"
+      and seen.int_at("releases.0.age") == 3
+    closed = close(1, 2023)
+    expect closed.body == seen.body and on_hand(tweed) == "80.00"
+
+    _ = receive(tweed, "2024-05-01", "70", "20")
+    expect layers_in(close(1, 2024)) == "2020=800.00 2024=1400.00"
+    expect accountant().get("/pools/1/years/2023").body == closed.body
+    expect accountant().get("/pools/1/years/2025").status() == 404
+  })
+}
+
+test "years close once, in order, after they end and on the figures that were seen" {
+  with_server(() => {
+    tweed = tweed_from(2026)
+    stale = agreeing_to(preview(1))
+    entry = receive(tweed, "2026-05-01", "100", "10").int_at("id")
+    expect refusal(accountant().post("/pools/1/years/2026/close", stale)) == "409 figures_differ"
+    expect refusal(close(1, 2027)) == "409 earlier_year_open"
+    expect close(1, 2026).status() == 200
+    expect refusal(close(1, 2026)) == "409 year_closed"
+    expect refusal(close(1, 2027)) == "409 year_not_over"
+
+    expect refusal(sell(tweed, "2026-12-31", "1")) == "409 year_closed"
+    expect refusal(accountant().delete("/entries/{entry}")) == "409 year_closed"
+    expect refusal(sell(tweed, "2027-01-01", "100.01")) == "409 not_enough_stock"
+  })
+}
+
+test "a sale that races the close is either in the closed year or refused" {
+  with_server(() => {
+    (tweed, clerk) = (tweed_from(2026), hire("ann"))
+    _ = receive(tweed, "2026-05-01", "100", "10")
+    agreed = agreeing_to(preview(1))
+    statuses = simulate(only: [], () => tasks.map_index(3, i => {
+      if i == 0 { return sell(tweed, "2026-12-31", "1", clerk).status() }
+      accountant().post("/pools/1/years/2026/close", agreed).status()
+    }))
+
+    expect statuses.sorted() == [201, 409, 409] or statuses.sorted() == [200, 409, 409]
+    expect on_hand(tweed) == if statuses[0] == 201 { "99.00" } else { "100.00" }
   })
 }

@@ -48,5 +48,23 @@ pub fn on_hand(fabric: Int) -> Text { accountant().get("/fabrics/{fabric}").json
 
 pub fn preview(pool: Int) -> Reply { accountant().get("/pools/{pool}/preview") }
 
+// The body that agrees to a preview's figures.
+pub fn agreeing_to(seen: Reply) -> Text {
+  "\{\"value\":{seen.json_at("value")},\"released_profit\":{seen.json_at("released_profit")}}"
+}
+
+pub fn close(pool: Int, year: Int) -> Reply {
+  accountant().post("/pools/{pool}/years/{year}/close", agreeing_to(preview(pool)))
+}
+
+// A report's layers, as in "1974=1000.00 1990=600.00".
+pub fn layers_in(report: Reply) -> Text {
+  List
+    .filled_by(report.int_at("layers.size"), i => {
+      "{report.int_at("layers.{i}.year")}={report.json_at("layers.{i}.value")}"
+    })
+    .join(" ")
+}
+
 // The status and the code of a refusal, as in "409 year_closed".
 pub fn refusal(reply: Reply) -> Text { "{reply.status()} {reply.text_at("code")}" }

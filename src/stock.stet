@@ -1,18 +1,23 @@
-// How much cloth there is, worked out from the entries.
+// How much cloth there is, worked out from the last closed year and the entries since.
 import error
 import sql { Row }
 import time { Date }
 import server/db { Tx }
 import server/row
 import ./access
-import ./amounts { Length }
+import ./amounts { Length, Metres }
 import ./pools { Pool }
 
 pub fn on_hand(edit tx: Tx, pool: Pool, fabric_id: Int) -> Length {
-  row.required(tx.one<Length>("""
+  opening = tx.one<Length>("""
+    select closing from {access.lines()}
+    where fabric_id = {fabric_id} and closed_year = {pool.open_year - 1}
+    """)
+  change = row.required(tx.one<Metres>("""
     select coalesce(sum(change), 0) from {access.entries()}
     where fabric_id = {fabric_id} and date >= {pool.open_from()}
     """))
+  (opening else 0) + change
 }
 
 data Shortage is Row { fabric_id: Int, date: Date }
@@ -21,13 +26,15 @@ data Shortage is Row { fabric_id: Int, date: Date }
 // takes stock away, since a backdated one can leave a later sale short.
 pub fn refuse_shortage(edit tx: Tx, pool: Pool, fabric_ids: [Int]) {
   shortage = tx.one<Shortage>("""
-    select fabric_id, date from (
+    select days.fabric_id, date from (
       select fabric_id, date, sum(sum(change)) over (partition by fabric_id order by date) as so_far
       from {access.entries()}
       where fabric_id = any({fabric_ids}) and date >= {pool.open_from()}
       group by fabric_id, date) days
-    where so_far < 0
-    order by date, fabric_id limit 1
+    left join {access.lines()} held
+      on held.fabric_id = days.fabric_id and held.closed_year = {pool.open_year - 1}
+    where coalesce(held.closing, 0) + so_far < 0
+    order by date, days.fabric_id limit 1
     """)
     else return
 

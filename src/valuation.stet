@@ -1,4 +1,5 @@
 // Works out a pool's year: the layers that it ends with, and the old costs that it releases.
+import sql { Row }
 import ./amounts { Amount, Money, PositiveAmount, TooLarge, Year, share, to_cents }
 import ./layers { Layer, is_peeled }
 import ./price_index { Line }
@@ -8,7 +9,7 @@ pub data Books { year: Year, layers: List<Layer>, lines: List<Line> }
 
 // The part of a layer that a year used up. Its old `cost` is set against the year's sales, so
 // profit is higher by however much more it would cost to replace.
-pub data Release { year: Year, base: PositiveAmount, cost: Amount, replacement_cost: Amount }
+pub data Release is Row { year: Year, base: PositiveAmount, cost: Amount, replacement_cost: Amount }
 
 pub fn Release.profit(self) -> Money { @replacement_cost - @cost }
 
@@ -19,6 +20,15 @@ pub type Valuation {
   pub readonly releases: List<Release>,
 }
   claim @value.units == @layers.sum(layer => layer.value.units)
+
+pub fn Valuation.of(
+  take left: List<Layer>,
+  current_cost: Amount,
+  take releases: List<Release>,
+) -> Valuation {
+  value = Amount.of(layers.total_value(left)) else fail TooLarge {}
+  Valuation { layers: left, value, current_cost, releases }
+}
 
 pub fn Valuation.released_profit(self) -> Money { @releases.sum(release => release.profit()) }
 
@@ -67,8 +77,7 @@ pub fn Books.valuation(self) -> Valuation {
     kept.push(Layer { year: @year, base: growth, value: share(current_cost, growth, base) })
   }
 
-  value = Amount.of(layers.total_value(kept)) else fail TooLarge {}
-  Valuation { layers: kept, value, current_cost, releases }
+  Valuation.of(kept, current_cost, releases)
 }
 
 // Returns what was peeled off, oldest first. `replacement` is what all of the opening stock would

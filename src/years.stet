@@ -1,14 +1,22 @@
-// The routes that value a pool's years.
+// The routes that value and close a pool's years.
+import error
+import json { Json }
+import time
 import server/db { Tx }
 import server/http
 import server/verbs { Verbs }
 import ./access { Accountant }
+import ./amounts { Money, Year }
 import ./books { within_limit }
 import ./pools
 import ./report { Report }
+import ./valuation { Valuation }
+import ./year_ends { Key }
 
 pub fn add_routes(edit router: http.Router<Text>) {
   router.query("GET /pools/:id/preview", preview)
+  router.change("POST /pools/:id/years/:year/close", close)
+  router.query("GET /pools/:id/years/:year", show_closed)
 }
 
 // Shows the open year as it would close if nothing more were recorded.
@@ -16,4 +24,42 @@ fn preview(accountant: Accountant, edit tx: Tx, id: Int) -> Report {
   pool = pools.find(edit tx, id)
   open = books.of_open_year(accountant, edit tx, pool)
   Report.of(id, open.year, within_limit(pool, () => open.valuation()), open.lines)
+}
+
+// Closing can't be undone, so the accountant repeats the figures that they saw in the preview.
+data Agreed is Json { value: Money, released_profit: Money }
+
+fn close(accountant: Accountant, edit tx: Tx, id: Int, year: Year, agreed: Agreed) -> Report {
+  pool = pools.find(edit tx, id)
+  if year < pool.open_year {
+    fail error.conflict("{year} is closed already", "year_closed")
+  }
+
+  if year > pool.open_year {
+    fail error.conflict("close {pool.open_year} first", "earlier_year_open")
+  }
+
+  if year >= time.date(Clock.now()).year {
+    fail error.conflict("{year} hasn't ended", "year_not_over")
+  }
+
+  open = books.of_open_year(accountant, edit tx, pool)
+  valued = within_limit(pool, () => open.valuation())
+  if valued.value != agreed.value or valued.released_profit() != agreed.released_profit {
+    fail error.conflict("those aren't the year's figures, so preview it again", "figures_differ")
+  }
+
+  year_ends.save(accountant, edit tx, Key { pool_id: id, closed_year: year }, valued, open.lines)
+  tx.must_change(
+    "update {access.pools_to_change(accountant)} set open_year = {year + 1} where id = {id}"
+  )
+  Report.of(id, year, valued, open.lines)
+}
+
+fn show_closed(accountant: Accountant, edit tx: Tx, id: Int, year: Year) -> Report {
+  pool = pools.find(edit tx, id)
+  saved = year_ends.find(accountant, edit tx, Key { pool_id: id, closed_year: year })
+    else fail error.not_found("this pool hasn't closed {year}")
+  valued = within_limit(pool, () => Valuation.of(saved.layers, saved.current_cost, saved.releases))
+  Report.of(id, year, valued, saved.lines)
 }

@@ -1,0 +1,64 @@
+// Saves and reads what a pool's years ended with. Each year has its own copy of the layers, so
+// closing one only ever adds rows.
+import sql { Row }
+import server/db { Tx }
+import ./access { Accountant }
+import ./amounts { Amount, Year }
+import ./layers { Layer }
+import ./price_index { Line }
+import ./valuation { Release, Valuation }
+
+// A pool's year.
+pub data Key is Row { pool_id: Int, closed_year: Year }
+
+data YearEndRow is Row { key: Key, value: Amount, current_cost: Amount, closed_by: Int }
+data LayerRow is Row { key: Key, layer: Layer }
+data ReleaseRow is Row { key: Key, release: Release }
+data LineRow is Row { key: Key, line: Line }
+
+pub fn save(accountant: Accountant, edit tx: Tx, key: Key, valued: Valuation, lines: [Line]) {
+  tx.insert(access.year_ends(accountant), YearEndRow {
+    key,
+    value: valued.value,
+    current_cost: valued.current_cost,
+    closed_by: access.account_id(accountant.id),
+  })
+
+  _ = tx.insert_all(access.layers(accountant), valued.layers.map(layer => LayerRow { key, layer }))
+  _ = tx.insert_all(
+    access.releases(accountant),
+    valued.releases.map(release => ReleaseRow { key, release }),
+  )
+  _ = tx.insert_all(access.lines_to_change(accountant), lines.map(line => LineRow { key, line }))
+}
+
+pub fn layers_of(accountant: Accountant, edit tx: Tx, pool_id: Int, year: Int) -> List<Layer> {
+  tx.all<Layer>("""
+    select * from {access.layers(accountant)}
+    where pool_id = {pool_id} and closed_year = {year} order by year
+    """)
+}
+
+pub data YearEnd {
+  layers: List<Layer>,
+  current_cost: Amount,
+  releases: List<Release>,
+  lines: List<Line>,
+}
+
+pub fn find(accountant: Accountant, edit tx: Tx, key: Key) -> YearEnd? {
+  current_cost = try tx.one<Amount>("""
+    select current_cost from {access.year_ends(accountant)}
+    where pool_id = {key.pool_id} and closed_year = {key.closed_year}
+    """)
+  releases = tx.all<Release>("""
+    select * from {access.releases(accountant)}
+    where pool_id = {key.pool_id} and closed_year = {key.closed_year} order by year
+    """)
+  lines = tx.all<Line>("""
+    select * from {access.lines()}
+    where pool_id = {key.pool_id} and closed_year = {key.closed_year} order by fabric_id
+    """)
+  left = layers_of(accountant, edit tx, key.pool_id, key.closed_year)
+  YearEnd { layers: left, current_cost, releases, lines }
+}
