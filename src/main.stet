@@ -14,6 +14,7 @@ import ./accounts
 import ./database
 import ./entries
 import ./fabrics
+import ./opening
 import ./pools
 import ./years
 
@@ -23,6 +24,7 @@ fn add_routes(edit router: http.Router<Text>) {
   fabrics.add_routes(edit router)
   entries.add_routes(edit router)
   years.add_routes(edit router)
+  opening.add_routes(edit router)
   router.health("/healthz", () => true)
 }
 

@@ -2,11 +2,11 @@
 import keys { FakeKeys }
 import tasks
 import server/db { Schema }
-import server/scenarios { anonymous }
+import server/scenarios { Reply, anonymous }
 import server/test_db
 import ./shop {
-  accountant, add_fabric, add_pool, admin_token, agreeing_to, close, hire, layers_in, on_hand,
-  preview, receive, refusal, sell,
+  accountant, add_fabric, add_pool, admin_token, agreeing_to, close, hire, layers_in, old_wool,
+  on_hand, preview, receive, refusal, sell,
 }
 
 with scenarios
@@ -214,5 +214,68 @@ test "a sale that races the close is either in the closed year or refused" {
 
     expect statuses.sorted() == [201, 409, 409] or statuses.sorted() == [200, 409, 409]
     expect on_hand(tweed) == if statuses[0] == 201 { "99.00" } else { "100.00" }
+  })
+}
+
+// ## Opening figures
+
+test "layers from earlier books are carried on" {
+  with_server(() => {
+    (tweed, _) = old_wool()
+    opened = accountant().get("/pools/1/years/2025")
+    expect layers_in(opened) == "1974=1000.00 1990=1200.00 2020=700.00"
+    expect opened.json_at("index") == "8.0000" and opened.json_at("reserve") == "9100.00"
+
+    _ = (receive(tweed, "2026-02-01", "10", "50"), sell(tweed, "2026-03-01", "70"))
+    closed = close(1, 2026)
+    expect layers_in(closed) == "1974=1000.00 1990=600.00"
+
+    // A fifth of the opening stock went. All of it would now cost 200 * 50 + 160 * 25.
+    expect closed.json_at("released_profit") == "1500.00"
+  })
+}
+
+fn open_with(layer_list: Str, stock_list: Str) -> Reply {
+  accountant().put("/pools/1/opening", "\{\"layers\":[{layer_list}],\"stock\":[{stock_list}]}")
+}
+
+const one_layer: Str = `{"year":1974,"base":10,"value":10}`
+const one_holding: Str = `{"fabric_id":1,"metres":5,"price":40}`
+
+test "opening figures have to make sense" {
+  with_server(() => {
+    _ = (tweed_from(2026), add_fabric("Satin", add_pool("Silk", 2026)))
+    for (layer_list, stock_list) in [
+      (one_layer, ""),
+      ("", one_holding),
+      (`{"year":2026,"base":10,"value":10}`, one_holding),
+      (`{"year":1974,"base":10,"value":10},{"year":1974,"base":1,"value":1}`, one_holding),
+      (one_layer, `{"fabric_id":2,"metres":5,"price":40}`),
+      (one_layer, `{"fabric_id":1,"metres":5,"price":40},{"fabric_id":1,"metres":5,"price":40}`),
+    ] {
+      expect refusal(open_with(layer_list, stock_list)) == "400 bad_opening"
+    }
+
+    expect open_with(`{"year":1974,"base":0,"value":10}`, one_holding).status() == 400
+    for huge in [
+      `{"year":1980,"base":1000000000000,"value":1}`,
+      `{"year":1980,"base":1,"value":1000000000000}`,
+    ] {
+      expect refusal(open_with("{one_layer},{huge}", one_holding)) == "422 too_large"
+    }
+  })
+}
+
+test "opening figures can be mended until the first year closes, unless a sale would be short" {
+  with_server(() => {
+    (tweed, serge) = old_wool()
+    sale = sell(serge, "2026-01-01", "1").int_at("id")
+    expect refusal(open_with(one_layer, one_holding)) == "409 not_enough_stock"
+    _ = accountant().delete("/entries/{sale}")
+    expect layers_in(open_with(one_layer, one_holding)) == "1974=10.00"
+    expect on_hand(tweed) == "5.00" and on_hand(serge) == "0.00"
+
+    expect layers_in(close(1, 2026)) == "1974=10.00"
+    expect refusal(open_with(one_layer, one_holding)) == "409 year_closed"
   })
 }

@@ -35,7 +35,10 @@ fn list_pools(_: Employee, paging: Paging) -> Page<Pool> {
 pub type Name = Text
   where it.char_count() <= 100 and not it.is_blank(), "must have 1 to 100 characters"
 
-data NewPool is Json { name: Name, first_year: Year }
+// The year before it has to be a Year too, for the opening figures.
+type FirstYear = Year where it > 1800
+
+data NewPool is Json { name: Name, first_year: FirstYear }
 
 fn add_pool(accountant: Accountant, edit tx: Tx, new: NewPool) -> Created<Pool> {
   error.check(new.first_year <= time.date(Clock.now()).year, "first_year hasn't begun", "future")

@@ -66,5 +66,25 @@ pub fn layers_in(report: Reply) -> Text {
     .join(" ")
 }
 
+// Makes pool 1, which opens 2026 with layers from 1974, 1990 and 2020, and an index of 8.
+pub fn old_wool() -> (Int, Int) {
+  wool = add_pool("Wool", 2026)
+  (tweed, serge) = (add_fabric("Tweed", wool), add_fabric("Serge", wool))
+  opened = accountant().put(
+    "/pools/{wool}/opening",
+    """
+      \{"layers": [
+        \{"year": 2020, "base": 100, "value": 700},
+        \{"year": 1974, "base": 1000, "value": 1000},
+        \{"year": 1990, "base": 400, "value": 1200}],
+       "stock": [
+        \{"fabric_id": {tweed}, "metres": 200, "price": 40},
+        \{"fabric_id": {serge}, "metres": 160, "price": 25}]}
+      """,
+  )
+  expect opened.status() == 200
+  (tweed, serge)
+}
+
 // The status and the code of a refusal, as in "409 year_closed".
 pub fn refusal(reply: Reply) -> Text { "{reply.status()} {reply.text_at("code")}" }

@@ -32,6 +32,14 @@ pub fn save(accountant: Accountant, edit tx: Tx, key: Key, valued: Valuation, li
   _ = tx.insert_all(access.lines_to_change(accountant), lines.map(line => LineRow { key, line }))
 }
 
+// Only for a pool's opening figures. The year's other rows go with it.
+pub fn remove(accountant: Accountant, edit tx: Tx, key: Key) {
+  tx.execute("""
+    delete from {access.year_ends(accountant)}
+    where pool_id = {key.pool_id} and closed_year = {key.closed_year}
+    """)
+}
+
 pub fn layers_of(accountant: Accountant, edit tx: Tx, pool_id: Int, year: Int) -> List<Layer> {
   tx.all<Layer>("""
     select * from {access.layers(accountant)}
