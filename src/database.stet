@@ -1,8 +1,13 @@
 // The tables, and the rules that the database keeps for them.
 import server/db
+import server/db_rules
 import server/idempotency_sql
 
 pub type Migrations {}
+
+// Until its first year closes, a pool's opening figures can be replaced.
+const nothing_is_closed: Literal =
+  "exists (select 1 from pool where id = old.pool_id and open_year = first_year)"
 
 // At startup the server runs any of these that it hasn't run before. To change a table, add a step
 // at the end, and never edit one that has run.
@@ -101,6 +106,53 @@ pub Migrations is db.Schema {
           primary key (pool_id, closed_year, fabric_id),
           unique (fabric_id, closed_year),
           foreign key (pool_id, closed_year) references year_end on delete cascade)
+        """,
+    ),
+
+    // No route breaks these rules. They stop a later mistake, or a statement that's typed by hand.
+    db_rules.always(
+      "layers_add_up",
+      "year_end",
+      """
+        value = (select coalesce(sum(layer.value), 0) from layer
+          where layer.pool_id = year_end.pool_id and layer.closed_year = year_end.closed_year)
+        """,
+    ),
+    db_rules.on_insert(
+      "layer_never_returns",
+      "layer",
+      """
+        new.year = new.closed_year
+          or exists (select 1 from pool where id = new.pool_id and open_year = first_year)
+          or exists (select 1 from layer earlier
+            where earlier.pool_id = new.pool_id and earlier.closed_year = new.closed_year - 1
+              and earlier.year = new.year and earlier.base >= new.base and earlier.value >= new.value)
+        """,
+    ),
+    db_rules.on_update("year_never_reopens", "pool", "new.open_year >= old.open_year"),
+    db_rules.on_update("year_end_is_final", "year_end", "false"),
+    db_rules.on_delete("year_end_stays", "year_end", nothing_is_closed),
+    db_rules.on_update("layer_is_final", "layer", "false"),
+    db_rules.on_delete("layer_stays", "layer", nothing_is_closed),
+    db_rules.on_update("released_is_final", "released", "false"),
+    db_rules.on_delete("released_stays", "released", nothing_is_closed),
+    db_rules.on_update("stock_line_is_final", "stock_line", "false"),
+    db_rules.on_delete("stock_line_stays", "stock_line", nothing_is_closed),
+    db_rules.on_update("entry_is_final", "entry", "false"),
+    db_rules.on_insert(
+      "entry_is_in_open_year",
+      "entry",
+      """
+        exists (select 1 from fabric join pool on pool.id = fabric.pool_id
+          where fabric.id = new.fabric_id and extract(year from new.date) >= pool.open_year)
+        """,
+    ),
+    db_rules.on_delete(
+      "closed_entry_stays",
+      "entry",
+      """
+        exists (select 1 from fabric join pool on pool.id = fabric.pool_id
+          where fabric.id = old.fabric_id and extract(year from old.date) >= pool.open_year)
         """,
     ),
   ]

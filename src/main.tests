@@ -1,5 +1,6 @@
 // These tests run the real server beside an empty database, on a simulated network and clock.
 import keys { FakeKeys }
+import sql
 import tasks
 import server/db { Schema }
 import server/scenarios { Reply, anonymous }
@@ -277,5 +278,49 @@ test "opening figures can be mended until the first year closes, unless a sale w
 
     expect layers_in(close(1, 2026)) == "1974=10.00"
     expect refusal(open_with(one_layer, one_holding)) == "409 year_closed"
+  })
+}
+
+// ## The database's own rules
+
+// Returns the name of the rule that the statement breaks.
+fn broken_by(statement: sql.Statement) -> Text {
+  with db.Pool = db.new_pool(), db.Db = test_db.of_scene() {
+    db.transaction(tx => tx.execute(statement)) catch e { return "{e.log_tag()}" }
+  }
+
+  "none"
+}
+
+test "the database refuses a statement that would rewrite a closed year" {
+  with_server(() => {
+    (tweed, _) = old_wool()
+    _ = sell(tweed, "2026-03-01", "60")
+    closed = close(1, 2026)
+    expect layers_in(closed) == "1974=1000.00 1990=600.00"
+
+    expect broken_by("insert into year_end values (1, 2027, 0.01, 0, 1)") == "layers_add_up"
+    expect broken_by("""
+      with next as (insert into year_end values (1, 2027, 700, 0, 1))
+      insert into layer values (1, 2027, 2020, 100, 700)
+      """)
+      == "layer_never_returns"
+    expect broken_by("update pool set open_year = 2026") == "year_never_reopens"
+    expect broken_by("update layer set base = base + 1") == "layer_is_final"
+    expect broken_by("update year_end set current_cost = 0") == "year_end_is_final"
+    expect broken_by("update released set cost = 0") == "released_is_final"
+    expect broken_by("update stock_line set closing = 0") == "stock_line_is_final"
+    expect broken_by("update entry set metres = 1") == "entry_is_final"
+    expect broken_by("delete from year_end where closed_year = 2026") == "year_end_stays"
+    expect broken_by("delete from released") == "released_stays"
+    expect broken_by("delete from stock_line") == "stock_line_stays"
+    expect broken_by("delete from entry") == "closed_entry_stays"
+    expect broken_by("""
+      insert into entry (kind, fabric_id, date, metres, recorded_by)
+      values ('sale', 1, '2026-12-31', 1, 1)
+      """)
+      == "entry_is_in_open_year"
+    expect broken_by("update pool set name = 'Woollens'") == "none"
+    expect accountant().get("/pools/1/years/2026").body == closed.body
   })
 }
