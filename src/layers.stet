@@ -22,16 +22,20 @@ pub spec fn is_peeled(after: [Layer], before: [Layer]) -> Bool {
   }
 }
 
+// Whether `after` still has the oldest `count` layers of `before`, untouched.
+pub spec fn keeps(after: [Layer], before: [Layer], count: Int) -> Bool {
+  0 <= count <= after.size and count <= before.size and after[..count] == before[..count]
+}
+
 // Returns what's left of the layers once the stock is down to `base`.
 pub fn peel(layers: [Layer], base: Amount) -> List<Layer> {
   claim is_peeled(result, layers)
   claim result.sum(l => l.base.units) == min(base.units, layers.sum(l => l.base.units))
+  claim if layers.sum(l => l.base.units) <= base.units { result == layers }
 
-  // A layer isn't touched while there's stock enough for it and the older ones.
+  // A layer stays whole exactly when there's stock enough for it and the older ones.
   claim every count in 0..=layers.size {
-    if layers[..count].sum(l => l.base.units) <= base.units {
-      count <= result.size and result[..count] == layers[..count]
-    }
+    keeps(result, layers, count) == (layers[..count].sum(l => l.base.units) <= base.units)
   }
 
   var kept = List<Layer>(), left: Amount = base

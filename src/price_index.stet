@@ -31,6 +31,18 @@ pub spec fn closing_now(lines: [Line]) -> Int {
   lines.sum(line => line.closing.units * line.price.units)
 }
 
+pub proof fn costs_follow_lengths(lines: [Line]) {
+  claim if (every line in lines { line.closing <= line.opening }) {
+    closing_then(lines) <= opening_then(lines)
+  }
+
+  claim if (every line in lines { line.closing >= line.opening }) {
+    closing_then(lines) >= opening_then(lines)
+  }
+
+  claim (closing_then(lines) == 0) == (closing_now(lines) == 0)
+}
+
 // Adds what a length costs to a total.
 pub fn add_cost(total: Cost, length: Length, price: Price) -> Cost {
   claim if succeeds { result.units == total.units + length.units * price.units }
@@ -62,6 +74,13 @@ pub fn costs_of(lines: [Line]) -> Costs {
   costs
 }
 
+// The base in cents, for a pool that began the year with stock. The costs are at last year's
+// prices.
+pub spec fn base_after(opening_base: Int, opening_cost: Int, closing_cost: Int) -> Int {
+  if closing_cost <= 0 or opening_cost <= 0 { return 0 }
+  max(opening_base * closing_cost / opening_cost, 1)
+}
+
 // Returns the closing stock at the prices of the pool's base year. For a pool that began the year
 // empty, this year becomes the base year.
 pub fn closing_base(opening_base: Amount, costs: Costs) -> Amount {
@@ -71,6 +90,10 @@ pub fn closing_base(opening_base: Amount, costs: Costs) -> Amount {
   }
 
   claim if succeeds and costs.closing_then >= costs.opening_then { result >= opening_base }
+  claim if succeeds and opening_base > 0 {
+    result.units
+      == base_after(opening_base.units, costs.opening_then.units, costs.closing_then.units)
+  }
 
   if opening_base == 0 { return amounts.to_cents(costs.closing_now) }
   if costs.closing_then == 0 { return 0 }
@@ -80,6 +103,21 @@ pub fn closing_base(opening_base: Amount, costs: Costs) -> Amount {
 
   // A remnant keeps a cent, or it would come back as a new layer when its price rose.
   Amount.of(Money.units(max(cents, 1))) else fail TooLarge {}
+}
+
+// Returns the least that the closing stock can cost, at last year's prices, for its base to be
+// `wanted`.
+pub fn cost_to_reach(wanted: PositiveAmount, opening_base: Amount, opening_cost: Cost) -> Cost {
+  require wanted <= opening_base, opening_cost > 0
+  claim every cost: Int {
+    (base_after(opening_base.units, opening_cost.units, cost) >= wanted.units)
+      == (cost >= result.units)
+  }
+
+  if wanted == 0.01 { return Millionths.units(1) }
+  Millionths.units(
+    opening_cost.units.mul_div(wanted.units, opening_base.units, :ceiling) else never
+  )
 }
 
 pub type Index = Decimal(4)

@@ -1,8 +1,8 @@
 // Works out a pool's year: the layers that it ends with, and the old costs that it releases.
 import sql { Row }
 import ./amounts { Amount, Money, PositiveAmount, TooLarge, Year, share, to_cents }
-import ./layers { Layer, is_peeled }
-import ./price_index { Line }
+import ./layers { Layer, is_peeled, keeps }
+import ./price_index { Line, base_after, closing_then, opening_then }
 
 // All that a year's valuation depends on. `layers` are those that the year began with.
 pub data Books { year: Year, layers: List<Layer>, lines: List<Line> }
@@ -59,6 +59,18 @@ pub fn Books.valuation(self) -> Valuation {
     result.releases.is_empty()
   }
 
+  // The oldest layers stay whole exactly when there's stock enough for them.
+  claim every count in 1..=@layers.size {
+    if succeeds {
+      keeps(result.layers, @layers, count)
+        == (@layers[..count].sum(layer => layer.base.units) <= base_after(
+          @layers.sum(layer => layer.base.units),
+          opening_then(@lines),
+          closing_then(@lines),
+        ))
+    }
+  }
+
   // No cent goes missing: what leaves the layers is what's reported as released.
   claim if succeeds and is_peeled(result.layers, @layers) {
     result.value.units + result.releases.sum(release => release.cost.units)
@@ -68,6 +80,9 @@ pub fn Books.valuation(self) -> Valuation {
   costs = price_index.costs_of(@lines)
   opening_base = Amount.of(layers.total_base(@layers)) else fail TooLarge {}
   base = price_index.closing_base(opening_base, costs)
+  proof price_index.costs_follow_lengths(@lines)
+  prove if (every line in @lines { line.closing <= line.opening }) { base <= opening_base }
+  prove if (every line in @lines { line.closing >= line.opening }) { base >= opening_base }
   current_cost = to_cents(costs.closing_now)
 
   var kept = layers.peel(@layers, base)

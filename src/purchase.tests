@@ -1,0 +1,26 @@
+import ./layers { Layer }
+
+// The index was 8 last year, so a base of 100 is 20 m of the first fabric, or 26.67 m of the
+// second.
+const run_down = Books {
+  year: 2026,
+  layers: [
+    Layer { year: 1974, base: 1000, value: 1000 },
+    Layer { year: 1990, base: 400, value: 1200 },
+    Layer { year: 2020, base: 100, value: 700 },
+  ],
+  lines: [
+    Line { fabric_id: 1, opening: 225, closing: 150, last_price: 40, price: 50 },
+    Line { fabric_id: 2, opening: 100, closing: 120, last_price: 30, price: 30 },
+  ],
+}
+
+test "an older layer takes less to keep" {
+  expect [1, 2, 3].map(count => length_to_keep(run_down, count, 0)) == [0, 40, 60]
+}
+
+test "any fabric in the pool will do, and a length is rounded up" {
+  expect [1, 2, 3].map(count => length_to_keep(run_down, count, 1)) == [0, 53.34, 80]
+}
+
+expect most_run_down(run_down) == 0
