@@ -1,6 +1,9 @@
 // The quantities in the books, with the ranges that the service accepts.
+import time { Date }
 
 pub type Year = Int where 1800 <= it <= 9999
+
+pub fn last_day(year: Year) -> Date { Date { year, month: 12, day: 31 } }
 
 pub type Money = Decimal(2)
 

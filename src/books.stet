@@ -1,10 +1,9 @@
 // Reads what a pool's open year is valued from.
 import error
 import sql { Row }
-import time { Date }
 import server/db { Tx }
 import ./access { Accountant }
-import ./amounts { Length, Metres, Price, TooLarge }
+import ./amounts { Length, Metres, Price, TooLarge, last_day }
 import ./pools { Pool }
 import ./price_index { Line }
 import ./valuation { Books }
@@ -56,8 +55,6 @@ fn FabricYear.line(self) -> Line {
     price,
   }
 }
-
-pub fn last_day(year: amounts.Year) -> Date { Date { year, month: 12, day: 31 } }
 
 // Runs a sum, and refuses the request if a figure is over the limit.
 pub fn within_limit<T>(pool: Pool, sum: fn() -> T fails TooLarge) -> T {

@@ -177,7 +177,8 @@ test "layers come and go over the years, and one that has gone never returns" {
     expect seen.json_at("releases.1.is_whole_layer") == "true"
       and seen.int_at("releases.0.age") == 3
     closed = close(1, 2023)
-    expect closed.body == seen.body and on_hand(tweed) == "80.00"
+    expect seen.body.starts_with(closed.body.trim_suffix("}") + `,"purchases":`)
+    expect on_hand(tweed) == "80.00"
 
     _ = receive(tweed, "2024-05-01", "70", "20")
     expect layers_in(close(1, 2024)) == "2020=800.00 2024=1400.00"
@@ -322,5 +323,45 @@ test "the database refuses a statement that would rewrite a closed year" {
       == "entry_is_in_open_year"
     expect broken_by("update pool set name = 'Woollens'") == "none"
     expect accountant().get("/pools/1/years/2026").body == closed.body
+  })
+}
+
+// ## Keeping old layers
+
+test "the preview names a purchase for each layer that's about to go, and not a centimetre more" {
+  with_server(() => {
+    (tweed, serge) = old_wool()
+    expect preview(1).json_at("purchases") == "[]"
+    _ = (sell(tweed, "2026-03-01", "100"), sell(serge, "2026-03-01", "120"))
+    seen = preview(1)
+    expect layers_in(seen) == "1974=625.00"
+    expect seen.json_at("purchases.0")
+      == `{"keeps_year":1974,"fabric_id":1,"metres":75.00,`
+        + `"price":40.0000,"cost":3000.00,"receive_by":"2026-12-31"}`
+    expect seen.json_at("purchases.1.metres") == "155.00"
+
+    in_serge = accountant().get("/pools/1/preview?fabric_id={serge}")
+    expect in_serge.json_at("purchases.2.metres") == "280.00"
+    expect refusal(accountant().get("/pools/1/preview?fabric_id=9")) == "409 no_price"
+
+    _ = receive(serge, "2026-12-31", "279.99", "33")
+    expect layers_in(preview(1)) == "1974=1000.00 1990=1200.00 2020=699.72"
+    _ = receive(serge, "2026-12-31", "0.01", "1")
+    expect layers_in(close(1, 2026)) == "1974=1000.00 1990=1200.00 2020=700.00"
+  })
+}
+
+test "a fabric that's new this year keeps the layers too, at the price that's quoted" {
+  with_server(() => {
+    (tweed, _) = old_wool()
+    flannel = add_fabric("Flannel", 1)
+    _ = (receive(flannel, "2026-02-01", "1", "10"), receive(flannel, "2026-02-01", "2", "15"))
+    _ = sell(tweed, "2026-03-01", "200")
+
+    seen = accountant().get("/pools/1/preview?fabric_id={flannel}")
+    (metres, price) = (seen.json_at("purchases.2.metres"), seen.json_at("purchases.2.price"))
+    expect (metres, price) == ("597.01", "13.3333")
+    _ = receive(flannel, "2026-12-31", metres, price)
+    expect preview(1).json_at("releases") == "[]"
   })
 }

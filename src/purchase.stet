@@ -1,8 +1,42 @@
 // Works out the purchase that would keep old layers.
-import ./amounts { Amount, Length, Metres, TooLarge }
+import json { Json }
+import time { Date }
+import ./amounts { Amount, Length, Metres, Price, TooLarge, Year }
 import ./layers { keeps }
 import ./price_index { Line, base_after, closing_then, opening_then }
 import ./valuation { Books }
+
+// Receiving this by the date would keep the layer of `keeps_year` whole, and all the older ones.
+pub data Purchase is Json {
+  keeps_year: Year,
+  fabric_id: Int,
+  metres: Length,
+  price: Price,
+  cost: Amount,
+  receive_by: Date,
+}
+
+// Returns a purchase of the fabric in lines[at] for each layer that's about to be released, oldest
+// first. They're alternatives, so the last keeps every layer.
+pub fn options(books: Books, at: Int) -> List<Purchase> {
+  line = books.lines[at]
+  var purchases = List<Purchase>()
+  for older, layer in books.layers {
+    metres = length_to_keep(books, older + 1, at)
+    if metres == 0 { continue }
+
+    purchases.push(Purchase {
+      keeps_year: layer.year,
+      fabric_id: line.fabric_id,
+      metres,
+      price: line.price,
+      cost: amounts.to_cents(price_index.add_cost(0, metres, line.price)),
+      receive_by: amounts.last_day(books.year),
+    })
+  }
+
+  purchases
+}
 
 // Returns the shortest length of the fabric in lines[at] whose receipt would keep the oldest
 // `count` layers whole. Growth is weighed at last year's prices, so what's paid doesn't matter.

@@ -1,5 +1,6 @@
 // The routes that value and close a pool's years.
 import error
+import format
 import json { Json }
 import time
 import server/db { Tx }
@@ -9,6 +10,7 @@ import ./access { Accountant }
 import ./amounts { Money, Year }
 import ./books { within_limit }
 import ./pools
+import ./purchase { Purchase }
 import ./report { Report }
 import ./valuation { Valuation }
 import ./year_ends { Key }
@@ -19,11 +21,27 @@ pub fn add_routes(edit router: http.Router<Text>) {
   router.query("GET /pools/:id/years/:year", show_closed)
 }
 
+data Preview is Json { report: format.Flat<Report>, purchases: List<Purchase> }
+
+// The fabric to work the purchases out for. By default it's the one that was run down the most.
+data ToBuy is http.Query { fabric_id: Int? = none }
+
 // Shows the open year as it would close if nothing more were recorded.
-fn preview(accountant: Accountant, edit tx: Tx, id: Int) -> Report {
+fn preview(accountant: Accountant, edit tx: Tx, id: Int, to_buy: ToBuy) -> Preview {
   pool = pools.find(edit tx, id)
   open = books.of_open_year(accountant, edit tx, pool)
-  Report.of(id, open.year, within_limit(pool, () => open.valuation()), open.lines)
+  at = match to_buy.fabric_id {
+    some(fabric_id) => some(
+      open.lines.find_where(line => line.fabric_id == fabric_id)
+        else fail error.conflict("this pool hasn't stocked that fabric in {open.year}", "no_price")
+    )
+    none => purchase.most_run_down(open)
+  }
+
+  within_limit(pool, () => Preview {
+    report: format.Flat(Report.of(id, open.year, open.valuation(), open.lines)),
+    purchases: if at is some(line) { purchase.options(open, line) } else { [] },
+  })
 }
 
 // Closing can't be undone, so the accountant repeats the figures that they saw in the preview.
