@@ -16,6 +16,7 @@ import ./entries
 import ./fabrics
 import ./opening
 import ./pools
+import ./warnings
 import ./years
 
 fn add_routes(edit router: http.Router<Text>) {
@@ -25,6 +26,7 @@ fn add_routes(edit router: http.Router<Text>) {
   entries.add_routes(edit router)
   years.add_routes(edit router)
   opening.add_routes(edit router)
+  warnings.add_routes(edit router)
   router.health("/healthz", () => true)
 }
 

@@ -365,3 +365,27 @@ test "a fabric that's new this year keeps the layers too, at the price that's qu
     expect preview(1).json_at("releases") == "[]"
   })
 }
+
+test "a warning stands for each pool that's run down, oldest first, until it's restocked" {
+  with_server(() => {
+    (tweed, _) = old_wool()
+    satin = add_fabric("Satin", add_pool("Silk", 2025))
+    _ = (receive(satin, "2025-01-01", "10", "90"), close(2, 2025))
+    expect accountant().get("/warnings").body == `{"items":[]}`
+
+    _ = (receive(satin, "2026-01-01", "1", "80"), sell(satin, "2026-03-01", "5"))
+    _ = sell(tweed, "2026-03-01", "150")
+    warned = accountant().get("/warnings")
+    expect warned.int_at("items.0.age") == 52
+      and warned.json_at("items.1.released_profit") == "-40.00"
+    expect warned.text_at("items.0.message")
+      == "Closing 2026 would release Wool costs from as far "
+        + "back as 1974, and raise profit by 3,850.00. Receiving 150.00 m of fabric 1 by 2026-12-31 "
+        + "would keep every layer."
+    expect warned.text_at("items.1.message").contains("lower profit by 40.00.")
+    expect accountant().get("/warnings?min_age=52").int_at("items.size") == 1
+
+    _ = receive(tweed, "2026-12-31", "150", "55")
+    expect accountant().get("/warnings?min_age=2").int_at("items.size") == 0
+  })
+}

@@ -16,26 +16,25 @@ pub data Purchase is Json {
   receive_by: Date,
 }
 
-// Returns a purchase of the fabric in lines[at] for each layer that's about to be released, oldest
-// first. They're alternatives, so the last keeps every layer.
-pub fn options(books: Books, at: Int) -> List<Purchase> {
-  line = books.lines[at]
-  var purchases = List<Purchase>()
-  for older, layer in books.layers {
-    metres = length_to_keep(books, older + 1, at)
-    if metres == 0 { continue }
-
-    purchases.push(Purchase {
-      keeps_year: layer.year,
-      fabric_id: line.fabric_id,
-      metres,
-      price: line.price,
-      cost: amounts.to_cents(price_index.add_cost(0, metres, line.price)),
-      receive_by: amounts.last_day(books.year),
-    })
+// Returns the purchase of the fabric in lines[at] that would keep the oldest `count` layers.
+pub fn to_keep(books: Books, count: Int, at: Int) -> Purchase {
+  (line, metres) = (books.lines[at], length_to_keep(books, count, at))
+  Purchase {
+    keeps_year: books.layers[count - 1].year,
+    fabric_id: line.fabric_id,
+    metres,
+    price: line.price,
+    cost: amounts.to_cents(price_index.add_cost(0, metres, line.price)),
+    receive_by: amounts.last_day(books.year),
   }
+}
 
-  purchases
+// Returns a purchase for each layer that's about to be released, oldest first. They're
+// alternatives, so the last keeps every layer.
+pub fn options(books: Books, at: Int) -> List<Purchase> {
+  List
+    .filled_by(books.layers.size, older => to_keep(books, older + 1, at))
+    .filter(purchase => purchase.metres > 0)
 }
 
 // Returns the shortest length of the fabric in lines[at] whose receipt would keep the oldest
