@@ -4,6 +4,7 @@ import json { Json }
 import sql { Row }
 import server/db { Page, Tx }
 import server/http { Created }
+import server/row
 import server/row_ids { Id }
 import server/verbs { Verbs }
 import ./access { Accountant, Employee, Fabrics }
@@ -15,6 +16,7 @@ pub fn add_routes(edit router: http.Router<Text>) {
   router.change("POST /fabrics", add_fabric)
   router.read("GET /fabrics", list_fabrics)
   router.query("GET /fabrics/:id", show_fabric)
+  router.change("PUT /fabrics/:id/pool", regroup)
 }
 
 pub data Fabric is Json, Row { id: Id<Fabrics>, name: Text, pool_id: Int }
@@ -33,6 +35,28 @@ fn add_fabric(accountant: Accountant, edit tx: Tx, new: NewFabric) -> Created<Fa
     on conflict (name) do nothing returning *
     """)
   Created(added else fail error.conflict("another fabric has that name", "name_taken"))
+}
+
+data NewPool is Json { pool_id: Int }
+
+// The fabric's entries go with it, so neither pool's closed books may cover any of them.
+fn regroup(accountant: Accountant, edit tx: Tx, id: Int, new: NewPool) -> Fabric {
+  fabric = find(edit tx, id)
+  pool = pools.find(edit tx, new.pool_id)
+  if fabric.pool_id == new.pool_id { return fabric }
+
+  is_in_closed_books = row.required(tx.one<Bool>("""
+    select exists (select 1 from {access.lines()} where fabric_id = {id})
+      or exists (select 1 from {access.entries()} where fabric_id = {id} and date < {pool.open_from()})
+    """))
+  if is_in_closed_books {
+    fail error.conflict("that would change a closed year", "year_closed")
+  }
+
+  tx.must_change(
+    "update {access.fabrics_to_change(accountant)} set pool_id = {pool.id} where id = {id}"
+  )
+  Fabric { ..fabric, pool_id: new.pool_id }
 }
 
 data Filter is http.Query { pool_id: Int? = none }

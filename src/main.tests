@@ -1,4 +1,5 @@
 // These tests run the real server beside an empty database, on a simulated network and clock.
+import json
 import keys { FakeKeys }
 import sql
 import tasks
@@ -387,5 +388,27 @@ test "a warning stands for each pool that's run down, oldest first, until it's r
 
     _ = receive(tweed, "2026-12-31", "150", "55")
     expect accountant().get("/warnings?min_age=2").int_at("items.size") == 0
+  })
+}
+
+// ## Across pools
+
+fn regroup(fabric: Int, pool: Int) -> Reply {
+  accountant().put("/fabrics/{fabric}/pool", json.object().put("pool_id", pool).finish())
+}
+
+test "a fabric can change pools until it's in closed books" {
+  with_server(() => {
+    (tweed, _) = old_wool()
+    (silk, lace) = (add_pool("Silk", 2026), add_pool("Lace", 2027))
+    satin = add_fabric("Satin", 1)
+    _ = receive(satin, "2026-02-01", "10", "90")
+    expect refusal(regroup(satin, lace)) == "409 year_closed"
+    expect refusal(regroup(tweed, silk)) == "409 year_closed"
+
+    expect regroup(satin, silk).int_at("pool_id") == silk
+    expect preview(1).json_at("value") == "2900.00"
+    expect close(silk, 2026).json_at("value") == "900.00"
+    expect refusal(regroup(satin, 1)) == "409 year_closed" and regroup(satin, silk).status() == 200
   })
 }
