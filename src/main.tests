@@ -412,3 +412,19 @@ test "a fabric can change pools until it's in closed books" {
     expect refusal(regroup(satin, 1)) == "409 year_closed" and regroup(satin, silk).status() == 200
   })
 }
+
+test "the whole stock has a value for a year once every pool has closed it" {
+  with_server(() => {
+    _ = old_wool()
+    _ = receive(add_fabric("Satin", add_pool("Silk", 2026)), "2026-02-01", "10", "90.011")
+    _ = (add_pool("Lace", 2027), close(1, 2026))
+    expect accountant().get("/years/2026").body
+      == `{"year":2026,"value":null,"pools":[`
+        + `{"pool_id":1,"name":"Wool","value":2900.00},{"pool_id":2,"name":"Silk","value":null}]}`
+
+    _ = close(2, 2026)
+    expect accountant().get("/years/2026").json_at("value") == "3800.11"
+    expect accountant().get("/years/2025").json_at("value") == "2900.00"
+    expect accountant().get("/years/2024").status() == 404
+  })
+}

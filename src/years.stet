@@ -2,12 +2,13 @@
 import error
 import format
 import json { Json }
+import sql { Row }
 import time
 import server/db { Tx }
 import server/http
 import server/verbs { Verbs }
 import ./access { Accountant }
-import ./amounts { Money, Year }
+import ./amounts { Amount, Money, Year }
 import ./books { within_limit }
 import ./pools
 import ./purchase { Purchase }
@@ -19,6 +20,7 @@ pub fn add_routes(edit router: http.Router<Text>) {
   router.query("GET /pools/:id/preview", preview)
   router.change("POST /pools/:id/years/:year/close", close)
   router.query("GET /pools/:id/years/:year", show_closed)
+  router.read("GET /years/:year", show_total)
 }
 
 data Preview is Json { report: format.Flat<Report>, purchases: List<Purchase> }
@@ -80,4 +82,25 @@ fn show_closed(accountant: Accountant, edit tx: Tx, id: Int, year: Year) -> Repo
     else fail error.not_found("this pool hasn't closed {year}")
   valued = within_limit(pool, () => Valuation.of(saved.layers, saved.current_cost, saved.releases))
   Report.of(id, year, valued, saved.lines)
+}
+
+// A pool has no value for a year that it hasn't closed, and then neither has the whole stock.
+data PoolValue is Row { pool_id: Int, name: Text, value: Amount? }
+PoolValue is Json { writes_null = true }
+
+data Total { year: Year, value: Money?, pools: List<PoolValue> }
+Total is Json { writes_null = true }
+
+fn show_total(accountant: Accountant, year: Year) -> Total {
+  values = db.all<PoolValue>("""
+    select pool.id as pool_id, pool.name, year_end.value from {access.pools()}
+    left join {access.year_ends(accountant)}
+      on year_end.pool_id = pool.id and year_end.closed_year = {year}
+    where pool.first_year <= {year} or year_end.value is not null
+    order by pool.id
+    """)
+  if values.is_empty() { fail error.not_found("no pool has books for {year}") }
+
+  closed = values.filter_map(pool => pool.value)
+  Total { year, value: if closed.size == values.size { closed.sum() } else { none }, pools: values }
 }
