@@ -3,6 +3,7 @@ import json
 import keys { FakeKeys }
 import sql
 import tasks
+import server/access_test { Customer }
 import server/db { Schema }
 import server/scenarios { Reply, anonymous }
 import server/test_db
@@ -220,6 +221,25 @@ test "a sale that races the close is either in the closed year or refused" {
   })
 }
 
+test "whatever fails while a year closes, it's closed whole or not at all" {
+  set_time_limit(5m)
+  with_server(() => {
+    (tweed, _) = old_wool()
+    _ = sell(tweed, "2026-03-01", "60")
+    seen = preview(1)
+    agreed = agreeing_to(seen)
+    reply = simulate(() => accountant().post("/pools/1/years/2026/close", agreed))
+
+    if accountant().get("/pools").int_at("items.0.open_year") == 2026 {
+      expect reply.end is not :status(200) and preview(1).body == seen.body
+      expect close(1, 2026).status() == 200
+    }
+
+    saved = accountant().get("/pools/1/years/2026")
+    expect seen.body.starts_with(saved.body.trim_suffix("}") + `,"purchases":`)
+  })
+}
+
 // ## Opening figures
 
 test "layers from earlier books are carried on" {
@@ -427,4 +447,30 @@ test "the whole stock has a value for a year once every pool has closed it" {
     expect accountant().get("/years/2025").json_at("value") == "2900.00"
     expect accountant().get("/years/2024").status() == 404
   })
+}
+
+// ## Roles
+
+fn set_up_staff(name: Str) -> Customer {
+  (boss, clerk) = (hire("{name} accountant", "accountant"), hire("{name} clerk"))
+  pool = add_pool(name, 2025)
+  fabric = add_fabric(name, pool)
+  _ = boss.put("/pools/{pool}/opening", `{"layers":[],"stock":[]}`)
+  _ = (regroup(fabric, pool), receive(fabric, "2025-02-01", "100", "10", clerk), close(pool, 2025))
+  _ = sell(fabric, "2026-02-01", "1", clerk)
+  _ = boss.delete("/entries/{sell(fabric, "2026-02-01", "1", clerk).int_at("id")}")
+  _ = (boss.get("/pools/{pool}/years/2025"), boss.get("/years/2025"))
+  Customer {
+    people: [boss, clerk],
+    refused: [
+      (clerk, "POST PUT PATCH DELETE /* except /receipts /sales /entries/*"),
+      (clerk, "GET /* except /pools /fabrics/* /entries /healthz"),
+    ],
+  }
+}
+
+// This finds each route by itself, so a new one is taken to be only for accountants.
+test "a clerk can keep the entries and nothing else, and a stranger can do nothing" {
+  set_time_limit(5m)
+  access_test.run(with_server, set_up_staff, [:shared("/*")])
 }
