@@ -453,13 +453,22 @@ test "the whole stock has a value for a year once every pool has closed it" {
 
 fn set_up_staff(name: Str) -> Customer {
   (boss, clerk) = (hire("{name} accountant", "accountant"), hire("{name} clerk"))
-  pool = add_pool(name, 2025)
+  (pool, other) = (add_pool(name, 2025), add_pool("{name} cotton", 2025))
   fabric = add_fabric(name, pool)
-  _ = boss.put("/pools/{pool}/opening", `{"layers":[],"stock":[]}`)
+  _ = boss.put(
+    "/pools/{other}/opening",
+    """
+      \{"layers": [{one_layer}, \{"year": 1990, "base": 4, "value": 12}],
+       "stock": [
+        \{"fabric_id": {add_fabric("{name} twill", other)}, "metres": 2, "price": 40},
+        \{"fabric_id": {add_fabric("{name} drill", other)}, "metres": 2, "price": 25}]}
+      """,
+  )
   _ = (regroup(fabric, pool), receive(fabric, "2025-02-01", "100", "10", clerk), close(pool, 2025))
   _ = sell(fabric, "2026-02-01", "1", clerk)
   _ = boss.delete("/entries/{sell(fabric, "2026-02-01", "1", clerk).int_at("id")}")
   _ = (boss.get("/pools/{pool}/years/2025"), boss.get("/years/2025"))
+  _ = boss.get("/pools/{pool}/preview?fabric_id={fabric}")
   Customer {
     people: [boss, clerk],
     refused: [
