@@ -24,9 +24,14 @@ fn add_routes(edit router: http.Router<Text>) {
   pools.add_routes(edit router)
   fabrics.add_routes(edit router)
   entries.add_routes(edit router)
-  years.add_routes(edit router)
-  opening.add_routes(edit router)
-  warnings.add_routes(edit router)
+
+  // These work through every fabric in a pool, and there may be tens of thousands.
+  router.with(http.Options { cpu: 5s }, group => {
+    opening.add_routes(edit group)
+    years.add_routes(edit group)
+    warnings.add_routes(edit group)
+  })
+
   router.health("/healthz", () => true)
 }
 

@@ -353,6 +353,7 @@ test "the preview names a purchase for each layer that's about to go, and not a 
   with_server(() => {
     (tweed, serge) = old_wool()
     expect preview(1).json_at("purchases") == "[]"
+    expect hire("ann").get("/pools/1/preview").status() == 403
     _ = (sell(tweed, "2026-03-01", "100"), sell(serge, "2026-03-01", "120"))
     seen = preview(1)
     expect layers_in(seen) == "1974=625.00"

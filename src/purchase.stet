@@ -3,7 +3,7 @@ import json { Json }
 import time { Date }
 import ./amounts { Amount, Length, Metres, Price, TooLarge, Year }
 import ./layers { keeps }
-import ./price_index { Line, base_after, closing_then, opening_then }
+import ./price_index { Costs, Line, base_after, closing_then, opening_then }
 import ./valuation { Books }
 
 // Receiving this by the date would keep the layer of `keeps_year` whole, and all the older ones.
@@ -17,8 +17,10 @@ pub data Purchase is Json {
 }
 
 // Returns the purchase of the fabric in lines[at] that would keep the oldest `count` layers.
-pub fn to_keep(books: Books, count: Int, at: Int) -> Purchase {
-  (line, metres) = (books.lines[at], length_to_keep(books, count, at))
+fn to_keep(books: Books, costs: Costs, count: Int, at: Int) -> Purchase {
+  proved require are_costs_of(books, costs)
+
+  (line, metres) = (books.lines[at], length_to_keep(books, costs, count, at))
   Purchase {
     keeps_year: books.layers[count - 1].year,
     fabric_id: line.fabric_id,
@@ -32,25 +34,31 @@ pub fn to_keep(books: Books, count: Int, at: Int) -> Purchase {
 // Returns a purchase for each layer that's about to be released, oldest first. They're
 // alternatives, so the last keeps every layer.
 pub fn options(books: Books, at: Int) -> List<Purchase> {
-  List
-    .filled_by(books.layers.size, older => to_keep(books, older + 1, at))
-    .filter(purchase => purchase.metres > 0)
+  costs = price_index.costs_of(books.lines)
+  all = List.filled_by(books.layers.size, older => to_keep(books, costs, older + 1, at))
+  all.filter(purchase => purchase.metres > 0)
 }
 
 // Returns the shortest length of the fabric in lines[at] whose receipt would keep the oldest
-// `count` layers whole. Growth is weighed at last year's prices, so what's paid doesn't matter.
-pub fn length_to_keep(books: Books, count: Int, at: Int) -> Length {
+// `count` layers whole. Growth is weighed at last year's prices, so what's paid doesn't matter,
+// except for a new fabric, whose last price is this year's average.
+fn length_to_keep(books: Books, costs: Costs, count: Int, at: Int) -> Length {
+  proved require are_costs_of(books, costs)
   require 1 <= count <= books.layers.size, 0 <= at < books.lines.size
   claim if succeeds { is_enough(books, count, at, result.units) }
   claim if succeeds and result > 0 { not is_enough(books, count, at, result.units - 1) }
 
-  costs = price_index.costs_of(books.lines)
   opening_base = Amount.of(layers.total_base(books.layers)) else fail TooLarge {}
   wanted = layers.total_base(books.layers[..count])
   needed = price_index.cost_to_reach(wanted, opening_base, costs.opening_then)
   if needed <= costs.closing_then { return 0 }
 
   Metres.units((needed - costs.closing_then).units.ceil_div(books.lines[at].last_price.units))
+}
+
+spec fn are_costs_of(books: Books, costs: Costs) -> Bool {
+  costs.opening_then.units == opening_then(books.lines)
+    and costs.closing_then.units == closing_then(books.lines)
 }
 
 spec fn is_enough(books: Books, count: Int, at: Int, centimetres: Int) -> Bool {
@@ -103,7 +111,7 @@ pub fn purchase_keeps_layers(
     is_bought(after.lines, before.lines, at, length.units)
   claim if succeeds { result }
 
-  least = length_to_keep(before, count, at)
+  least = length_to_keep(before, price_index.costs_of(before.lines), count, at)
   valued = after.valuation()
   proof bought_adds_cost(after.lines, before.lines, at, length.units)
   prove keeps(valued.layers, before.layers, count) == is_enough(before, count, at, length.units)

@@ -15,12 +15,14 @@ const run_down = Books {
   ],
 }
 
-test "an older layer takes less to keep" {
-  expect [1, 2, 3].map(count => length_to_keep(run_down, count, 0)) == [0, 40, 60]
+fn lengths_of(at: Int) -> List<(Int, Metres)> {
+  options(run_down, at).map(option => (option.keeps_year, option.metres))
 }
 
+test "an older layer takes less to keep" { expect lengths_of(0) == [(1990, 40), (2020, 60)] }
+
 test "any fabric in the pool will do, and a length is rounded up" {
-  expect [1, 2, 3].map(count => length_to_keep(run_down, count, 1)) == [0, 53.34, 80]
+  expect lengths_of(1) == [(1990, 53.34), (2020, 80)]
 }
 
 expect most_run_down(run_down) == 0

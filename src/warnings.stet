@@ -42,7 +42,7 @@ fn warning_for(pool: Pool, open: Books) -> Warning? {
   valued = open.valuation()
   oldest = try valued.releases.first()
   at = purchase.most_run_down(open) else panic("a pool with layers has stock")
-  keeps_all = purchase.to_keep(open, open.layers.size, at)
+  keeps_all = purchase.options(open, at).last() else panic("a released layer can be kept")
   age = open.year - oldest.year
   profit = valued.released_profit()
   effect = if profit < 0 { "lower" } else { "raise" }
