@@ -2,7 +2,7 @@
 import sql { Row }
 import ./amounts { Amount, Money, PositiveAmount, TooLarge, Year, share, to_cents }
 import ./layers { Layer, is_peeled, keeps }
-import ./price_index { Line, base_after, closing_then, opening_then }
+import ./price_index { Line, base_after, closing_now, closing_then, opening_then }
 
 // All that a year's valuation depends on. `layers` are those that the year began with.
 pub data Books { year: Year, layers: List<Layer>, lines: List<Line> }
@@ -69,6 +69,14 @@ pub fn Books.valuation(self) -> Valuation {
           closing_then(@lines),
         ))
     }
+  }
+
+  // Cloth that's gone isn't left on the books, and cloth that's there isn't left off them.
+  claim if succeeds { result.layers.is_empty() == (closing_now(@lines) == 0) }
+
+  // A year never adds more to the books than all of its closing stock costs.
+  claim if succeeds {
+    result.value.units <= @layers.sum(layer => layer.value.units) + result.current_cost.units
   }
 
   // No cent goes missing: what leaves the layers is what's reported as released.
