@@ -71,11 +71,6 @@ spec fn is_enough(books: Books, count: Int, at: Int, centimetres: Int) -> Bool {
   )
 }
 
-proof fn more_is_enough(books: Books, count: Int, at: Int, less: Int, more: Int) {
-  require 1 <= count <= books.layers.size, 0 <= at < books.lines.size
-  claim if less <= more and is_enough(books, count, at, less) { is_enough(books, count, at, more) }
-}
-
 // Whether `after` is `before` with more of one fabric at the end. This year's prices may differ.
 spec fn is_bought(after: [Line], before: [Line], at: Int, centimetres: Int) -> Bool {
   after.size == before.size and every i in 0..before.size {
@@ -115,8 +110,6 @@ pub fn purchase_keeps_layers(
   valued = after.valuation()
   proof bought_adds_cost(after.lines, before.lines, at, length.units)
   prove keeps(valued.layers, before.layers, count) == is_enough(before, count, at, length.units)
-  proof more_is_enough(before, count, at, least.units, length.units)
-  proof more_is_enough(before, count, at, length.units, least.units - 1)
   proof_only((length >= least) == keeps(valued.layers, before.layers, count))
 }
 
