@@ -7,6 +7,7 @@ SPEC.md is silent on these. Each says what the program does today.
 - **Which index does the accountant want?** It's link-chain, from each fabric's average purchase price in the year. Double extension against a fixed base year, or the year's first or last price, would give other figures.
 - **What did a new fabric cost last year?** It's taken at this year's price, so it shows no inflation until its second year.
 - **May a fabric change pools once it's in closed books?** No, since that would mean splitting layers.
+- **Should a second open year be previewed?** Only a pool's first open year is, so this year's sales raise no warning until last year is closed.
 - **How are returns and stock-count differences booked?** They have no entries of their own. Lost cloth can be entered as a sale, and returned cloth as a receipt.
 
 ## Rules that must always hold
@@ -15,5 +16,20 @@ SPEC.md is silent on these. Each says what the program does today.
 3. A layer removed in a closed year never returns, and nothing in a closed year changes.
 4. The remaining layers add up to the reported value to the cent.
 5. The preview shows what closing will do, and the purchase that it names really does keep the layers.
-6. No cloth is sold that isn't in stock on that day, and a retried entry isn't counted twice.
+6. No cloth is sold that isn't in stock on that day, and an entry that's retried under its idempotency key isn't counted twice.
 7. Only an accountant groups fabrics, sees the layers or closes a year.
+
+## Other rules
+- Lengths are in metres to the centimetre, and prices have up to four places. An entry has at most 1,000,000 m, at up to 1,000,000 a metre. There's one currency.
+- A pool with a figure over a trillion gets 422 from its preview, its close and the warnings, until the entry at fault is removed.
+- An entry's date has to have come somewhere on earth, and can't be before the pool's first open year.
+- Stock is counted at the end of each day, so a sale may be dated the day of its receipt. An entry or a removal that leaves any later day short is refused.
+- Any employee may remove any entry in an open year.
+- Years close in order, each once it has ended in UTC. A year with no entries has to be closed too.
+- Opening figures are shown as the year before the pool's first, and can be replaced until that first year closes. They have both layers and stock, or neither. Their fabrics count as being in closed books.
+- A fabric counts as new unless it was in stock at some time last year.
+- A pool that ends a year empty has no index. The year that it's restocked becomes its base year.
+- An average price is rounded half up to four places, and money half up to the cent. The base is rounded down, and any stock at all keeps a cent of it.
+- A purchase is worked out for the fabric that was run down the most, unless another that the pool stocked in the year is chosen. It's quoted at that fabric's price for the year, and assumes no more sales. A new fabric that's bought for less keeps less.
+- Any release raises a warning, however young its layer, and even if it lowers profit.
+- Pools and fabrics have unique names, and can't be renamed or deleted.
