@@ -55,6 +55,12 @@ fn main() {
   var opened = db.open_from_settings(db.all_serializable())
   opened.migrate<database.Migrations>()
 
+  // All entries and closes take one turn under `entry_is_in_open_year`, so any two that overlap
+  // conflict. In busy trade a sale can lose many times in a row, and a large pool's close only wins
+  // if the other writes wait for all of it.
+  opened.max_attempts = 200
+  opened.max_write_pause = 10s
+
   // Up to four cores serve requests. They share what's created above, and the database's
   // connections. Each has its own copy of anything that's created inside this call.
   cores.each(config.core_count(port), _ => {

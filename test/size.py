@@ -67,7 +67,8 @@ with running():
             closed = timed("close", lambda: close(1, preview))
         finally:
             is_closed.set()
-        assert all(statuses.result() == {201} for statuses in trading)
+        statuses = [clerk.result() for clerk in trading]
+        assert statuses == [{201}] * 4, statuses
     assert timed("closed year", lambda: call("GET", "/pools/1/years/2025")) == closed
     assert len(timed("total", lambda: call("GET", "/years/2025"))["pools"]) == 201
     assert len(timed("entries", lambda: call("GET", "/entries?from=2025-06-01"))["items"]) == 200
