@@ -155,5 +155,49 @@ pub Migrations is db.Schema {
           where fabric.id = old.fabric_id and extract(year from old.date) >= pool.open_year)
         """,
     ),
+
+    // A pool's years are saved one at a time, each by the transaction that closes it. Its opening
+    // figures count as the year before its first.
+    db_rules.on_update("first_year_is_fixed", "pool", "new.first_year = old.first_year"),
+    db_rules.on_update(
+      "closed_year_is_saved",
+      "pool",
+      """
+        new.open_year = old.open_year or (new.open_year = old.open_year + 1
+          and exists (select 1 from year_end where pool_id = new.id and closed_year = old.open_year))
+        """,
+    ),
+    db_rules.on_insert(
+      "saved_year_is_closed",
+      "year_end",
+      "exists (select 1 from pool where id = new.pool_id and open_year = new.closed_year + 1)",
+    ),
+
+    // At the commit the year is closed already, so only the transaction's id tells the close's own
+    // rows from later ones. db_rules can't read that id, and would take a step for each stock line.
+    // 23R01 is its code for a broken rule.
+    db.step(
+      "rows_come_with_their_year",
+      """
+        alter table year_end add column saved_in xid8;
+        alter table year_end alter column saved_in set default pg_current_xact_id();
+        create function refuse_late_rows() returns trigger language plpgsql as $$ begin
+          if exists (select 1 from (select distinct pool_id, closed_year from added) years
+            left join year_end using (pool_id, closed_year)
+            where saved_in is distinct from pg_current_xact_id())
+          then
+            raise 'a year is saved in one transaction' using errcode = '23R01',
+              constraint = 'rows_come_with_their_year';
+          end if;
+          return null;
+        end $$;
+        create trigger comes_with_its_year after insert on layer
+          referencing new table as added execute function refuse_late_rows();
+        create trigger comes_with_its_year after insert on released
+          referencing new table as added execute function refuse_late_rows();
+        create trigger comes_with_its_year after insert on stock_line
+          referencing new table as added execute function refuse_late_rows()
+        """,
+    ),
   ]
 }

@@ -347,6 +347,41 @@ test "the database refuses a statement that would rewrite a closed year" {
   })
 }
 
+test "the database lets nothing be added to a closed year" {
+  with_server(() => {
+    (tweed, _) = old_wool()
+    _ = (add_fabric("Flannel", 1), sell(tweed, "2026-03-01", "10"))
+    closed = close(1, 2026)
+    expect layers_in(closed) == "1974=1000.00 1990=1200.00 2020=350.00"
+
+    // None of these changes the year's value.
+    late = "rows_come_with_their_year"
+    expect broken_by("insert into layer values (1, 2026, 2026, 5, 0)") == late
+    expect broken_by("insert into released values (1, 2026, 1974, 5, 5, 40)") == late
+    expect broken_by("insert into released values (1, 2025, 1974, 5, 5, 40)") == late
+    expect broken_by("insert into stock_line values (1, 2026, 3, 0, 9, 1, 1)") == late
+    expect broken_by("insert into stock_line values (1, 2025, 3, 9, 9, 1, 1)") == late
+    expect accountant().get("/pools/1/years/2026").body == closed.body
+  })
+}
+
+test "the database has a year saved exactly when it's closed" {
+  with_server(() => {
+    _ = (tweed_from(2024), close(1, 2024))
+    expect broken_by("update pool set open_year = 2026") == "closed_year_is_saved"
+    expect broken_by("insert into year_end values (1, 2025, 0, 0, 1)") == "saved_year_is_closed"
+    expect broken_by("insert into year_end values (1, 2023, 0, 0, 1)") == "saved_year_is_closed"
+    expect broken_by("""
+      with next as (insert into year_end values (1, 2026, 0, 0, 1)) update pool set open_year = 2027
+      """)
+      == "closed_year_is_saved"
+
+    // The pool would look as if it had closed nothing, and then its years could be deleted.
+    expect broken_by("update pool set first_year = open_year") == "first_year_is_fixed"
+    expect close(1, 2025).status() == 200
+  })
+}
+
 // ## Keeping old layers
 
 test "the preview names a purchase for each layer that's about to go, and not a centimetre more" {
