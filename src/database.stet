@@ -199,5 +199,42 @@ pub Migrations is db.Schema {
           referencing new table as added execute function refuse_late_rows()
         """,
     ),
+
+    // If a year took anything from a layer, no newer one is left, and the year added none.
+    db_rules.on_insert(
+      "newest_layers_go_first",
+      "year_end",
+      """
+        not exists (select 1 from layer earlier
+          where earlier.pool_id = new.pool_id and earlier.closed_year = new.closed_year - 1
+            and earlier.year < (select max(newest.year) from layer newest
+              where newest.pool_id = new.pool_id and newest.closed_year = new.closed_year)
+            and not exists (select 1 from layer kept
+              where kept.pool_id = new.pool_id and kept.closed_year = new.closed_year
+                and kept.year = earlier.year and kept.base = earlier.base
+                and kept.value = earlier.value))
+        """,
+    ),
+
+    // Each of last year's layers is what's kept of it plus what's released, and nothing else is
+    // released.
+    db_rules.on_insert(
+      "what_leaves_is_released",
+      "year_end",
+      """
+        not exists (select 1 from (
+            select year, base, value from layer earlier
+            where earlier.pool_id = new.pool_id and earlier.closed_year = new.closed_year - 1
+            union all
+            select year, -base, -value from layer kept
+            where kept.pool_id = new.pool_id and kept.closed_year = new.closed_year
+              and kept.year < new.closed_year
+              and exists (select 1 from pool where id = new.pool_id and open_year > first_year)
+            union all
+            select year, -base, -cost from released
+            where released.pool_id = new.pool_id and released.closed_year = new.closed_year) parts
+          group by parts.year having sum(parts.base) <> 0 or sum(parts.value) <> 0)
+        """,
+    ),
   ]
 }

@@ -382,6 +382,43 @@ test "the database has a year saved exactly when it's closed" {
   })
 }
 
+// Closes old_wool's 2026 in plain SQL. A layer or a release is its year, its base and its cost.
+fn close_by_hand(kept: [(Int, Int, Int)], released: [(Int, Int, Int)]) -> Text {
+  broken_by("""
+    with kept as (
+      insert into layer select 1, 2026, * from unnest({kept.map(row => row.0)}::int8[],
+        {kept.map(row => row.1)}::int8[], {kept.map(row => row.2)}::int8[]) returning value),
+    gone as (
+      insert into released select 1, 2026, *, 0 from unnest({released.map(row => row.0)}::int8[],
+        {released.map(row => row.1)}::int8[], {released.map(row => row.2)}::int8[])),
+    saved as (insert into year_end select 1, 2026, coalesce(sum(value), 0), 0, 1 from kept)
+    update pool set open_year = 2027
+    """)
+}
+
+test "the database takes a close only if it releases the newest layers, and says so" {
+  with_server(() => {
+    _ = old_wool()
+    oldest = (1974, 1000, 1000)
+    middle = (1990, 400, 1200)
+    newest = (2020, 100, 700)
+    half = (1990, 200, 600)
+
+    out_of_turn = "newest_layers_go_first"
+    expect close_by_hand([middle, newest], [oldest]) == out_of_turn
+    expect close_by_hand([oldest, half, newest], [half]) == out_of_turn
+    expect close_by_hand([oldest, (1990, 400, 1199), newest], []) == out_of_turn
+    expect close_by_hand([oldest, middle, (2026, 10, 80)], [newest]) == out_of_turn
+
+    unaccounted = "what_leaves_is_released"
+    expect close_by_hand([oldest, half], [newest]) == unaccounted
+    expect close_by_hand([oldest, half], [(1990, 200, 599), newest]) == unaccounted
+    expect close_by_hand([oldest, half], [(1990, 199, 600), newest]) == unaccounted
+    expect close_by_hand([oldest, middle, newest], [(1980, 1, 1)]) == unaccounted
+    expect close_by_hand([oldest, half], [half, newest]) == "none"
+  })
+}
+
 // ## Keeping old layers
 
 test "the preview names a purchase for each layer that's about to go, and not a centimetre more" {
