@@ -236,5 +236,25 @@ pub Migrations is db.Schema {
           group by parts.year having sum(parts.base) <> 0 or sum(parts.value) <> 0)
         """,
     ),
+
+    // A fabric's stock lines hold it in their pool, and it can't bring entries into closed years.
+    db.step("add_fabric_in_pool", "alter table fabric add unique (id, pool_id)"),
+    db.step(
+      "stock_line_is_in_fabrics_pool",
+      """
+        alter table stock_line drop constraint stock_line_fabric_id_fkey,
+          add constraint stock_line_fabric_id_fkey
+            foreign key (fabric_id, pool_id) references fabric (id, pool_id)
+        """,
+    ),
+    db_rules.on_update(
+      "moved_entries_are_open",
+      "fabric",
+      """
+        new.pool_id = old.pool_id or not exists (select 1 from entry, pool
+          where entry.fabric_id = new.id and pool.id = new.pool_id
+            and extract(year from entry.date) < pool.open_year)
+        """,
+    ),
   ]
 }

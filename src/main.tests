@@ -419,6 +419,26 @@ test "the database takes a close only if it releases the newest layers, and says
   })
 }
 
+test "the database lets a fabric neither leave closed books nor enter them" {
+  with_server(() => {
+    (tweed, serge) = old_wool()
+    (silk, lace) = (add_pool("Silk", 2026), add_pool("Lace", 2026))
+    (satin, flannel) = (add_fabric("Satin", silk), add_fabric("Flannel", 1))
+    _ = (receive(satin, "2026-12-31", "10", "90"), sell(serge, "2026-01-01", "160"))
+    _ = (receive(flannel, "2026-02-01", "5", "9"), sell(flannel, "2026-02-01", "5"))
+    expect close(1, 2026).status() == 200
+
+    // The last two have nothing in stock, but the closed year lists them.
+    for fabric in [tweed, serge, flannel] {
+      expect broken_by("update fabric set pool_id = {lace} where id = {fabric}") == "foreign_key"
+    }
+
+    expect broken_by("update fabric set pool_id = 1 where id = {satin}") == "moved_entries_are_open"
+    expect broken_by("update fabric set pool_id = {lace} where id = {satin}") == "none"
+    expect broken_by("update fabric set name = name || ' cloth'") == "none"
+  })
+}
+
 // ## Keeping old layers
 
 test "the preview names a purchase for each layer that's about to go, and not a centimetre more" {
