@@ -256,5 +256,46 @@ pub Migrations is db.Schema {
             and extract(year from entry.date) < pool.open_year)
         """,
     ),
+
+    // No commit leaves a fabric with less than nothing at the end of a day. As a step of db_rules,
+    // this would check a closing pool's fabrics one by one, and make the close three times as slow.
+    // For that reason too, stock lines that go with their year_end are left to its trigger.
+    db.step(
+      "stock_is_never_short",
+      """
+        create function refuse_shortage() returns trigger language plpgsql
+        set plan_cache_mode = force_generic_plan as $$
+        declare fabric_ids bigint[];
+        begin
+          if tg_table_name = 'year_end' then
+            fabric_ids := array(
+              select id from fabric where pool_id = coalesce(new.pool_id, old.pool_id));
+          else
+            fabric_ids := array[coalesce(new.fabric_id, old.fabric_id)];
+          end if;
+          if exists (select 1 from fabric join pool on pool.id = fabric.pool_id
+            left join stock_line held
+              on held.fabric_id = fabric.id and held.closed_year = pool.open_year - 1
+            cross join lateral (
+              select sum(sum(change)) over (order by date) as so_far from entry
+              where entry.fabric_id = fabric.id and date >= make_date(pool.open_year, 1, 1)
+              group by date) days
+            where fabric.id = any(fabric_ids) and coalesce(held.closing, 0) + so_far < 0)
+          then
+            raise 'a fabric would be short' using errcode = '23R01',
+              constraint = 'stock_is_never_short';
+          end if;
+          return null;
+        end $$;
+        create constraint trigger stock_covers_sale after insert on entry initially deferred
+          for each row when (new.kind = 'sale') execute function refuse_shortage();
+        create constraint trigger stock_covers_removal after delete on entry initially deferred
+          for each row when (old.kind = 'receipt') execute function refuse_shortage();
+        create constraint trigger stock_covers_removal after delete on stock_line initially deferred
+          for each row when (pg_trigger_depth() = 0) execute function refuse_shortage();
+        create constraint trigger stock_covers_next_year after insert or delete on year_end
+          initially deferred for each row execute function refuse_shortage()
+        """,
+    ),
   ]
 }

@@ -439,6 +439,38 @@ test "the database lets a fabric neither leave closed books nor enter them" {
   })
 }
 
+fn sell_by_hand(fabric: Int, date: Str, metres: Str) -> Text {
+  broken_by("""
+    insert into entry (kind, fabric_id, date, metres, recorded_by)
+    values ('sale', {fabric}, {date}::text::date, {metres}::text::numeric, 1)
+    """)
+}
+
+test "the database refuses any write that leaves a day short" {
+  with_server(() => {
+    (tweed, serge) = old_wool()
+    short = "stock_is_never_short"
+    bolt = receive(tweed, "2026-02-01", "10", "40").int_at("id")
+    expect sell_by_hand(tweed, "2026-01-31", "200.01") == short
+    expect sell_by_hand(tweed, "2026-02-01", "210") == "none"
+
+    // There's cloth at the end, but February's sale would be left short.
+    _ = receive(tweed, "2026-05-01", "99", "40")
+    expect sell_by_hand(tweed, "2026-01-01", "0.01") == short
+    expect broken_by("delete from entry where id = {bolt}") == short
+    expect broken_by("delete from stock_line where fabric_id = {tweed}") == short
+    expect broken_by("delete from year_end") == short
+
+    // This close carries no stock into the next year, which has sold some.
+    _ = sell(serge, "2027-01-01", "1")
+    expect close_by_hand([(1974, 1000, 1000), (1990, 400, 1200), (2020, 100, 700)], []) == short
+
+    expect close(1, 2026).status() == 200
+    expect sell_by_hand(tweed, "2027-01-01", "99.01") == short
+    expect sell_by_hand(tweed, "2027-01-01", "99") == "none"
+  })
+}
+
 // ## Keeping old layers
 
 test "the preview names a purchase for each layer that's about to go, and not a centimetre more" {

@@ -23,7 +23,8 @@ pub fn on_hand(edit tx: Tx, pool: Pool, fabric_id: Int) -> Length {
 data Shortage is Row { fabric_id: Int, date: Date }
 
 // Fails if one of these fabrics ends any day with less than nothing. Call it after a write that
-// takes stock away, since a backdated one can leave a later sale short.
+// takes stock away, since a backdated one can leave a later sale short. The database would refuse
+// the commit anyway, but with 500, and without saying which day.
 pub fn refuse_shortage(edit tx: Tx, pool: Pool, fabric_ids: [Int]) {
   shortage = tx.one<Shortage>("""
     select days.fabric_id, date from (
