@@ -25,10 +25,20 @@ pub type Cost = Millionths where 0 <= it <= 1_000_000_000_000
 // A figure would be over a trillion.
 pub data TooLarge {}
 
+pub spec fn in_cents(millionths: Int) -> Int {
+  if millionths <= 0 { 0 } else { max((2 * millionths + 10_000) / 20_000, 1) }
+}
+
+// Whether `cents` is the fraction part / whole of an amount, rounded half up.
+pub spec fn is_share(cents: Int, amount: Int, part: Int, whole: Int) -> Bool {
+  -whole < 2 * (cents * whole - amount * part) <= whole
+}
+
 // Rounds to the nearest cent, except that cloth that's there never comes to nothing.
 pub fn to_cents(cost: Cost) -> Amount {
   claim (result == 0) == (cost == 0)
-  claim result == 0.01 or -5000 < result.units * 10_000 - cost.units <= 5000
+  claim 0 < cost < 0.005 or -5000 < result.units * 10_000 - cost.units <= 5000
+  claim result.units == in_cents(cost.units)
 
   if 0 < cost < 0.01 { 0.01 } else { Money.units((cost.units + 5000) / 10_000) }
 }
@@ -37,7 +47,7 @@ pub fn to_cents(cost: Cost) -> Amount {
 pub fn share(amount: Amount, part: Amount, whole: PositiveAmount) -> Amount {
   require part <= whole
   claim result <= amount
-  claim -whole.units < 2 * (result.units * whole.units - amount.units * part.units) <= whole.units
+  claim is_share(result.units, amount.units, part.units, whole.units)
 
   Money.units(amount.units.mul_div(part.units, whole.units, :half_up) else never)
 }

@@ -1,7 +1,7 @@
 // A pool's cost layers. A list of them always has the oldest first.
 import json { Json }
 import sql { Row }
-import ./amounts { Amount, Money, PositiveAmount, Year, share }
+import ./amounts { Amount, Money, PositiveAmount, Year, is_share, share }
 
 // What's left of one year's real growth. `base` measures it at the prices of the pool's base year,
 // and `value` is what it cost at its own year's prices.
@@ -10,8 +10,12 @@ pub data Layer is Json, Row { year: Year, base: PositiveAmount, value: Amount }
 pub fn total_base(layers: [Layer]) -> Money { layers.sum(layer => layer.base) }
 pub fn total_value(layers: [Layer]) -> Money { layers.sum(layer => layer.value) }
 
+// A layer that's cut keeps its share of its cost.
 spec fn is_part(part: Layer, whole: Layer) -> Bool {
-  part.year == whole.year and part.base < whole.base and part.value <= whole.value
+  part.year == whole.year
+    and part.base < whole.base
+    and part.value <= whole.value
+    and is_share(part.value.units, whole.value.units, part.base.units, whole.base.units)
 }
 
 // Whether `after` is `before` with some of its newest end taken off. Only the newest layer that's

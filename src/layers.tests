@@ -16,3 +16,8 @@ test "the newest layer goes first, and one that's cut keeps its own prices" {
 }
 
 test "no stock leaves no layers" { expect peel(stack, 0).is_empty() and peel([], 10).is_empty() }
+
+test "half a cent of a cut layer's cost stays on the books" {
+  odd = Layer { year: 1990, base: 2, value: 0.03 }
+  expect peel([odd], 1) == [Layer { year: 1990, base: 1, value: 0.02 }]
+}

@@ -5,7 +5,9 @@
 // this goes the other way round, which is the same in exact arithmetic: the base moves by the
 // change in quantities, all at last year's prices, and the index is what's left over.
 import sql { Row }
-import ./amounts { Amount, Cost, Length, Millionths, Money, PositiveAmount, Price, TooLarge }
+import ./amounts {
+  Amount, Cost, Length, Millionths, Money, PositiveAmount, Price, TooLarge, in_cents,
+}
 
 // One fabric's year. `opening` and `closing` are the lengths in stock at its start and its end.
 pub data Line is Row {
@@ -21,6 +23,10 @@ pub data Costs { opening_then: Cost, opening_now: Cost, closing_then: Cost, clos
 
 pub spec fn opening_then(lines: [Line]) -> Int {
   lines.sum(line => line.opening.units * line.last_price.units)
+}
+
+pub spec fn opening_now(lines: [Line]) -> Int {
+  lines.sum(line => line.opening.units * line.price.units)
 }
 
 pub spec fn closing_then(lines: [Line]) -> Int {
@@ -58,7 +64,7 @@ pub fn costs_of(lines: [Line]) -> Costs {
     result.opening_then.units == opening_then(lines)
       and result.closing_then.units == closing_then(lines)
       and result.closing_now.units == closing_now(lines)
-      and result.opening_now.units == lines.sum(line => line.opening.units * line.price.units)
+      and result.opening_now.units == opening_now(lines)
   }
 
   var costs = Costs { opening_then: 0, opening_now: 0, closing_then: 0, closing_now: 0 }
@@ -94,6 +100,8 @@ pub fn closing_base(opening_base: Amount, costs: Costs) -> Amount {
     result.units
       == base_after(opening_base.units, costs.opening_then.units, costs.closing_then.units)
   }
+
+  claim if succeeds and opening_base == 0 { result.units == in_cents(costs.closing_now.units) }
 
   if opening_base == 0 { return amounts.to_cents(costs.closing_now) }
   if costs.closing_then == 0 { return 0 }

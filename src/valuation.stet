@@ -1,11 +1,23 @@
 // Works out a pool's year: the layers that it ends with, and the old costs that it releases.
 import sql { Row }
-import ./amounts { Amount, Money, PositiveAmount, TooLarge, Year, share, to_cents }
+import ./amounts {
+  Amount, Money, PositiveAmount, TooLarge, Year, in_cents, is_share, share, to_cents,
+}
 import ./layers { Layer, is_peeled, keeps }
-import ./price_index { Line, base_after, closing_now, closing_then, opening_then }
+import ./price_index { Line, base_after, closing_now, closing_then, opening_now, opening_then }
 
 // All that a year's valuation depends on. `layers` are those that the year began with.
 pub data Books { year: Year, layers: List<Layer>, lines: List<Line> }
+
+// The closing stock at the prices of the pool's base year, in cents.
+pub spec fn year_base(books: Books) -> Int {
+  if books.layers.is_empty() { return in_cents(closing_now(books.lines)) }
+  base_after(
+    books.layers.sum(layer => layer.base.units),
+    opening_then(books.lines),
+    closing_then(books.lines),
+  )
+}
 
 // The part of a layer that a year used up. Its old `cost` is set against the year's sales, so
 // profit is higher by however much more it would cost to replace.
@@ -30,7 +42,13 @@ pub fn Valuation.of(
   Valuation { layers: left, value, current_cost, releases }
 }
 
-pub fn Valuation.released_profit(self) -> Money { @releases.sum(release => release.profit()) }
+pub fn Valuation.released_profit(self) -> Money {
+  claim result.units
+    == @releases.sum(release => release.replacement_cost.units)
+      - @releases.sum(release => release.cost.units)
+
+  @releases.sum(release => release.profit())
+}
 
 // Whether `after` is `before`, untouched, with one layer for `year` on top.
 spec fn is_topped(after: [Layer], before: [Layer], year: Year) -> Bool {
@@ -39,10 +57,62 @@ spec fn is_topped(after: [Layer], before: [Layer], year: Year) -> Bool {
     and after[before.size].year == year
 }
 
+// Whether `release` is what opening[at] has lost. `replacement` is what all of the opening stock
+// would cost at this year's prices, in cents.
+spec fn is_release(
+  release: Release,
+  at: Int,
+  opening: [Layer],
+  kept: [Layer],
+  replacement: Int,
+) -> Bool {
+  0 <= at < opening.size
+    and release.year == opening[at].year
+    and release.base.units
+      == opening[at].base.units - (if at < kept.size { kept[at].base.units } else { 0 })
+    and release.cost.units
+      == opening[at].value.units - (if at < kept.size { kept[at].value.units } else { 0 })
+    and is_share(
+      release.replacement_cost.units,
+      replacement,
+      release.base.units,
+      opening.sum(layer => layer.base.units),
+    )
+}
+
+// Whether there's one release for each layer that isn't kept whole, oldest first, and no other.
+pub spec fn are_releases(
+  releases: [Release],
+  opening: [Layer],
+  kept: [Layer],
+  replacement: Int,
+) -> Bool {
+  whole = opening.size - releases.size
+  keeps(kept, opening, whole) and every i in 0..releases.size {
+    is_release(releases[i], whole + i, opening, kept, replacement)
+  }
+}
+
 pub fn Books.valuation(self) -> Valuation {
   // Either the newest layers go, or this year's is added. An earlier year's never appears or grows.
   claim if succeeds {
     is_peeled(result.layers, @layers) or is_topped(result.layers, @layers, @year)
+  }
+
+  // The layers' bases add up to the year's. So a new layer's base is the year's real growth.
+  claim if succeeds {
+    result.layers.sum(layer => layer.base.units) == year_base(self)
+  }
+
+  claim if succeeds { result.current_cost.units == in_cents(closing_now(@lines)) }
+
+  // A new layer costs its share of the closing stock at this year's prices.
+  claim if succeeds and result.layers.get(@layers.size) is some(new) {
+    is_share(new.value.units, result.current_cost.units, new.base.units, year_base(self))
+  }
+
+  claim if succeeds {
+    are_releases(result.releases, @layers, result.layers, in_cents(opening_now(@lines)))
   }
 
   // With unchanged quantities the layers stay as they are, whatever prices did.
@@ -110,11 +180,16 @@ fn releases_of(opening: [Layer], kept: [Layer], replacement: Amount) -> List<Rel
   claim result.sum(release => release.cost.units)
     == opening.sum(layer => layer.value.units) - kept.sum(layer => layer.value.units)
   claim if kept == opening { result.is_empty() }
+  claim are_releases(result, opening, kept, replacement.units)
 
   var releases = List<Release>()
   for at, layer in opening {
     invariant releases.sum(release => release.cost.units)
       == opening[..at].sum(l => l.value.units) - kept[..min(at, kept.size)].sum(l => l.value.units)
+    invariant keeps(kept, opening, at - releases.size)
+    invariant every i in 0..releases.size {
+      is_release(releases[i], at - releases.size + i, opening, kept, replacement.units)
+    }
 
     (base, cost) = if kept.get(at) is some(left) {
       (layer.base - left.base, layer.value - left.value)
