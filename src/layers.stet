@@ -10,6 +10,21 @@ pub data Layer is Json, Row { year: Year, base: PositiveAmount, value: Amount }
 pub fn total_base(layers: [Layer]) -> Money { layers.sum(layer => layer.base) }
 pub fn total_value(layers: [Layer]) -> Money { layers.sum(layer => layer.value) }
 
+// Whether the layers are in order of their years, and all older than `year`.
+pub fn are_in_order(layers: [Layer], year: Int) -> Bool {
+  every i in 0..layers.size {
+    layers[i].year < if i + 1 < layers.size { layers[i + 1].year } else { year }
+  }
+}
+
+// With at most one layer a year, their totals can't overflow.
+pub proof fn are_few(layers: [Layer], year: Int) {
+  require are_in_order(layers, year)
+  claim layers.size <= max(year - 1800, 0)
+
+  if layers.last() is some(newest) { are_few(layers[..layers.size - 1], newest.year) }
+}
+
 // A layer that's cut keeps its share of its cost.
 spec fn is_part(part: Layer, whole: Layer) -> Bool {
   part.year == whole.year

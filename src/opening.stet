@@ -37,14 +37,14 @@ fn set_opening(accountant: Accountant, edit tx: Tx, id: Int, opening: Opening) -
   fabric_ids = tx.all<Int>("select id from {access.fabrics()} where pool_id = {id}")
   opening.check(pool, Set.of(fabric_ids))
 
-  // Valuing a year in which nothing moved leaves its layers as they are.
+  // Valuing the first year as if nothing had moved leaves its layers as they are.
   still = opening.as_still_year(pool)
   valued = within_limit(pool, () => still.valuation())
-  key = Key { pool_id: id, closed_year: still.year }
+  key = Key { pool_id: id, closed_year: pool.first_year - 1 }
   year_ends.remove(accountant, edit tx, key)
   year_ends.save(accountant, edit tx, key, valued, still.lines)
   stock.refuse_shortage(edit tx, pool, fabric_ids)
-  Report.of(id, still.year, valued, still.lines)
+  Report.of(id, key.closed_year, valued, still.lines)
 }
 
 fn Opening.check(self, pool: Pool, fabric_ids: Set<Int>) {
@@ -78,5 +78,5 @@ fn Opening.as_still_year(self, pool: Pool) -> Books {
     price: holding.price,
   })
 
-  Books { year: pool.first_year - 1, layers: @layers.sorted_by(layer => layer.year), lines }
+  Books { year: pool.first_year, layers: @layers.sorted_by(layer => layer.year), lines }
 }

@@ -60,6 +60,11 @@ pub fn add_cost(total: Cost, length: Length, price: Price) -> Cost {
 }
 
 pub fn costs_of(lines: [Line]) -> Costs {
+  claim fails
+    == (max(
+      max(opening_then(lines), opening_now(lines)),
+      max(closing_then(lines), closing_now(lines)),
+    ) > 1_000_000_000_000_000_000)
   claim if succeeds {
     result.opening_then.units == opening_then(lines)
       and result.closing_then.units == closing_then(lines)
@@ -101,6 +106,9 @@ pub fn closing_base(opening_base: Amount, costs: Costs) -> Amount {
       == base_after(opening_base.units, costs.opening_then.units, costs.closing_then.units)
   }
 
+  claim fails
+    == (base_after(opening_base.units, costs.opening_then.units, costs.closing_then.units)
+      > 100_000_000_000_000)
   claim if succeeds and opening_base == 0 { result.units == in_cents(costs.closing_now.units) }
 
   if opening_base == 0 { return amounts.to_cents(costs.closing_now) }

@@ -3,11 +3,12 @@ import sql { Row }
 import ./amounts {
   Amount, Money, PositiveAmount, TooLarge, Year, in_cents, is_share, share, to_cents,
 }
-import ./layers { Layer, is_peeled, keeps }
+import ./layers { Layer, are_in_order, is_peeled, keeps }
 import ./price_index { Line, base_after, closing_now, closing_then, opening_now, opening_then }
 
 // All that a year's valuation depends on. `layers` are those that the year began with.
 pub data Books { year: Year, layers: List<Layer>, lines: List<Line> }
+  where are_in_order(layers, year) and layers.is_empty() == lines.all(line => line.opening == 0)
 
 // The closing stock at the prices of the pool's base year, in cents.
 pub spec fn year_base(books: Books) -> Int {
@@ -93,7 +94,34 @@ pub spec fn are_releases(
   }
 }
 
+// The most cents that a figure may have.
+const trillion = 100_000_000_000_000
+
+// Whether none of these is over a trillion: the stock's cost at either end of the year and at
+// either year's prices, its base at either end, and the opening layers' value with any new layer's.
+pub spec fn is_within_limits(books: Books) -> Bool {
+  opening_base = books.layers.sum(layer => layer.base.units)
+  base = year_base(books)
+  added = if base > opening_base {
+    (2 * in_cents(closing_now(books.lines)) * (base - opening_base) + base) / (2 * base)
+  } else {
+    0
+  }
+
+  max(opening_then(books.lines), opening_now(books.lines)) <= trillion * 10_000
+    and max(closing_then(books.lines), closing_now(books.lines)) <= trillion * 10_000
+    and max(opening_base, base) <= trillion
+    and books.layers.sum(layer => layer.value.units) + added <= trillion
+}
+
 pub fn Books.valuation(self) -> Valuation {
+  // A year is valued unless one of its figures is over a trillion.
+  claim never panics
+  claim if is_within_limits(self) { succeeds }
+
+  // The layers stay in order of their years, so the last is the newest.
+  claim if succeeds { are_in_order(result.layers, @year + 1) }
+
   // Either the newest layers go, or this year's is added. An earlier year's never appears or grows.
   claim if succeeds {
     is_peeled(result.layers, @layers) or is_topped(result.layers, @layers, @year)
@@ -155,6 +183,7 @@ pub fn Books.valuation(self) -> Valuation {
       == @layers.sum(layer => layer.value.units)
   }
 
+  proof layers.are_few(@layers, @year)
   costs = price_index.costs_of(@lines)
   opening_base = Amount.of(layers.total_base(@layers)) else fail TooLarge {}
   base = price_index.closing_base(opening_base, costs)

@@ -48,3 +48,13 @@ test "a first year's stock is one layer, at its cost" {
   year = Books { year: 1974, layers: [], lines: [line] }.valuation()
   expect year.layers == [Layer { year: 1974, base: 100.13, value: 100.13 }]
 }
+
+test "a year is valued up to a trillion, and no further" {
+  line = Line { fabric_id: 1, opening: 1, closing: 2, last_price: 1, price: 1 }
+  nearly = Layer { year: 1974, base: 1, value: 999_999_999_999 }
+  expect Books { year: 2026, layers: [nearly], lines: [line] }.valuation().value
+    == 1_000_000_000_000
+
+  over = Layer { ..nearly, value: 999_999_999_999.01 }
+  expect Books { year: 2026, layers: [over], lines: [line] }.valuation() fails TooLarge {}
+}
