@@ -1,10 +1,10 @@
 // Works out the purchase that would keep old layers.
 import json { Json }
 import time { Date }
-import ./amounts { Amount, Length, Metres, Price, TooLarge, Year }
+import ./amounts { Amount, Length, Metres, Price, TooLarge, Year, in_cents }
 import ./layers { keeps }
 import ./price_index { Costs, Line, base_after, closing_then, opening_then }
-import ./valuation { Books }
+import ./valuation { Books, Valuation, is_within_limits }
 
 // Receiving this by the date would keep the layer of `keeps_year` whole, and all the older ones.
 pub data Purchase is Json {
@@ -19,6 +19,9 @@ pub data Purchase is Json {
 // Returns the purchase of the fabric in lines[at] that would keep the oldest `count` layers.
 fn to_keep(books: Books, costs: Costs, count: Int, at: Int) -> Purchase {
   proved require are_costs_of(books, costs)
+  require 1 <= count <= books.layers.size, 0 <= at < books.lines.size
+  claim if succeeds { is_purchase(result, books, count, at) }
+  claim if is_within_limits(books) and can_quote(books, at) { succeeds }
 
   (line, metres) = (books.lines[at], length_to_keep(books, costs, count, at))
   Purchase {
@@ -34,9 +37,55 @@ fn to_keep(books: Books, costs: Costs, count: Int, at: Int) -> Purchase {
 // Returns a purchase for each layer that's about to be released, oldest first. They're
 // alternatives, so the last keeps every layer.
 pub fn options(books: Books, at: Int) -> List<Purchase> {
+  require 0 <= at < books.lines.size
+  claim never panics
+  claim if is_within_limits(books) and can_quote(books, at) { succeeds }
+  claim if succeeds { are_options(result, books, books.layers.size, at) }
+
   costs = price_index.costs_of(books.lines)
-  all = List.filled_by(books.layers.size, older => to_keep(books, costs, older + 1, at))
-  all.filter(purchase => purchase.metres > 0)
+  var purchases = List<Purchase>()
+  for older in 0..books.layers.size {
+    invariant are_options(purchases, books, older, at)
+
+    purchase = to_keep(books, costs, older + 1, at)
+    if purchase.metres > 0 { purchases.push(purchase) }
+  }
+
+  purchases
+}
+
+// Whether `purchase` is the least of the fabric in lines[at] that keeps the oldest `count` layers.
+pub spec fn is_purchase(purchase: Purchase, books: Books, count: Int, at: Int) -> Bool {
+  1 <= count <= books.layers.size
+    and 0 <= at < books.lines.size
+    and purchase.keeps_year == books.layers[count - 1].year
+    and purchase.fabric_id == books.lines[at].fabric_id
+    and purchase.price == books.lines[at].price
+    and purchase.cost.units == in_cents(purchase.metres.units * purchase.price.units)
+    and (purchase.receive_by.year, purchase.receive_by.month, purchase.receive_by.day)
+      == (books.year, 12, 31)
+    and is_enough(books, count, at, purchase.metres.units)
+    and (purchase.metres == 0 or not is_enough(books, count, at, purchase.metres.units - 1))
+}
+
+// Whether there's a purchase for each of the oldest `count` layers that needs one, and no other.
+pub spec fn are_options(purchases: [Purchase], books: Books, count: Int, at: Int) -> Bool {
+  safe = count - purchases.size
+  0 <= safe <= count <= books.layers.size
+    and 0 <= at < books.lines.size
+    and (safe == 0 or is_enough(books, safe, at, 0))
+    and every i in 0..purchases.size {
+      purchases[i].metres > 0 and is_purchase(purchases[i], books, safe + i + 1, at)
+    }
+}
+
+// Whether replacing all of the opening stock by the fabric in lines[at] would cost no more than a
+// trillion.
+pub spec fn can_quote(books: Books, at: Int) -> Bool {
+  0 <= at < books.lines.size
+    and opening_then(books.lines).ceil_div(books.lines[at].last_price.units)
+        * books.lines[at].price.units
+      <= 1_000_000_000_000_000_000
 }
 
 // Returns the shortest length of the fabric in lines[at] whose receipt would keep the oldest
@@ -48,6 +97,12 @@ fn length_to_keep(books: Books, costs: Costs, count: Int, at: Int) -> Length {
   claim if succeeds { is_enough(books, count, at, result.units) }
   claim if succeeds and result > 0 { not is_enough(books, count, at, result.units - 1) }
 
+  claim if is_within_limits(books) { succeeds }
+  claim if succeeds {
+    result.units <= opening_then(books.lines).ceil_div(books.lines[at].last_price.units)
+  }
+
+  proof layers.are_few(books.layers, books.year)
   opening_base = Amount.of(layers.total_base(books.layers)) else fail TooLarge {}
   wanted = layers.total_base(books.layers[..count])
   needed = price_index.cost_to_reach(wanted, opening_base, costs.opening_then)
@@ -92,28 +147,59 @@ proof fn bought_adds_cost(after: [Line], before: [Line], at: Int, centimetres: I
   }
 }
 
-// Buying that length or more keeps those layers when the year is valued, and buying less doesn't.
-// This is only here to be proved. It fails if a figure is too large.
+// Each layer that the year would release has its own purchase, and no other layer has one.
+pub proof fn each_release_has_a_purchase(
+  books: Books,
+  valued: Valuation,
+  purchases: [Purchase],
+  at: Int,
+) {
+  require books.valuation() == valued, are_options(purchases, books, books.layers.size, at)
+  claim purchases.size == valued.releases.size
+  claim every i in 0..purchases.size { purchases[i].keeps_year == valued.releases[i].year }
+
+  // Both lists begin at the first layer that there isn't stock enough for.
+  whole = books.layers.size - valued.releases.size
+  safe = books.layers.size - purchases.size
+  prove if safe > 0 { keeps(valued.layers, books.layers, safe) }
+  prove if whole < books.layers.size {
+    valued.releases[0].base > 0 and not keeps(valued.layers, books.layers, whole + 1)
+  }
+
+  prove safe <= whole
+  prove if safe < books.layers.size {
+    not is_enough(books, safe + 1, at, purchases[0].metres.units - 1)
+  }
+
+  prove if safe < books.layers.size { not is_enough(books, safe + 1, at, 0) }
+  prove if safe < books.layers.size { not keeps(valued.layers, books.layers, safe + 1) }
+  prove whole <= safe
+}
+
+// Buying a purchase's length or more keeps its layers when the year is valued, and buying less
+// doesn't. This is only here to be proved. It fails if a figure is too large.
 pub fn purchase_keeps_layers(
   before: Books,
   after: Books,
+  purchase: Purchase,
   count: Int,
   at: Int,
   length: Length,
 ) -> ProofOnly<Bool> {
-  require 1 <= count <= before.layers.size, 0 <= at < before.lines.size
-  proved require after.layers == before.layers,
+  proved require is_purchase(purchase, before, count, at),
+    after.layers == before.layers,
     is_bought(after.lines, before.lines, at, length.units)
   claim if succeeds { result }
 
-  least = length_to_keep(before, price_index.costs_of(before.lines), count, at)
   valued = after.valuation()
   proof bought_adds_cost(after.lines, before.lines, at, length.units)
   prove keeps(valued.layers, before.layers, count) == is_enough(before, count, at, length.units)
-  proof_only((length >= least) == keeps(valued.layers, before.layers, count))
+  proof_only((length >= purchase.metres) == keeps(valued.layers, before.layers, count))
 }
 
 // Returns the place of the fabric that has been run down the most, at last year's prices.
 pub fn most_run_down(books: Books) -> Int? {
+  claim if result is some(at) { 0 <= at < books.lines.size } else { books.lines.is_empty() }
+
   books.lines.find_max_by(line => i128((line.opening - line.closing).units) * line.last_price.units)
 }

@@ -26,3 +26,8 @@ test "any fabric in the pool will do, and a length is rounded up" {
 }
 
 expect most_run_down(run_down) == 0
+
+test "nothing needs buying when nothing is released" {
+  restocked = Line { ..run_down.lines[0], closing: 210 }
+  expect options(Books { ..run_down, lines: [restocked, run_down.lines[1]] }, each(0, 1)).is_empty()
+}
