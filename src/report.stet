@@ -3,7 +3,7 @@ import json { Json }
 import ./amounts { Amount, Money, Year }
 import ./layers { Layer }
 import ./price_index { Index, Line, index_of }
-import ./valuation { Release, Valuation }
+import ./valuation { Release, Valuation, profit_of }
 
 // `reserve` is how far the books' value is below what the stock costs at this year's prices. An
 // empty pool has no `index`.
@@ -52,7 +52,36 @@ fn ShownRelease.of(release: Release, year: Year, left: [Layer]) -> ShownRelease 
   }
 }
 
+// Whether the report has the valuation's figures, layers and releases, each in its own place.
+pub spec fn shows(report: Report, pool_id: Int, year: Year, valued: Valuation) -> Bool {
+  report.pool_id == pool_id
+    and report.year == year
+    and report.value == valued.value
+    and report.current_cost == valued.current_cost
+    and report.reserve.units == valued.current_cost.units - valued.value.units
+    and report.released_profit.units == profit_of(valued.releases)
+    and report.layers.size == valued.layers.size
+    and report.releases.size == valued.releases.size
+    and (every i, layer in valued.layers { shows_layer(report.layers[i], layer) })
+    and (every i, release in valued.releases { shows_release(report.releases[i], release, year) })
+}
+
+spec fn shows_layer(shown: ShownLayer, layer: Layer) -> Bool {
+  shown.year == layer.year and shown.base == layer.base and shown.value == layer.value
+}
+
+spec fn shows_release(shown: ShownRelease, release: Release, year: Year) -> Bool {
+  shown.year == release.year
+    and shown.age == year - release.year
+    and shown.base == release.base
+    and shown.cost == release.cost
+    and shown.replacement_cost == release.replacement_cost
+    and shown.profit.units == release.replacement_cost.units - release.cost.units
+}
+
 pub fn Report.of(pool_id: Int, year: Year, valued: Valuation, take fabrics: List<Line>) -> Report {
+  claim shows(result, pool_id, year, valued)
+
   base = layers.total_base(valued.layers)
   Report {
     pool_id,

@@ -26,6 +26,12 @@ pub data Release is Row { year: Year, base: PositiveAmount, cost: Amount, replac
 
 pub fn Release.profit(self) -> Money { @replacement_cost - @cost }
 
+// What the releases add to profit, in cents.
+pub spec fn profit_of(releases: [Release]) -> Int {
+  releases.sum(release => release.replacement_cost.units)
+    - releases.sum(release => release.cost.units)
+}
+
 pub type Valuation {
   pub readonly layers: List<Layer>,
   pub readonly value: Amount,
@@ -44,9 +50,7 @@ pub fn Valuation.of(
 }
 
 pub fn Valuation.released_profit(self) -> Money {
-  claim result.units
-    == @releases.sum(release => release.replacement_cost.units)
-      - @releases.sum(release => release.cost.units)
+  claim result.units == profit_of(@releases)
 
   @releases.sum(release => release.profit())
 }

@@ -6,9 +6,10 @@ import server/verbs { Verbs }
 import ./access { Accountant }
 import ./amounts { Money, Year }
 import ./books { within_limit }
+import ./layers
 import ./pools { Pool }
-import ./purchase { Purchase }
-import ./valuation { Books }
+import ./purchase { Purchase, can_quote, is_purchase }
+import ./valuation { Books, is_within_limits, profit_of }
 
 pub fn add_routes(edit router: http.Router<Text>) { router.query("GET /warnings", list_warnings) }
 
@@ -39,11 +40,37 @@ fn list_warnings(accountant: Accountant, edit tx: Tx, filter: Filter) -> Warning
 }
 
 fn warning_for(pool: Pool, open: Books) -> Warning? {
+  claim never panics
+  claim if is_within_limits(open)
+      and (if purchase.most_run_down(open) is some(at) { can_quote(open, at) }) {
+    succeeds
+  }
+
+  // Every release raises a warning, and nothing else does.
+  claim if succeeds { (result is none) == open.valuation().releases.is_empty() }
+  claim if succeeds and result is some(warning) {
+    warning.pool_id == pool.id.value
+      and warning.year == open.year
+      and warning.oldest_layer == open.valuation().releases[0].year
+      and warning.age == open.year - warning.oldest_layer
+      and warning.released_profit.units == profit_of(open.valuation().releases)
+  }
+
+  // Its purchase is the least that keeps every layer.
+  claim if succeeds and result is some(warning) {
+    purchase.most_run_down(open) is some(at)
+      and is_purchase(warning.purchase, open, open.layers.size, at)
+  }
+
   valued = open.valuation()
   oldest = try valued.releases.first()
   at = purchase.most_run_down(open) else panic("a pool with layers has stock")
-  keeps_all = purchase.options(open, at).last() else panic("a released layer can be kept")
+  purchases = purchase.options(open, at)
+  proof purchase.each_release_has_a_purchase(open, valued, purchases, at)
+  keeps_all = purchases.last() else panic("a released layer can be kept")
   age = open.year - oldest.year
+  proof layers.are_few(open.layers, open.year)
+  prove valued.releases.size <= open.layers.size
   profit = valued.released_profit()
   effect = if profit < 0 { "lower" } else { "raise" }
 

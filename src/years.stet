@@ -1,6 +1,5 @@
 // The routes that value and close a pool's years.
 import error
-import format
 import json { Json }
 import sql { Row }
 import time
@@ -11,25 +10,24 @@ import ./access { Accountant }
 import ./amounts { Amount, Money, Year }
 import ./books { within_limit }
 import ./pools
-import ./purchase { Purchase }
+import ./preview { Preview }
+import ./purchase
 import ./report { Report }
 import ./valuation { Valuation }
 import ./year_ends { Key }
 
 pub fn add_routes(edit router: http.Router<Text>) {
-  router.query("GET /pools/:id/preview", preview)
+  router.query("GET /pools/:id/preview", show_preview)
   router.change("POST /pools/:id/years/:year/close", close)
   router.query("GET /pools/:id/years/:year", show_closed)
   router.read("GET /years/:year", show_total)
 }
 
-data Preview is Json { report: format.Flat<Report>, purchases: List<Purchase> }
-
 // The fabric to work the purchases out for. By default it's the one that was run down the most.
 data ToBuy is http.Query { fabric_id: Int? = none }
 
 // Shows the open year as it would close if nothing more were recorded.
-fn preview(accountant: Accountant, edit tx: Tx, id: Int, to_buy: ToBuy) -> Preview {
+fn show_preview(accountant: Accountant, edit tx: Tx, id: Int, to_buy: ToBuy) -> Preview {
   pool = pools.find(edit tx, id)
   open = books.of_open_year(accountant, edit tx, pool)
   at = match to_buy.fabric_id {
@@ -40,10 +38,7 @@ fn preview(accountant: Accountant, edit tx: Tx, id: Int, to_buy: ToBuy) -> Previ
     none => purchase.most_run_down(open)
   }
 
-  within_limit(pool, () => Preview {
-    report: format.Flat(Report.of(id, open.year, open.valuation(), open.lines)),
-    purchases: if at is some(line) { purchase.options(open, line) } else { [] },
-  })
+  within_limit(pool, () => Preview.of(id, open, at))
 }
 
 // Closing can't be undone, so the accountant repeats the figures that they saw in the preview.
