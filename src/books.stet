@@ -9,7 +9,8 @@ import ./price_index { Line }
 import ./valuation { Books }
 import ./year_ends
 
-// `average_price` is over the year's receipts, weighted by their lengths.
+// `average_price` is over the year's receipts, weighted by their lengths. It's cut off at five
+// places and then rounded to four, since Postgres's `/` would round it a first time.
 data FabricYear is Row {
   fabric_id: Int,
   opening: Length,
@@ -28,8 +29,8 @@ pub fn of_open_year(accountant: Accountant, edit tx: Tx, pool: Pool) -> Books {
       on held.fabric_id = fabric.id and held.closed_year = {pool.open_year - 1}
     cross join lateral (
       select sum(change) as change,
-        round(sum(metres * entry.price) / sum(metres) filter (where kind = 'receipt'), 4)
-          as average_price
+        round(div(sum(metres * entry.price) * 100000, sum(metres) filter (where kind = 'receipt'))
+          * 0.00001, 4) as average_price
       from {access.entries()}
       where entry.fabric_id = fabric.id
         and date between {pool.open_from()} and {last_day(pool.open_year)}) moved

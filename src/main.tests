@@ -145,6 +145,17 @@ test "a year is valued at the average price of the pool's own purchases in that 
   })
 }
 
+test "an average price is rounded once, however near it is to a half" {
+  with_server(() => {
+    tweed = tweed_from(2026)
+    _ = receive(tweed, "2026-02-01", "1000000", "90000.0000")
+    _ = receive(tweed, "2026-02-01", "999999.99", "90000.0001")
+    expect preview(1).json_at("fabrics.0.price") == "90000.0000"
+    _ = receive(tweed, "2026-02-01", "0.01", "90000.0001")
+    expect preview(1).json_at("fabrics.0.price") == "90000.0001"
+  })
+}
+
 test "a pool that's worth over a trillion is refused until the entry is removed" {
   with_server(() => {
     tweed = tweed_from(2026)
