@@ -7,13 +7,14 @@ SPEC.md is silent on these. Each says what the program does today.
 - **Which index does the accountant want?** It's link-chain, from each fabric's average purchase price in the year. Double extension against a fixed base year, or the year's first or last price, would give other figures.
 - **What did a new fabric cost last year?** It's taken at this year's price, so it shows no inflation until its second year.
 - **May a fabric change pools once it's in closed books?** No, since that would mean splitting layers.
+- **Is the total of `GET /years/:year` final once every pool has closed that year?** No, rule 3 covers each pool's own years and not their total, which is over the pools that there are now. A pool that's added later adds its opening figures to the year before its first, and makes the total null from its first year until it has closed them. Freezing the total would mean that no pool could be brought in from earlier books once the others had closed.
 - **Should a second open year be previewed?** Only a pool's first open year is, so this year's sales raise no warning until last year is closed.
 - **How are returns and stock-count differences booked?** They have no entries of their own. Lost cloth can be entered as a sale, and returned cloth as a receipt.
 
 ## Rules that must always hold
 1. A price rise with unchanged quantities never creates a new layer.
 2. Shrinking stock removes the newest layers first.
-3. A layer removed in a closed year never returns, and nothing in a closed year changes.
+3. A layer removed in a closed year never returns, and nothing in a pool's closed year changes. This doesn't cover the total over all pools, which a new pool can change.
 4. The remaining layers add up to the reported value to the cent.
 5. The preview shows what closing will do, and the purchase that it names really does keep the layers.
 6. No cloth is sold that isn't in stock on that day, and an entry that's retried under its idempotency key isn't counted twice.

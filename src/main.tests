@@ -585,6 +585,29 @@ test "the whole stock has a value for a year once every pool has closed it" {
   })
 }
 
+test "a pool that's added later joins a year's total, and changes no other pool's value" {
+  with_server(() => {
+    _ = (receive(tweed_from(2025), "2025-02-01", "10", "30"), close(1, 2025))
+    (wool, total) = (accountant().get("/pools/1/years/2025").body, "/years/2025")
+    expect accountant().get(total).json_at("value") == "300.00"
+
+    _ = add_fabric("Satin", add_pool("Silk", 2026))
+    expect accountant().get(total).json_at("value") == "300.00"
+    _ = accountant().put(
+      "/pools/2/opening",
+      "\{\"layers\":[{one_layer}],\"stock\":[\{\"fabric_id\":2,\"metres\":5,\"price\":40}]}",
+    )
+    expect accountant().get(total).json_at("value") == "310.00"
+
+    lace = add_pool("Lace", 2024)
+    expect accountant().get(total).json_at("value") == "null"
+    expect accountant().get(total).json_at("pools.0.value") == "300.00"
+    _ = (close(lace, 2024), close(lace, 2025))
+    expect accountant().get(total).json_at("value") == "310.00"
+    expect accountant().get("/pools/1/years/2025").body == wool
+  })
+}
+
 // ## Roles
 
 fn set_up_staff(name: Str) -> Customer {

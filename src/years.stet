@@ -79,7 +79,8 @@ fn show_closed(accountant: Accountant, edit tx: Tx, id: Int, year: Year) -> Repo
   Report.of(id, year, valued, saved.lines)
 }
 
-// A pool has no value for a year that it hasn't closed, and then neither has the whole stock.
+// A pool has no value for a year that it hasn't closed, and then neither has the whole stock. The
+// total isn't saved, so a pool that's added later changes it (see NOTES.md).
 data PoolValue is Row { pool_id: Int, name: Text, value: Amount? }
 PoolValue is Json { writes_null = true }
 
