@@ -269,8 +269,8 @@ test "layers from earlier books are carried on" {
   })
 }
 
-fn open_with(layer_list: Str, stock_list: Str) -> Reply {
-  accountant().put("/pools/1/opening", "\{\"layers\":[{layer_list}],\"stock\":[{stock_list}]}")
+fn open_with(layer_list: Str, stock_list: Str, pool: Int = 1) -> Reply {
+  accountant().put("/pools/{pool}/opening", "\{\"layers\":[{layer_list}],\"stock\":[{stock_list}]}")
 }
 
 const one_layer: Str = `{"year":1974,"base":10,"value":10}`
@@ -593,10 +593,7 @@ test "a pool that's added later joins a year's total, and changes no other pool'
 
     _ = add_fabric("Satin", add_pool("Silk", 2026))
     expect accountant().get(total).json_at("value") == "300.00"
-    _ = accountant().put(
-      "/pools/2/opening",
-      "\{\"layers\":[{one_layer}],\"stock\":[\{\"fabric_id\":2,\"metres\":5,\"price\":40}]}",
-    )
+    _ = open_with(one_layer, `{"fabric_id":2,"metres":5,"price":40}`, 2)
     expect accountant().get(total).json_at("value") == "310.00"
 
     lace = add_pool("Lace", 2024)
@@ -605,6 +602,134 @@ test "a pool that's added later joins a year's total, and changes no other pool'
     _ = (close(lace, 2024), close(lace, 2025))
     expect accountant().get(total).json_at("value") == "310.00"
     expect accountant().get("/pools/1/years/2025").body == wool
+  })
+}
+
+// ## Against a plain list of entries
+
+// With so few of each, random steps often meet. The fabrics and the pools both have ids 1 and 2.
+type Either = Int where 1 <= it <= 2
+type Few = Int where 0 <= it <= 3
+
+table Day | year: Int | date: Str {
+  early   | 2025      | "2025-12-31"
+  middle  | 2026      | "2026-01-01"
+  late    | 2026      | "2026-12-31"
+}
+
+type Action =
+  | receipt(Either, Day, Either)
+  | sale(Either, Day, Either)
+  | removal(Few)
+  | opening(Either, Few)
+  | move(Either, Either)
+  | closing(Either)
+
+type Actions = List<Action> where it.size <= 20
+
+data Booked { id: Int, fabric: Int, day: Day, change: Int }
+
+// The lists are by id, so their first items are unused.
+data Ledger {
+  entries: List<Booked> = [],
+  brought_in: List<Int> = [0, 0, 0],
+  pool_of: List<Int> = [0, 1, 1],
+  open_year: List<Int> = [0, 2025, 2025],
+}
+
+fn Ledger.stock_on(self, fabric: Int, day: Day) -> Int {
+  so_far = @entries.filter(entry => entry.fabric == fabric and Int(entry.day) <= Int(day))
+  @brought_in[fabric] + so_far.sum(entry => entry.change)
+}
+
+fn Ledger.is_short(self) -> Bool {
+  Day.all.any(day => @stock_on(1, day) < 0 or @stock_on(2, day) < 0)
+}
+
+fn Ledger.is_open(self, entry: Booked) -> Bool {
+  entry.day.year >= @open_year[@pool_of[entry.fabric]]
+}
+
+fn book(edit ledger: Ledger, fabric: Int, day: Day, change: Int) -> (Reply, Bool) {
+  reply = if change > 0 {
+    receive(fabric, day.date, "{change}", "{10 + ledger.entries.size}")
+  } else {
+    sell(fabric, day.date, "{-change}")
+  }
+
+  entry = Booked {
+    id: if reply.status() == 201 { reply.int_at("id") } else { 0 },
+    fabric,
+    day,
+    change,
+  }
+
+  ledger.entries.push(entry)
+  (reply, ledger.is_open(entry))
+}
+
+// Takes the action on the server, and in the ledger whether or not it's allowed. Returns the reply,
+// and whether the action is allowed if it leaves no day short.
+fn act(edit ledger: Ledger, action: Action) -> (Reply, Bool)? {
+  match action {
+    :receipt(fabric, day, metres) => book(edit ledger, fabric, day, metres)
+    :sale(fabric, day, metres) => book(edit ledger, fabric, day, -metres)
+    :removal(at) => {
+      if at >= ledger.entries.size { return none }
+      entry = ledger.entries.remove(at)
+      (accountant().delete("/entries/{entry.id}"), ledger.is_open(entry))
+    }
+    :opening(pool, metres) => {
+      fabrics = [1, 2].filter(fabric => ledger.pool_of[fabric] == pool)
+      for fabric in fabrics { ledger.brought_in[fabric] = metres }
+      held = fabrics
+        .filter(_ => metres > 0)
+        .map(fabric => "\{\"fabric_id\":{fabric},\"metres\":{metres},\"price\":9}")
+      reply = open_with(if held.is_empty() { "" } else { one_layer }, held.join(","), pool)
+      (reply, ledger.open_year[pool] == 2025)
+    }
+    :move(fabric, pool) => {
+      from = replace(edit ledger.pool_of[fabric], pool)
+      closed_before = max(ledger.open_year[from], ledger.open_year[pool])
+      is_in_closed_books = ledger.brought_in[fabric] > 0
+        or ledger.entries.any(entry => entry.fabric == fabric and entry.day.year < closed_before)
+      (regroup(fabric, pool), from == pool or not is_in_closed_books)
+    }
+    :closing(pool) => {
+      year = ledger.open_year[pool]
+      ledger.open_year[pool] += 1
+      (close(pool, year), year < 2027)
+    }
+  }
+}
+
+test "a write is taken exactly when a plain ledger allows it, and closed years stay" (
+  actions: Actions,
+) {
+  set_time_limit(5m)
+  with_server(() => {
+    _ = (tweed_from(2025), add_fabric("Serge", 1), add_pool("Silk", 2025))
+    var ledger = Ledger {}, closed = List<Reply>()
+    for action in actions {
+      var next = copy ledger
+      (reply, is_allowed) = act(edit next, action) else continue
+      if is_allowed and not next.is_short() {
+        expect reply.status() < 300
+        ledger = next
+        if action is :closing(_) { closed.push(reply) }
+      } else {
+        expect reply.status() == 409
+      }
+
+      for fabric in 1..=2 {
+        expect on_hand(fabric) == "{ledger.stock_on(fabric, :late)}.00"
+      }
+    }
+
+    for report in closed {
+      path = "/pools/{report.int_at("pool_id")}/years/{report.int_at("year")}"
+      expect accountant().get(path).body == report.body
+    }
   })
 }
 
