@@ -7,6 +7,7 @@ import server/access_test { Customer }
 import server/db { Schema }
 import server/scenarios { Reply, anonymous }
 import server/test_db
+import server/two_worlds
 import ./shop {
   accountant, add_fabric, add_pool, admin_token, agreeing_to, close, hire, layers_in, old_wool,
   on_hand, preview, receive, refusal, sell,
@@ -766,4 +767,27 @@ fn set_up_staff(name: Str) -> Customer {
 test "a clerk can keep the entries and nothing else, and a stranger can do nothing" {
   set_time_limit(5m)
   access_test.run(with_server, set_up_staff, [:shared("/*")])
+}
+
+test "nothing that a clerk or a stranger is sent depends on the layers" {
+  set_time_limit(5m)
+  two_worlds.run(with_server, worlds => {
+    (tweed, clerk) = (tweed_from(2025), hire("ann"))
+    _ = worlds.secretly_either(
+      owner: accountant(),
+      outsiders: [clerk, anonymous()],
+      () => open_with(one_layer, one_holding),
+      () => open_with(
+        `{"year":1980,"base":7,"value":30},{"year":2001,"base":9,"value":90}`,
+        one_holding,
+      ),
+    )
+
+    _ = (receive(tweed, "2025-02-01", "1", "44", clerk), sell(tweed, "2025-03-01", "2", clerk))
+    expect close(1, 2025).status() == 200
+    sale = sell(tweed, "2026-03-01", "2", clerk).int_at("id")
+    expect refusal(sell(tweed, "2026-03-01", "3", clerk)) == "409 not_enough_stock"
+    expect anonymous().delete("/entries/{sale}").status() == 401
+    expect clerk.delete("/entries/{sale}").status() == 204
+  })
 }
