@@ -606,6 +606,48 @@ test "a pool that's added later joins a year's total, and changes no other pool'
   })
 }
 
+// ## Races between routes
+
+test "a sale, a removal and new opening figures that race leave no shortage" {
+  with_server(() => {
+    tweed = tweed_from(2026)
+    _ = open_with(one_layer, one_holding)
+    bolt = receive(tweed, "2026-02-01", "5", "40").int_at("id")
+    statuses = simulate(only: [], () => tasks.map_index(3, i => match i {
+      0 => sell(tweed, "2026-03-01", "5").status()
+      1 => accountant().delete("/entries/{bolt}").status()
+      else => open_with("", "").status()
+    }))
+
+    // Each takes 5 m of the 10, so any two can be done.
+    expect [[409, 204, 200], [201, 409, 200], [201, 204, 409]].has([
+      statuses[0],
+      statuses[1],
+      statuses[2],
+    ])
+    expect on_hand(tweed) == "0.00"
+  })
+}
+
+test "a fabric that moves as both pools close is in just one's closed year" {
+  with_server(() => {
+    (tweed, silk) = (tweed_from(2026), add_pool("Silk", 2026))
+    _ = receive(tweed, "2026-02-01", "10", "30")
+    agreed = [agreeing_to(preview(1)), agreeing_to(preview(silk))]
+    statuses = simulate(only: [], () => tasks.map_index(3, i => {
+      if i == 2 { return regroup(tweed, silk).status() }
+      accountant().post("/pools/{i + 1}/years/2026/close", agreed[i]).status()
+    }))
+
+    has_moved = statuses[2] == 200
+    expect statuses == if has_moved { [409, 409, 200] } else { [200, 200, 409] }
+    if has_moved { _ = (close(1, 2026), close(silk, 2026)) }
+    total = accountant().get("/years/2026")
+    expect total.json_at("value") == "300.00"
+    expect total.json_at("pools.1.value") == if has_moved { "300.00" } else { "0.00" }
+  })
+}
+
 // ## Against a plain list of entries
 
 // With so few of each, random steps often meet. The fabrics and the pools both have ids 1 and 2.
