@@ -483,6 +483,28 @@ test "the database refuses any write that leaves a day short" {
   })
 }
 
+// The first release ended with `closed_entry_stays`.
+const first_release = 21
+
+const closed_by_first_release: Sql = """
+  insert into pool (name, first_year, open_year) values ('Wool', 2025, 2026);
+  insert into fabric (name, pool_id) values ('Tweed', 1), ('Serge', 1);
+  with saved as (insert into year_end values (1, 2025, 300, 300, 1))
+  insert into layer values (1, 2025, 2025, 300, 300);
+  insert into stock_line values (1, 2025, 1, 0, 10, 30, 30)
+  """
+
+test "books that the first release closed are carried on, and kept by the newer rules" {
+  steps = database.Migrations.steps[..first_release]
+  test_db.run(main, steps, inserts: [closed_by_first_release], () => {
+    expect sell(1, "2026-03-01", "4").status() == 201
+    expect sell_by_hand(1, "2026-03-01", "7") == "stock_is_never_short"
+    expect broken_by("insert into stock_line values (1, 2025, 2, 0, 9, 1, 1)")
+      == "rows_come_with_their_year"
+    expect layers_in(close(1, 2026)) == "2025=180.00"
+  })
+}
+
 // ## Keeping old layers
 
 test "the preview names a purchase for each layer that's about to go, and not a centimetre more" {
