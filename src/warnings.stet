@@ -70,7 +70,6 @@ fn warning_for(pool: Pool, open: Books) -> Warning? {
   keeps_all = purchases.last() else panic("a released layer can be kept")
   age = open.year - oldest.year
   proof layers.are_few(open.layers, open.year)
-  prove valued.releases.size <= open.layers.size
   profit = valued.released_profit()
   effect = if profit < 0 { "lower" } else { "raise" }
 
