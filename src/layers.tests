@@ -21,3 +21,11 @@ test "half a cent of a cut layer's cost stays on the books" {
   odd = Layer { year: 1990, base: 2, value: 0.03 }
   expect peel([odd], 1) == [Layer { year: 1990, base: 1, value: 0.02 }]
 }
+
+// The valuation's claims rely on this to say which layer is the newest.
+test "layers are in order only if each is older than the next, and than the year" {
+  expect are_in_order(stack, 2021) and are_in_order([], 1800)
+  expect not are_in_order(stack, 2020)
+  expect not are_in_order([stack[1], stack[0], stack[2]], 2026)
+  expect not are_in_order([stack[0], stack[1], stack[1]], 2026)
+}
