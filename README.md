@@ -63,14 +63,31 @@ NOTES.md has the open questions and the smaller rules.
 
 ## What's proved, and what's tested
 **Proved,** for any year that's valued from its opening layers and each fabric's lengths and prices:
+- The year is valued, unless the stock's cost, its base or the layers' value is over a trillion. The other proofs say nothing of a year that's refused.
 - With unchanged quantities the layers stay exactly as they were, whatever prices did. No layer is added unless some fabric's stock grew, and none is released unless some shrank.
-- A year either takes from the newest end of its layers or adds one of its own. No earlier year's layer appears or grows.
-- A pool's reported value is the sum of its reported layers, to the cent, and the cost that leaves the layers is the cost that's released.
+- A year either takes from the newest end of its layers or adds one of its own. No earlier year's layer appears or grows, and they stay in order.
+- The layers' bases add up to the year's base. A layer that's cut keeps its share of its cost, and a new one costs its share of the closing stock, each to the nearest cent.
+- Each layer that isn't kept whole has one release, of just the base and the cost that it lost, and with its share of the replacement cost. The released profit is the sum of theirs.
+- A report has those layers, releases and totals, and its value is the sum of its layers, to the cent.
 - A pool has layers exactly when it has stock, and a year never adds more than its closing stock costs.
-- The length that's worked out to keep a layer does keep it, and a centimetre less doesn't. For a fabric that's new this year, that takes its average price to be unchanged by the purchase.
+- The preview has one purchase for each released layer. Its length keeps that layer and the older ones, and a centimetre less doesn't. For a fabric that's new this year, that takes its average price to be unchanged by the purchase.
+- A pool has a warning exactly when it releases a layer, and the warning's purchase is the least of its fabric that keeps every layer.
+- Working out a preview or a warning never panics. It's refused only if the year is, or if replacing all of the opening stock by the chosen fabric would cost over a trillion.
 
-These say nothing of a year that's refused because a figure is over a trillion. That the opening figures have both layers and stock, or neither, is checked on every call.
+The proofs start from what's read from the database, and stop at the record that's turned into JSON. They take the opening layers to be oldest first, and to be there exactly when there's opening stock. That's checked on every call.
 
-**Checked by the database on every write:** a closed year's saved layers add up to its value, a saved layer never returns or grows, and a closed year's rows can't be updated or deleted, or have entries added.
+**Checked by the database on every commit,** whichever route or statement made it:
+- A pool's years close one at a time and never reopen. A closed year's rows and entries can't be added to, updated or deleted, and nor can the opening figures once the first year has closed.
+- A fabric in closed books can't change pools, or bring entries into another pool's closed years.
+- A saved year's layers add up to its value. No layer returns or grows, the newest go first, and the releases are just what left the layers.
+- No fabric ends a day with less than nothing. That holds for the service's own writes when they race, but isn't promised for a statement from outside that races one.
 
-**Only tested:** reading the lengths, average prices and layers from the database in order, and saving them; the exact value of a new layer, the index and the released profit; putting releases, purchases and warnings in a reply; that closing matches the preview; that stock is never short; the roles; and retries, races and crashes. test/textbook.py compares 200 years of random books with the textbook method in exact fractions. test/size.py runs a pool of 20,000 fabrics, 225 layers and 200,000 entries, which takes about a second to preview.
+**Only tested:**
+- Reading the lengths, average prices and layers from the database, and that a close saves what the preview showed.
+- The index, `is_whole_layer`, the list of `fabrics`, the choice of fabric to buy, a warning's `message`, and the order and filter of the warnings.
+- The total over the pools.
+- That a valid write is taken, which random writes check against a plain ledger.
+- The roles, and that no reply to a clerk depends on the layers.
+- Retries, races and crashes.
+
+test/textbook.py compares 200 years of random books with the textbook method in exact fractions. test/size.py runs a pool of 20,000 fabrics, 225 layers and 200,000 entries, which takes about a second to preview, and closes it during steady sales.
