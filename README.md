@@ -72,7 +72,7 @@ NOTES.md has the open questions and the smaller rules.
 - A pool has layers exactly when it has stock, and a year never adds more than its closing stock costs.
 - The preview has one purchase for each released layer. Its length keeps that layer and the older ones, and a centimetre less doesn't. For a fabric that's new this year, that takes its average price to be unchanged by the purchase.
 - A pool has a warning exactly when it releases a layer, and the warning's purchase is the least of its fabric that keeps every layer.
-- Working out a preview or a warning never panics. It's refused only if the year is, or if replacing all of the opening stock by the chosen fabric would cost over a trillion.
+- Working out a preview or a warning never panics. It's refused only if one of the year's figures is over a trillion, or if replacing all of the opening stock by the chosen fabric would cost more than that.
 
 The proofs start from what's read from the database, and stop at the record that's turned into JSON. They take the opening layers to be oldest first, and to be there exactly when there's opening stock. That's checked on every call.
 
