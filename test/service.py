@@ -29,6 +29,10 @@ def close(pool, preview):
     return call("POST", f"/pools/{pool}/years/{preview['year']}/close", agreed)
 
 
+def sql(statements):
+    subprocess.run(["psql", "-q", os.environ["DATABASE_URL"], "-c", statements], check=True)
+
+
 @contextlib.contextmanager
 def running():
     with open("server.log", "w") as log:

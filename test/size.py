@@ -1,18 +1,14 @@
 #!/usr/bin/env python3
 # Runs the built program on large books: a pool of 20,000 fabrics with a layer for each year since
 # 1800 and 200,000 entries in its open year, beside 200 other pools. Then 16 clerks sell at once.
-import itertools, os, subprocess, sys, threading, time
+import itertools, sys, threading, time
 from collections import Counter
 from concurrent.futures import ThreadPoolExecutor
 
 sys.dont_write_bytecode = True
-from service import call, close, running, send
+from service import call, close, running, send, sql
 
 FABRICS = 20_000
-
-
-def sql(statements):
-    subprocess.run(["psql", "-q", os.environ["DATABASE_URL"], "-c", statements], check=True)
 
 
 def timed(name, action):
