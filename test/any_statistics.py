@@ -1,0 +1,97 @@
+#!/usr/bin/env python3
+# Takes a large pool through two years, once for each point at which Postgres might last have
+# renewed its statistics. Every request has to be about as quick as it is when they're up to date,
+# and get the same reply.
+import sys, time
+
+sys.dont_write_bytecode = True
+from service import running, send, sql
+
+SMALL, LARGE = range(1, 501), range(501, 20_501)
+TABLES = ["pool", "fabric", "entry", "year_end", "layer", "released", "stock_line"]
+POINTS = ["small pool", "fabrics", "entries", "opening", "close"]
+
+
+class Run:
+    def __init__(self, last_renewal):
+        self.renewals, self.requests = POINTS[: POINTS.index(last_renewal) + 1], []
+
+    def call(self, method, path, body=None):
+        start = time.time()
+        status, reply = send(method, path, body)
+        assert status < 300, (self.renewals[-1], method, path, status, reply)
+        self.requests.append((f"{method} {path}", reply, time.time() - start))
+        return reply
+
+    def reach(self, point):
+        if point in self.renewals:
+            sql("analyze " + ", ".join(TABLES))
+        # After five uses of a statement, Postgres may keep one plan for it.
+        for _ in range(6):
+            self.call("POST", "/sales", dict(fabric_id=1, date="2026-01-01", metres=1))
+            self.call("GET", "/pools/1/preview")
+
+    def open(self, pool, fabrics):
+        layers = [dict(year=1974, base=1000, value=1000)]
+        stock = [dict(fabric_id=fabric, metres=100, price=10) for fabric in fabrics]
+        self.call("PUT", f"/pools/{pool}/opening", dict(layers=layers, stock=stock))
+
+    def close(self, pool):
+        seen = self.call("GET", f"/pools/{pool}/preview")
+        agreed = {name: seen[name] for name in ("value", "released_profit")}
+        self.call("POST", f"/pools/{pool}/years/{seen['year']}/close", agreed)
+
+
+def add_fabrics(pool, ids):
+    sql(f"insert into fabric select n, n, {pool} from generate_series({ids[0]}, {ids[-1]}) n")
+
+
+def sell_each_fabric(year):
+    """Skips the rules' triggers, which would only make this slow."""
+    sql(f"""
+        alter table entry disable trigger user;
+        insert into entry (kind, fabric_id, date, metres, recorded_by)
+        select 'sale', id, make_date({year}, 1 + id::int % 12, 1), 1, 1 from fabric where pool_id = 2;
+        alter table entry enable trigger user""")
+
+
+def keep_books(last_renewal):
+    sql("set client_min_messages = error; drop schema public cascade; create schema public")
+    run = Run(last_renewal)
+    with running():
+        sql(";".join(f"alter table {table} set (autovacuum_enabled = false)" for table in TABLES))
+        run.call("POST", "/pools", dict(name="Small", first_year=2000))
+        add_fabrics(1, SMALL)
+        run.open(1, SMALL)
+        run.call("POST", "/sales", dict(fabric_id=1, date="2000-01-01", metres=1))
+        run.close(1)
+        run.reach("small pool")
+
+        run.call("POST", "/pools", dict(name="Large", first_year=2025))
+        add_fabrics(2, LARGE)
+        run.reach("fabrics")
+        sell_each_fabric(2025)
+        run.reach("entries")
+        run.open(2, LARGE)
+        run.reach("opening")
+        run.close(2)
+        sell_each_fabric(2026)
+        run.reach("close")
+
+        run.call("GET", "/warnings")
+        sale = run.call("POST", "/sales", dict(fabric_id=LARGE[0], date="2026-01-01", metres=1))
+        run.call("GET", f"/fabrics/{LARGE[0]}")
+        run.call("GET", "/entries?from=2026-01-01")
+        run.call("DELETE", f"/entries/{sale['id']}")
+        run.close(2)
+        run.call("GET", "/pools/2/years/2026")
+    return run.requests
+
+
+fresh, slow = keep_books(POINTS[-1]), []
+for point in POINTS[:-1]:
+    for (request, right, usual), (_, reply, seconds) in zip(fresh, keep_books(point)):
+        assert reply == right, (point, request)
+        if seconds > 5 * usual + 2:
+            slow.append(f"since {point}: {request} took {seconds:.1f} s, and not {usual:.1f} s")
+assert not slow, "\n".join(slow)
