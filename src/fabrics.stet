@@ -9,7 +9,7 @@ import server/row_ids { Id }
 import server/verbs { Verbs }
 import ./access { Accountant, Employee, Fabrics }
 import ./amounts { Length }
-import ./pools { Name, Paging }
+import ./pools { Name, Paging, Pool }
 import ./stock
 
 pub fn add_routes(edit router: http.Router<Text>) {
@@ -23,6 +23,10 @@ pub data Fabric is Json, Row { id: Id<Fabrics>, name: Text, pool_id: Int }
 
 pub fn find(edit tx: Tx, id: Int) -> Fabric {
   tx.find<Fabric>(access.fabrics(), id) else fail error.not_found("there's no such fabric")
+}
+
+pub fn ids_in(edit tx: Tx, pool: Pool) -> List<Int> {
+  tx.all<Int>("select id from {access.fabrics()} where pool_id = {pool.id} order by id")
 }
 
 data NewFabric is Json { name: Name, pool_id: Int }

@@ -8,6 +8,7 @@ import server/verbs { Verbs }
 import ./access { Accountant }
 import ./amounts { Metres, Price }
 import ./books { within_limit }
+import ./fabrics
 import ./layers { Layer }
 import ./pools { Pool }
 import ./price_index { Line }
@@ -34,7 +35,7 @@ fn set_opening(accountant: Accountant, edit tx: Tx, id: Int, opening: Opening) -
     fail error.conflict("{pool.first_year} is closed already", "year_closed")
   }
 
-  fabric_ids = tx.all<Int>("select id from {access.fabrics()} where pool_id = {id}")
+  fabric_ids = fabrics.ids_in(edit tx, pool)
   opening.check(pool, Set.of(fabric_ids))
 
   // Valuing the first year as if nothing had moved leaves its layers as they are.

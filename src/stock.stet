@@ -26,16 +26,19 @@ data Shortage is Row { fabric_id: Int, date: Date }
 // takes stock away, since a backdated one can leave a later sale short. The database would refuse
 // the commit anyway, but with 500, and without saying which day.
 pub fn refuse_shortage(edit tx: Tx, pool: Pool, fabric_ids: [Int]) {
+  // The opening stock counts as a change on the first day. A join could be slow, as in books.stet.
   shortage = tx.one<Shortage>("""
-    select days.fabric_id, date from (
+    select fabric_id, date from (
       select fabric_id, date, sum(sum(change)) over (partition by fabric_id order by date) as so_far
-      from {access.entries()}
-      where fabric_id = any({fabric_ids}) and date >= {pool.open_from()}
+      from (
+        select fabric_id, {pool.open_from()}::date as date, closing as change from {access.lines()}
+        where fabric_id = any({fabric_ids}) and closed_year = {pool.open_year - 1}
+        union all
+        select fabric_id, date, change from {access.entries()}
+        where fabric_id = any({fabric_ids}) and date >= {pool.open_from()}) changes
       group by fabric_id, date) days
-    left join {access.lines()} held
-      on held.fabric_id = days.fabric_id and held.closed_year = {pool.open_year - 1}
-    where coalesce(held.closing, 0) + so_far < 0
-    order by date, days.fabric_id limit 1
+    where so_far < 0
+    order by date, fabric_id limit 1
     """)
     else return
 

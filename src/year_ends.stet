@@ -47,6 +47,13 @@ pub fn layers_of(accountant: Accountant, edit tx: Tx, pool_id: Int, year: Int) -
     """)
 }
 
+pub fn lines_of(edit tx: Tx, pool_id: Int, year: Int) -> List<Line> {
+  tx.all<Line>("""
+    select * from {access.lines()}
+    where pool_id = {pool_id} and closed_year = {year} order by fabric_id
+    """)
+}
+
 pub data YearEnd {
   layers: List<Layer>,
   current_cost: Amount,
@@ -63,10 +70,7 @@ pub fn find(accountant: Accountant, edit tx: Tx, key: Key) -> YearEnd? {
     select * from {access.releases(accountant)}
     where pool_id = {key.pool_id} and closed_year = {key.closed_year} order by year
     """)
-  lines = tx.all<Line>("""
-    select * from {access.lines()}
-    where pool_id = {key.pool_id} and closed_year = {key.closed_year} order by fabric_id
-    """)
+  lines = lines_of(edit tx, key.pool_id, key.closed_year)
   left = layers_of(accountant, edit tx, key.pool_id, key.closed_year)
   YearEnd { layers: left, current_cost, releases, lines }
 }
