@@ -5,12 +5,12 @@ import sql
 import tasks
 import server/access_test { Customer }
 import server/db { Schema }
-import server/scenarios { Reply, anonymous }
+import server/scenarios { Reply, TestClient, anonymous, wait }
 import server/test_db
 import server/two_worlds
 import ./shop {
   accountant, add_fabric, add_pool, admin_token, agreeing_to, close, hire, layers_in, old_wool,
-  on_hand, preview, receive, refusal, sell,
+  on_hand, preview, receive, refusal, sell, with_token,
 }
 
 with scenarios
@@ -30,6 +30,27 @@ test "only an accountant hands out tokens, and a new token ends the last one" {
     expect ann.post("/accounts/2/token", "").status() == 403
     expect accountant().post("/accounts/2/token", "").status() == 201
     expect ann.post("/accounts/2/token", "").status() == 401
+  })
+}
+
+// Makes a call with a body that's slow to arrive, and meanwhile ends account 2's token. Returns the
+// call's reply, and a client that has the account's new token.
+fn end_token_during(call: fn(TestClient) -> Reply, holder: TestClient) -> (Reply, TestClient) {
+  replies = tasks.map_index(2, i => {
+    if i == 0 { return call(holder.with_slow_body(1s)) }
+    wait(300ms)
+    accountant().post("/accounts/2/token", "")
+  })
+
+  (replies[0], with_token("successor", replies[1].text_at("token")))
+}
+
+test "a request that's on its way when its token is ended can't take the account back" {
+  with_server(() => {
+    thief = hire("bo", "accountant")
+    (late, successor) = end_token_during(by => by.post("/accounts/2/token", `{       }`), thief)
+    expect late.status() == 401
+    expect successor.get("/warnings").status() == 200
   })
 }
 
