@@ -5,7 +5,7 @@ import sql
 import tasks
 import server/access_test { Customer }
 import server/db { Schema }
-import server/scenarios { Reply, TestClient, anonymous, wait }
+import server/scenarios { Reply, TestClient, anonymous, fill_in_path, served_routes, wait }
 import server/test_db
 import server/two_worlds
 import ./shop {
@@ -51,6 +51,21 @@ test "a request that's on its way when its token is ended can't take the account
     (late, successor) = end_token_during(by => by.post("/accounts/2/token", `{       }`), thief)
     expect late.status() == 401
     expect successor.get("/warnings").status() == 200
+  })
+}
+
+// This finds each route by itself, so it covers those that are added later.
+test "no route serves a request whose token was ended while it was on its way" {
+  with_server(() => {
+    var holder = hire("bo", "accountant"), served = List<Text>()
+    for (method, pattern) in served_routes().filter(route => route.1 != "/healthz") {
+      path = fill_in_path(pattern, ["2026"])[0]
+      (late, successor) = end_token_during(by => by.call(method, path, `{       }`), holder)
+      if late.status() != 401 { served.push("{method} {pattern}") }
+      holder = successor
+    }
+
+    expect served == []
   })
 }
 
