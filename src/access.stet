@@ -1,13 +1,16 @@
 // Who is calling, and which rows they may reach. The service keeps one merchant's books, so rows
 // have no owner, and what a caller may do depends on their role alone.
 
+import error
 import json { Json }
 import keys
 import sql { Row }
 import server/auth
+import server/db { Tx }
 import server/http { SignedIn, Staff }
 import server/row_ids
 import server/tables
+import server/verbs
 
 // ## Callers
 
@@ -16,35 +19,68 @@ pub type Role = clerk | accountant
 pub Role is Json
 pub Role is Row
 
-pub type Accountant = Staff<Text>
+// Whom a request's token stood for when its headers arrived. Only a stored token has a hash.
+pub type Bearer { account_id: Int, token_hash: [u8; 32]? }
+
+pub type Router = http.Router<Bearer>
 
 // A clerk or an accountant.
-pub type Employee = SignedIn<Text>
+pub check Employee { pub readonly account_id: Int }
 
-pub fn account_id(caller_id: Str) -> Int {
-  caller_id.to_int() else panic("sign_in gives an account's number")
+pub Employee is verbs.Caller<Bearer> {
+  checks = ["current token"]
+  fn admit(take by: SignedIn<Bearer>, _given: (), edit tx: Tx) -> Employee {
+    refuse_ended_token(edit tx, by)
+    Employee { account_id: by.id.account_id }
+  }
+}
+
+pub check Accountant { pub readonly account_id: Int, staff: Staff<Bearer> }
+
+pub Accountant is verbs.Caller<Bearer> {
+  checks = ["current token"]
+  fn admit(take by: Staff<Bearer>, _given: (), edit tx: Tx) -> Accountant {
+    refuse_ended_token(edit tx, http.caller_of_staff(by))
+    Accountant { account_id: by.id.account_id, staff: by }
+  }
+}
+
+// A caller can hold back a request's body, so the token is checked again in its transaction.
+fn refuse_ended_token(edit tx: Tx, by: SignedIn<Bearer>) {
+  hash = by.id.token_hash else return
+  current = tx.one<Int>("select id from {Accounts.readable(by.owner())} where token_hash = {hash}")
+  if current is none { fail error.new(401, "that token has ended", "token_ended") }
 }
 
 // The first migration adds this account, which is an accountant's.
-const admin_id: Str = "1"
+const admin_id = 1
 
 data TokenOwner is Row { id: Int, role: Role }
 
 // The admin's token is a setting. Every other is stored, as its hash.
-pub fn sign_in(request: http.SignInRequest, admin_token: keys.Key) -> auth.SignIn<Text> {
+pub fn sign_in(request: http.SignInRequest, admin_token: keys.Key) -> auth.SignIn<Bearer> {
   proof = auth.verify_key("ADMIN_TOKEN", request.bearer(), admin_token) catch e {
     return auth.key_unavailable(e)
   }
 
   if proof is not none {
-    return auth.by_proof_lookup(proof, _ => :found(copy admin_id, Int(Role.accountant)))
+    return auth.by_proof_lookup_with_id(
+      proof,
+      _ => :found(Bearer { account_id: admin_id, token_hash: none }, Int(Role.accountant)),
+      account_of,
+    )
   }
 
-  auth.by_hash(request.bearer(), hash => {
-    owner = Accounts.whole().find_by_token<TokenOwner>("token_hash", hash) else return :unknown
-    :found("{owner.id}", Int(owner.role))
-  })
+  auth.by_hash_with_id(request.bearer(), find_bearer, account_of)
 }
+
+fn find_bearer(take hash: [u8; 32]) -> auth.LookupResult<Bearer> {
+  owner = Accounts.whole().find_by_token<TokenOwner>("token_hash", hash) else return :unknown
+  :found(Bearer { account_id: owner.id, token_hash: hash }, Int(owner.role))
+}
+
+// Idempotency keys go by this, so a retry counts once even if it has the account's next token.
+fn account_of(bearer: Bearer) -> Text { "{bearer.account_id}" }
 
 // ## Tables
 
@@ -56,7 +92,7 @@ Accounts is tables.OfMember {
 }
 
 pub fn accounts(accountant: Accountant) -> sql.Writable<Accounts, sql.Everyone> {
-  Accounts.whole().for_staff(accountant)
+  Accounts.whole().for_staff(accountant.staff)
 }
 
 pub type Pools {}

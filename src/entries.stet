@@ -14,7 +14,7 @@ import ./fabrics
 import ./pools { Paging, Pool }
 import ./stock
 
-pub fn add_routes(edit router: http.Router<Text>) {
+pub fn add_routes(edit router: access.Router) {
   router.change("POST /receipts", receive)
   router.change("POST /sales", sell)
   router.read("GET /entries", list_entries)
@@ -58,7 +58,7 @@ fn receive(clerk: Employee, edit tx: Tx, new: Receipt) -> Created<Entry> {
     insert into {access.entries_to_change(clerk)}
       (kind, fabric_id, date, metres, price, reference, recorded_by)
     values ('receipt', {new.fabric_id}, {new.date}, {new.metres}, {new.price}, {new.reference},
-      {access.account_id(clerk.id)})
+      {clerk.account_id})
     returning *
     """)))
 }
@@ -69,7 +69,7 @@ fn sell(clerk: Employee, edit tx: Tx, new: Sale) -> Created<Entry> {
     insert into {access.entries_to_change(clerk)}
       (kind, fabric_id, date, metres, reference, recorded_by)
     values ('sale', {new.fabric_id}, {new.date}, {new.metres}, {new.reference},
-      {access.account_id(clerk.id)})
+      {clerk.account_id})
     returning *
     """))
   stock.refuse_shortage(edit tx, pool, [new.fabric_id])

@@ -12,7 +12,7 @@ import ./amounts { Length }
 import ./pools { Name, Paging, Pool }
 import ./stock
 
-pub fn add_routes(edit router: http.Router<Text>) {
+pub fn add_routes(edit router: access.Router) {
   router.change("POST /fabrics", add_fabric)
   router.read("GET /fabrics", list_fabrics)
   router.query("GET /fabrics/:id", show_fabric)

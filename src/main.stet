@@ -19,7 +19,7 @@ import ./pools
 import ./warnings
 import ./years
 
-fn add_routes(edit router: http.Router<Text>) {
+fn add_routes(edit router: access.Router) {
   accounts.add_routes(edit router)
   pools.add_routes(edit router)
   fabrics.add_routes(edit router)

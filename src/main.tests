@@ -162,6 +162,17 @@ test "a retry isn't counted twice, even if a reply is lost" {
   })
 }
 
+test "a retry isn't counted twice if the clerk has been given a new token since" {
+  with_server(() => {
+    (tweed, before) = (tweed_from(2026), hire("ann").with_header("idempotency-key", "k"))
+    first = receive(tweed, "2026-02-01", "10", "30", before)
+    token = accountant().post("/accounts/2/token", "").text_at("token")
+    after = with_token("ann", token).with_header("idempotency-key", "k")
+    expect receive(tweed, "2026-02-01", "10", "30", after).body == first.body
+    expect on_hand(tweed) == "10.00"
+  })
+}
+
 // ## Valuing a year
 
 test "a year is valued at the average price of the pool's own purchases in that year" {

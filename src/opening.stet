@@ -17,7 +17,7 @@ import ./stock
 import ./valuation { Books }
 import ./year_ends { Key }
 
-pub fn add_routes(edit router: http.Router<Text>) {
+pub fn add_routes(edit router: access.Router) {
   router.with(http.Options { max_body: 2_000_000 }, group => {
     group.change("PUT /pools/:id/opening", set_opening)
   })

@@ -11,7 +11,7 @@ import server/verbs { Verbs }
 import ./access { Accountant, Employee, Pools }
 import ./amounts { Year }
 
-pub fn add_routes(edit router: http.Router<Text>) {
+pub fn add_routes(edit router: access.Router) {
   router.change("POST /pools", add_pool)
   router.read("GET /pools", list_pools)
 }

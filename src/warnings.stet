@@ -11,7 +11,7 @@ import ./pools { Pool }
 import ./purchase { Purchase, can_quote, is_purchase }
 import ./valuation { Books, is_within_limits, profit_of }
 
-pub fn add_routes(edit router: http.Router<Text>) { router.query("GET /warnings", list_warnings) }
+pub fn add_routes(edit router: access.Router) { router.query("GET /warnings", list_warnings) }
 
 // `age` is that of the oldest layer that's touched, and `purchase` would keep every layer.
 data Warning {

@@ -21,7 +21,7 @@ pub fn save(accountant: Accountant, edit tx: Tx, key: Key, valued: Valuation, li
     key,
     value: valued.value,
     current_cost: valued.current_cost,
-    closed_by: access.account_id(accountant.id),
+    closed_by: accountant.account_id,
   })
 
   _ = tx.insert_all(access.layers(accountant), valued.layers.map(layer => LayerRow { key, layer }))

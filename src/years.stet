@@ -16,7 +16,7 @@ import ./report { Report }
 import ./valuation { Valuation }
 import ./year_ends { Key }
 
-pub fn add_routes(edit router: http.Router<Text>) {
+pub fn add_routes(edit router: access.Router) {
   router.query("GET /pools/:id/preview", show_preview)
   router.change("POST /pools/:id/years/:year/close", close)
   router.query("GET /pools/:id/years/:year", show_closed)
