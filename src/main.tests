@@ -33,6 +33,13 @@ test "only an accountant hands out tokens, and a new token ends the last one" {
   })
 }
 
+test "the admin's account can't be given a token beside ADMIN_TOKEN" {
+  with_server(() => {
+    reply = each(accountant(), hire("bo", "accountant")).post("/accounts/1/token", "")
+    expect reply.status() == 409 and reply.text_at("code") == "admin_token"
+  })
+}
+
 // Makes a call with a body that's slow to arrive, and meanwhile ends account 2's token. Returns the
 // call's reply, and a client that has the account's new token.
 fn end_token_during(call: fn(TestClient) -> Reply, holder: TestClient) -> (Reply, TestClient) {
