@@ -40,6 +40,27 @@ test "the admin's account can't be given a token beside ADMIN_TOKEN" {
   })
 }
 
+// The first two are accountants, and the third is a clerk.
+type AccountId = Int where 1 <= it <= 3
+data Handout { by: AccountId, for_account: AccountId }
+type Handouts = List<Handout> where it.size <= 6
+
+test "of all the tokens that an account has had, only its latest works" (handouts: Handouts) {
+  with_server(() => {
+    var latest = [accountant(), hire("bo", "accountant"), hire("cy")], ended = List<TestClient>()
+    for handout in handouts {
+      reply = latest[handout.by - 1].post("/accounts/{handout.for_account}/token", "")
+      if reply.status() == 201 {
+        next = with_token("holder {ended.size}", reply.text_at("token"))
+        ended.push(replace(edit latest[handout.for_account - 1], next))
+      }
+
+      for holder in latest { expect holder.get("/pools").status() == 200 }
+      for holder in ended { expect holder.get("/pools").status() == 401 }
+    }
+  })
+}
+
 // Makes a call with a body that's slow to arrive, and meanwhile ends account 2's token. Returns the
 // call's reply, and a client that has the account's new token.
 fn end_token_during(call: fn(TestClient) -> Reply, holder: TestClient) -> (Reply, TestClient) {
