@@ -40,7 +40,7 @@ That warns: "Closing 2026 would release Wool costs from as far back as 1974, and
 | Accountants | |
 |-|-|
 | `POST /accounts` | `name`, and a `role` of `clerk` or `accountant` |
-| `POST /accounts/:id/token` | Gives the account a token, and ends its last one |
+| `POST /accounts/:id/token` | Gives the account a token, and ends its last one. Account 1 has only `ADMIN_TOKEN` |
 | `POST /pools` | `name`, `first_year` |
 | `POST /fabrics` | `name`, `pool_id` |
 | `PUT /fabrics/:id/pool` | Moves a fabric to another `pool_id` |

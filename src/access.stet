@@ -53,7 +53,7 @@ fn refuse_ended_token(edit tx: Tx, by: SignedIn<Bearer>) {
 }
 
 // The first migration adds this account, which is an accountant's.
-const admin_id = 1
+pub const admin_id = 1
 
 data TokenOwner is Row { id: Int, role: Role }
 

@@ -1,4 +1,5 @@
 // Accountants add accounts, and hand out their tokens.
+import error
 import json { Json }
 import sql { Row }
 import server/auth
@@ -29,6 +30,10 @@ fn add_account(accountant: Accountant, edit tx: Tx, new: NewAccount) -> Created<
 
 // The account's last token stops working. `must_change` fails with 404 if no row matches.
 fn replace_token(accountant: Accountant, edit tx: Tx, id: Int) -> http.Response {
+  if id == access.admin_id {
+    fail error.conflict("to replace the admin's token, change ADMIN_TOKEN", "admin_token")
+  }
+
   token = auth.new_token()
   tx.must_change(
     "update {access.accounts(accountant)} set token_hash = {token.hash} where id = {id}"

@@ -297,5 +297,15 @@ pub Migrations is db.Schema {
           initially deferred for each row execute function refuse_shortage()
         """,
     ),
+
+    // The admin's token is a setting. A stored one would go on working after that was changed.
+    db.step(
+      "admin_has_no_stored_token",
+      """
+        update account set token_hash = null where id = 1;
+        alter table account add constraint admin_has_no_stored_token
+          check (id <> 1 or token_hash is null)
+        """,
+    ),
   ]
 }

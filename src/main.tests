@@ -580,6 +580,20 @@ test "books that the first release closed are carried on, and kept by the newer 
   })
 }
 
+const tokens_of_first_release: Sql = """
+  update account set token_hash = sha256('second token');
+  insert into account (name, role, token_hash) values ('ann', 'clerk', sha256('token of ann'))
+  """
+
+test "a token that the first release gave the admin's account is ended, and no other is" {
+  steps = database.Migrations.steps[..first_release]
+  test_db.run(main, steps, inserts: [tokens_of_first_release], () => {
+    expect with_token("bo", "second token").get("/pools").status() == 401
+    expect with_token("ann", "token of ann").get("/pools").status() == 200
+    expect broken_by("update account set token_hash = 'x' where id = 1") == "constraint"
+  })
+}
+
 // ## Keeping old layers
 
 test "the preview names a purchase for each layer that's about to go, and not a centimetre more" {
