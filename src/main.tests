@@ -172,6 +172,15 @@ test "stock is never short on any day" {
   })
 }
 
+test "a shortage names its first day as dates are written everywhere else" {
+  with_server(() => {
+    tweed = tweed_from(2026)
+    _ = (receive(tweed, "2026-01-01", "10", "30"), sell(tweed, "2026-02-01", "10"))
+    expect sell(tweed, "2026-01-05", "1").text_at("error")
+      == "fabric 1 would be short on 2026-02-01"
+  })
+}
+
 test "when three clerks sell the last length at once, only one does" {
   with_server(() => {
     (tweed, clerks) = (tweed_from(2026), [hire("ann"), hire("bo"), hire("cy")])
