@@ -43,7 +43,12 @@ pub fn refuse_shortage(edit tx: Tx, pool: Pool, fabric_ids: [Int]) {
     else return
 
   fail error.conflict(
-    "fabric {shortage.fabric_id} would be short on {shortage.date.year}-{shortage.date.month}-{shortage.date.day}",
+    "fabric {shortage.fabric_id} would be short on {as_sentence(shortage.date)}",
     "not_enough_stock",
   )
+}
+
+// An error's sentence can have numbers in it, but not a Date or a text.
+fn as_sentence(date: Date) -> error.Sentence {
+  "{date.year}-{date.month / 10}{date.month % 10}-{date.day / 10}{date.day % 10}"
 }
