@@ -326,6 +326,8 @@ test "whatever fails while a year closes, it's closed whole or not at all" {
     agreed = agreeing_to(seen)
     reply = simulate(() => accountant().post("/pools/1/years/2026/close", agreed))
 
+    // A close whose caller was cut off goes on, for up to a request's 30 s.
+    wait(31s)
     if accountant().get("/pools").int_at("items.0.open_year") == 2026 {
       expect reply.end is not :status(200) and preview(1).body == seen.body
       expect close(1, 2026).status() == 200
