@@ -3,13 +3,17 @@
 ## Open questions
 SPEC.md is silent on these. Each says what the program does today.
 
+- **Should a close have to agree to the prices too?** It only repeats the preview's `value` and `released_profit`. If entries made since then leave those two alone, the year closes with prices that the accountant hasn't seen. Receiving 1 m at 400 in place of 40, and selling 1 m, closes a year that was previewed at an index of 8 at one of 80. Asking for `current_cost` as well would stop that, and every caller would have to send it.
+- **How is an accountant shut out?** Only by replacing their token. Any accountant can add accounts and take a token for any but the admin's, and no route lists or disables accounts. So whoever had an accountant's token may hold others, and every account's token has to be replaced. The alternative is that only the admin manages accounts.
 - **Is the books' year the calendar year?** It's taken to be.
 - **Which index does the accountant want?** It's link-chain, from each fabric's average purchase price in the year. Double extension against a fixed base year, or the year's first or last price, would give other figures.
-- **What did a new fabric cost last year?** It's taken at this year's price, so it shows no inflation until its second year.
+- **What did a new fabric cost last year?** It's taken at this year's price, so it shows no inflation until its second year. Replacing 100 m of one pattern at 10 by 100 m of a new one at 12 adds a layer of 200, which matters if patterns change each season. The accountant could give last year's price instead.
+- **What does a fabric cost in a year when it isn't bought?** Its last price, however old. So a pool that's run down without buying shows less released profit than replacing the cloth would cost. It could follow the pool's other fabrics instead.
+- **Should the index survive a pool's running down to a scrap?** It's worked out from a base in whole cents. With 1 cm left at 31 a metre, an index of 8 becomes 10.33, and later years go on from that. Values are still right to within a few cents. A saved index wouldn't jump.
 - **May a fabric change pools once it's in closed books?** No, since that would mean splitting layers.
 - **Is the total of `GET /years/:year` final once every pool has closed that year?** No, rule 3 covers each pool's own years and not their total, which is over the pools that there are now. A pool that's added later adds its opening figures to the year before its first, and makes the total null from its first year until it has closed them. Freezing the total would mean that no pool could be brought in from earlier books once the others had closed.
-- **Should a second open year be previewed?** Only a pool's first open year is, so this year's sales raise no warning until last year is closed.
-- **How are returns and stock-count differences booked?** They have no entries of their own. Lost cloth can be entered as a sale, and returned cloth as a receipt.
+- **Should a second open year be previewed?** Only a pool's first open year is, so this year's sales raise no warning until last year is closed. A warning for a year that has ended still names a purchase, which only a backdated receipt could make.
+- **How are returns and stock-count differences booked?** They have no entries of their own. Lost cloth can be entered as a sale, and returned cloth as a receipt, which then counts in the year's average price.
 
 ## Rules that must always hold
 1. A price rise with unchanged quantities never creates a new layer.
@@ -19,19 +23,21 @@ SPEC.md is silent on these. Each says what the program does today.
 5. The preview shows what closing will do, and the purchase that it names really does keep the layers.
 6. No cloth is sold that isn't in stock on that day, and an entry that's retried under its idempotency key isn't counted twice.
 7. Only an accountant groups fabrics, sees the layers or closes a year.
+8. An account has at most one token that works. One that has been ended starts nothing more, even in a request that was already on its way.
 
 ## Other rules
 - Lengths are in metres to the centimetre, and prices have up to four places. An entry has at most 1,000,000 m, at up to 1,000,000 a metre. There's one currency.
-- A pool with a figure over a trillion gets 422 from its preview, its close and the warnings, until the entry at fault is removed.
+- A pool with a figure over a trillion gets 422 from its preview and its close, and so do the warnings of all pools, until the entry at fault is removed.
 - An entry's date has to have come somewhere on earth, and can't be before the pool's first open year.
 - Stock is counted at the end of each day, so a sale may be dated the day of its receipt. An entry or a removal that leaves any later day short is refused.
-- Any employee may remove any entry in an open year.
+- Any employee may remove any entry in an open year, and the books keep no trace of it.
 - Years close in order, each once it has ended in UTC. A year with no entries has to be closed too.
-- Opening figures are shown as the year before the pool's first, and can be replaced until that first year closes. They have both layers and stock, or neither. Their fabrics count as being in closed books.
+- Opening figures are shown as the year before the pool's first, and can be replaced until that first year closes. They have both layers and stock, or neither. Their fabrics count as being in closed books. They can be up to 2 MB of JSON, and any other request 64 KB.
 - A fabric counts as new unless it was in stock at some time last year.
 - A pool that ends a year empty has no index. The year that it's restocked becomes its base year.
 - An average price is rounded half up to four places, and money half up to the cent. The base is rounded down, and any stock at all keeps a cent of it.
 - A purchase is worked out for the fabric that was run down the most, unless another that the pool stocked in the year is chosen. It's quoted at that fabric's price for the year, and assumes no more sales. A new fabric that's bought for less keeps less.
 - Any release raises a warning, however young its layer, and even if it lowers profit.
 - Entries and closes are saved one at a time. In busy trade, other writes may wait up to 10 s for a large pool to close.
-- Pools and fabrics have unique names, and can't be renamed or deleted.
+- Pools and fabrics have unique names, and can't be renamed or deleted. Names that differ only in case or spaces count as different.
+- `GET /healthz` doesn't ask the database.

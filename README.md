@@ -70,7 +70,7 @@ NOTES.md has the open questions and the smaller rules.
 - Each layer that isn't kept whole has one release, of just the base and the cost that it lost, and with its share of the replacement cost. The released profit is the sum of theirs.
 - A report has those layers, releases and totals, and its value is the sum of its layers, to the cent.
 - A pool has layers exactly when it has stock, and a year never adds more than its closing stock costs.
-- The preview has one purchase for each released layer. Its length keeps that layer and the older ones, and a centimetre less doesn't. For a fabric that's new this year, that takes its average price to be unchanged by the purchase.
+- The preview has one purchase for each released layer. Its length keeps that layer and the older ones, and a centimetre less doesn't. For a fabric that's new this year, that takes its average price to be unchanged by the purchase, so buying it for less keeps less.
 - A pool has a warning exactly when it releases a layer, and the warning's purchase is the least of its fabric that keeps every layer.
 - Working out a preview or a warning never panics. It's refused only if one of the year's figures is over a trillion, or if replacing all of the opening stock by the chosen fabric would cost more than that.
 
@@ -80,14 +80,14 @@ The proofs start from what's read from the database, and stop at the record that
 - A pool's years close one at a time and never reopen. A closed year's rows and entries can't be added to, updated or deleted, and nor can the opening figures once the first year has closed.
 - A fabric in closed books can't change pools, or bring entries into another pool's closed years.
 - A saved year's layers add up to its value. No layer returns or grows, the newest go first, and the releases are just what left the layers.
-- No fabric ends a day with less than nothing. That holds for the service's own writes when they race, but isn't promised for a statement from outside that races one.
+- No fabric ends a day with less than nothing. That holds for the service's own writes when they race, but isn't promised for a statement from outside that races one. After such a shortage, the fabric's stock, its pool's preview and the warnings get 500 until the sale is removed.
 
 **Only tested:**
-- Reading the lengths, average prices and layers from the database, and that a close saves what the preview showed.
+- Reading the lengths, average prices and layers from the database, and that a close saves what the preview showed if nothing was recorded in between. Otherwise only its `value` and `released_profit` have to be the same.
 - The index, `is_whole_layer`, the list of `fabrics`, the choice of fabric to buy, a warning's `message`, and the order and filter of the warnings.
 - The total over the pools.
 - That a valid write is taken, which random writes check against a plain ledger.
-- The roles, and that no reply to a clerk depends on the layers.
+- The roles, that an ended token stops working, and that no reply to a clerk depends on the layers.
 - Retries, races and crashes.
 
-test/textbook.py compares 200 years of random books with the textbook method in exact fractions. test/size.py runs a pool of 20,000 fabrics, 225 layers and 200,000 entries, which takes about a second to preview, and closes it during steady sales.
+test/textbook.py compares 200 years of random books with the textbook method in exact fractions. test/size.py runs a pool of 20,000 fabrics, 225 layers and 200,000 entries, which takes about a second to preview, and closes it during steady sales. test/stale_statistics.py and test/any_statistics.py check that such a pool stays quick when Postgres's statistics are out of date.
