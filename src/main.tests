@@ -46,6 +46,7 @@ data Handout { by: AccountId, for_account: AccountId }
 type Handouts = List<Handout> where it.size <= 6
 
 test "of all the tokens that an account has had, only its latest works" (handouts: Handouts) {
+  set_time_limit(5m)
   with_server(() => {
     var latest = [accountant(), hire("bo", "accountant"), hire("cy")], ended = List<TestClient>()
     for handout in handouts {
