@@ -9,8 +9,8 @@ import server/scenarios { Reply, TestClient, anonymous, fill_in_path, served_rou
 import server/test_db
 import server/two_worlds
 import ./shop {
-  accountant, add_fabric, add_pool, admin_token, agreeing_to, close, hire, layers_in, old_wool,
-  on_hand, preview, receive, refusal, sell, with_token,
+  accountant, add_fabric, add_pool, admin_token, agreeing_to, close, close_as, hire, layers_in,
+  old_tweed, old_wool, on_hand, preview, receive, refusal, sell, with_token,
 }
 
 with scenarios
@@ -300,6 +300,40 @@ test "years close once, in order, after they end and on the figures that were se
     expect refusal(sell(tweed, "2026-12-31", "1")) == "409 year_closed"
     expect refusal(accountant().delete("/entries/{entry}")) == "409 year_closed"
     expect refusal(sell(tweed, "2027-01-01", "100.01")) == "409 not_enough_stock"
+  })
+}
+
+test "a price that's mistyped after the preview stops the close, until it's removed" {
+  with_server(() => {
+    tweed = old_tweed()
+    seen = preview(1)
+    expect seen.json_at("value") == "2500.00" and seen.json_at("released_profit") == "0.00"
+    bolt = receive(tweed, "2026-06-01", "1", "400").int_at("id")
+    sale = sell(tweed, "2026-06-01", "1").int_at("id")
+    refused = close_as(seen)
+    expect refused.status() == 409 and refused.text_at("code") == "figures_differ"
+    expect accountant().get("/pools").int_at("items.0.open_year") == 2026
+
+    _ = (accountant().delete("/entries/{sale}"), accountant().delete("/entries/{bolt}"))
+    expect close_as(seen).json_at("index") == "8.0000"
+  })
+}
+
+test "a price that's mistyped for a fabric that sold out stops the close, though no total moves" {
+  with_server(() => {
+    _ = old_tweed()
+    first = preview(1)
+    serge = add_fabric("Serge", 1)
+    _ = (receive(serge, "2026-06-01", "100", "400"), sell(serge, "2026-07-01", "100"))
+    second = preview(1)
+    expect second.json_at("current_cost") == "12000.00"
+    for total in ["value", "released_profit", "current_cost"] {
+      expect second.json_at(total) == first.json_at(total)
+    }
+
+    refused = close_as(first)
+    expect refused.status() == 409 and refused.text_at("code") == "figures_differ"
+    expect close_as(second).status() == 200
   })
 }
 

@@ -53,6 +53,11 @@ pub fn agreeing_to(seen: Reply) -> Text {
   "\{\"value\":{seen.json_at("value")},\"released_profit\":{seen.json_at("released_profit")}}"
 }
 
+// Closes the year of a preview that was seen earlier.
+pub fn close_as(seen: Reply, by: TestClient = accountant()) -> Reply {
+  by.post("/pools/{seen.int_at("pool_id")}/years/{seen.int_at("year")}/close", agreeing_to(seen))
+}
+
 pub fn close(pool: Int, year: Int) -> Reply {
   accountant().post("/pools/{pool}/years/{year}/close", agreeing_to(preview(pool)))
 }
@@ -84,6 +89,22 @@ pub fn old_wool() -> (Int, Int) {
   )
   expect opened.status() == 200
   (tweed, serge)
+}
+
+// Makes pool 1, which opens 2026 with layers from 1974 and 1990, and 300 m of fabric 1 at 40.
+pub fn old_tweed() -> Int {
+  tweed = add_fabric("Tweed", add_pool("Wool", 2026))
+  opened = accountant().put(
+    "/pools/1/opening",
+    """
+      \{"layers": [
+        \{"year": 1974, "base": 1000, "value": 1000},
+        \{"year": 1990, "base": 500, "value": 1500}],
+       "stock": [\{"fabric_id": {tweed}, "metres": 300, "price": 40}]}
+      """,
+  )
+  expect opened.status() == 200
+  tweed
 }
 
 // The status and the code of a refusal, as in "409 year_closed".
