@@ -933,6 +933,62 @@ test "a write is taken exactly when a plain ledger allows it, and closed years s
   })
 }
 
+// ## Between a preview and its close
+
+// Many of these leave a year's totals as they were. The server refuses some, which is fine.
+type Change =
+  | trade(fabric: Either, day: Day, received: Few, sold: Few, price: Either)
+  | turnover(fabric: Either, day: Day, price: Either)
+  | opening(age: Either, base: Either, price: Either)
+  | move(pool: Either)
+
+type Changes = List<Change> where it.size <= 5
+
+fn make(change: Change) {
+  match change {
+    :trade(fabric, day, received, sold, price) => {
+      _ = (receive(fabric, day.date, "{received}", "{price}0"), sell(fabric, day.date, "{sold}"))
+    }
+    :turnover(fabric, day, price) => make(:trade(fabric, day, 1, 1, price))
+    :opening(age, base, price) => _ = open_with(
+      "{one_layer},\{\"year\":{2025 - age},\"base\":{base}0,\"value\":30}",
+      "\{\"fabric_id\":1,\"metres\":3,\"price\":{price}0}",
+    )
+    :move(pool) => _ = regroup(2, pool)
+  }
+}
+
+// Makes two pools that are open from 2025, with both fabrics in the first, and then the changes.
+fn set_up_books(changes: Changes) {
+  _ = (tweed_from(2025), add_fabric("Serge", 1), add_pool("Silk", 2025))
+  make(:opening(1, 1, 1))
+  for change in changes { make(change) }
+}
+
+// The part of a preview that a closed year has too.
+fn report_in(seen: Reply) -> Text { seen.body.cut_text(`,"purchases":`).0 + "}" }
+
+test "a close saves just what its preview showed, and is refused only if that has changed" (
+  earlier: Changes,
+  since: Changes,
+) {
+  set_time_limit(5m)
+  with_server(() => {
+    set_up_books(earlier)
+    seen = preview(1)
+    for change in since { make(change) }
+    latest = preview(1)
+    reply = close_as(seen)
+    saved = accountant().get("/pools/1/years/2025")
+    if report_in(latest) == report_in(seen) {
+      expect reply.status() == 200 and saved.body == report_in(seen)
+    } else {
+      expect reply.status() == 409 and reply.text_at("code") == "figures_differ"
+      expect saved.status() == 404 and preview(1).body == latest.body
+    }
+  })
+}
+
 // ## Roles
 
 fn set_up_staff(name: Str) -> Customer {
