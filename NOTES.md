@@ -3,7 +3,6 @@
 ## Open questions
 SPEC.md is silent on these. Each says what the program does today.
 
-- **Should a close have to agree to the prices too?** It only repeats the preview's `value` and `released_profit`. If entries made since then leave those two alone, the year closes with prices that the accountant hasn't seen. Receiving 1 m at 400 in place of 40, and selling 1 m, closes a year that was previewed at an index of 8 at one of 80. Asking for `current_cost` as well would stop that, and every caller would have to send it.
 - **How is an accountant shut out?** Only by replacing their token. Any accountant can add accounts and take a token for any but the admin's, and no route lists or disables accounts. So whoever had an accountant's token may hold others, and every account's token has to be replaced. The alternative is that only the admin manages accounts.
 - **Is the books' year the calendar year?** It's taken to be.
 - **Which index does the accountant want?** It's link-chain, from each fabric's average purchase price in the year. Double extension against a fixed base year, or the year's first or last price, would give other figures.
@@ -24,6 +23,7 @@ SPEC.md is silent on these. Each says what the program does today.
 6. No cloth is sold that isn't in stock on that day, and an entry that's retried under its idempotency key isn't counted twice.
 7. Only an accountant groups fabrics, sees the layers or closes a year.
 8. An account has at most one token that works. One that has been ended starts nothing more, even in a request that was already on its way.
+9. A close saves exactly the preview whose fingerprint it repeats, or nothing.
 
 ## Other rules
 - Lengths are in metres to the centimetre, and prices have up to four places. An entry has at most 1,000,000 m, at up to 1,000,000 a metre. There's one currency.
@@ -32,6 +32,7 @@ SPEC.md is silent on these. Each says what the program does today.
 - Stock is counted at the end of each day, so a sale may be dated the day of its receipt. An entry or a removal that leaves any later day short is refused.
 - Any employee may remove any entry in an open year, and the books keep no trace of it.
 - Years close in order, each once it has ended in UTC. A year with no entries has to be closed too.
+- A fingerprint depends only on the pool, the year and the figures, so it's good again once a change has been undone, and entries that leave every figure as it was don't stop a close. A closed year's report has none.
 - Opening figures are shown as the year before the pool's first, and can be replaced until that first year closes. They have both layers and stock, or neither. Their fabrics count as being in closed books. They can be up to 2 MB of JSON, and any other request 64 KB.
 - A fabric counts as new unless it was in stock at some time last year.
 - A pool that ends a year empty has no index. The year that it's restocked becomes its base year.

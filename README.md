@@ -25,7 +25,9 @@ That warns: "Closing 2026 would release Wool costs from as far back as 1974, and
 
     api /pools/1/preview
     api /receipts --json '{"fabric_id": 1, "date": "2026-12-18", "metres": 50, "price": 44}'
-    api /pools/1/years/2026/close --json '{"value": 1000.00, "released_profit": 2900.00}'
+    api /pools/1/preview
+    api /pools/1/years/2026/close --json '{"value": 1000.00, "released_profit": 2900.00,
+      "fingerprint": "b3120ac70f6a52d14e61cb0d81c055ce"}'
 
 ## Routes
 | Any employee | |
@@ -47,7 +49,7 @@ That warns: "Closing 2026 would release Wool costs from as far back as 1974, and
 | `PUT /pools/:id/opening` | The `layers` and `stock` from earlier books, if there are any |
 | `GET /pools/:id/preview` | The first year that isn't closed, as it would close now. Each of its `purchases` keeps one more layer. `fabric_id` chooses what to buy |
 | `GET /warnings` | The pools whose preview releases a layer, oldest first. `min_age=20` leaves only decades-old costs |
-| `POST /pools/:id/years/:year/close` | Closes the year for good. Repeat the preview's `value` and `released_profit` |
+| `POST /pools/:id/years/:year/close` | Closes the year for good. Repeat the preview's `value`, `released_profit` and `fingerprint`. If any figure has changed since, even one fabric's length or price, it gets 409 `figures_differ` |
 | `GET /pools/:id/years/:year` | A closed year |
 | `GET /years/:year` | Each pool's value, and their total once all have closed the year |
 
@@ -74,6 +76,8 @@ NOTES.md has the open questions and the smaller rules.
 - A pool has a warning exactly when it releases a layer, and the warning's purchase is the least of its fabric that keeps every layer.
 - Working out a preview or a warning never panics. It's refused only if one of the year's figures is over a trillion, or if replacing all of the opening stock by the chosen fabric would cost more than that.
 
+It's also proved that a preview's fingerprint is that of the report it shows, and that a close saves nothing but figures whose report has the fingerprint that was sent.
+
 The proofs start from what's read from the database, and stop at the record that's turned into JSON. They take the opening layers to be oldest first, and to be there exactly when there's opening stock. That's checked on every call.
 
 **Checked by the database on every commit,** whichever route or statement made it:
@@ -83,7 +87,8 @@ The proofs start from what's read from the database, and stop at the record that
 - No fabric ends a day with less than nothing. That holds for the service's own writes when they race, but isn't promised for a statement from outside that races one. After such a shortage, the fabric's stock, its pool's preview and the warnings get 500 until the sale is removed.
 
 **Only tested:**
-- Reading the lengths, average prices and layers from the database, and that a close saves what the preview showed if nothing was recorded in between. Otherwise only its `value` and `released_profit` have to be the same.
+- Reading the lengths, average prices and layers from the database, and writing a closed year's rows to it.
+- That different figures have different fingerprints, and that a close is taken if its figures haven't changed. A fingerprint is the first 128 bits of the SHA-256 of the report's JSON.
 - The index, `is_whole_layer`, the list of `fabrics`, the choice of fabric to buy, a warning's `message`, and the order and filter of the warnings.
 - The total over the pools.
 - That a valid write is taken, which random writes check against a plain ledger.

@@ -5,7 +5,9 @@ import sql
 import tasks
 import server/access_test { Customer }
 import server/db { Schema }
-import server/scenarios { Reply, TestClient, anonymous, fill_in_path, served_routes, wait }
+import server/scenarios {
+  Reply, TestClient, anonymous, fill_in_path, kill, served_routes, start, wait,
+}
 import server/test_db
 import server/two_worlds
 import ./shop {
@@ -333,7 +335,45 @@ test "a price that's mistyped for a fabric that sold out stops the close, though
 
     refused = close_as(first)
     expect refused.status() == 409 and refused.text_at("code") == "figures_differ"
-    expect close_as(second).status() == 200
+    without = agreeing_to(second, ["value", "released_profit"])
+    expect accountant().post("/pools/1/years/2026/close", without).status() == 400
+    closed = close_as(second)
+    expect closed.status() == 200 and not closed.contains("fingerprint")
+    expect accountant().get("/pools/1/years/2026").body == closed.body
+  })
+}
+
+test "the right fingerprint doesn't make up for a wrong value or released profit" {
+  with_server(() => {
+    _ = old_tweed()
+    wrong = agreeing_to(preview(1)).replace(each(":2500.00", ":0.00"), ":0.01")
+    expect refusal(accountant().post("/pools/1/years/2026/close", wrong)) == "409 figures_differ"
+  })
+}
+
+test "a fingerprint outlasts a restart, the choice of fabric, and other years' and pools' entries" {
+  with_server(() => {
+    (tweed, serge) = (old_tweed(), add_fabric("Serge", 1))
+    _ = receive(serge, "2026-06-01", "10", "40")
+    seen = [tweed, serge].map(fabric => accountant().get("/pools/1/preview?fabric_id={fabric}"))
+    expect seen[0].text_at("fingerprint") == seen[1].text_at("fingerprint")
+
+    expect sell(tweed, "2027-01-04", "5").status() == 201
+    satin = add_fabric("Satin", add_pool("Silk", 2026))
+    expect receive(satin, "2026-06-01", "10", "90").status() == 201
+    kill()
+    start([])
+    expect close_as(seen[each(0, 1)]).json_at("value") == "2900.00"
+  })
+}
+
+test "a fingerprint is good only for its own pool and year" {
+  with_server(() => {
+    _ = (add_pool("Wool", 2025), add_pool("Silk", 2025))
+    empty = agreeing_to(preview(1))
+    expect refusal(accountant().post("/pools/2/years/2025/close", empty)) == "409 figures_differ"
+    expect accountant().post("/pools/1/years/2025/close", empty).status() == 200
+    expect refusal(accountant().post("/pools/1/years/2026/close", empty)) == "409 figures_differ"
   })
 }
 
@@ -657,6 +697,7 @@ test "the preview names a purchase for each layer that's about to go, and not a 
 
     in_serge = accountant().get("/pools/1/preview?fabric_id={serge}")
     expect in_serge.json_at("purchases.2.metres") == "280.00"
+    expect in_serge.text_at("fingerprint") == seen.text_at("fingerprint")
     expect refusal(accountant().get("/pools/1/preview?fabric_id=9")) == "409 no_price"
 
     _ = receive(serge, "2026-12-31", "279.99", "33")

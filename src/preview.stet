@@ -5,7 +5,11 @@ import ./purchase { Purchase, are_options, can_quote }
 import ./report { Report, shows }
 import ./valuation { Books, is_within_limits }
 
-pub data Preview is Json { report: format.Flat<Report>, purchases: List<Purchase> }
+pub data Preview is Json {
+  report: format.Flat<Report>,
+  purchases: List<Purchase>,
+  fingerprint: Text,
+}
 
 // The purchases are of the fabric in lines[at], which is none only if the pool stocked nothing.
 pub fn Preview.of(pool_id: Int, open: Books, at: Int?) -> Preview {
@@ -15,6 +19,9 @@ pub fn Preview.of(pool_id: Int, open: Books, at: Int?) -> Preview {
   claim if succeeds {
     shows(result.report.value, pool_id, open.year, open.valuation())
   }
+
+  // The fingerprint is the report's alone, whichever fabric is chosen.
+  claim if succeeds { result.fingerprint == result.report.value.fingerprint() }
 
   claim if succeeds and at is some(line) {
     are_options(result.purchases, open, open.layers.size, line)
@@ -30,8 +37,9 @@ pub fn Preview.of(pool_id: Int, open: Books, at: Int?) -> Preview {
 
   valued = open.valuation()
   report = format.Flat(Report.of(pool_id, open.year, valued, open.lines))
-  line = at else return Preview { report, purchases: [] }
+  fingerprint = report.value.fingerprint()
+  line = at else return Preview { report, purchases: [], fingerprint }
   purchases = purchase.options(open, line)
   proof purchase.each_release_has_a_purchase(open, valued, purchases, line)
-  Preview { report, purchases }
+  Preview { report, purchases, fingerprint }
 }

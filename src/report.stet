@@ -1,5 +1,7 @@
 // What an accountant is shown of a pool's year.
+import codec
 import json { Json }
+import sha256
 import ./amounts { Amount, Money, Year }
 import ./layers { Layer }
 import ./price_index { Index, Line, index_of }
@@ -22,6 +24,9 @@ pub type Report {
   claim @value.units == @layers.sum(layer => layer.value.units)
 
 pub Report is Json { writes_null = true }
+
+// Stands for the whole report, which has every figure that a close saves.
+pub fn Report.fingerprint(self) -> Text { codec.hex(sha256.sha256(json.encode(self))[..16]) }
 
 data ShownLayer { year: Year, base: Money, index: Index, value: Amount }
 
@@ -80,7 +85,7 @@ spec fn shows_release(shown: ShownRelease, release: Release, year: Year) -> Bool
 }
 
 pub fn Report.of(pool_id: Int, year: Year, valued: Valuation, take fabrics: List<Line>) -> Report {
-  claim shows(result, pool_id, year, valued)
+  claim shows(result, pool_id, year, valued) and result.fabrics == old fabrics
 
   base = layers.total_base(valued.layers)
   Report {

@@ -49,8 +49,12 @@ pub fn on_hand(fabric: Int) -> Text { accountant().get("/fabrics/{fabric}").json
 pub fn preview(pool: Int) -> Reply { accountant().get("/pools/{pool}/preview") }
 
 // The body that agrees to a preview's figures.
-pub fn agreeing_to(seen: Reply) -> Text {
-  "\{\"value\":{seen.json_at("value")},\"released_profit\":{seen.json_at("released_profit")}}"
+pub fn agreeing_to(
+  seen: Reply,
+  fields: [Str] = ["value", "released_profit", "fingerprint"],
+) -> Text {
+  members = fields.map(field => "\"{field}\":{seen.json_at(field)}")
+  "\{{members.join(",")}}"
 }
 
 // Closes the year of a preview that was seen earlier.

@@ -41,10 +41,15 @@ fn show_preview(accountant: Accountant, edit tx: Tx, id: Int, to_buy: ToBuy) -> 
   within_limit(pool, () => Preview.of(id, open, at))
 }
 
-// Closing can't be undone, so the accountant repeats the figures that they saw in the preview.
-data Agreed is Json { value: Money, released_profit: Money }
+// Closing can't be undone, so the accountant repeats these from the preview that they saw.
+data Agreed is Json { value: Money, released_profit: Money, fingerprint: Text }
 
 fn close(accountant: Accountant, edit tx: Tx, id: Int, year: Year, agreed: Agreed) -> Report {
+  // Nothing is saved but the figures that have the agreed fingerprint.
+  claim before year_ends.save(_, _, key, saved, lines) {
+    Report.of(key.pool_id, key.closed_year, saved, lines).fingerprint() == agreed.fingerprint
+  }
+
   pool = pools.find(edit tx, id)
   if year < pool.open_year {
     fail error.conflict("{year} is closed already", "year_closed")
@@ -60,7 +65,10 @@ fn close(accountant: Accountant, edit tx: Tx, id: Int, year: Year, agreed: Agree
 
   open = books.of_open_year(accountant, edit tx, pool)
   valued = within_limit(pool, () => open.valuation())
-  if valued.value != agreed.value or valued.released_profit() != agreed.released_profit {
+  report = Report.of(id, year, valued, open.lines)
+  if valued.value != agreed.value
+      or valued.released_profit() != agreed.released_profit
+      or report.fingerprint() != agreed.fingerprint {
     fail error.conflict("those aren't the year's figures, so preview it again", "figures_differ")
   }
 
@@ -68,7 +76,7 @@ fn close(accountant: Accountant, edit tx: Tx, id: Int, year: Year, agreed: Agree
   tx.must_change(
     "update {access.pools_to_change(accountant)} set open_year = {year + 1} where id = {id}"
   )
-  Report.of(id, year, valued, open.lines)
+  report
 }
 
 fn show_closed(accountant: Accountant, edit tx: Tx, id: Int, year: Year) -> Report {

@@ -38,7 +38,7 @@ class Run:
 
     def close(self, pool):
         seen = self.call("GET", f"/pools/{pool}/preview")
-        agreed = {name: seen[name] for name in ("value", "released_profit")}
+        agreed = {name: seen[name] for name in ("value", "released_profit", "fingerprint")}
         self.call("POST", f"/pools/{pool}/years/{seen['year']}/close", agreed)
 
 

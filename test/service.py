@@ -25,7 +25,7 @@ def call(method, path, body=None):
 
 
 def close(pool, preview):
-    agreed = {name: preview[name] for name in ("value", "released_profit")}
+    agreed = {name: preview[name] for name in ("value", "released_profit", "fingerprint")}
     return call("POST", f"/pools/{pool}/years/{preview['year']}/close", agreed)
 
 

@@ -96,7 +96,7 @@ def keep_books(seed):
             try_purchase(rng, pool, before, preview)
             releasing_years += 1
         closed = close(pool, preview)
-        assert {**closed, "purchases": preview["purchases"]} == preview
+        assert {**closed, **{name: preview[name] for name in ("purchases", "fingerprint")}} == preview
         assert call("GET", f"/pools/{pool}/years/{year}") == closed
 
         layers = closed["layers"]
