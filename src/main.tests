@@ -12,7 +12,7 @@ import server/test_db
 import server/two_worlds
 import ./shop {
   accountant, add_fabric, add_pool, admin_token, agreeing_to, close, close_as, hire, layers_in,
-  old_tweed, old_wool, on_hand, preview, receive, refusal, sell, with_token,
+  old_tweed, old_wool, on_hand, preview, receive, refusal, sell, warnings, with_token,
 }
 
 with scenarios
@@ -743,6 +743,44 @@ test "a warning stands for each pool that's run down, oldest first, until it's r
 
     _ = receive(tweed, "2026-12-31", "150", "55")
     expect accountant().get("/warnings?min_age=2").int_at("items.size") == 0
+  })
+}
+
+test "this year's sales raise a warning while last year is open" {
+  with_server(() => {
+    tweed = old_tweed()
+    _ = sell(tweed, "2027-01-04", "290")
+    warned = warnings()
+    expect warned.int_at("items.size") == 1 and warned.int_at("items.0.year") == 2027
+    expect warned.int_at("items.0.oldest_layer") == 1974 and warned.int_at("items.0.age") == 53
+    expect warned.json_at("items.0.released_profit") == "9150.00"
+    expect warned.text_at("items.0.message")
+      == "Closing 2027 would release Wool costs from as far back as 1974, and raise profit by "
+        + "9,150.00. Receiving 290.00 m of fabric 1 by 2027-12-31 would keep every layer."
+    expect preview(1).int_at("year") == 2026
+
+    _ = receive(tweed, "2027-01-05", "290", "40")
+    expect warnings().int_at("items.size") == 0
+  })
+}
+
+test "a pool can have two warnings, and closing its first year leaves the second as it was" {
+  with_server(() => {
+    tweed = old_tweed()
+    _ = (receive(tweed, "2026-03-02", "50", "44"), sell(tweed, "2026-09-14", "200"))
+    last_year = warnings().json_at("items.0")
+    _ = sell(tweed, "2027-01-04", "100")
+    both = warnings()
+    expect both.int_at("items.size") == 2 and both.json_at("items.1") == last_year
+    expect both.int_at("items.0.year") == 2027 and both.int_at("items.0.age") == 53
+    expect both.json_at("items.0.released_profit") == "3900.00"
+    expect both.json_at("items.0.purchase")
+      == `{"keeps_year":1974,"fabric_id":1,"metres":100.00,`
+        + `"price":44.0000,"cost":4400.00,"receive_by":"2027-12-31"}`
+
+    this_year = "[{both.json_at("items.0")}]"
+    expect warnings(min_age: 53).json_at("items") == this_year
+    expect close(1, 2026).status() == 200 and warnings().json_at("items") == this_year
   })
 }
 

@@ -48,6 +48,10 @@ pub fn on_hand(fabric: Int) -> Text { accountant().get("/fabrics/{fabric}").json
 
 pub fn preview(pool: Int) -> Reply { accountant().get("/pools/{pool}/preview") }
 
+pub fn warnings(min_age: Int? = none) -> Reply {
+  accountant().get(if min_age is some(age) { "/warnings?min_age={age}" } else { "/warnings" })
+}
+
 // The body that agrees to a preview's figures.
 pub fn agreeing_to(
   seen: Reply,
