@@ -1012,7 +1012,7 @@ test "a write is taken exactly when a plain ledger allows it, and closed years s
   })
 }
 
-// ## Between a preview and its close
+// ## Previews, warnings and closes of random books
 
 // Many of these leave a year's totals as they were. The server refuses some, which is fine.
 type Change =
@@ -1065,6 +1065,29 @@ test "a close saves just what its preview showed, and is refused only if that ha
       expect reply.status() == 409 and reply.text_at("code") == "figures_differ"
       expect saved.status() == 404 and preview(1).body == latest.body
     }
+  })
+}
+
+// A year's warnings, each as its JSON.
+fn warnings_of(year: Int) -> List<Text> {
+  warned = warnings()
+  List
+    .filled_by(warned.int_at("items.size"), i => "items.{i}")
+    .filter(item => warned.int_at("{item}.year") == year)
+    .map(item => warned.json_at(item))
+}
+
+test "closing a year changes nothing in the next year's warnings" (changes: Changes, sold: Few) {
+  set_time_limit(5m)
+  with_server(() => {
+    set_up_books(changes)
+    for fabric in 1..=2 { _ = sell(fabric, "2026-12-31", "{sold}") }
+    early = warnings_of(2026)
+    for pool in 1..=2 {
+      expect close(pool, 2025).status() == 200 and warnings_of(2026) == early
+    }
+
+    expect early.size == [1, 2].count(pool => preview(pool).int_at("releases.size") > 0)
   })
 }
 
