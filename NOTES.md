@@ -11,7 +11,6 @@ SPEC.md is silent on these. Each says what the program does today.
 - **Should the index survive a pool's running down to a scrap?** It's worked out from a base in whole cents. With 1 cm left at 31 a metre, an index of 8 becomes 10.33, and later years go on from that. Values are still right to within a few cents. A saved index wouldn't jump.
 - **May a fabric change pools once it's in closed books?** No, since that would mean splitting layers.
 - **Is the total of `GET /years/:year` final once every pool has closed that year?** No, rule 3 covers each pool's own years and not their total, which is over the pools that there are now. A pool that's added later adds its opening figures to the year before its first, and makes the total null from its first year until it has closed them. Freezing the total would mean that no pool could be brought in from earlier books once the others had closed.
-- **Should a second open year be previewed?** Only a pool's first open year is, so this year's sales raise no warning until last year is closed. A warning for a year that has ended still names a purchase, which only a backdated receipt could make.
 - **How are returns and stock-count differences booked?** They have no entries of their own. Lost cloth can be entered as a sale, and returned cloth as a receipt, which then counts in the year's average price.
 
 ## Rules that must always hold
@@ -24,10 +23,11 @@ SPEC.md is silent on these. Each says what the program does today.
 7. Only an accountant groups fabrics, sees the layers or closes a year.
 8. An account has at most one token that works. One that has been ended starts nothing more, even in a request that was already on its way.
 9. A close saves exactly the preview whose fingerprint it repeats, or nothing.
+10. Closing a pool's first open year changes nothing in its warning for the next year.
 
 ## Other rules
 - Lengths are in metres to the centimetre, and prices have up to four places. An entry has at most 1,000,000 m, at up to 1,000,000 a metre. There's one currency.
-- A pool with a figure over a trillion gets 422 from its preview and its close, and so do the warnings of all pools, until the entry at fault is removed.
+- A year with a figure over a trillion gets 422 from its preview and its close, until the entry at fault is removed. So do the warnings of all pools, if it's either of the years that they cover, whatever `min_age` is.
 - An entry's date has to have come somewhere on earth, and can't be before the pool's first open year.
 - Stock is counted at the end of each day, so a sale may be dated the day of its receipt. An entry or a removal that leaves any later day short is refused.
 - Any employee may remove any entry in an open year, and the books keep no trace of it.

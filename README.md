@@ -48,7 +48,7 @@ That warns: "Closing 2026 would release Wool costs from as far back as 1974, and
 | `PUT /fabrics/:id/pool` | Moves a fabric to another `pool_id` |
 | `PUT /pools/:id/opening` | The `layers` and `stock` from earlier books, if there are any |
 | `GET /pools/:id/preview` | The first year that isn't closed, as it would close now. Each of its `purchases` keeps one more layer. `fabric_id` chooses what to buy |
-| `GET /warnings` | The pools whose preview releases a layer, oldest first. `min_age=20` leaves only decades-old costs |
+| `GET /warnings` | One for each pool's first open year if it releases a layer, and one for the year after, as it would be if the first were closed now. Later years aren't covered. They come by greatest `age`, then by pool and year. `min_age=20` leaves only decades-old costs |
 | `POST /pools/:id/years/:year/close` | Closes the year for good. Repeat the preview's `value`, `released_profit` and `fingerprint`. If any figure has changed since, even one fabric's length or price, it gets 409 `figures_differ` |
 | `GET /pools/:id/years/:year` | A closed year |
 | `GET /years/:year` | Each pool's value, and their total once all have closed the year |
@@ -73,7 +73,7 @@ NOTES.md has the open questions and the smaller rules.
 - A report has those layers, releases and totals, and its value is the sum of its layers, to the cent.
 - A pool has layers exactly when it has stock, and a year never adds more than its closing stock costs.
 - The preview has one purchase for each released layer. Its length keeps that layer and the older ones, and a centimetre less doesn't. For a fabric that's new this year, that takes its average price to be unchanged by the purchase, so buying it for less keeps less.
-- A pool has a warning exactly when it releases a layer, and the warning's purchase is the least of its fabric that keeps every layer.
+- The year has a warning exactly when it releases a layer, and the warning's purchase is the least of its fabric that keeps every layer.
 - Working out a preview or a warning never panics. It's refused only if one of the year's figures is over a trillion, or if replacing all of the opening stock by the chosen fabric would cost more than that.
 
 It's also proved that a preview's fingerprint is that of the report it shows, and that a close saves nothing but figures whose report has the fingerprint that was sent.
@@ -90,6 +90,7 @@ The proofs start from what's read from the database, and stop at the record that
 - Reading the lengths, average prices and layers from the database, and writing a closed year's rows to it.
 - That different figures have different fingerprints, and that a close is taken if its figures haven't changed. A fingerprint is the first 128 bits of the SHA-256 of the report's JSON.
 - The index, `is_whole_layer`, the list of `fabrics`, the choice of fabric to buy, a warning's `message`, and the order and filter of the warnings.
+- Which years the warnings cover, and that closing the first changes nothing in the next one's warning.
 - The total over the pools.
 - That a valid write is taken, which random writes check against a plain ledger.
 - The roles, that an ended token stops working, and that no reply to a clerk depends on the layers.

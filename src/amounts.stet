@@ -3,6 +3,7 @@ import time { Date }
 
 pub type Year = Int where 1800 <= it <= 9999
 
+pub fn first_day(year: Year) -> Date { Date { year, month: 1, day: 1 } }
 pub fn last_day(year: Year) -> Date { Date { year, month: 12, day: 31 } }
 
 pub type Money = Decimal(2)

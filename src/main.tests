@@ -784,6 +784,50 @@ test "a pool can have two warnings, and closing its first year leaves the second
   })
 }
 
+// The warnings' pools and years, as in "1:2027 2:2026".
+fn warned_years() -> Text {
+  warned = warnings()
+  List
+    .filled_by(warned.int_at("items.size"), i => {
+      "{warned.int_at("items.{i}.pool_id")}:{warned.int_at("items.{i}.year")}"
+    })
+    .join(" ")
+}
+
+test "warnings cover two years of each pool, by age and then by pool" {
+  with_server(() => {
+    for name in ["Wool", "Silk"] {
+      pool = add_pool(name, 2025)
+      fabric = add_fabric(name, pool)
+      _ = open_with(one_layer, "\{\"fabric_id\":{fabric},\"metres\":5,\"price\":40}", pool)
+      for year in 2025..=2027 { _ = sell(fabric, "{year}-01-01", "1") }
+    }
+
+    expect warned_years() == "1:2026 2:2026 1:2025 2:2025"
+    _ = close(2, 2025)
+    expect warned_years() == "2:2027 1:2026 2:2026 1:2025"
+  })
+}
+
+test "the next year's warning can be for a layer that the open year has yet to add" {
+  with_server(() => {
+    tweed = tweed_from(2026)
+    _ = (receive(tweed, "2026-12-31", "10", "30"), sell(tweed, "2027-01-01", "4"))
+    expect warned_years() == "1:2027" and warnings().int_at("items.0.oldest_layer") == 2026
+  })
+}
+
+test "the warnings are refused if either of their years is over a trillion, but not a later one" {
+  with_server(() => {
+    (tweed, year) = (tweed_from(2025), each(2025, 2026, 2027))
+    _ = receive(tweed, "{year}-02-01", "1000000", "1000000")
+    expect warnings().status() == 200
+    _ = receive(tweed, "{year}-02-01", "0.01", "1000000")
+    expect if year < 2027 { refusal(warnings()) == "422 too_large" } else { warned_years() == "" }
+    expect preview(1).status() == if year == 2025 { 422 } else { 200 }
+  })
+}
+
 // ## Across pools
 
 fn regroup(fabric: Int, pool: Int) -> Reply {

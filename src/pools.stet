@@ -9,7 +9,7 @@ import server/owned
 import server/row_ids { Id }
 import server/verbs { Verbs }
 import ./access { Accountant, Employee, Pools }
-import ./amounts { Year }
+import ./amounts { Year, first_day }
 
 pub fn add_routes(edit router: access.Router) {
   router.change("POST /pools", add_pool)
@@ -19,7 +19,7 @@ pub fn add_routes(edit router: access.Router) {
 // The years from first_year up to open_year, but not including it, are closed.
 pub data Pool is Json, Row { id: Id<Pools>, name: Text, first_year: Year, open_year: Year }
 
-pub fn Pool.open_from(self) -> Date { Date { year: @open_year, month: 1, day: 1 } }
+pub fn Pool.open_from(self) -> Date { first_day(@open_year) }
 
 pub fn find(edit tx: Tx, id: Int) -> Pool {
   tx.find<Pool>(access.pools(), id) else fail error.not_found("there's no such pool")

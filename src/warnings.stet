@@ -1,4 +1,4 @@
-// Warns of the pools whose open year is about to release old costs into profit.
+// Warns of the pools whose first open year, or the next, is about to release old costs into profit.
 import json { Json }
 import server/db { Tx }
 import server/http
@@ -27,13 +27,16 @@ data Warning {
 data Warnings is Json { items: List<Warning> }
 data Filter is http.Query { min_age: Int = 0 }
 
-// The oldest come first.
+// The oldest come first. The sort is stable, so ties stay in order of pool, and then of year.
 fn list_warnings(accountant: Accountant, edit tx: Tx, filter: Filter) -> Warnings {
   var items = List<Warning>()
   for pool in tx.all<Pool>("select * from {access.pools()} order by id") {
-    open = books.of_open_year(accountant, edit tx, pool)
-    warning = within_limit(pool, () => warning_for(pool, open)) else continue
-    if warning.age >= filter.min_age { items.push(warning) }
+    first = books.of_open_year(accountant, edit tx, pool)
+    next = books.of_next_year(edit tx, pool, first)
+    for open in [first, next] {
+      warning = within_limit(pool, () => warning_for(pool, open)) else continue
+      if warning.age >= filter.min_age { items.push(warning) }
+    }
   }
 
   Warnings { items: items.sorted_by(warning => -warning.age) }

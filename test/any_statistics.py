@@ -74,8 +74,9 @@ def keep_books(last_renewal):
         run.reach("entries")
         run.open(2, LARGE)
         run.reach("opening")
-        run.close(2)
         sell_each_fabric(2026)
+        assert len(run.call("GET", "/warnings")["items"]) == 2
+        run.close(2)
         run.reach("close")
 
         run.call("GET", "/warnings")
