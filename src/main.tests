@@ -764,6 +764,20 @@ test "this year's sales raise a warning while last year is open" {
   })
 }
 
+test "a warning for a year that has ended doesn't ask for a receipt" {
+  with_server(() => {
+    tweed = old_tweed()
+    _ = (receive(tweed, "2026-03-02", "50", "44"), sell(tweed, "2026-09-14", "200"))
+    warned = warnings()
+    expect warned.int_at("items.size") == 1
+    expect warned.json_at("items.0.purchase.metres") == "150.00"
+    expect warned.text_at("items.0.message")
+      == "Closing 2026 would release Wool costs from as far back as 1974, and raise profit by "
+        + "4,850.00. 2026 has ended, and keeping every layer needed 150.00 m more of fabric 1 by "
+        + "2026-12-31."
+  })
+}
+
 test "a pool can have two warnings, and closing its first year leaves the second as it was" {
   with_server(() => {
     tweed = old_tweed()
