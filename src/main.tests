@@ -3,10 +3,11 @@ import json
 import keys { FakeKeys }
 import sql
 import tasks
+import time
 import server/access_test { Customer }
 import server/db { Schema }
 import server/scenarios {
-  Reply, TestClient, anonymous, fill_in_path, kill, served_routes, start, wait,
+  Reply, TestClient, anonymous, fill_in_path, kill, move_clock, served_routes, start, wait,
 }
 import server/test_db
 import server/two_worlds
@@ -1146,6 +1147,28 @@ test "closing a year changes nothing in the next year's warnings" (changes: Chan
     }
 
     expect early.size == [1, 2].count(pool => preview(pool).int_at("releases.size") > 0)
+  })
+}
+
+// The new year comes up to 14 hours earlier or 12 hours later than in UTC, so these span it.
+type Hours = Int where -15 <= it <= 13
+
+test "a warning asks for a receipt exactly while its year is too early to close" (hours: Hours) {
+  set_time_limit(5m)
+  with_server(() => {
+    tweed = old_tweed()
+    _ = (sell(tweed, "2026-03-01", "1"), sell(tweed, "2027-03-01", "1"))
+    new_year = time.parse("2028-01-01T00:00:00Z") else never
+    late_by = 1h * hours + each(-10s, 0s)
+    move_clock(new_year + late_by - Clock.now())
+
+    // The later year's warning has the greater age.
+    warned = warnings()
+    for (year, item) in [(2026, "items.1"), (2027, "items.0")] {
+      is_over = close(1, year).status() == 200
+      expect is_over == (year == 2026 or late_by >= 0s)
+      expect warned.text_at("{item}.message").contains("Receiving") == not is_over
+    }
   })
 }
 
