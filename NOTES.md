@@ -38,7 +38,7 @@ SPEC.md is silent on these. Each says what the program does today.
 - A pool that ends a year empty has no index. The year that it's restocked becomes its base year.
 - An average price is rounded half up to four places, and money half up to the cent. The base is rounded down, and any stock at all keeps a cent of it.
 - A purchase is worked out for the fabric that was run down the most, unless another that the pool stocked in the year is chosen. It's quoted at that fabric's price for the year, and assumes no more sales. A new fabric that's bought for less keeps less.
-- Any release raises a warning, however young its layer, and even if it lowers profit.
+- Any release raises a warning, however young its layer, and even if it lowers profit. Once its year has ended it no longer advises a receipt, but it keeps its `purchase`, since a delivery may not have been recorded yet.
 - Entries and closes are saved one at a time. In busy trade, other writes may wait up to 10 s for a large pool to close.
 - Pools and fabrics have unique names, and can't be renamed or deleted. Names that differ only in case or spaces count as different.
 - `GET /healthz` doesn't ask the database.

@@ -21,7 +21,7 @@ It listens on 127.0.0.1:8080, unless `HOST` or `PORT` says otherwise. `HOSTS` li
     api /sales --json '{"fabric_id": 1, "date": "2026-09-14", "metres": 200}'
     api /warnings
 
-That warns: "Closing 2026 would release Wool costs from as far back as 1974, and raise profit by 4,850.00. Receiving 150.00 m of fabric 1 by 2026-12-31 would keep every layer." The preview also shows that 50 m would keep just the layer of 1974.
+That warns: "Closing 2026 would release Wool costs from as far back as 1974, and raise profit by 4,850.00. 2026 has ended, and keeping every layer needed 150.00 m more of fabric 1 by 2026-12-31." During 2026 it would have ended, "Receiving 150.00 m of fabric 1 by 2026-12-31 would keep every layer." The preview also shows that 50 m would keep just the layer of 1974. Say that such a delivery came in December, and hasn't been recorded yet:
 
     api /pools/1/preview
     api /receipts --json '{"fabric_id": 1, "date": "2026-12-18", "metres": 50, "price": 44}'
@@ -48,7 +48,7 @@ That warns: "Closing 2026 would release Wool costs from as far back as 1974, and
 | `PUT /fabrics/:id/pool` | Moves a fabric to another `pool_id` |
 | `PUT /pools/:id/opening` | The `layers` and `stock` from earlier books, if there are any |
 | `GET /pools/:id/preview` | The first year that isn't closed, as it would close now. Each of its `purchases` keeps one more layer. `fabric_id` chooses what to buy |
-| `GET /warnings` | One for each pool's first open year if it releases a layer, and one for the year after, as it would be if the first were closed now. Later years aren't covered. They come by greatest `age`, then by pool and year. `min_age=20` leaves only decades-old costs |
+| `GET /warnings` | One for each pool's first open year if it releases a layer, and one for the year after, as it would be if the first were closed now. Later years aren't covered. They come by greatest `age`, then by pool and year. `min_age=20` leaves only decades-old costs. `year_ended` is true once the year has ended in UTC |
 | `POST /pools/:id/years/:year/close` | Closes the year for good. Repeat the preview's `value`, `released_profit` and `fingerprint`. If any figure has changed since, even one fabric's length or price, it gets 409 `figures_differ` |
 | `GET /pools/:id/years/:year` | A closed year |
 | `GET /years/:year` | Each pool's value, and their total once all have closed the year |
@@ -89,7 +89,7 @@ The proofs start from what's read from the database, and stop at the record that
 **Only tested:**
 - Reading the lengths, average prices and layers from the database, and writing a closed year's rows to it.
 - That different figures have different fingerprints, and that a close is taken if its figures haven't changed. A fingerprint is the first 128 bits of the SHA-256 of the report's JSON.
-- The index, `is_whole_layer`, the list of `fabrics`, the choice of fabric to buy, a warning's `message`, and the order and filter of the warnings.
+- The index, `is_whole_layer`, the list of `fabrics`, the choice of fabric to buy, a warning's `message`, when a year has ended, and the order and filter of the warnings.
 - Which years the warnings cover, and that closing the first changes nothing in the next one's warning.
 - The total over the pools.
 - That a valid write is taken, which random writes check against a plain ledger.

@@ -6,6 +6,9 @@ pub type Year = Int where 1800 <= it <= 9999
 pub fn first_day(year: Year) -> Date { Date { year, month: 1, day: 1 } }
 pub fn last_day(year: Year) -> Date { Date { year, month: 12, day: 31 } }
 
+// A year ends at midnight UTC.
+pub fn has_ended(year: Year, now: Moment) -> Bool { year < time.date(now).year }
+
 pub type Money = Decimal(2)
 
 // A trillion has 15 digits with its cents, which is as many as any JSON reader keeps exact.

@@ -737,8 +737,8 @@ test "a warning stands for each pool that's run down, oldest first, until it's r
       and warned.json_at("items.1.released_profit") == "-40.00"
     expect warned.text_at("items.0.message")
       == "Closing 2026 would release Wool costs from as far "
-        + "back as 1974, and raise profit by 3,850.00. Receiving 150.00 m of fabric 1 by 2026-12-31 "
-        + "would keep every layer."
+        + "back as 1974, and raise profit by 3,850.00. 2026 has ended, and keeping every layer "
+        + "needed 150.00 m more of fabric 1 by 2026-12-31."
     expect warned.text_at("items.1.message").contains("lower profit by 40.00.")
     expect accountant().get("/warnings?min_age=52").int_at("items.size") == 1
 
@@ -755,6 +755,7 @@ test "this year's sales raise a warning while last year is open" {
     expect warned.int_at("items.size") == 1 and warned.int_at("items.0.year") == 2027
     expect warned.int_at("items.0.oldest_layer") == 1974 and warned.int_at("items.0.age") == 53
     expect warned.json_at("items.0.released_profit") == "9150.00"
+    expect warned.json_at("items.0.year_ended") == "false"
     expect warned.text_at("items.0.message")
       == "Closing 2027 would release Wool costs from as far back as 1974, and raise profit by "
         + "9,150.00. Receiving 290.00 m of fabric 1 by 2027-12-31 would keep every layer."
@@ -770,7 +771,7 @@ test "a warning for a year that has ended doesn't ask for a receipt" {
     tweed = old_tweed()
     _ = (receive(tweed, "2026-03-02", "50", "44"), sell(tweed, "2026-09-14", "200"))
     warned = warnings()
-    expect warned.int_at("items.size") == 1
+    expect warned.int_at("items.size") == 1 and warned.json_at("items.0.year_ended") == "true"
     expect warned.json_at("items.0.purchase.metres") == "150.00"
     expect warned.text_at("items.0.message")
       == "Closing 2026 would release Wool costs from as far back as 1974, and raise profit by "
@@ -1168,6 +1169,7 @@ test "a warning asks for a receipt exactly while its year is too early to close"
       is_over = close(1, year).status() == 200
       expect is_over == (year == 2026 or late_by >= 0s)
       expect warned.text_at("{item}.message").contains("Receiving") == not is_over
+      expect warned.json_at("{item}.year_ended") == "{is_over}"
     }
   })
 }

@@ -4,7 +4,7 @@ import server/db { Tx }
 import server/http
 import server/verbs { Verbs }
 import ./access { Accountant }
-import ./amounts { Money, Year }
+import ./amounts { Money, Year, has_ended }
 import ./books { within_limit }
 import ./layers
 import ./pools { Pool }
@@ -13,10 +13,12 @@ import ./valuation { Books, is_within_limits, profit_of }
 
 pub fn add_routes(edit router: access.Router) { router.query("GET /warnings", list_warnings) }
 
-// `age` is that of the oldest layer that's touched, and `purchase` would keep every layer.
+// `age` is that of the oldest layer that's touched, and `purchase` would keep every layer. It's
+// still given once the year has ended, since a delivery may not have been recorded yet.
 data Warning {
   pool_id: Int,
   year: Year,
+  year_ended: Bool,
   oldest_layer: Year,
   age: Int,
   released_profit: Money,
@@ -29,12 +31,13 @@ data Filter is http.Query { min_age: Int = 0 }
 
 // The oldest come first. The sort is stable, so ties stay in order of pool, and then of year.
 fn list_warnings(accountant: Accountant, edit tx: Tx, filter: Filter) -> Warnings {
+  now = Clock.now()
   var items = List<Warning>()
   for pool in tx.all<Pool>("select * from {access.pools()} order by id") {
     first = books.of_open_year(accountant, edit tx, pool)
     next = books.of_next_year(edit tx, pool, first)
     for open in [first, next] {
-      warning = within_limit(pool, () => warning_for(pool, open)) else continue
+      warning = within_limit(pool, () => warning_for(pool, open, now)) else continue
       if warning.age >= filter.min_age { items.push(warning) }
     }
   }
@@ -42,7 +45,7 @@ fn list_warnings(accountant: Accountant, edit tx: Tx, filter: Filter) -> Warning
   Warnings { items: items.sorted_by(warning => -warning.age) }
 }
 
-fn warning_for(pool: Pool, open: Books) -> Warning? {
+fn warning_for(pool: Pool, open: Books, now: Moment) -> Warning? {
   claim never panics
   claim if is_within_limits(open)
       and (if purchase.most_run_down(open) is some(at) { can_quote(open, at) }) {
@@ -54,6 +57,7 @@ fn warning_for(pool: Pool, open: Books) -> Warning? {
   claim if succeeds and result is some(warning) {
     warning.pool_id == pool.id.value
       and warning.year == open.year
+      and warning.year_ended == has_ended(open.year, now)
       and warning.oldest_layer == open.valuation().releases[0].year
       and warning.age == open.year - warning.oldest_layer
       and warning.released_profit.units == profit_of(open.valuation().releases)
@@ -75,17 +79,24 @@ fn warning_for(pool: Pool, open: Books) -> Warning? {
   proof layers.are_few(open.layers, open.year)
   profit = valued.released_profit()
   effect = if profit < 0 { "lower" } else { "raise" }
+  year_ended = has_ended(open.year, now)
+  (metres, fabric_id, deadline) = (keeps_all.metres, keeps_all.fabric_id, keeps_all.receive_by)
+  advice = if year_ended {
+    "{open.year} has ended, and keeping every layer needed {metres} m more of fabric {fabric_id} "
+      + "by {deadline}."
+  } else {
+    "Receiving {metres} m of fabric {fabric_id} by {deadline} would keep every layer."
+  }
 
   Warning {
     pool_id: pool.id.value,
     year: open.year,
+    year_ended,
     oldest_layer: oldest.year,
     age,
     released_profit: profit,
     purchase: keeps_all,
     message: "Closing {open.year} would release {pool.name} costs from as far back as "
-      + "{oldest.year}, and {effect} profit by {profit.abs().text().with_commas()}. Receiving "
-      + "{keeps_all.metres} m of fabric {keeps_all.fabric_id} by {keeps_all.receive_by} would keep "
-      + "every layer.",
+      + "{oldest.year}, and {effect} profit by {profit.abs().text().with_commas()}. {advice}",
   }
 }

@@ -2,12 +2,11 @@
 import error
 import json { Json }
 import sql { Row }
-import time
 import server/db { Tx }
 import server/http
 import server/verbs { Verbs }
 import ./access { Accountant }
-import ./amounts { Amount, Money, Year }
+import ./amounts { Amount, Money, Year, has_ended }
 import ./books { within_limit }
 import ./pools
 import ./preview { Preview }
@@ -59,7 +58,7 @@ fn close(accountant: Accountant, edit tx: Tx, id: Int, year: Year, agreed: Agree
     fail error.conflict("close {pool.open_year} first", "earlier_year_open")
   }
 
-  if year >= time.date(Clock.now()).year {
+  if not has_ended(year, Clock.now()) {
     fail error.conflict("{year} hasn't ended", "year_not_over")
   }
 
