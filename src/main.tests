@@ -36,6 +36,30 @@ test "only an accountant hands out tokens, and a new token ends the last one" {
   })
 }
 
+test "an accountant can't make an account or take a token, and so can be shut out" {
+  with_server(() => {
+    _ = old_tweed()
+    (bo, cy) = (hire("Bo", "accountant"), hire("Cy"))
+    for employee in [bo, cy] {
+      expect employee.post("/accounts", `{"name":"Di","role":"accountant"}`).status() == 403
+      for id in 1..=4 {
+        expect employee.post("/accounts/{id}/token", "").status() == 403
+      }
+
+      expect employee.get("/accounts").status() == 403
+    }
+
+    expect bo.get("/pools").status() == 200 and cy.get("/pools").status() == 200
+    expect close_as(bo.get("/pools/1/preview"), by: bo).status() == 200
+    expect accountant().get("/accounts").json_at("items")
+      == `[{"id":1,"name":"admin","role":"accountant"},{"id":2,"name":"Bo","role":"accountant"},`
+        + `{"id":3,"name":"Cy","role":"clerk"}]`
+
+    expect accountant().post("/accounts/2/token", "").status() == 201
+    expect bo.get("/pools").status() == 401
+  })
+}
+
 test "the admin's account can't be given a token beside ADMIN_TOKEN" {
   with_server(() => {
     reply = each(accountant(), hire("bo", "accountant")).post("/accounts/1/token", "")
