@@ -67,7 +67,7 @@ test "the admin's account can't be given a token beside ADMIN_TOKEN" {
   })
 }
 
-// The first two are accountants, and the third is a clerk.
+// The first is the admin's, the second an accountant's and the third a clerk's.
 type AccountId = Int where 1 <= it <= 3
 data Handout { by: AccountId, for_account: AccountId }
 type Handouts = List<Handout> where it.size <= 6
@@ -78,6 +78,7 @@ test "of all the tokens that an account has had, only its latest works" (handout
     var latest = [accountant(), hire("bo", "accountant"), hire("cy")], ended = List<TestClient>()
     for handout in handouts {
       reply = latest[handout.by - 1].post("/accounts/{handout.for_account}/token", "")
+      expect (reply.status() == 403) == (handout.by != 1)
       if reply.status() == 201 {
         next = with_token("holder {ended.size}", reply.text_at("token"))
         ended.push(replace(edit latest[handout.for_account - 1], next))
@@ -1219,8 +1220,10 @@ fn set_up_staff(name: Str) -> Customer {
   _ = (boss.get("/pools/{pool}/years/2025"), boss.get("/years/2025"))
   _ = boss.get("/pools/{pool}/preview?fabric_id={fabric}")
   Customer {
-    people: [boss, clerk],
+    people: [accountant(), boss, clerk],
+    never_changes: [([boss, clerk], "select * from account")],
     refused: [
+      (boss, "/accounts/*"),
       (clerk, "POST PUT PATCH DELETE /* except /receipts /sales /entries/*"),
       (clerk, "GET /* except /pools /fabrics/* /entries /healthz"),
     ],
@@ -1228,9 +1231,9 @@ fn set_up_staff(name: Str) -> Customer {
 }
 
 // This finds each route by itself, so a new one is taken to be only for accountants.
-test "a clerk can keep the entries and nothing else, and a stranger can do nothing" {
+test "only the admin manages accounts, a clerk only keeps entries, and a stranger can do nothing" {
   set_time_limit(5m)
-  access_test.run(with_server, set_up_staff, [:shared("/*")])
+  access_test.run(with_server, set_up_staff, [:shared("/*")], read_rows: test_db.rows)
 }
 
 test "nothing that a clerk or a stranger is sent depends on the layers" {
