@@ -3,7 +3,6 @@
 ## Open questions
 SPEC.md is silent on these. Each says what the program does today.
 
-- **How is an accountant shut out?** Only by replacing their token. Any accountant can add accounts and take a token for any but the admin's, and no route lists or disables accounts. So whoever had an accountant's token may hold others, and every account's token has to be replaced. The alternative is that only the admin manages accounts.
 - **Is the books' year the calendar year?** It's taken to be.
 - **Which index does the accountant want?** It's link-chain, from each fabric's average purchase price in the year. Double extension against a fixed base year, or the year's first or last price, would give other figures.
 - **What did a new fabric cost last year?** It's taken at this year's price, so it shows no inflation until its second year. Replacing 100 m of one pattern at 10 by 100 m of a new one at 12 adds a layer of 200, which matters if patterns change each season. The accountant could give last year's price instead.
@@ -24,6 +23,7 @@ SPEC.md is silent on these. Each says what the program does today.
 8. An account has at most one token that works. One that has been ended starts nothing more, even in a request that was already on its way.
 9. A close saves exactly the preview whose fingerprint it repeats, or nothing.
 10. Closing a pool's first open year changes nothing in its warning for the next year.
+11. Only the admin can make an account, list the accounts or hand out a token.
 
 ## Other rules
 - Lengths are in metres to the centimetre, and prices have up to four places. An entry has at most 1,000,000 m, at up to 1,000,000 a metre. There's one currency.

@@ -5,7 +5,7 @@ An HTTP service on Postgres that values one cloth merchant's stock in yearly lay
 ## Running it
 Build it with `stet build`, and start it on Postgres 14 or later. It makes its own tables.
 
-    export ADMIN_TOKEN=$(openssl rand -hex 16)    # the first accountant's token
+    export ADMIN_TOKEN=$(openssl rand -hex 16)    # the admin is an accountant too
     kit/bin/with-database tmp/main &              # a development database, unless DATABASE_URL is set
 
 It listens on 127.0.0.1:8080, unless `HOST` or `PORT` says otherwise. `HOSTS` lists any other names that it answers to.
@@ -41,8 +41,6 @@ That warns: "Closing 2026 would release Wool costs from as far back as 1974, and
 
 | Accountants | |
 |-|-|
-| `POST /accounts` | `name`, and a `role` of `clerk` or `accountant` |
-| `POST /accounts/:id/token` | Gives the account a token, and ends its last one. Account 1 has only `ADMIN_TOKEN` |
 | `POST /pools` | `name`, `first_year` |
 | `POST /fabrics` | `name`, `pool_id` |
 | `PUT /fabrics/:id/pool` | Moves a fabric to another `pool_id` |
@@ -53,7 +51,13 @@ That warns: "Closing 2026 would release Wool costs from as far back as 1974, and
 | `GET /pools/:id/years/:year` | A closed year |
 | `GET /years/:year` | Each pool's value, and their total once all have closed the year |
 
-The lists of entries, pools and fabrics come in pages of up to 200: pass a page's `next` as `after`. A write that's sent again within a day with the same `idempotency-key` header is done only once. A refusal has an `error`, and often a `code` such as `not_enough_stock`, `year_closed` or `figures_differ`. `GET /healthz` needs no token.
+| Only `ADMIN_TOKEN` | |
+|-|-|
+| `POST /accounts` | `name`, and a `role` of `clerk` or `accountant` |
+| `GET /accounts` | Each account's `id`, `name` and `role` |
+| `POST /accounts/:id/token` | Gives the account a token, and ends its last one. To shut someone out, do this and hand the token to nobody. Account 1 has only `ADMIN_TOKEN` |
+
+The lists of accounts, entries, pools and fabrics come in pages of up to 200: pass a page's `next` as `after`. A write that's sent again within a day with the same `idempotency-key` header is done only once. A refusal has an `error`, and often a `code` such as `not_enough_stock`, `year_closed` or `figures_differ`. `GET /healthz` needs no token.
 
 ## How a year is valued
 1. A fabric's price for the year is the average of its receipts, weighted by length. With no receipts, it keeps last year's.
@@ -93,7 +97,7 @@ The proofs start from what's read from the database, and stop at the record that
 - Which years the warnings cover, and that closing the first changes nothing in the next one's warning.
 - The total over the pools.
 - That a valid write is taken, which random writes check against a plain ledger.
-- The roles, that an ended token stops working, and that no reply to a clerk depends on the layers.
+- The roles, that only the admin manages accounts, that an ended token stops working, and that no reply to a clerk depends on the layers.
 - Retries, races and crashes.
 
 test/textbook.py compares 200 years of random books with the textbook method in exact fractions. test/size.py runs a pool of 20,000 fabrics, 225 layers and 200,000 entries, which takes about a second to preview, and closes it during steady sales. test/stale_statistics.py and test/any_statistics.py check that such a pool stays quick when Postgres's statistics are out of date.

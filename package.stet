@@ -9,5 +9,5 @@ limits src/main.stet
   only src/access may use server/tables
   nobody may use db.unchecked
 
-  // A route's caller is an Employee or an Accountant, since only those notice an ended token.
+  // A route's caller is an Employee, an Accountant or an Admin, since only those notice an ended token.
   nobody may use http.SignedIn.admit, http.Staff.admit, http.MaybeStaff.admit, verbs.HasRole.admit

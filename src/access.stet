@@ -35,13 +35,25 @@ pub Employee is verbs.Caller<Bearer> {
   }
 }
 
-pub check Accountant { pub readonly account_id: Int, staff: Staff<Bearer> }
+pub check Accountant { pub readonly account_id: Int }
 
 pub Accountant is verbs.Caller<Bearer> {
   checks = ["current token"]
   fn admit(take by: Staff<Bearer>, _given: (), edit tx: Tx) -> Accountant {
     refuse_ended_token(edit tx, http.caller_of_staff(by))
-    Accountant { account_id: by.id.account_id, staff: by }
+    Accountant { account_id: by.id.account_id }
+  }
+}
+
+// Whoever has ADMIN_TOKEN, which is the only token that stands for the admin's account.
+pub check Admin { staff: Staff<Bearer> }
+
+pub Admin is verbs.Caller<Bearer> {
+  checks = ["current token", "admin"]
+  fn admit(take by: Staff<Bearer>, _given: (), edit tx: Tx) -> Admin {
+    refuse_ended_token(edit tx, http.caller_of_staff(by))
+    if by.id.account_id != admin_id { fail error.forbidden("only the admin manages accounts") }
+    Admin { staff: by }
   }
 }
 
@@ -91,8 +103,8 @@ Accounts is tables.OfMember {
   member_column = "id"
 }
 
-pub fn accounts(accountant: Accountant) -> sql.Writable<Accounts, sql.Everyone> {
-  Accounts.whole().for_staff(accountant.staff)
+pub fn accounts(admin: Admin) -> sql.Writable<Accounts, sql.Everyone> {
+  Accounts.whole().for_staff(admin.staff)
 }
 
 pub type Pools {}

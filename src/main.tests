@@ -26,7 +26,7 @@ fn with_server(scene: fn()) { test_db.run(main, database.Migrations.steps, scene
 
 // ## Accounts and pools
 
-test "only an accountant hands out tokens, and a new token ends the last one" {
+test "only the admin hands out tokens, and a new token ends the last one" {
   with_server(() => {
     ann = hire("ann")
     expect anonymous().post("/accounts/2/token", "").status() == 401
@@ -60,9 +60,20 @@ test "an accountant can't make an account or take a token, and so can be shut ou
   })
 }
 
+test "the accounts come in pages" {
+  with_server(() => {
+    _ = (hire("Cy"), hire("Bo"))
+    first = accountant().get("/accounts?limit=2")
+    expect first.int_at("items.size") == 2 and first.text_at("items.1.name") == "Cy"
+    rest = accountant().get("/accounts?after={first.text_at("next")}")
+    expect rest.json_at("items") == `[{"id":3,"name":"Bo","role":"clerk"}]`
+  })
+}
+
 test "the admin's account can't be given a token beside ADMIN_TOKEN" {
   with_server(() => {
-    reply = each(accountant(), hire("bo", "accountant")).post("/accounts/1/token", "")
+    expect hire("bo", "accountant").post("/accounts/1/token", "").status() == 403
+    reply = accountant().post("/accounts/1/token", "")
     expect reply.status() == 409 and reply.text_at("code") == "admin_token"
   })
 }
@@ -1221,7 +1232,7 @@ fn set_up_staff(name: Str) -> Customer {
   _ = boss.get("/pools/{pool}/preview?fabric_id={fabric}")
   Customer {
     people: [accountant(), boss, clerk],
-    never_changes: [([boss, clerk], "select * from account")],
+    never_changes: [([boss, clerk], "select id, name, role, token_hash::text from account")],
     refused: [
       (boss, "/accounts/*"),
       (clerk, "POST PUT PATCH DELETE /* except /receipts /sales /entries/*"),
