@@ -1,21 +1,16 @@
 # Notes
 
 ## Open questions
-SPEC.md is silent on these. Each says what the program does today.
+SPEC.md is silent on these. Each says what the program does today, which the owner is keeping for now.
 
-- **Is the books' year the calendar year?** It's taken to be.
-- **Which index does the accountant want?** It's link-chain, from each fabric's average purchase price in the year. Double extension against a fixed base year, or the year's first or last price, would give other figures.
 - **What did a new fabric cost last year?** It's taken at this year's price, so it shows no inflation until its second year. Replacing 100 m of one pattern at 10 by 100 m of a new one at 12 adds a layer of 200, which matters if patterns change each season. The accountant could give last year's price instead.
 - **What does a fabric cost in a year when it isn't bought?** Its last price, however old. So a pool that's run down without buying shows less released profit than replacing the cloth would cost. It could follow the pool's other fabrics instead.
-- **Should the index survive a pool's running down to a scrap?** It's worked out from a base in whole cents. With 1 cm left at 31 a metre, an index of 8 becomes 10.33, and later years go on from that. Values are still right to within a few cents. A saved index wouldn't jump.
-- **May a fabric change pools once it's in closed books?** No, since that would mean splitting layers.
-- **Is the total of `GET /years/:year` final once every pool has closed that year?** No, rule 3 covers each pool's own years and not their total, which is over the pools that there are now. A pool that's added later adds its opening figures to the year before its first, and makes the total null from its first year until it has closed them. Freezing the total would mean that no pool could be brought in from earlier books once the others had closed.
 - **How are returns and stock-count differences booked?** They have no entries of their own. Lost cloth can be entered as a sale, and returned cloth as a receipt, which then counts in the year's average price.
 
 ## Rules that must always hold
 1. A price rise with unchanged quantities never creates a new layer.
 2. Shrinking stock removes the newest layers first.
-3. A layer removed in a closed year never returns, and nothing in a pool's closed year changes. This doesn't cover the total over all pools, which a new pool can change.
+3. A layer removed in a closed year never returns, and nothing in a pool's closed year changes. This covers each pool's own years, and not the total over all pools.
 4. The remaining layers add up to the reported value to the cent.
 5. The preview shows what closing will do, and the purchase that it names really does keep the layers.
 6. No cloth is sold that isn't in stock on that day, and an entry that's retried under its idempotency key isn't counted twice.
@@ -26,6 +21,10 @@ SPEC.md is silent on these. Each says what the program does today.
 11. Only the admin can make an account, list the accounts or hand out a token.
 
 ## Other rules
+- Years are calendar years, and the index is link-chain, from each fabric's average purchase price in the year.
+- The index comes from the base in whole cents, even for a scrap of stock. With 1 cm left at 31 a metre, an index of 8 becomes 10.33, and later years go on from that.
+- A fabric in closed books can't change pools.
+- A year's total is over the pools that there are now. One that's added later adds its opening figures to the year before its first, and makes the total null from its first year until it has closed them.
 - Lengths are in metres to the centimetre, and prices have up to four places. An entry has at most 1,000,000 m, at up to 1,000,000 a metre. There's one currency.
 - A year with a figure over a trillion gets 422 from its preview and its close, until the entry at fault is removed. So do the warnings of all pools, if it's either of the years that they cover, whatever `min_age` is.
 - An entry's date has to have come somewhere on earth, and can't be before the pool's first open year.
