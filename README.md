@@ -21,7 +21,7 @@ It listens on 127.0.0.1:8080, unless `HOST` or `PORT` says otherwise. `HOSTS` li
     api /sales --json '{"fabric_id": 1, "date": "2026-09-14", "metres": 200}'
     api /warnings
 
-That warns: "Closing 2026 would release Wool costs from as far back as 1974, and raise profit by 4,850.00. 2026 has ended, and keeping every layer needed 150.00 m more of fabric 1 by 2026-12-31." During 2026 it would have ended, "Receiving 150.00 m of fabric 1 by 2026-12-31 would keep every layer." The preview also shows that 50 m would keep just the layer of 1974. Say that such a delivery came in December, and hasn't been recorded yet:
+That warns: "Closing 2026 would release Wool costs from as far back as 1974, and raise profit by 4,850.00. 2026 has ended, and keeping every layer needed 150.00 m more of fabric 1 by 2026-12-31." Before the end of 2026, its last sentence was "Receiving 150.00 m of fabric 1 by 2026-12-31 would keep every layer." The preview also shows that 50 m would keep just the layer of 1974. Say that such a delivery came in December, and hasn't been recorded yet:
 
     api /pools/1/preview
     api /receipts --json '{"fabric_id": 1, "date": "2026-12-18", "metres": 50, "price": 44}'
