@@ -307,5 +307,6 @@ pub Migrations is db.Schema {
           check (id <> 1 or token_hash is null)
         """,
     ),
+    db.step("add_fabric_quality", "alter table fabric add column quality text"),
   ]
 }

@@ -17,9 +17,12 @@ pub fn add_routes(edit router: access.Router) {
   router.read("GET /fabrics", list_fabrics)
   router.query("GET /fabrics/:id", show_fabric)
   router.change("PUT /fabrics/:id/pool", regroup)
+  router.change("PUT /fabrics/:id/quality", set_quality)
 }
 
-pub data Fabric is Json, Row { id: Id<Fabrics>, name: Text, pool_id: Int }
+// A `quality` is one cloth in many patterns, which a mill sells at one price.
+pub data Fabric is Row { id: Id<Fabrics>, name: Text, pool_id: Int, quality: Text? }
+pub Fabric is Json { writes_null = true }
 
 pub fn find(edit tx: Tx, id: Int) -> Fabric {
   tx.find<Fabric>(access.fabrics(), id) else fail error.not_found("there's no such fabric")
@@ -29,13 +32,13 @@ pub fn ids_in(edit tx: Tx, pool: Pool) -> List<Int> {
   tx.all<Int>("select id from {access.fabrics()} where pool_id = {pool.id} order by id")
 }
 
-data NewFabric is Json { name: Name, pool_id: Int }
+data NewFabric is Json { name: Name, pool_id: Int, quality: Name? }
 
 fn add_fabric(accountant: Accountant, edit tx: Tx, new: NewFabric) -> Created<Fabric> {
   pool = pools.find(edit tx, new.pool_id)
   added = tx.execute_one<Fabric>("""
-    insert into {access.fabrics_to_change(accountant)} (name, pool_id)
-    values ({new.name}, {pool.id})
+    insert into {access.fabrics_to_change(accountant)} (name, pool_id, quality)
+    values ({new.name}, {pool.id}, {new.quality})
     on conflict (name) do nothing returning *
     """)
   Created(added else fail error.conflict("another fabric has that name", "name_taken"))
@@ -63,6 +66,18 @@ fn regroup(accountant: Accountant, edit tx: Tx, id: Int, new: NewPool) -> Fabric
   Fabric { ..fabric, pool_id: new.pool_id }
 }
 
+// It may be null, but can't be left out.
+data NewQuality is Json { quality: Name?? }
+
+fn set_quality(accountant: Accountant, edit tx: Tx, id: Int, new: NewQuality) -> Fabric {
+  quality = error.check_field("quality", new.quality, "is needed")
+  fabric = find(edit tx, id)
+  tx.must_change(
+    "update {access.fabrics_to_change(accountant)} set quality = {quality} where id = {id}"
+  )
+  Fabric { ..fabric, quality }
+}
+
 data Filter is http.Query { pool_id: Int? = none }
 
 fn list_fabrics(_: Employee, filter: Filter, paging: Paging) -> Page<Fabric> {
@@ -71,7 +86,8 @@ fn list_fabrics(_: Employee, filter: Filter, paging: Paging) -> Page<Fabric> {
   db.page<Fabric>(rows, "id", paging.page())
 }
 
-data Stocked is Json { id: Int, name: Text, pool_id: Int, metres: Length }
+data Stocked { id: Int, name: Text, pool_id: Int, quality: Text?, metres: Length }
+Stocked is Json { writes_null = true }
 
 fn show_fabric(_: Employee, edit tx: Tx, id: Int) -> Stocked {
   fabric = find(edit tx, id)
@@ -80,6 +96,7 @@ fn show_fabric(_: Employee, edit tx: Tx, id: Int) -> Stocked {
     id,
     name: fabric.name,
     pool_id: fabric.pool_id,
+    quality: fabric.quality,
     metres: stock.on_hand(edit tx, pool, id),
   }
 }

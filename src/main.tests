@@ -13,7 +13,7 @@ import server/test_db
 import server/two_worlds
 import ./shop {
   accountant, add_fabric, add_pool, admin_token, agreeing_to, close, close_as, hire, layers_in,
-  old_tweed, old_wool, on_hand, preview, receive, refusal, sell, warnings, with_token,
+  old_tweed, old_wool, on_hand, preview, receive, refusal, sell, set_quality, warnings, with_token,
 }
 
 with scenarios
@@ -938,6 +938,47 @@ test "a pool that's added later joins a year's total, and changes no other pool'
   })
 }
 
+// ## Qualities
+
+test "a fabric shows its quality, and keeps it when it changes pools" {
+  with_server(() => {
+    (tweed, silk, clerk) = (tweed_from(2026), add_pool("Silk", 2026), hire("ann"))
+    expect clerk.get("/fabrics").json_at("items.0.quality") == "null"
+    expect clerk.get("/fabrics/1").json_at("quality") == "null"
+    expect set_quality(tweed, "Harris").body
+      == `{"id":1,"name":"Tweed","pool_id":1,"quality":"Harris"}`
+    expect regroup(tweed, silk).text_at("quality") == "Harris"
+    expect clerk.get("/fabrics").text_at("items.0.quality") == "Harris"
+    expect clerk.get("/fabrics/1").text_at("quality") == "Harris"
+
+    added = accountant().post("/fabrics", `{"name":"Serge","pool_id":1,"quality":"Flannel"}`)
+    expect added.text_at("quality") == "Flannel"
+    expect set_quality(tweed, none).json_at("quality") == "null"
+    expect clerk.get("/fabrics/1").json_at("quality") == "null"
+    expect clerk.get("/fabrics/2").text_at("quality") == "Flannel"
+  })
+}
+
+test "only an accountant sets a quality, which is a name or null" {
+  with_server(() => {
+    tweed = old_tweed()
+    expect set_quality(tweed, "é".repeat(100)).status() == 200
+    expect set_quality(tweed, "Harris", hire("ann")).status() == 403
+    expect set_quality(99, "Harris").status() == 404
+    for bad in ["", " ", "x".repeat(101)] {
+      expect set_quality(tweed, bad).status() == 400
+      new = json.object().put("name", "Serge").put("pool_id", 1).put("quality", bad).finish()
+      expect accountant().post("/fabrics", new).status() == 400
+    }
+
+    for bad in [`{}`, `{"quality":1}`, `{"quality":"a\u0000"}`] {
+      expect accountant().put("/fabrics/1/quality", bad).status() == 400
+    }
+
+    expect accountant().get("/fabrics/1").text_at("quality") == "é".repeat(100)
+  })
+}
+
 // ## Races between routes
 
 test "a sale, a removal and new opening figures that race leave no shortage" {
@@ -1226,7 +1267,7 @@ fn set_up_staff(name: Str) -> Customer {
       """,
   )
   _ = (regroup(fabric, pool), receive(fabric, "2025-02-01", "100", "10", clerk), close(pool, 2025))
-  _ = sell(fabric, "2026-02-01", "1", clerk)
+  _ = (sell(fabric, "2026-02-01", "1", clerk), set_quality(fabric, "Harris", boss))
   _ = boss.delete("/entries/{sell(fabric, "2026-02-01", "1", clerk).int_at("id")}")
   _ = (boss.get("/pools/{pool}/years/2025"), boss.get("/years/2025"))
   _ = boss.get("/pools/{pool}/preview?fabric_id={fabric}")

@@ -27,6 +27,11 @@ pub fn add_fabric(name: Str, pool: Int) -> Int {
   accountant().post("/fabrics", body).int_at("id")
 }
 
+pub fn set_quality(fabric: Int, quality: Str?, by: TestClient = accountant()) -> Reply {
+  sent = if quality is some(name) { json.quote(name) } else { "null" }
+  by.put("/fabrics/{fabric}/quality", "\{\"quality\":{sent}}")
+}
+
 pub fn receive(
   fabric: Int,
   date: Str,
