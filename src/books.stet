@@ -3,18 +3,17 @@ import error
 import sql { Row }
 import server/db { Tx }
 import ./access { Accountant }
-import ./amounts { Length, Metres, Price, TooLarge, Year, first_day, last_day }
-import ./fabrics
+import ./amounts { Length, Metres, TooLarge, Year, first_day, last_day }
+import ./fabrics { Fabric }
 import ./layers { Layer }
 import ./pools { Pool }
 import ./price_index { Line }
+import ./pricing { FabricYear }
 import ./valuation { Books }
 import ./year_ends
 
-// What a fabric's entries came to in the year. `average_price` is over its receipts, weighted by
-// their lengths. It's cut off at five places and then rounded to four, since Postgres's `/` would
-// round it a first time.
-data Trade is Row { fabric_id: Int, change: Metres, average_price: Price? }
+// What a fabric's entries came to in the year. `paid` is what its receipts cost, in millionths.
+data Trade is Row { fabric_id: Int, change: Metres, received: Length, paid: i128 }
 
 pub fn of_open_year(accountant: Accountant, edit tx: Tx, pool: Pool) -> Books {
   last_layers = year_ends.layers_of(accountant, edit tx, pool.id.value, pool.open_year - 1)
@@ -38,11 +37,12 @@ fn of_year(
 ) -> Books {
   // A year is read without a join. Postgres's statistics may not know of the latest year, and it
   // would then expect one row of it, and go through all of them for each fabric.
-  fabric_ids = fabrics.ids_in(edit tx, pool)
+  in_pool = fabrics.in_pool(edit tx, pool)
+  fabric_ids = in_pool.map(fabric => fabric.id.value)
   trades = tx.all<Trade>("""
     select fabric_id, sum(change) as change,
-      round(div(sum(metres * price) * 100000, sum(metres) filter (where kind = 'receipt'))
-        * 0.00001, 4) as average_price
+      coalesce(sum(metres) filter (where kind = 'receipt'), 0) as received,
+      coalesce(trunc(sum(metres * price) * 1000000), 0) as paid
     from {access.entries()}
     where fabric_id = any({fabric_ids})
       and date between {first_day(year)} and {last_day(year)}
@@ -51,26 +51,23 @@ fn of_year(
 
   last_year = Map.of(last_lines, line => (line.fabric_id, line))
   traded = Map.of(trades, trade => (trade.fabric_id, trade))
-  Books {
-    year,
-    layers: last_layers,
-    lines: fabric_ids.filter_map(id => line_of(id, last_year.get(id), traded.get(id))),
-  }
+  years = in_pool.map(fabric => {
+    year_of(fabric, last_year.get(fabric.id.value), traded.get(fabric.id.value))
+  })
+
+  Books { year, layers: last_layers, lines: pricing.lines_of(years) }
 }
 
-// A fabric that wasn't bought this year keeps its last price, and a new one has only this year's.
-fn line_of(fabric_id: Int, last_year: Line?, trade: Trade?) -> Line? {
+fn year_of(fabric: Fabric, last_year: Line?, trade: Trade?) -> FabricYear {
   opening = last_year?.closing else 0
-  if opening == 0 and trade is none { return none }
-
-  price =
-    trade?.average_price else last_year?.price else panic("cloth is received before it's sold")
-  Line {
-    fabric_id,
+  FabricYear {
+    fabric_id: fabric.id.value,
+    quality: fabric.quality,
     opening,
     closing: opening + (trade?.change else 0),
-    last_price: last_year?.price else price,
-    price,
+    last_price: last_year?.price,
+    received: trade?.received else 0,
+    paid: trade?.paid else 0,
   }
 }
 

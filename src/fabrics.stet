@@ -28,8 +28,8 @@ pub fn find(edit tx: Tx, id: Int) -> Fabric {
   tx.find<Fabric>(access.fabrics(), id) else fail error.not_found("there's no such fabric")
 }
 
-pub fn ids_in(edit tx: Tx, pool: Pool) -> List<Int> {
-  tx.all<Int>("select id from {access.fabrics()} where pool_id = {pool.id} order by id")
+pub fn in_pool(edit tx: Tx, pool: Pool) -> List<Fabric> {
+  tx.all<Fabric>("select * from {access.fabrics()} where pool_id = {pool.id} order by id")
 }
 
 data NewFabric is Json { name: Name, pool_id: Int, quality: Name? }

@@ -12,8 +12,9 @@ import server/scenarios {
 import server/test_db
 import server/two_worlds
 import ./shop {
-  accountant, add_fabric, add_pool, admin_token, agreeing_to, close, close_as, hire, layers_in,
-  old_tweed, old_wool, on_hand, preview, receive, refusal, sell, set_quality, warnings, with_token,
+  accountant, add_fabric, add_pool, admin_token, agreeing_to, close, close_as, figures,
+  four_patterns, group, hire, layers_in, listed, old_tweed, old_wool, on_hand, open_wool, preview,
+  receive, refusal, sell, set_quality, warnings, with_token,
 }
 
 with scenarios
@@ -290,6 +291,17 @@ test "a pool that's worth over a trillion is refused until the entry is removed"
     expect refusal(preview(1)) == "422 too_large"
     _ = accountant().delete("/entries/{extra}")
     expect preview(1).status() == 200
+  })
+}
+
+test "receipts that cost many trillions are still averaged, if little is left of them" {
+  with_server(() => {
+    tweed = tweed_from(2026)
+    for _ in 0..10 {
+      _ = (receive(tweed, "2026-02-01", "1000000", "999999"), sell(tweed, "2026-02-01", "999999"))
+    }
+
+    expect figures(preview(1), "fabrics.0.price value") == "999999.0000 9999990.00"
   })
 }
 
@@ -699,7 +711,9 @@ test "books that the first release closed are carried on, and kept by the newer 
     expect sell_by_hand(1, "2026-03-01", "7") == "stock_is_never_short"
     expect broken_by("insert into stock_line values (1, 2025, 2, 0, 9, 1, 1)")
       == "rows_come_with_their_year"
+    group([1], "Harris")
     expect layers_in(close(1, 2026)) == "2025=180.00"
+    expect figures(accountant().get("/pools/1/years/2025"), "fabrics.0.quality") == "null"
   })
 }
 
@@ -976,6 +990,79 @@ test "only an accountant sets a quality, which is a name or null" {
     }
 
     expect accountant().get("/fabrics/1").text_at("quality") == "é".repeat(100)
+  })
+}
+
+const in_june: Str = "2026-06-01"
+
+test "a change of pattern within a quality is inflation, and not growth" {
+  with_server(() => {
+    four_patterns()
+    _ = (sell(1, in_june, "300"), receive(2, in_june, "300", "48"))
+    first = preview(1)
+    expect first.json_at("value") == "4900.00"
+
+    group([1, 2], "Harris")
+    seen = preview(1)
+    expect listed(seen, "fabrics", "last_price price") == ["40.0000 48.0000", "40.0000 48.0000"]
+    expect figures(seen, "value index") == "2500.00 9.6000"
+    expect refusal(close_as(first)) == "409 figures_differ"
+  })
+}
+
+test "a quality's last price is weighed by the opening lengths, within its own pool" {
+  with_server(() => {
+    four_patterns([(100, "30"), (200, "45")])
+    elsewhere = add_fabric("Satin", add_pool("Silk", 2026))
+    group([1, 2, elsewhere], "Harris")
+    _ = (sell(2, in_june, "100"), receive(1, in_june, "100", "42"))
+    _ = receive(elsewhere, in_june, "100", "90")
+    seen = preview(1)
+    expect listed(seen, "fabrics", "last_price price") == ["40.0000 42.0000", "40.0000 42.0000"]
+    expect figures(seen, "value index") == "2500.00 8.4000"
+
+    group([2], none)
+    expect figures(preview(1), "value released_profit") == "1937.50 1087.50"
+  })
+}
+
+test "a quality that sold out last year starts from the plain average of its prices" {
+  with_server(() => {
+    four_patterns()
+    _ = (receive(2, in_june, "10", "30"), receive(3, in_june, "90", "45"))
+    _ = (sell(2, in_june, "10"), sell(3, in_june, "90"), close(1, 2026))
+    group([2, 3, 4], "Flannel")
+    _ = receive(4, "2027-01-04", "80", "50")
+    seen = preview(1)
+    expect listed(seen, "fabrics", "fabric_id last_price price")
+      == ["1 40.0000 40.0000", "4 37.5000 50.0000"]
+    expect listed(seen, "layers", "year base value")[2] == "2027 375.00 3200.00"
+  })
+}
+
+test "the fingerprint covers qualities, and a close saves them" {
+  with_server(() => {
+    four_patterns()
+    first = preview(1)
+    group([1], "Harris")
+    expect report_in(preview(1)) == report_in(first).replace(`"quality":null`, `"quality":"Harris"`)
+    expect refusal(close_as(first)) == "409 figures_differ"
+
+    closed = close(1, 2026)
+    expect closed.text_at("fabrics.0.quality") == "Harris"
+    group([1], "Flannel")
+    expect accountant().get("/pools/1/years/2026").body == closed.body
+  })
+}
+
+test "opening figures keep their prices as given" {
+  with_server(() => {
+    four_patterns()
+    group([1, 2], "Harris")
+    opened = open_wool([(100, "30"), (200, "45")])
+    expect listed(opened, "fabrics", "quality last_price price")
+      == ["null 30.0000 30.0000", "null 45.0000 45.0000"]
+    expect accountant().get("/pools/1/years/2025").body == opened.body
   })
 }
 

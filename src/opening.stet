@@ -35,7 +35,7 @@ fn set_opening(accountant: Accountant, edit tx: Tx, id: Int, opening: Opening) -
     fail error.conflict("{pool.first_year} is closed already", "year_closed")
   }
 
-  fabric_ids = fabrics.ids_in(edit tx, pool)
+  fabric_ids = fabrics.in_pool(edit tx, pool).map(fabric => fabric.id.value)
   opening.check(pool, Set.of(fabric_ids))
 
   // Valuing the first year as if nothing had moved leaves its layers as they are.

@@ -4,6 +4,7 @@
 // cost by that. Once the index is rounded, a mere price rise can leave a few cents of "growth". So
 // this goes the other way round, which is the same in exact arithmetic: the base moves by the
 // change in quantities, all at last year's prices, and the index is what's left over.
+import json { Json }
 import sql { Row }
 import ./amounts {
   Amount, Cost, Length, Millionths, Money, PositiveAmount, Price, TooLarge, in_cents,
@@ -12,11 +13,14 @@ import ./amounts {
 // One fabric's year. `opening` and `closing` are the lengths in stock at its start and its end.
 pub data Line is Row {
   fabric_id: Int,
+  quality: Text? = none,
   opening: Length,
   closing: Length,
   last_price: Price,
   price: Price,
 }
+
+pub Line is Json { writes_null = true }
 
 // A pool's stock at both ends of the year, at both years' prices.
 pub data Costs { opening_then: Cost, opening_now: Cost, closing_then: Cost, closing_now: Cost }

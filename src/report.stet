@@ -2,6 +2,7 @@
 import codec
 import json { Json }
 import sha256
+import server/row_ids
 import ./amounts { Amount, Money, Year }
 import ./layers { Layer }
 import ./price_index { Index, Line, index_of }
@@ -24,6 +25,9 @@ pub type Report {
   claim @value.units == @layers.sum(layer => layer.value.units)
 
 pub Report is Json { writes_null = true }
+
+// A close's reply is kept for retries. It may show qualities, since a closed year is never deleted.
+pub Report is row_ids.Searchable { skip fabrics }
 
 // Stands for the whole report, which has every figure that a close saves.
 pub fn Report.fingerprint(self) -> Text { codec.hex(sha256.sha256(json.encode(self))[..16]) }

@@ -32,6 +32,10 @@ pub fn set_quality(fabric: Int, quality: Str?, by: TestClient = accountant()) ->
   by.put("/fabrics/{fabric}/quality", "\{\"quality\":{sent}}")
 }
 
+pub fn group(fabrics: [Int], quality: Str?) {
+  for fabric in fabrics { expect set_quality(fabric, quality).status() == 200 }
+}
+
 pub fn receive(
   fabric: Int,
   date: Str,
@@ -84,6 +88,16 @@ pub fn layers_in(report: Reply) -> Text {
     .join(" ")
 }
 
+// Some fields of a reply, as in "2500.00 9.6000".
+pub fn figures(reply: Reply, fields: Str, under: Str = "") -> Text {
+  fields.words().map(field => reply.json_at("{under}{field}")).join(" ")
+}
+
+// The same for each item of a list.
+pub fn listed(reply: Reply, list: Str, fields: Str) -> List<Text> {
+  List.filled_by(reply.int_at("{list}.size"), i => figures(reply, fields, "{list}.{i}."))
+}
+
 // Makes pool 1, which opens 2026 with layers from 1974, 1990 and 2020, and an index of 8.
 pub fn old_wool() -> (Int, Int) {
   wool = add_pool("Wool", 2026)
@@ -104,20 +118,35 @@ pub fn old_wool() -> (Int, Int) {
   (tweed, serge)
 }
 
-// Makes pool 1, which opens 2026 with layers from 1974 and 1990, and 300 m of fabric 1 at 40.
-pub fn old_tweed() -> Int {
-  tweed = add_fabric("Tweed", add_pool("Wool", 2026))
-  opened = accountant().put(
+// Opens pool 1 with layers from 1974 and 1990, and these metres and prices of its first fabrics.
+pub fn open_wool(stock: [(Int, Str)]) -> Reply {
+  held = List.filled_by(stock.size, i => {
+    "\{\"fabric_id\": {i + 1}, \"metres\": {stock[i].0}, \"price\": {stock[i].1}}"
+  })
+
+  accountant().put(
     "/pools/1/opening",
     """
       \{"layers": [
         \{"year": 1974, "base": 1000, "value": 1000},
         \{"year": 1990, "base": 500, "value": 1500}],
-       "stock": [\{"fabric_id": {tweed}, "metres": 300, "price": 40}]}
+       "stock": [{held.join(",")}]}
       """,
   )
-  expect opened.status() == 200
+}
+
+// Makes pool 1, which opens 2026 with layers from 1974 and 1990, and 300 m of fabric 1 at 40.
+pub fn old_tweed() -> Int {
+  tweed = add_fabric("Tweed", add_pool("Wool", 2026))
+  expect open_wool([(300, "40")]).status() == 200
   tweed
+}
+
+// Makes the same pool with fabrics 1 to 4, and any opening stock.
+pub fn four_patterns(stock: [(Int, Str)] = [(300, "40")]) {
+  wool = add_pool("Wool", 2026)
+  for n in 1..=4 { _ = add_fabric("Pattern {n}", wool) }
+  expect open_wool(stock).status() == 200
 }
 
 // The status and the code of a refusal, as in "409 year_closed".

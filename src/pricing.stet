@@ -1,0 +1,75 @@
+// Gives each fabric in an open year its two prices.
+import ./amounts { Length, PerMetre, Price }
+import ./price_index { Line }
+import ./qualities { Quality }
+
+// One fabric's own figures. `last_price` is its price in last year's report, if it's there, and
+// `paid` is what its receipts cost, in millionths.
+pub data FabricYear {
+  fabric_id: Int,
+  quality: Text?,
+  opening: Length,
+  closing: Length,
+  last_price: Price?,
+  received: Length,
+  paid: i128,
+}
+
+fn FabricYear.key(self) -> Quality { Quality.of(@fabric_id, @quality) }
+
+// What a quality's fabrics share. A new one has no `last_price`, and an unbought one no `price`.
+data Averages { last_price: Price?, price: Price? }
+
+// Returns a line for each fabric that was in stock at any time in the year. Pass all of the pool's
+// fabrics, since one that sold out last year may still give its quality a last price.
+pub fn lines_of(fabrics: [FabricYear]) -> List<Line> {
+  var averages = Map<Quality, Averages>()
+  for quality, patterns in fabrics.group_by(fabric => fabric.key()) {
+    averages[quality] = Averages { last_price: last_price_of(patterns), price: price_of(patterns) }
+  }
+
+  stocked = fabrics.filter(fabric => fabric.opening > 0 or fabric.received > 0)
+  stocked.map(fabric => line_of(fabric, averages))
+}
+
+fn line_of(fabric: FabricYear, averages: Map<Quality, Averages>) -> Line {
+  known = averages.get(fabric.key()) else panic("every fabric's quality is averaged")
+  (last_price, price) = match (known.last_price, known.price) {
+    (some(then), some(now)) => (then, now)
+    (some(then), none) => (then, then)
+    (none, some(now)) => (now, now)
+    (none, none) => panic("cloth in stock was carried over or received")
+  }
+
+  Line {
+    fabric_id: fabric.fabric_id,
+    quality: fabric.quality,
+    opening: fabric.opening,
+    closing: fabric.closing,
+    last_price,
+    price,
+  }
+}
+
+fn price_of(patterns: [FabricYear]) -> Price? {
+  average(patterns.sum(fabric => fabric.paid), patterns.sum(fabric => fabric.received.units))
+}
+
+// Last year's prices are weighed by the opening lengths, or equally if there's no opening stock.
+fn last_price_of(patterns: [FabricYear]) -> Price? {
+  has_stock = patterns.any(fabric => fabric.opening > 0)
+  var total: i128 = 0, weights = 0
+  for fabric in patterns {
+    price = fabric.last_price else continue
+    weight = if has_stock { fabric.opening.units } else { 1 }
+    total += i128(weight) * price.units
+    weights += weight
+  }
+
+  average(total, weights)
+}
+
+// `total` is the sum of some prices' units times their weights. Returns none if there were none.
+fn average(total: i128, weights: Int) -> Price? {
+  PerMetre.units(Int(try total.div_round(weights, :half_up)))
+}

@@ -1,0 +1,32 @@
+fn harris(
+  last_price: Price?,
+  opening: Length,
+  received: Length = 0,
+  price: Price = 1,
+) -> FabricYear {
+  paid = i128(received.units) * price.units
+  FabricYear { fabric_id: 1, quality: "Harris", opening, closing: 0, last_price, received, paid }
+}
+
+fn prices_of(fabrics: [FabricYear]) -> List<(Price, Price)> {
+  lines_of(fabrics).map(line => (line.last_price, line.price))
+}
+
+test "a pattern that sold out last year counts only if its quality has no opening stock" {
+  (gone, new) = (harris(90, 0), harris(none, 0, 10, 50))
+  expect prices_of([gone, harris(30, 0.01), new]) == [(30, 50), (30, 50)]
+  expect prices_of([gone, harris(30, 0), new]) == [(60, 50)]
+}
+
+test "a quality's averages are rounded half up" {
+  expect prices_of([harris(1, 5, 7, 2), harris(1.0001, 5, 7, 2.0001)])[0] == (1.0001, 2.0001)
+  expect prices_of([harris(1, 5.01, 7.01, 2), harris(1.0001, 5, 7, 2.0001)])[0] == (1, 2)
+}
+
+test "only exactly the same name makes one quality" {
+  other = FabricYear { ..harris(30, 1), quality: each("harris", "Harris ") }
+  expect prices_of([harris(10, 1), other]) == [(10, 10), (30, 30)]
+
+  alone = FabricYear { ..harris(10, 1), quality: none }
+  expect prices_of([alone, FabricYear { ..other, quality: "1" }]) == [(10, 10), (30, 30)]
+}
