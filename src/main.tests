@@ -1040,6 +1040,42 @@ test "a quality that sold out last year starts from the plain average of its pri
   })
 }
 
+test "a quality's patterns share a price but not their stock, and its newest is the one to buy" {
+  with_server(() => {
+    four_patterns()
+    group([1, 2, 3, 4], "Harris")
+    _ = (sell(1, in_june, "250"), receive(2, in_june, "100", "44"), sell(2, in_june, "100"))
+    _ = receive(3, in_june, "100", "48")
+    seen = preview(1)
+    expect listed(seen, "fabrics", "fabric_id price") == ["1 46.0000", "2 46.0000", "3 46.0000"]
+    expect figures(seen, "value released_profit") == "750.00 5150.00"
+    expect listed(seen, "purchases", "metres fabric_id price")
+      == ["50.00 3 46.0000", "150.00 3 46.0000"]
+    expect listed(accountant().get("/pools/1/preview?fabric_id=1"), "purchases", "metres fabric_id")
+      == ["50.00 1", "150.00 1"]
+    expect refusal(sell(1, in_june, "51")) == "409 not_enough_stock"
+  })
+}
+
+test "qualities apply at once to the warnings' second year, and not to a closed one" {
+  with_server(() => {
+    four_patterns()
+    group([1, 2, 3], "Harris")
+    _ = (sell(1, in_june, "300"), receive(2, in_june, "300", "48"))
+    _ = (sell(2, "2027-01-04", "200"), receive(3, "2027-01-04", "50", "54"))
+    fields = "year released_profit purchase.metres purchase.fabric_id purchase.price"
+    warned = warnings()
+    expect listed(warned, "items", fields) == ["2027 6350.00 150.00 3 54.0000"]
+    expect close(1, 2026).status() == 200 and warnings().body == warned.body
+
+    group([1, 2, 3], none)
+    expect listed(warnings(), "items", fields) == ["2027 5181.25 143.75 2 48.0000"]
+    closed = accountant().get("/pools/1/years/2026")
+    expect figures(closed, "fabrics.0.quality fabrics.1.quality index")
+      == `"Harris" "Harris" 9.6000`
+  })
+}
+
 test "the fingerprint covers qualities, and a close saves them" {
   with_server(() => {
     four_patterns()

@@ -4,6 +4,7 @@ import time { Date }
 import ./amounts { Amount, Length, Metres, Price, TooLarge, Year, in_cents }
 import ./layers { keeps }
 import ./price_index { Costs, Line, base_after, closing_then, opening_then }
+import ./qualities { Quality, quality_of }
 import ./valuation { Books, Valuation, is_within_limits }
 
 // Receiving this by the date would keep the layer of `keeps_year` whole, and all the older ones.
@@ -197,9 +198,21 @@ pub fn purchase_keeps_layers(
   proof_only((length >= purchase.metres) == keeps(valued.layers, before.layers, count))
 }
 
-// Returns the place of the fabric that has been run down the most, at last year's prices.
+// How far a quality's stock has fallen, in millionths at last year's price, and its last line.
+data RunDown { by: i128 = 0, newest: Int }
+
+// Returns the place of the newest fabric in the quality that has been run down the most, since old
+// patterns can't be reordered. Lines are in order of fabric id, and a tie goes to the first
+// quality.
 pub fn most_run_down(books: Books) -> Int? {
   claim if result is some(at) { 0 <= at < books.lines.size } else { books.lines.is_empty() }
 
-  books.lines.find_max_by(line => i128((line.opening - line.closing).units) * line.last_price.units)
+  var totals = Map<Quality, RunDown>()
+  for at, line in books.lines {
+    edit total = totals.get_or_insert(quality_of(line), RunDown { newest: at })
+    total.by += i128((line.opening - line.closing).units) * line.last_price.units
+    total.newest = at
+  }
+
+  totals.values().max_by(total => total.by)?.newest
 }
