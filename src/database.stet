@@ -309,5 +309,9 @@ pub Migrations is db.Schema {
     ),
     db.step("add_fabric_quality", "alter table fabric add column quality text"),
     db.step("add_stock_line_quality", "alter table stock_line add column quality text"),
+    db.step(
+      "add_pool_follow_rise",
+      "alter table pool add column follow_rise boolean not null default false",
+    ),
   ]
 }

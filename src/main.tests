@@ -12,7 +12,7 @@ import server/scenarios {
 import server/test_db
 import server/two_worlds
 import ./shop {
-  accountant, add_fabric, add_pool, admin_token, agreeing_to, close, close_as, figures,
+  accountant, add_fabric, add_pool, admin_token, agreeing_to, close, close_as, figures, follow_rise,
   four_patterns, group, hire, layers_in, listed, old_tweed, old_wool, on_hand, open_wool, preview,
   receive, refusal, sell, set_quality, warnings, with_token,
 }
@@ -1102,6 +1102,24 @@ test "opening figures keep their prices as given" {
   })
 }
 
+// ## The pool's rise
+
+test "only an accountant has a pool follow its rise, and a clerk sees whether it does" {
+  with_server(() => {
+    (wool, _, clerk) = (add_pool("Wool", 2026), add_pool("Silk", 2026), hire("ann"))
+    expect follow_rise(wool).body
+      == `{"id":1,"name":"Wool","first_year":2026,"open_year":2026,"follow_rise":true}`
+    expect follow_rise(wool, false, clerk).status() == 403 and follow_rise(99).status() == 404
+    for bad in [`{"follow_rise":"yes"}`, `{"follow_rise":null}`, `{}`] {
+      expect accountant().put("/pools/1/pricing", bad).status() == 400
+    }
+
+    expect listed(clerk.get("/pools"), "items", "follow_rise") == ["true", "false"]
+    expect follow_rise(wool, false).json_at("follow_rise") == "false"
+    expect listed(clerk.get("/pools"), "items", "follow_rise") == ["false", "false"]
+  })
+}
+
 // ## Races between routes
 
 test "a sale, a removal and new opening figures that race leave no shortage" {
@@ -1391,6 +1409,7 @@ fn set_up_staff(name: Str) -> Customer {
   )
   _ = (regroup(fabric, pool), receive(fabric, "2025-02-01", "100", "10", clerk), close(pool, 2025))
   _ = (sell(fabric, "2026-02-01", "1", clerk), set_quality(fabric, "Harris", boss))
+  _ = follow_rise(pool, true, boss)
   _ = boss.delete("/entries/{sell(fabric, "2026-02-01", "1", clerk).int_at("id")}")
   _ = (boss.get("/pools/{pool}/years/2025"), boss.get("/years/2025"))
   _ = boss.get("/pools/{pool}/preview?fabric_id={fabric}")

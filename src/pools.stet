@@ -14,10 +14,18 @@ import ./amounts { Year, first_day }
 pub fn add_routes(edit router: access.Router) {
   router.change("POST /pools", add_pool)
   router.read("GET /pools", list_pools)
+  router.change("PUT /pools/:id/pricing", set_pricing)
 }
 
-// The years from first_year up to open_year, but not including it, are closed.
-pub data Pool is Json, Row { id: Id<Pools>, name: Text, first_year: Year, open_year: Year }
+// The years from first_year up to open_year, but not including it, are closed. With `follow_rise`,
+// new and unbought qualities are taken to have risen in price as the pool's others did.
+pub data Pool is Json, Row {
+  id: Id<Pools>,
+  name: Text,
+  first_year: Year,
+  open_year: Year,
+  follow_rise: Bool,
+}
 
 pub fn Pool.open_from(self) -> Date { first_day(@open_year) }
 
@@ -48,4 +56,14 @@ fn add_pool(accountant: Accountant, edit tx: Tx, new: NewPool) -> Created<Pool> 
     on conflict (name) do nothing returning *
     """)
   Created(added else fail error.conflict("another pool has that name", "name_taken"))
+}
+
+data Pricing is Json { follow_rise: Bool }
+
+fn set_pricing(accountant: Accountant, edit tx: Tx, id: Int, new: Pricing) -> Pool {
+  pool = find(edit tx, id)
+  tx.must_change("""
+    update {access.pools_to_change(accountant)} set follow_rise = {new.follow_rise} where id = {id}
+    """)
+  Pool { ..pool, follow_rise: new.follow_rise }
 }

@@ -36,6 +36,10 @@ pub fn group(fabrics: [Int], quality: Str?) {
   for fabric in fabrics { expect set_quality(fabric, quality).status() == 200 }
 }
 
+pub fn follow_rise(pool: Int, follows: Bool = true, by: TestClient = accountant()) -> Reply {
+  by.put("/pools/{pool}/pricing", json.object().put("follow_rise", follows).finish())
+}
+
 pub fn receive(
   fabric: Int,
   date: Str,
