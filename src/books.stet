@@ -55,7 +55,8 @@ fn of_year(
     year_of(fabric, last_year.get(fabric.id.value), traded.get(fabric.id.value))
   })
 
-  Books { year, layers: last_layers, lines: pricing.lines_of(years) }
+  (lines, rise) = within_limit(pool, () => pricing.price_year(years, pool.follow_rise))
+  Books { year, layers: last_layers, lines, rise }
 }
 
 fn year_of(fabric: Fabric, last_year: Line?, trade: Trade?) -> FabricYear {

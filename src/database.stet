@@ -313,5 +313,13 @@ pub Migrations is db.Schema {
       "add_pool_follow_rise",
       "alter table pool add column follow_rise boolean not null default false",
     ),
+    db.step(
+      "add_year_end_rise",
+      "alter table year_end add column rise numeric(15, 4) check (rise > 0)",
+    ),
+    db.step(
+      "add_stock_line_estimated",
+      "alter table stock_line add column estimated boolean not null default false",
+    ),
   ]
 }

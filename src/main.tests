@@ -713,7 +713,10 @@ test "books that the first release closed are carried on, and kept by the newer 
       == "rows_come_with_their_year"
     group([1], "Harris")
     expect layers_in(close(1, 2026)) == "2025=180.00"
-    expect figures(accountant().get("/pools/1/years/2025"), "fabrics.0.quality") == "null"
+    expect figures(
+      accountant().get("/pools/1/years/2025"),
+      "rise fabrics.0.quality fabrics.0.estimated",
+    ) == "null null false"
   })
 }
 
@@ -1004,8 +1007,9 @@ test "a change of pattern within a quality is inflation, and not growth" {
 
     group([1, 2], "Harris")
     seen = preview(1)
-    expect listed(seen, "fabrics", "last_price price") == ["40.0000 48.0000", "40.0000 48.0000"]
-    expect figures(seen, "value index") == "2500.00 9.6000"
+    expect listed(seen, "fabrics", "last_price price estimated")
+      == ["40.0000 48.0000 false", "40.0000 48.0000 false"]
+    expect figures(seen, "value index rise") == "2500.00 9.6000 null"
     expect refusal(close_as(first)) == "409 figures_differ"
   })
 }
@@ -1095,9 +1099,11 @@ test "opening figures keep their prices as given" {
   with_server(() => {
     four_patterns()
     group([1, 2], "Harris")
+    _ = (follow_rise(1), receive(1, in_june, "10", "44"))
     opened = open_wool([(100, "30"), (200, "45")])
-    expect listed(opened, "fabrics", "quality last_price price")
-      == ["null 30.0000 30.0000", "null 45.0000 45.0000"]
+    expect listed(opened, "fabrics", "quality last_price price estimated")
+      == ["null 30.0000 30.0000 false", "null 45.0000 45.0000 false"]
+    expect opened.json_at("rise") == "null"
     expect accountant().get("/pools/1/years/2025").body == opened.body
   })
 }
@@ -1117,6 +1123,77 @@ test "only an accountant has a pool follow its rise, and a clerk sees whether it
     expect listed(clerk.get("/pools"), "items", "follow_rise") == ["true", "false"]
     expect follow_rise(wool, false).json_at("follow_rise") == "false"
     expect listed(clerk.get("/pools"), "items", "follow_rise") == ["false", "false"]
+  })
+}
+
+test "new and unbought fabrics follow the pool's rise, and a close saves that for good" {
+  with_server(() => {
+    four_patterns([(200, "40"), (100, "40")])
+    _ = (receive(1, in_june, "50", "44"), sell(1, in_june, "50"))
+    _ = (sell(2, in_june, "100"), receive(3, in_june, "100", "44"))
+    expect figures(preview(1), "value rise") == "2925.81 null"
+
+    _ = follow_rise(1)
+    seen = preview(1)
+    expect figures(seen, "rise value index") == "1.1000 2500.00 8.8000"
+    expect listed(seen, "fabrics", "last_price price estimated")
+      == ["40.0000 44.0000 false", "40.0000 44.0000 true", "40.0000 44.0000 true"]
+
+    closed = close_as(seen)
+    expect closed.body == report_in(seen) and follow_rise(1, false).status() == 200
+    kill()
+    start([])
+    expect accountant().get("/pools/1/years/2026").body == closed.body
+
+    // The next year starts from the estimate.
+    _ = receive(2, "2027-01-04", "1", "50")
+    expect listed(preview(1), "fabrics", "last_price price estimated")[1] == "44.0000 50.0000 false"
+  })
+}
+
+test "the rise is weighed by opening stock, and prices what's released and what's to buy" {
+  with_server(() => {
+    four_patterns([(200, "40"), (100, "40"), (60, "25")])
+    _ = (follow_rise(1), sell(3, in_june, "60"))
+    expect figures(preview(1), "rise released_profit fabrics.2.estimated") == "null 1000.02 false"
+
+    _ = (receive(1, in_june, "10", "44"), sell(1, in_june, "10"))
+    _ = (receive(2, in_june, "500", "50"), sell(2, in_june, "500"))
+    seen = preview(1)
+    expect figures(seen, "rise released_profit") == "1.1500 1225.02"
+    expect listed(seen, "purchases", "metres fabric_id price cost") == ["60.00 3 28.7500 1725.00"]
+
+    _ = receive(3, in_june, "60", "28.75")
+    restocked = preview(1)
+    expect figures(restocked, "releases index") == "[] 10.3500"
+    expect listed(restocked, "fabrics", "estimated") == ["false", "false", "false"]
+  })
+}
+
+test "the fingerprint covers the rise, and a close saves even the greatest" {
+  with_server(() => {
+    four_patterns([(300, "0.0001")])
+    _ = (receive(1, in_june, "1", "1000000"), sell(1, in_june, "1"))
+    first = preview(1)
+    _ = follow_rise(1)
+    expect refusal(close_as(first)) == "409 figures_differ" and close(1, 2026).status() == 200
+    expect accountant().get("/pools/1/years/2026").body
+      == report_in(first).replace(`"rise":null`, `"rise":10000000000.0000`)
+  })
+}
+
+test "the rise applies at once to the warnings' second year" {
+  with_server(() => {
+    four_patterns([(200, "40"), (100, "40")])
+    for (date, price) in [(in_june, "44"), ("2027-01-04", "55")] {
+      _ = (receive(1, date, "1", price), sell(1, date, "1"))
+    }
+
+    _ = sell(2, "2027-01-04", "100")
+    fields = "year released_profit purchase.price"
+    expect listed(warnings(), "items", fields) == ["2027 3281.25 40.0000"]
+    _ = follow_rise(1)
+    expect listed(warnings(), "items", fields) == ["2027 4000.00 55.0000"]
   })
 }
 

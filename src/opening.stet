@@ -43,9 +43,9 @@ fn set_opening(accountant: Accountant, edit tx: Tx, id: Int, opening: Opening) -
   valued = within_limit(pool, () => still.valuation())
   key = Key { pool_id: id, closed_year: pool.first_year - 1 }
   year_ends.remove(accountant, edit tx, key)
-  year_ends.save(accountant, edit tx, key, valued, still.lines)
+  year_ends.save(accountant, edit tx, key, valued, still.lines, still.rise)
   stock.refuse_shortage(edit tx, pool, fabric_ids)
-  Report.of(id, key.closed_year, valued, still.lines)
+  Report.of(id, key.closed_year, valued, still.lines, still.rise)
 }
 
 fn Opening.check(self, pool: Pool, fabric_ids: Set<Int>) {

@@ -36,7 +36,7 @@ pub fn Preview.of(pool_id: Int, open: Books, at: Int?) -> Preview {
   }
 
   valued = open.valuation()
-  report = format.Flat(Report.of(pool_id, open.year, valued, open.lines))
+  report = format.Flat(Report.of(pool_id, open.year, valued, open.lines, open.rise))
   fingerprint = report.value.fingerprint()
   line = at else return Preview { report, purchases: [], fingerprint }
   purchases = purchase.options(open, line)

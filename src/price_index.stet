@@ -11,6 +11,7 @@ import ./amounts {
 }
 
 // One fabric's year. `opening` and `closing` are the lengths in stock at its start and its end.
+// It's `estimated` if the pool's rise gave one of its prices.
 pub data Line is Row {
   fabric_id: Int,
   quality: Text? = none,
@@ -18,6 +19,7 @@ pub data Line is Row {
   closing: Length,
   last_price: Price,
   price: Price,
+  estimated: Bool = false,
 }
 
 pub Line is Json { writes_null = true }

@@ -2,6 +2,7 @@
 import ./amounts { Length, PerMetre, Price }
 import ./price_index { Line }
 import ./qualities { Quality }
+import ./rises { Rise, deflate, inflate, rise_of }
 
 // One fabric's own figures. `last_price` is its price in last year's report, if it's there, and
 // `paid` is what its receipts cost, in millionths.
@@ -20,24 +21,31 @@ fn FabricYear.key(self) -> Quality { Quality.of(@fabric_id, @quality) }
 // What a quality's fabrics share. A new one has no `last_price`, and an unbought one no `price`.
 data Averages { last_price: Price?, price: Price? }
 
-// Returns a line for each fabric that was in stock at any time in the year. Pass all of the pool's
-// fabrics, since one that sold out last year may still give its quality a last price.
-pub fn lines_of(fabrics: [FabricYear]) -> List<Line> {
+// Returns a line for each fabric that was in stock at any time in the year, and the year's rise.
+// Pass all of the pool's fabrics, since one that sold out last year may still give a last price.
+pub fn price_year(fabrics: [FabricYear], follow_rise: Bool) -> (List<Line>, Rise?) {
   var averages = Map<Quality, Averages>()
   for quality, patterns in fabrics.group_by(fabric => fabric.key()) {
     averages[quality] = Averages { last_price: last_price_of(patterns), price: price_of(patterns) }
   }
 
   stocked = fabrics.filter(fabric => fabric.opening > 0 or fabric.received > 0)
-  stocked.map(fabric => line_of(fabric, averages))
+  rise = if follow_rise {
+    bought = stocked.filter(fabric => averages.get(fabric.key())?.price is not none)
+    rise_of(bought.map(fabric => line_of(fabric, averages, none)))
+  } else {
+    none
+  }
+
+  (stocked.map(fabric => line_of(fabric, averages, rise)), rise)
 }
 
-fn line_of(fabric: FabricYear, averages: Map<Quality, Averages>) -> Line {
+fn line_of(fabric: FabricYear, averages: Map<Quality, Averages>, rise: Rise?) -> Line {
   known = averages.get(fabric.key()) else panic("every fabric's quality is averaged")
   (last_price, price) = match (known.last_price, known.price) {
     (some(then), some(now)) => (then, now)
-    (some(then), none) => (then, then)
-    (none, some(now)) => (now, now)
+    (some(then), none) => (then, inflate(then, rise else 1))
+    (none, some(now)) => (deflate(now, rise else 1), now)
     (none, none) => panic("cloth in stock was carried over or received")
   }
 
@@ -48,6 +56,7 @@ fn line_of(fabric: FabricYear, averages: Map<Quality, Averages>) -> Line {
     closing: fabric.closing,
     last_price,
     price,
+    estimated: rise is not none and (known.last_price is none or known.price is none),
   }
 }
 

@@ -6,6 +6,7 @@ import server/row_ids
 import ./amounts { Amount, Money, Year }
 import ./layers { Layer }
 import ./price_index { Index, Line, index_of }
+import ./rises { Rise }
 import ./valuation { Release, Valuation, profit_of }
 
 // `reserve` is how far the books' value is below what the stock costs at this year's prices. An
@@ -17,6 +18,7 @@ pub type Report {
   current_cost: Amount,
   reserve: Money,
   index: Index?,
+  rise: Rise?,
   layers: List<ShownLayer>,
   released_profit: Money,
   releases: List<ShownRelease>,
@@ -88,8 +90,15 @@ spec fn shows_release(shown: ShownRelease, release: Release, year: Year) -> Bool
     and shown.profit.units == release.replacement_cost.units - release.cost.units
 }
 
-pub fn Report.of(pool_id: Int, year: Year, valued: Valuation, take fabrics: List<Line>) -> Report {
+pub fn Report.of(
+  pool_id: Int,
+  year: Year,
+  valued: Valuation,
+  take fabrics: List<Line>,
+  rise: Rise?,
+) -> Report {
   claim shows(result, pool_id, year, valued) and result.fabrics == old fabrics
+  claim result.rise == rise
 
   base = layers.total_base(valued.layers)
   Report {
@@ -99,6 +108,7 @@ pub fn Report.of(pool_id: Int, year: Year, valued: Valuation, take fabrics: List
     current_cost: valued.current_cost,
     reserve: valued.current_cost - valued.value,
     index: if base > 0 { index_of(valued.current_cost, base) } else { none },
+    rise,
     layers: valued.layers.map(layer => ShownLayer.of(layer)),
     released_profit: valued.released_profit(),
     releases: valued.releases.map(release => ShownRelease.of(release, year, valued.layers)),

@@ -5,9 +5,11 @@ import ./amounts {
 }
 import ./layers { Layer, are_in_order, is_peeled, keeps }
 import ./price_index { Line, base_after, closing_now, closing_then, opening_now, opening_then }
+import ./rises { Rise }
 
-// All that a year's valuation depends on. `layers` are those that the year began with.
-pub data Books { year: Year, layers: List<Layer>, lines: List<Line> }
+// All that a year's valuation depends on. `layers` are those that the year began with, and `rise`
+// is what any estimated prices came from.
+pub data Books { year: Year, layers: List<Layer>, lines: List<Line>, rise: Rise? = none }
   where are_in_order(layers, year) and layers.is_empty() == lines.all(line => line.opening == 0)
 
 // The closing stock at the prices of the pool's base year, in cents.

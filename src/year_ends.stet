@@ -6,21 +6,37 @@ import ./access { Accountant }
 import ./amounts { Amount, Year }
 import ./layers { Layer }
 import ./price_index { Line }
+import ./rises { Rise }
 import ./valuation { Release, Valuation }
 
 // A pool's year.
 pub data Key is Row { pool_id: Int, closed_year: Year }
 
-data YearEndRow is Row { key: Key, value: Amount, current_cost: Amount, closed_by: Int }
+data YearEndRow is Row {
+  key: Key,
+  value: Amount,
+  current_cost: Amount,
+  rise: Rise?,
+  closed_by: Int,
+}
+
 data LayerRow is Row { key: Key, layer: Layer }
 data ReleaseRow is Row { key: Key, release: Release }
 data LineRow is Row { key: Key, line: Line }
 
-pub fn save(accountant: Accountant, edit tx: Tx, key: Key, valued: Valuation, lines: [Line]) {
+pub fn save(
+  accountant: Accountant,
+  edit tx: Tx,
+  key: Key,
+  valued: Valuation,
+  lines: [Line],
+  rise: Rise?,
+) {
   tx.insert(access.year_ends(accountant), YearEndRow {
     key,
     value: valued.value,
     current_cost: valued.current_cost,
+    rise,
     closed_by: accountant.account_id,
   })
 
@@ -59,11 +75,12 @@ pub data YearEnd {
   current_cost: Amount,
   releases: List<Release>,
   lines: List<Line>,
+  rise: Rise?,
 }
 
 pub fn find(accountant: Accountant, edit tx: Tx, key: Key) -> YearEnd? {
-  current_cost = try tx.one<Amount>("""
-    select current_cost from {access.year_ends(accountant)}
+  saved = try tx.one<YearEndRow>("""
+    select * from {access.year_ends(accountant)}
     where pool_id = {key.pool_id} and closed_year = {key.closed_year}
     """)
   releases = tx.all<Release>("""
@@ -72,5 +89,5 @@ pub fn find(accountant: Accountant, edit tx: Tx, key: Key) -> YearEnd? {
     """)
   lines = lines_of(edit tx, key.pool_id, key.closed_year)
   left = layers_of(accountant, edit tx, key.pool_id, key.closed_year)
-  YearEnd { layers: left, current_cost, releases, lines }
+  YearEnd { layers: left, current_cost: saved.current_cost, releases, lines, rise: saved.rise }
 }
