@@ -1197,6 +1197,29 @@ test "the rise applies at once to the warnings' second year" {
   })
 }
 
+// Fabric 1 gives a rise of 1.1, and fabric 3 is new. Fabric 2 is unbought, and so cheap that its
+// estimate is rounded a long way. Receiving it moves the rise, and so fabric 3's last price.
+test "a purchase allows for the rise that its own receipt moves" {
+  with_server(() => {
+    (last_price, new_metres, metres, nearly, price, moved) = each(
+      ("0.0015", "10", "735521.34", "735521.33", "0.0017", "1.1091"),
+      ("0.0014", "10", "712350.72", "712350.71", "0.0015", "1.0926"),
+      ("0.0014", "34.9", "0.01", "0", "0.0015", "1.0926"),
+    )
+    four_patterns([(100, "40"), (1_000_000, last_price)])
+    _ = (follow_rise(1), receive(1, in_june, "1", "44"), sell(1, in_june, "1"))
+    _ = (sell(2, in_june, "1000000"), receive(3, in_june, new_metres, "44"))
+    seen = preview(1)
+    expect listed(seen, "purchases", "fabric_id metres price") == ["2 {metres} {price}"]
+    expect warnings().json_at("items.0.purchase") == seen.json_at("purchases.0")
+
+    if nearly != "0" { expect receive(2, in_june, nearly, price).status() == 201 }
+    expect preview(1).int_at("releases.size") == 1
+    _ = receive(2, in_june, "0.01", price)
+    expect figures(preview(1), "releases rise") == "[] {moved}"
+  })
+}
+
 // ## Races between routes
 
 test "a sale, a removal and new opening figures that race leave no shortage" {

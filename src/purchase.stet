@@ -5,6 +5,7 @@ import ./amounts { Amount, Length, Metres, Price, TooLarge, Year, in_cents }
 import ./layers { keeps }
 import ./price_index { Costs, Line, base_after, closing_then, opening_then }
 import ./qualities { Quality, quality_of }
+import ./rises
 import ./valuation { Books, Valuation, is_within_limits }
 
 // Receiving this by the date would keep the layer of `keeps_year` whole, and all the older ones.
@@ -18,13 +19,13 @@ pub data Purchase is Json {
 }
 
 // Returns the purchase of the fabric in lines[at] that would keep the oldest `count` layers.
-fn to_keep(books: Books, costs: Costs, count: Int, at: Int) -> Purchase {
+fn to_keep(books: Books, costs: Costs, once_bought: i128, count: Int, at: Int) -> Purchase {
   proved require are_costs_of(books, costs)
   require 1 <= count <= books.layers.size, 0 <= at < books.lines.size
   claim if succeeds { is_purchase(result, books, count, at) }
   claim if is_within_limits(books) and can_quote(books, at) { succeeds }
 
-  (line, metres) = (books.lines[at], length_to_keep(books, costs, count, at))
+  (line, metres) = (books.lines[at], length_to_keep(books, costs, once_bought, count, at))
   Purchase {
     keeps_year: books.layers[count - 1].year,
     fabric_id: line.fabric_id,
@@ -44,11 +45,12 @@ pub fn options(books: Books, at: Int) -> List<Purchase> {
   claim if succeeds { are_options(result, books, books.layers.size, at) }
 
   costs = price_index.costs_of(books.lines)
+  once_bought = rises.closing_once_bought(books.lines, at)
   var purchases = List<Purchase>()
   for older in 0..books.layers.size {
     invariant are_options(purchases, books, older, at)
 
-    purchase = to_keep(books, costs, older + 1, at)
+    purchase = to_keep(books, costs, once_bought, older + 1, at)
     if purchase.metres > 0 { purchases.push(purchase) }
   }
 
@@ -90,9 +92,9 @@ pub spec fn can_quote(books: Books, at: Int) -> Bool {
 }
 
 // Returns the shortest length of the fabric in lines[at] whose receipt would keep the oldest
-// `count` layers whole. Growth is weighed at last year's prices, so what's paid doesn't matter,
-// except for a new fabric, whose last price is this year's average.
-fn length_to_keep(books: Books, costs: Costs, count: Int, at: Int) -> Length {
+// `count` layers whole. Growth is weighed at last year's prices, at which the closing stock costs
+// `once_bought` as soon as any of that fabric has been received at its price.
+fn length_to_keep(books: Books, costs: Costs, once_bought: i128, count: Int, at: Int) -> Length {
   proved require are_costs_of(books, costs)
   require 1 <= count <= books.layers.size, 0 <= at < books.lines.size
   claim if succeeds { is_enough(books, count, at, result.units) }
@@ -108,8 +110,9 @@ fn length_to_keep(books: Books, costs: Costs, count: Int, at: Int) -> Length {
   wanted = layers.total_base(books.layers[..count])
   needed = price_index.cost_to_reach(wanted, opening_base, costs.opening_then)
   if needed <= costs.closing_then { return 0 }
+  if needed.units <= once_bought { return 0.01 }
 
-  Metres.units((needed - costs.closing_then).units.ceil_div(books.lines[at].last_price.units))
+  Metres.units((needed.units - Int(once_bought)).ceil_div(books.lines[at].last_price.units))
 }
 
 spec fn are_costs_of(books: Books, costs: Costs) -> Bool {

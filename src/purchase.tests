@@ -1,4 +1,6 @@
+import random
 import ./layers { Layer }
+import ./pricing { FabricYear }
 
 // The index was 8 last year, so a base of 100 is 20 m of the first fabric, or 26.67 m of the
 // second.
@@ -51,4 +53,57 @@ test "a tie goes to the quality with the lowest fabric id" {
 test "nothing needs buying when nothing is released" {
   restocked = Line { ..run_down.lines[0], closing: 210 }
   expect options(Books { ..run_down, lines: [restocked, run_down.lines[1]] }, each(0, 1)).is_empty()
+}
+
+// The cheap ones are rounded a long way, and their rises take estimates to the limits.
+const odd_prices: List<Price> = [0.0001, 0.0003, 0.0014, 0.0015, 0.3333, 40, 44.0007, 2000]
+
+fn random_fabric(edit rng: random.Rng, fabric_id: Int) -> FabricYear {
+  (opening, received) = (rng.below(2) * rng.below(900), rng.below(2) * rng.below(900))
+  is_listed = opening > 0 or rng.below(4) == 0
+  FabricYear {
+    fabric_id,
+    quality: if rng.below(2) == 0 { "{rng.below(3)}" } else { none },
+    opening: Metres.units(opening),
+    closing: Metres.units(rng.below(opening + received + 1)),
+    last_price: if is_listed { odd_prices[rng.below(odd_prices.size)] } else { none },
+    received: Metres.units(received),
+    paid: received * odd_prices[rng.below(odd_prices.size)].units,
+  }
+}
+
+fn books_of(fabrics: [FabricYear], follow_rise: Bool) -> Books {
+  (lines, rise) = pricing.price_year(fabrics, follow_rise)
+  Books { ..run_down, lines, rise }
+}
+
+fn with_receipt(take fabrics: List<FabricYear>, of: Purchase, metres: Length) -> List<FabricYear> {
+  edit fabric = fabrics[of.fabric_id]
+  fabric.closing += metres
+  fabric.received += metres
+  fabric.paid += i128(metres.units) * of.price.units
+  fabrics
+}
+
+test "once it's received and the year is priced again, a purchase is just enough" {
+  follow_rise = each(true, false)
+  var rng = random.new(1), tried = 0, moved = 0
+  for _ in 0..2000 {
+    fabrics = List.filled_by(6, id => random_fabric(edit rng, id))
+    if fabrics.all(fabric => fabric.opening == 0) { continue }
+
+    before = books_of(fabrics, follow_rise)
+    for purchase in options(before, rng.below(before.lines.size)) catch TooLarge(_) { continue } {
+      wanted = before.layers.filter(layer => layer.year <= purchase.keeps_year)
+      for metres in [purchase.metres, purchase.metres - 0.01] {
+        after = books_of(with_receipt(fabrics, purchase, metres), follow_rise)
+        left = after.valuation().layers
+        expect (left.first_items(wanted.size) == wanted) == (metres == purchase.metres)
+        tried += 1
+        if after.rise != before.rise { moved += 1 }
+      }
+    }
+  }
+
+  expect tried > 2000 and (moved > 100) == follow_rise
 }
