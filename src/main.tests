@@ -1262,6 +1262,29 @@ test "a fabric that moves as both pools close is in just one's closed year" {
   })
 }
 
+test "settings that race the close either stop it or are left out of the closed year" {
+  with_server(() => {
+    four_patterns()
+    _ = (receive(1, in_june, "10", "44"), receive(2, in_june, "10", "48"))
+    seen = preview(1)
+    statuses = simulate(only: [], () => tasks.map_index(3, i => match i {
+      0 => close_as(seen).status()
+      1 => set_quality(1, "Harris").status()
+      else => follow_rise(1).status()
+    }))
+
+    saved = accountant().get("/pools/1/years/2026")
+    if saved.status() == 404 {
+      expect statuses == [409, 200, 200]
+    } else {
+      expect statuses == [200, 200, 200] and saved.body == report_in(seen)
+    }
+
+    expect preview(1).text_at("fabrics.0.quality") == "Harris"
+    expect accountant().get("/pools").json_at("items.0.follow_rise") == "true"
+  })
+}
+
 // ## Against a plain list of entries
 
 // With so few of each, random steps often meet. The fabrics and the pools both have ids 1 and 2.
@@ -1398,6 +1421,10 @@ type Change =
   | turnover(fabric: Either, day: Day, price: Either)
   | opening(age: Either, base: Either, price: Either)
   | move(pool: Either)
+  | settings(Settings)
+
+// Which of the two fabrics are Harris, and whether the first pool follows its rise.
+data Settings { is_harris: [Bool; 2], follows: Bool }
 
 type Changes = List<Change> where it.size <= 5
 
@@ -1412,6 +1439,13 @@ fn make(change: Change) {
       "\{\"fabric_id\":1,\"metres\":3,\"price\":{price}0}",
     )
     :move(pool) => _ = regroup(2, pool)
+    :settings(chosen) => {
+      for at, is_harris in chosen.is_harris {
+        group([at + 1], if is_harris { "Harris" } else { none })
+      }
+
+      _ = follow_rise(1, chosen.follows)
+    }
   }
 }
 
@@ -1443,6 +1477,19 @@ test "a close saves just what its preview showed, and is refused only if that ha
       expect reply.status() == 409 and reply.text_at("code") == "figures_differ"
       expect saved.status() == 404 and preview(1).body == latest.body
     }
+  })
+}
+
+test "neither setting changes a closed year" (changes: Changes, before: Settings, after: Settings) {
+  set_time_limit(5m)
+  with_server(() => {
+    set_up_books(changes)
+    opened = accountant().get("/pools/1/years/2024")
+    make(:settings(before))
+    closed = close(1, 2025)
+    make(:settings(after))
+    expect accountant().get("/pools/1/years/2024").body == opened.body
+    expect accountant().get("/pools/1/years/2025").body == closed.body
   })
 }
 

@@ -51,7 +51,8 @@ def sell_each_fabric(year):
     sql(f"""
         alter table entry disable trigger user;
         insert into entry (kind, fabric_id, date, metres, recorded_by)
-        select 'sale', id, make_date({year}, 1 + id::int % 12, 1), 1, 1 from fabric where pool_id = 2;
+        select 'sale', id, make_date({year}, 1 + id::int % 12, 1), 1, 1
+        from fabric where pool_id = 2 order by id;
         alter table entry enable trigger user""")
 
 
@@ -69,7 +70,10 @@ def keep_books(last_renewal):
 
         run.call("POST", "/pools", dict(name="Large", first_year=2025))
         add_fabrics(2, LARGE)
+        sql("update fabric set quality = id / 10 where id > 10000")
         run.reach("fabrics")
+        run.call("PUT", f"/fabrics/{LARGE[0]}/quality", dict(quality="Harris"))
+        run.call("PUT", "/pools/2/pricing", dict(follow_rise=True))
         sell_each_fabric(2025)
         run.reach("entries")
         run.open(2, LARGE)

@@ -55,6 +55,14 @@ with running():
     warnings = timed("warnings", lambda: call("GET", "/warnings"))
     assert [warning["oldest_layer"] for warning in warnings["items"]] == [1845]
 
+    # Half of the fabrics make one quality, and the rest are in pairs. They all cost the same.
+    sql("update fabric set quality = lpad(greatest(id / 2, 5000)::text, 100, 'é') where pool_id = 1")
+    call("PUT", "/pools/1/pricing", dict(follow_rise=True))
+    ungrouped, preview = preview, timed("by quality", lambda: call("GET", "/pools/1/preview"))
+    assert str(preview["rise"]) == "1.1340" and preview["layers"] == ungrouped["layers"]
+    warnings = timed("warnings by quality", lambda: call("GET", "/warnings"))
+    assert [warning["purchase"]["fabric_id"] for warning in warnings["items"]] == [10_001]
+
     # The new year's trade goes on while the old one is closed.
     is_closed = threading.Event()
     with ThreadPoolExecutor(4) as clerks:

@@ -1,6 +1,7 @@
 #!/usr/bin/env python3
 # Keeps 50 years of random books in the built program, and beside it by the textbook's link-chain
-# method in exact fractions. Each year it also tries the purchase that the preview names.
+# method in exact fractions. Each year it also tries the purchase that the preview names. In half
+# of the pools, the accountant keeps changing the fabrics' qualities and the pool's follow_rise.
 import random, sys
 from decimal import Decimal
 from fractions import Fraction
@@ -9,13 +10,51 @@ sys.dont_write_bytecode = True
 from service import call, close, running
 
 
+def rounded(exact):
+    return Fraction(max(int(exact * 10_000 + Fraction(1, 2)), 1), 10_000)
+
+
+def average(weighted):
+    """Takes pairs of a weight and a price."""
+    weights = sum(Fraction(weight) for weight, _ in weighted)
+    total = sum(Fraction(weight) * Fraction(price) for weight, price in weighted)
+    return rounded(total / weights) if weights else None
+
+
 class Textbook:
     def __init__(self):
         self.index, self.prices, self.layers = Fraction(1), {}, []  # A layer is [year, base, index].
 
-    def close(self, year, stock, prices):
+    def price(self, kin, opening, bolts, follow_rise):
+        """Returns the rise, and each stocked fabric's last price, price and whether it's estimated.
+        `kin` has the fabrics of each fabric's quality."""
+        then, now = {}, {}
+        for fabric, patterns in kin.items():
+            known = [(opening[f], self.prices[f]) for f in patterns if f in self.prices]
+            then[fabric] = average(known) or average([(1, price) for _, price in known])
+            now[fabric] = average([bolt for f in patterns for bolt in bolts[f]])
+
+        both = [f for f in kin if opening[f] and now[f]]
+        cost = lambda prices: sum(Fraction(opening[f]) * prices[f] for f in both)
+        rise = rounded(cost(now) / cost(then)) if follow_rise and both else None
+        return rise, {
+            f: (
+                then[f] or rounded(now[f] / (rise or 1)),
+                now[f] or rounded(then[f] * (rise or 1)),
+                bool(rise) and not (then[f] and now[f]),
+            )
+            for f in kin
+            if opening[f] or bolts[f]
+        }
+
+    def close(self, year, opening, stock, priced):
+        if self.layers:
+            # A quality's last price is rounded, and that mustn't count as growth.
+            self.index *= sum(Fraction(opening[f]) * priced[f][0] for f in priced)
+            self.index /= sum(Fraction(opening[f]) * self.prices[f] for f in self.prices)
+        prices = {f: price for f, (_, price, _) in priced.items()}
         current = sum(stock[f] * prices[f] for f in prices)
-        prior = sum(stock[f] * self.prices.get(f, prices[f]) for f in prices)
+        prior = sum(stock[f] * last_price for f, (last_price, _, _) in priced.items())
         self.index = self.index * current / prior if self.layers and prior else Fraction(1)
         self.prices = prices
         change = current / self.index - sum(base for _, base, _ in self.layers)
@@ -49,7 +88,7 @@ def try_purchase(rng, pool, before, preview):
 
 
 def trade(rng, year, mood, fabric, held, level):
-    """Records one fabric's year. Returns its closing length, and its average price if it has one."""
+    """Records one fabric's year. Returns its closing length, and the bolts that it received."""
     bolts = [
         (Decimal(rng.randrange(1, 30_000)) / 100, round(Decimal(level * rng.uniform(0.9, 1.1)), 4))
         for _ in range(rng.choice([0, 1, 1, 3]))
@@ -66,33 +105,61 @@ def trade(rng, year, mood, fabric, held, level):
     sold = round(sold, 2)
     if sold:
         call("POST", "/sales", dict(fabric_id=fabric, date=f"{year}-12-31", metres=sold))
-    if not bolts:
-        return held - sold, None
-    average = sum(Fraction(metres * price) for metres, price in bolts) / Fraction(bought)
-    return held + bought - sold, Fraction(int(average * 10_000 + Fraction(1, 2)), 10_000)
+    return held + bought - sold, bolts
 
 
-def keep_books(seed):
+def change_pattern(year, old, new, stock, bolts, level):
+    """Replaces all of one fabric by as much of another."""
+    metres, price = stock[old], round(Decimal(level), 4)
+    if metres and new != old:
+        receive(new, f"{year}-12-31", metres, price)
+        call("POST", "/sales", dict(fabric_id=old, date=f"{year}-12-31", metres=metres))
+        bolts[new].append((metres, price))
+        stock[old], stock[new] = Decimal(0), stock[new] + metres
+
+
+def keep_books(seed, has_settings):
     rng, textbook, before, releasing_years = random.Random(seed), Textbook(), [], 0
     pool = call("POST", "/pools", dict(name=f"Pool {seed}", first_year=1970))["id"]
-    names = [f"Fabric {seed}.{n}" for n in range(4)]
+    names = [f"Fabric {seed}.{n}" for n in range(6 if has_settings else 4)]
     fabrics = [call("POST", "/fabrics", dict(name=name, pool_id=pool))["id"] for name in names]
     stock = {fabric: Decimal(0) for fabric in fabrics}
     levels = {fabric: rng.uniform(2, 20) for fabric in fabrics}
+    quality, follow_rise = {fabric: fabric for fabric in fabrics}, False
 
     for year in range(1970, 2020):
         mood = rng.choices(["grow", "same", "shrink", "sell out"], [25, 10, 14, 1])[0]
-        prices = {}
-        for fabric in fabrics:
+        if has_settings:
+            fabric, name = rng.choice(fabrics), rng.choice(["Harris", "Flannel", None])
+            quality[fabric], follow_rise = name or fabric, rng.random() < 0.8
+            call("PUT", f"/fabrics/{fabric}/quality", dict(quality=name))
+            call("PUT", f"/pools/{pool}/pricing", dict(follow_rise=follow_rise))
+        kin = {fabric: [f for f in fabrics if quality[f] == quality[fabric]] for fabric in fabrics}
+
+        opening, bolts = dict(stock), {}
+        for n, fabric in enumerate(fabrics):
             levels[fabric] *= rng.uniform(0.95, 1.15)
+            if has_settings and year < 1970 + 7 * (n - 1):
+                bolts[fabric] = []  # It isn't in the range yet.
+                continue
             held = stock[fabric]
-            stock[fabric], average = trade(rng, year, mood, fabric, held, levels[fabric])
-            if average or held:
-                prices[fabric] = average or textbook.prices[fabric]
-        textbook.close(year, {f: Fraction(metres) for f, metres in stock.items()}, prices)
+            stock[fabric], bolts[fabric] = trade(rng, year, mood, fabric, held, levels[fabric])
+        if has_settings:
+            old = rng.choice(fabrics)
+            change_pattern(year, old, rng.choice(kin[old]), stock, bolts, levels[old])
+        rise, priced = textbook.price(kin, opening, bolts, follow_rise)
+        textbook.close(year, opening, {f: Fraction(metres) for f, metres in stock.items()}, priced)
 
         preview = call("GET", f"/pools/{pool}/preview")
+        shown = {
+            line["fabric_id"]: (line["last_price"], line["price"], line["estimated"])
+            for line in preview["fabrics"]
+        }
+        assert (preview["rise"], shown) == (rise, priced), (seed, year)
         if preview["releases"]:
+            fall = lambda fabric: sum(Fraction(opening[f] - stock[f]) for f in kin[fabric])
+            worst = max(priced, key=lambda f: (fall(f) * priced[f][0], -f))
+            assert preview["purchases"][0]["fabric_id"] == max(f for f in kin[worst] if f in priced)
             try_purchase(rng, pool, before, preview)
             releasing_years += 1
         closed = close(pool, preview)
@@ -113,5 +180,5 @@ def keep_books(seed):
 
 
 with running():
-    for seed in range(4):
-        keep_books(seed)
+    for seed in range(8):
+        keep_books(seed, has_settings=seed >= 4)
