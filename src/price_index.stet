@@ -65,12 +65,13 @@ pub fn add_cost(total: Cost, length: Length, price: Price) -> Cost {
     else fail TooLarge {}
 }
 
+pub spec fn are_costs_within_limit(lines: [Line]) -> Bool {
+  max(max(opening_then(lines), opening_now(lines)), max(closing_then(lines), closing_now(lines)))
+    <= 1_000_000_000_000_000_000
+}
+
 pub fn costs_of(lines: [Line]) -> Costs {
-  claim fails
-    == (max(
-      max(opening_then(lines), opening_now(lines)),
-      max(closing_then(lines), closing_now(lines)),
-    ) > 1_000_000_000_000_000_000)
+  claim succeeds == are_costs_within_limit(lines)
   claim if succeeds {
     result.opening_then.units == opening_then(lines)
       and result.closing_then.units == closing_then(lines)

@@ -1,11 +1,11 @@
 // Works out the purchase that would keep old layers.
 import json { Json }
 import time { Date }
-import ./amounts { Amount, Length, Metres, Price, TooLarge, Year, in_cents }
+import ./amounts { Amount, Cost, Length, Metres, Price, TooLarge, Year, in_cents }
 import ./layers { keeps }
-import ./price_index { Costs, Line, base_after, closing_then, opening_then }
+import ./price_index { Costs, Line, are_costs_within_limit, base_after, closing_then, opening_then }
 import ./qualities { Quality, quality_of }
-import ./rises
+import ./rises { moved_closing_then, moved_last_price, moved_rise }
 import ./valuation { Books, Valuation, is_within_limits }
 
 // Receiving this by the date would keep the layer of `keeps_year` whole, and all the older ones.
@@ -20,7 +20,7 @@ pub data Purchase is Json {
 
 // Returns the purchase of the fabric in lines[at] that would keep the oldest `count` layers.
 fn to_keep(books: Books, costs: Costs, once_bought: i128, count: Int, at: Int) -> Purchase {
-  proved require are_costs_of(books, costs)
+  proved require are_costs_of(books, costs, once_bought, at)
   require 1 <= count <= books.layers.size, 0 <= at < books.lines.size
   claim if succeeds { is_purchase(result, books, count, at) }
   claim if is_within_limits(books) and can_quote(books, at) { succeeds }
@@ -69,6 +69,7 @@ pub spec fn is_purchase(purchase: Purchase, books: Books, count: Int, at: Int) -
       == (books.year, 12, 31)
     and is_enough(books, count, at, purchase.metres.units)
     and (purchase.metres == 0 or not is_enough(books, count, at, purchase.metres.units - 1))
+    and (purchase.metres == 0 or not is_enough(books, count, at, 0))
 }
 
 // Whether there's a purchase for each of the oldest `count` layers that needs one, and no other.
@@ -95,7 +96,7 @@ pub spec fn can_quote(books: Books, at: Int) -> Bool {
 // `count` layers whole. Growth is weighed at last year's prices, at which the closing stock costs
 // `once_bought` as soon as any of that fabric has been received at its price.
 fn length_to_keep(books: Books, costs: Costs, once_bought: i128, count: Int, at: Int) -> Length {
-  proved require are_costs_of(books, costs)
+  proved require are_costs_of(books, costs, once_bought, at)
   require 1 <= count <= books.layers.size, 0 <= at < books.lines.size
   claim if succeeds { is_enough(books, count, at, result.units) }
   claim if succeeds and result > 0 { not is_enough(books, count, at, result.units - 1) }
@@ -115,9 +116,16 @@ fn length_to_keep(books: Books, costs: Costs, once_bought: i128, count: Int, at:
   Metres.units((needed.units - Int(once_bought)).ceil_div(books.lines[at].last_price.units))
 }
 
-spec fn are_costs_of(books: Books, costs: Costs) -> Bool {
+spec fn are_costs_of(books: Books, costs: Costs, once_bought: Int, at: Int) -> Bool {
   costs.opening_then.units == opening_then(books.lines)
     and costs.closing_then.units == closing_then(books.lines)
+    and once_bought >= 0
+    and once_bought == moved_closing_then(books.lines, moved_rise(books.lines, at))
+}
+
+// Buying nothing moves no price.
+spec fn rise_after(books: Books, at: Int, centimetres: Int) -> Int {
+  if centimetres > 0 { moved_rise(books.lines, at) } else { 0 }
 }
 
 spec fn is_enough(books: Books, count: Int, at: Int, centimetres: Int) -> Bool {
@@ -126,28 +134,30 @@ spec fn is_enough(books: Books, count: Int, at: Int, centimetres: Int) -> Bool {
   books.layers[..count].sum(layer => layer.base.units) <= base_after(
     books.layers.sum(layer => layer.base.units),
     opening_then(books.lines),
-    closing_then(books.lines) + centimetres * books.lines[at].last_price.units,
+    moved_closing_then(books.lines, rise_after(books, at, centimetres))
+      + centimetres * books.lines[at].last_price.units,
   )
 }
 
-// Whether `after` is `before` with more of one fabric at the end. This year's prices may differ.
-spec fn is_bought(after: [Line], before: [Line], at: Int, centimetres: Int) -> Bool {
+// Whether `after` is `before` with more of one fabric at the end, and with the last prices that
+// follow from a moved `rise`. This year's prices may differ.
+spec fn is_bought(after: [Line], before: [Line], at: Int, centimetres: Int, rise: Int) -> Bool {
   after.size == before.size and every i in 0..before.size {
     after[i].opening == before[i].opening
-      and after[i].last_price == before[i].last_price
+      and after[i].last_price.units == moved_last_price(before[i], rise)
       and after[i].closing.units == before[i].closing.units + if i == at { centimetres } else { 0 }
   }
 }
 
-proof fn bought_adds_cost(after: [Line], before: [Line], at: Int, centimetres: Int) {
-  require at >= 0, is_bought(after, before, at, centimetres)
+proof fn bought_adds_cost(after: [Line], before: [Line], at: Int, centimetres: Int, rise: Int) {
+  require at >= 0, is_bought(after, before, at, centimetres, rise)
   claim opening_then(after) == opening_then(before)
   claim closing_then(after)
-    == closing_then(before)
-      + if at < before.size { centimetres * before[at].last_price.units } else { 0 }
+    == moved_closing_then(before, rise)
+      + if at < before.size { centimetres * moved_last_price(before[at], rise) } else { 0 }
 
   if before.size > 0 {
-    bought_adds_cost(after[..after.size - 1], before[..before.size - 1], at, centimetres)
+    bought_adds_cost(after[..after.size - 1], before[..before.size - 1], at, centimetres, rise)
   }
 }
 
@@ -161,6 +171,8 @@ pub proof fn each_release_has_a_purchase(
   require books.valuation() == valued, are_options(purchases, books, books.layers.size, at)
   claim purchases.size == valued.releases.size
   claim every i in 0..purchases.size { purchases[i].keeps_year == valued.releases[i].year }
+
+  prove moved_closing_then(books.lines, 0) == closing_then(books.lines)
 
   // Both lists begin at the first layer that there isn't stock enough for.
   whole = books.layers.size - valued.releases.size
@@ -182,6 +194,9 @@ pub proof fn each_release_has_a_purchase(
 
 // Buying a purchase's length or more keeps its layers when the year is valued, and buying less
 // doesn't. This is only here to be proved. It fails if a figure is too large.
+//
+// A layer that needs no purchase isn't quoted one, and could be cut by a receipt that moves the
+// rise.
 pub fn purchase_keeps_layers(
   before: Books,
   after: Books,
@@ -191,31 +206,45 @@ pub fn purchase_keeps_layers(
   length: Length,
 ) -> ProofOnly<Bool> {
   proved require is_purchase(purchase, before, count, at),
+    purchase.metres > 0 or moved_rise(before.lines, at) == 0,
     after.layers == before.layers,
-    is_bought(after.lines, before.lines, at, length.units)
+    is_bought(after.lines, before.lines, at, length.units, rise_after(before, at, length.units))
   claim if succeeds { result }
 
   valued = after.valuation()
-  proof bought_adds_cost(after.lines, before.lines, at, length.units)
+  spec rise = rise_after(before, at, length.units)
+  proof bought_adds_cost(after.lines, before.lines, at, length.units, rise)
   prove keeps(valued.layers, before.layers, count) == is_enough(before, count, at, length.units)
   proof_only((length >= purchase.metres) == keeps(valued.layers, before.layers, count))
 }
 
-// How far a quality's stock has fallen, in millionths at last year's price, and its last line.
-data RunDown { by: i128 = 0, newest: Int }
+// A quality's stock at last year's price, and the place of its last line.
+data QualityTotal { opening: Cost = 0, closing: Cost = 0, newest: Int }
 
 // Returns the place of the newest fabric in the quality that has been run down the most, since old
 // patterns can't be reordered. Lines are in order of fabric id, and a tie goes to the first
 // quality.
 pub fn most_run_down(books: Books) -> Int? {
-  claim if result is some(at) { 0 <= at < books.lines.size } else { books.lines.is_empty() }
+  claim never panics
+  claim if are_costs_within_limit(books.lines) { succeeds }
+  claim if succeeds {
+    if result is some(at) { 0 <= at < books.lines.size } else { books.lines.is_empty() }
+  }
 
-  var totals = Map<Quality, RunDown>()
+  var totals = Map<Quality, QualityTotal>()
   for at, line in books.lines {
-    edit total = totals.get_or_insert(quality_of(line), RunDown { newest: at })
-    total.by += i128((line.opening - line.closing).units) * line.last_price.units
+    invariant totals.is_empty() == (at == 0)
+    invariant every _, total in totals {
+      0 <= total.newest < at
+        and total.opening.units <= opening_then(books.lines[..at])
+        and total.closing.units <= closing_then(books.lines[..at])
+    }
+
+    edit total = totals.get_or_insert(quality_of(line), QualityTotal { newest: at })
+    total.opening = price_index.add_cost(total.opening, line.opening, line.last_price)
+    total.closing = price_index.add_cost(total.closing, line.closing, line.last_price)
     total.newest = at
   }
 
-  totals.values().max_by(total => total.by)?.newest
+  totals.values().max_by(total => total.opening - total.closing)?.newest
 }

@@ -47,9 +47,8 @@ fn list_warnings(accountant: Accountant, edit tx: Tx, filter: Filter) -> Warning
 
 fn warning_for(pool: Pool, open: Books, now: Moment) -> Warning? {
   claim never panics
-  claim if is_within_limits(open)
-      and (if purchase.most_run_down(open) is some(at) { can_quote(open, at) }) {
-    succeeds
+  claim if purchase.most_run_down(open) returns chosen {
+    if is_within_limits(open) and (if chosen is some(at) { can_quote(open, at) }) { succeeds }
   }
 
   // Every release raises a warning, and nothing else does.

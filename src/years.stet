@@ -34,7 +34,7 @@ fn show_preview(accountant: Accountant, edit tx: Tx, id: Int, to_buy: ToBuy) -> 
       open.lines.find_where(line => line.fabric_id == fabric_id)
         else fail error.conflict("this pool hasn't stocked that fabric in {open.year}", "no_price")
     )
-    none => purchase.most_run_down(open)
+    none => within_limit(pool, () => purchase.most_run_down(open))
   }
 
   within_limit(pool, () => Preview.of(id, open, at))
