@@ -1,7 +1,7 @@
 // Gives each fabric in an open year its two prices.
-import ./amounts { Length, PerMetre, Price }
+import ./amounts { Length, PerMetre, Price, is_share }
 import ./price_index { Line }
-import ./qualities { Quality }
+import ./qualities { Quality, share_prices }
 import ./rises { Rise, deflate, inflate, rise_of }
 
 // One fabric's own figures. `last_price` is its price in last year's report, if it's there, and
@@ -24,6 +24,12 @@ data Averages { last_price: Price?, price: Price? }
 // Returns a line for each fabric that was in stock at any time in the year, and the year's rise.
 // Pass all of the pool's fabrics, since one that sold out last year may still give a last price.
 pub fn price_year(fabrics: [FabricYear], follow_rise: Bool) -> (List<Line>, Rise?) {
+  claim if succeeds { share_prices(result.0) }
+  claim if not follow_rise { succeeds and result.1 is none }
+  claim if succeeds and result.1 is none {
+    every line in result.0 { not line.estimated }
+  }
+
   var averages = Map<Quality, Averages>()
   for quality, patterns in fabrics.group_by(fabric => fabric.key()) {
     averages[quality] = Averages { last_price: last_price_of(patterns), price: price_of(patterns) }
@@ -61,6 +67,12 @@ fn line_of(fabric: FabricYear, averages: Map<Quality, Averages>, rise: Rise?) ->
 }
 
 fn price_of(patterns: [FabricYear]) -> Price? {
+  claim is_average(
+    result,
+    patterns.sum(fabric => fabric.paid),
+    patterns.sum(fabric => fabric.received.units),
+  )
+
   average(patterns.sum(fabric => fabric.paid), patterns.sum(fabric => fabric.received.units))
 }
 
@@ -80,5 +92,18 @@ fn last_price_of(patterns: [FabricYear]) -> Price? {
 
 // `total` is the sum of some prices' units times their weights. Returns none if there were none.
 fn average(total: i128, weights: Int) -> Price? {
+  require weights >= 0
+  claim is_average(result, total, weights)
+
   PerMetre.units(Int(try total.div_round(weights, :half_up)))
+}
+
+spec fn is_average(price: Price?, total: Int, weights: Int) -> Bool {
+  if price is some(rounded) { is_share(rounded.units, total, 1, weights) } else { weights == 0 }
+}
+
+// Purchases rely on this: a receipt at the average price, rounded as it is, doesn't move it.
+pub proof fn receipt_keeps_average(price: Price, paid: Int, received: Int, more: Int) {
+  require is_average(price, paid, received), more >= 0
+  claim is_average(price, paid + more * price.units, received + more)
 }

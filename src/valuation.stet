@@ -5,6 +5,7 @@ import ./amounts {
 }
 import ./layers { Layer, are_in_order, is_peeled, keeps }
 import ./price_index { Line, base_after, closing_now, closing_then, opening_now, opening_then }
+import ./qualities { are_steady, share_prices }
 import ./rises { Rise }
 
 // All that a year's valuation depends on. `layers` are those that the year began with, and `rise`
@@ -154,6 +155,11 @@ pub fn Books.valuation(self) -> Valuation {
     result.layers == @layers and result.releases.is_empty()
   }
 
+  // They also stay if each quality's total length is unchanged, whatever its patterns did.
+  claim if succeeds and share_prices(@lines) and are_steady(@lines) {
+    result.layers == @layers and result.releases.is_empty()
+  }
+
   // Unless some fabric's stock grew, no layer is added. Unless some shrank, none is released.
   claim if succeeds and (every line in @lines { line.closing <= line.opening }) {
     is_peeled(result.layers, @layers)
@@ -196,6 +202,10 @@ pub fn Books.valuation(self) -> Valuation {
   proof price_index.costs_follow_lengths(@lines)
   prove if (every line in @lines { line.closing <= line.opening }) { base <= opening_base }
   prove if (every line in @lines { line.closing >= line.opening }) { base >= opening_base }
+  prove if share_prices(@lines) and are_steady(@lines) { base == opening_base } by {
+    qualities.steady_has_no_growth(@lines)
+  }
+
   current_cost = to_cents(costs.closing_now)
 
   var kept = layers.peel(@layers, base)
