@@ -7,7 +7,16 @@ import ./amounts { Amount, Money, PositiveAmount, Year, is_share, share }
 // and `value` is what it cost at its own year's prices.
 pub data Layer is Json, Row { year: Year, base: PositiveAmount, value: Amount }
 
-pub fn total_base(layers: [Layer]) -> Money { layers.sum(layer => layer.base) }
+// One for each Year.
+pub const most_layers = 9999 - 1800 + 1
+
+pub fn total_base(layers: [Layer]) -> Money {
+  require layers.size <= most_layers
+  claim never panics
+
+  layers.sum(layer => layer.base)
+}
+
 pub fn total_value(layers: [Layer]) -> Money { layers.sum(layer => layer.value) }
 
 // Whether the layers are in order of their years, and all older than `year`.

@@ -37,11 +37,7 @@ pub fn Preview.of(pool_id: Int, open: Books, at: Int?) -> Preview {
   }
 
   valued = open.valuation()
-
-  // With so few layers and releases, the report's totals can't overflow.
   proof layers.are_few(open.layers, open.year)
-  prove valued.layers.size <= 10_000 and valued.releases.size <= 10_000
-  prove valued.layers.sum(layer => layer.base.units) <= 1_000_000_000_000_000_000
   report = format.Flat(Report.of(pool_id, open.year, valued, open.lines, open.rise))
   fingerprint = report.value.fingerprint()
   line = at else return Preview { report, purchases: [], fingerprint }

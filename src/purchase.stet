@@ -182,14 +182,14 @@ pub proof fn each_release_has_a_purchase(
     valued.releases[0].base > 0 and not keeps(valued.layers, books.layers, whole + 1)
   }
 
+  // So the purchases begin no later than the releases.
   prove safe <= whole
   prove if safe < books.layers.size {
     not is_enough(books, safe + 1, at, purchases[0].metres.units - 1)
   }
 
-  prove if safe < books.layers.size { not is_enough(books, safe + 1, at, 0) }
   prove if safe < books.layers.size { not keeps(valued.layers, books.layers, safe + 1) }
-  prove whole <= safe
+  prove whole <= safe  // Nor do they begin earlier.
 }
 
 // Buying a purchase's length or more keeps its layers when the year is valued, and buying less

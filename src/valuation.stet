@@ -53,6 +53,8 @@ pub fn Valuation.of(
 }
 
 pub fn Valuation.released_profit(self) -> Money {
+  require @releases.size <= layers.most_layers
+  claim never panics
   claim result.units == profit_of(@releases)
 
   @releases.sum(release => release.profit())
@@ -212,7 +214,11 @@ pub fn Books.valuation(self) -> Valuation {
   releases = releases_of(@layers, kept, to_cents(costs.opening_now))
   if base > opening_base {
     growth = base - opening_base
-    kept.push(Layer { year: @year, base: growth, value: share(current_cost, growth, base) })
+    value = share(current_cost, growth, base)
+
+    // This is the new layer's value as is_within_limits has it.
+    prove value.units == (2 * current_cost.units * growth.units + base.units) / (2 * base.units)
+    kept.push(Layer { year: @year, base: growth, value })
   }
 
   Valuation.of(kept, current_cost, releases)
@@ -232,6 +238,8 @@ fn releases_of(opening: [Layer], kept: [Layer], replacement: Amount) -> List<Rel
     invariant releases.sum(release => release.cost.units)
       == opening[..at].sum(l => l.value.units) - kept[..min(at, kept.size)].sum(l => l.value.units)
     invariant keeps(kept, opening, at - releases.size)
+
+    // Each release so far is what its own layer lost.
     invariant every i in 0..releases.size {
       is_release(releases[i], at - releases.size + i, opening, kept, replacement.units)
     }
