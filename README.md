@@ -27,7 +27,7 @@ That warns: "Closing 2026 would release Wool costs from as far back as 1974, and
     api /receipts --json '{"fabric_id": 1, "date": "2026-12-18", "metres": 50, "price": 44}'
     api /pools/1/preview
     api /pools/1/years/2026/close --json '{"value": 1000.00, "released_profit": 2900.00,
-      "fingerprint": "b3120ac70f6a52d14e61cb0d81c055ce"}'
+      "fingerprint": "27b05467e4e0efba74189c02481d93d0"}'
 
 ## Routes
 | Any employee | |
@@ -42,10 +42,12 @@ That warns: "Closing 2026 would release Wool costs from as far back as 1974, and
 | Accountants | |
 |-|-|
 | `POST /pools` | `name`, `first_year` |
-| `POST /fabrics` | `name`, `pool_id` |
+| `PUT /pools/:id/pricing` | Sets `follow_rise`, which starts false |
+| `POST /fabrics` | `name`, `pool_id`, and an optional `quality` |
+| `PUT /fabrics/:id/quality` | Sets `quality` to a name or null |
 | `PUT /fabrics/:id/pool` | Moves a fabric to another `pool_id` |
 | `PUT /pools/:id/opening` | The `layers` and `stock` from earlier books, if there are any |
-| `GET /pools/:id/preview` | The first year that isn't closed, as it would close now. Each of its `purchases` keeps one more layer. `fabric_id` chooses what to buy |
+| `GET /pools/:id/preview` | The first year that isn't closed, as it would close now. Each of its `purchases` keeps one more layer. They're of the newest fabric in the quality that was run down the most, unless `fabric_id` chooses another |
 | `GET /warnings` | One for each pool's first open year if it releases a layer, and one for the year after, as it would be if the first were closed now. Later years aren't covered. They come by greatest `age`, then by pool and year. `min_age=20` leaves only decades-old costs. `year_ended` is true once the year has ended in UTC |
 | `POST /pools/:id/years/:year/close` | Closes the year for good. Repeat the preview's `value`, `released_profit` and `fingerprint`. If any figure has changed since, even one fabric's length or price, it gets 409 `figures_differ` |
 | `GET /pools/:id/years/:year` | A closed year |
@@ -60,10 +62,15 @@ That warns: "Closing 2026 would release Wool costs from as far back as 1974, and
 The lists of accounts, entries, pools and fabrics come in pages of up to 200: pass a page's `next` as `after`. A write that's sent again within a day with the same `idempotency-key` header is done only once. A refusal has an `error`, and often a `code` such as `not_enough_stock`, `year_closed` or `figures_differ`. `GET /healthz` needs no token.
 
 ## How a year is valued
-1. A fabric's price for the year is the average of its receipts, weighted by length. With no receipts, it keeps last year's.
-2. The opening and closing stock are both costed at last year's prices. Their ratio is the real growth, and the pool's `base` (its stock at base-year prices) moves by it. The `index` is the stock's `current_cost` over that base.
-3. Growth becomes this year's layer, at this year's index. Shrinkage comes off the newest layers, and one that's cut keeps its share of its cost.
-4. A release's `profit` is its `replacement_cost` less its old `cost`. The replacement cost is its share of the opening stock at this year's prices, so it's an estimate, and the books' `value` doesn't depend on it.
+1. A quality is one cloth in many patterns: a pool's fabrics with exactly the same `quality`, or one fabric that has null. Its fabrics share two prices. `price` is the average of their receipts in the year, weighted by length. `last_price` is the average of their prices in last year's report, weighted by their opening lengths, or the plain average if none has opening stock. Stock is still counted by fabric.
+2. A quality with no receipts is unbought, and keeps its `last_price`. One with no fabric in last year's report is new, and its `last_price` is its `price`. With `follow_rise`, those two are `estimated` instead, by multiplying or dividing by the year's `rise`. That's the opening stock of the qualities that were bought, at `price`, over the same stock at `last_price`. If there's no such stock, `rise` is null and nothing is estimated.
+3. The opening and closing stock are both costed at last year's prices. Their ratio is the real growth, and the pool's `base` (its stock at base-year prices) moves by it. The `index` is the stock's `current_cost` over that base.
+4. Growth becomes this year's layer, at this year's index. Shrinkage comes off the newest layers, and one that's cut keeps its share of its cost.
+5. A release's `profit` is its `replacement_cost` less its old `cost`. The replacement cost is its share of the opening stock at this year's prices, so it's an estimate, and the books' `value` doesn't depend on it.
+
+Both settings apply at once to every open year, and never to a closed one. Opening figures, and years that were closed before there were qualities, show no `quality` and no `rise`, and nothing in them is `estimated`.
+
+A purchase is worked out for its quoted price. **Under a rise, paying another price may keep less,** since that moves the rise, and so the new qualities' last prices. So may buying a new quality for less, with or without a rise. Preview the year again once the receipt is recorded.
 
 NOTES.md has the open questions and the smaller rules.
 
@@ -71,14 +78,17 @@ NOTES.md has the open questions and the smaller rules.
 **Proved,** for any year that's valued from its opening layers and each fabric's lengths and prices:
 - The year is valued, unless the stock's cost, its base or the layers' value is over a trillion. The other proofs say nothing of a year that's refused.
 - With unchanged quantities the layers stay exactly as they were, whatever prices did. No layer is added unless some fabric's stock grew, and none is released unless some shrank.
+- They also stay if every quality ends with the total length that it began with, whatever its patterns did. That takes a quality's fabrics to share their prices, which is proved of the code that prices a year.
 - A year either takes from the newest end of its layers or adds one of its own. No earlier year's layer appears or grows, and they stay in order.
 - The layers' bases add up to the year's base. A layer that's cut keeps its share of its cost, and a new one costs its share of the closing stock, each to the nearest cent.
 - Each layer that isn't kept whole has one release, of just the base and the cost that it lost, and with its share of the replacement cost. The released profit is the sum of theirs.
 - A report has those layers, releases and totals, and its value is the sum of its layers, to the cent.
 - A pool has layers exactly when it has stock, and a year never adds more than its closing stock costs.
-- The preview has one purchase for each released layer. Its length keeps that layer and the older ones, and a centimetre less doesn't. For a fabric that's new this year, that takes its average price to be unchanged by the purchase, so buying it for less keeps less.
+- The preview has one purchase for each released layer. Its length keeps that layer and the older ones, and a centimetre less doesn't. That's at its quoted price, and allows for the rise moving once an unbought quality is received. That a real receipt moves the prices in just that way is only tested.
 - The year has a warning exactly when it releases a layer, and the warning's purchase is the least of its fabric that keeps every layer.
 - Working out a preview or a warning never panics. It's refused only if one of the year's figures is over a trillion, or if replacing all of the opening stock by the chosen fabric would cost more than that.
+
+The arithmetic of prices is proved too: that the average of some receipts, the rise of some stock and an estimate are each rounded half up, within their limits, and that a receipt at the rounded average doesn't move it. Without `follow_rise` there's no rise, and without a rise nothing is marked `estimated`.
 
 It's also proved that a preview's fingerprint is that of the report it shows, and that a close saves nothing but figures whose report has the fingerprint that was sent.
 
@@ -91,7 +101,9 @@ The proofs start from what's read from the database, and stop at the record that
 - No fabric ends a day with less than nothing. That holds for the service's own writes when they race, but isn't promised for a statement from outside that races one. After such a shortage, the fabric's stock, its pool's preview and the warnings get 500 until the sale is removed.
 
 **Only tested:**
-- Reading the lengths, average prices and layers from the database, and writing a closed year's rows to it.
+- Which fabrics' figures go into each price and into the rise, how last prices are weighted, and which qualities are new or unbought.
+- That a closed year's report stays the same when `quality` or `follow_rise` changes.
+- Reading the lengths, the receipts' costs, the settings and the layers from the database, and writing a closed year's rows to it.
 - That different figures have different fingerprints, and that a close is taken if its figures haven't changed. A fingerprint is the first 128 bits of the SHA-256 of the report's JSON.
 - The index, `is_whole_layer`, the list of `fabrics`, the choice of fabric to buy, a warning's `message`, when a year has ended, and the order and filter of the warnings.
 - Which years the warnings cover, and that closing the first changes nothing in the next one's warning.
@@ -100,4 +112,4 @@ The proofs start from what's read from the database, and stop at the record that
 - The roles, that only the admin manages accounts, that an ended token stops working, and that no reply to a clerk depends on the layers.
 - Retries, races and crashes.
 
-test/textbook.py compares 200 years of random books with the textbook method in exact fractions. test/size.py runs a pool of 20,000 fabrics, 225 layers and 200,000 entries, which takes about a second to preview, and closes it during steady sales. test/stale_statistics.py and test/any_statistics.py check that such a pool stays quick when Postgres's statistics are out of date.
+test/textbook.py compares 400 years of random books with the textbook method in exact fractions, and changes the qualities and `follow_rise` in half of them. test/size.py runs a pool of 20,000 fabrics, 225 layers and 200,000 entries, which takes about a second to preview, and closes it during steady sales. test/stale_statistics.py and test/any_statistics.py check that such a pool stays quick when Postgres's statistics are out of date.
