@@ -35,10 +35,27 @@ fn of_year(
   take last_layers: List<Layer>,
   last_lines: [Line],
 ) -> Books {
-  // A year is read without a join. Postgres's statistics may not know of the latest year, and it
-  // would then expect one row of it, and go through all of them for each fabric.
   in_pool = fabrics.in_pool(edit tx, pool)
-  fabric_ids = in_pool.map(fabric => fabric.id.value)
+  trades = trades_of(edit tx, in_pool.map(fabric => fabric.id.value), year)
+  last_year = Map.of(last_lines, line => (line.fabric_id, line))
+  traded = Map.of(trades, trade => (trade.fabric_id, trade))
+  years = in_pool.map(fabric => {
+    year_of(fabric, last_year.get(fabric.id.value), traded.get(fabric.id.value))
+  })
+
+  (lines, rise) = within_limit(pool, () => pricing.price_year(years, pool.follow_rise))
+  Books { year, layers: last_layers, lines, rise }
+}
+
+// Searching fewer ids than this for each entry is quicker than planning the statement again.
+const many_fabrics = 1000
+
+// A year is read without a join. Postgres's statistics may not know of the latest year, and it
+// would then expect one row of it, and go through all of them for each fabric. A plan that it has
+// kept may likewise go through all the ids for each entry, where a fresh one would hash them.
+fn trades_of(edit tx: Tx, fabric_ids: [Int], year: Year) -> List<Trade> {
+  is_large = fabric_ids.size >= many_fabrics
+  if is_large { set_plan_cache_mode(edit tx, "force_custom_plan") }
   trades = tx.all<Trade>("""
     select fabric_id, sum(change) as change,
       coalesce(sum(metres) filter (where kind = 'receipt'), 0) as received,
@@ -48,15 +65,13 @@ fn of_year(
       and date between {first_day(year)} and {last_day(year)}
     group by fabric_id
     """)
+  if is_large { set_plan_cache_mode(edit tx, "auto") }
+  trades
+}
 
-  last_year = Map.of(last_lines, line => (line.fabric_id, line))
-  traded = Map.of(trades, trade => (trade.fabric_id, trade))
-  years = in_pool.map(fabric => {
-    year_of(fabric, last_year.get(fabric.id.value), traded.get(fabric.id.value))
-  })
-
-  (lines, rise) = within_limit(pool, () => pricing.price_year(years, pool.follow_rise))
-  Books { year, layers: last_layers, lines, rise }
+// This lasts until the transaction ends.
+fn set_plan_cache_mode(edit tx: Tx, mode: Str) {
+  _ = tx.one<Text>("select set_config('plan_cache_mode', {mode}, true)")
 }
 
 fn year_of(fabric: Fabric, last_year: Line?, trade: Trade?) -> FabricYear {
