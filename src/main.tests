@@ -1263,14 +1263,16 @@ test "a fabric that moves as both pools close is in just one's closed year" {
 }
 
 test "settings that race the close either stop it or are left out of the closed year" {
+  set_time_limit(5m)
   with_server(() => {
     four_patterns()
     _ = (receive(1, in_june, "10", "44"), receive(2, in_june, "10", "48"))
     seen = preview(1)
-    statuses = simulate(only: [], () => tasks.map_index(3, i => match i {
-      0 => close_as(seen).status()
-      1 => set_quality(1, "Harris").status()
-      else => follow_rise(1).status()
+    head_start = each(0ms, 5ms, 20ms, 200ms)
+    statuses = simulate(only: [], () => tasks.map_index(3, i => {
+      if i == 0 { return close_as(seen).status() }
+      wait(head_start)
+      if i == 1 { set_quality(1, "Harris").status() } else { follow_rise(1).status() }
     }))
 
     saved = accountant().get("/pools/1/years/2026")
