@@ -1,9 +1,7 @@
 # Notes
 
 ## Open questions
-SPEC.md is silent on this. It says what the program does today, which the owner is keeping for now.
-
-- **How are returns and stock-count differences booked?** They have no entries of their own. Lost cloth can be entered as a sale, and returned cloth as a receipt, which then counts in the year's average price.
+- **Does "a return never moves a price or the rise" reach into the next year?** It's taken to cover the return's own year. Returned cloth that's left at the end is the next year's opening stock, like any other, and so weighs in that year's `last_price` and `rise`.
 
 ## Rules that must always hold
 1. A price rise with unchanged quantities never creates a new layer.
@@ -20,6 +18,8 @@ SPEC.md is silent on this. It says what the program does today, which the owner 
 12. If every quality ends a year with the total length that it began with, the layers stay exactly as they were, whatever the patterns and prices.
 13. Neither `quality` nor `follow_rise` changes a closed year.
 14. A purchase received at its quoted price keeps its layers, even if receiving it moves the rise, and a centimetre less doesn't.
+15. A sale's returns never add up to more than the sale.
+16. A return never moves a price or the rise of its year.
 
 ## Other rules
 - Years are calendar years, and the index is link-chain, from each quality's average purchase price in the year.
@@ -29,8 +29,11 @@ SPEC.md is silent on this. It says what the program does today, which the owner 
 - Lengths are in metres to the centimetre, and prices have up to four places. An entry has at most 1,000,000 m, at up to 1,000,000 a metre. There's one currency.
 - A year with a figure over a trillion gets 422 from its preview and its close, until the entry or the setting at fault is undone. So do the warnings of all pools, if it's either of the years that they cover, whatever `min_age` is.
 - An entry's date has to have come somewhere on earth, and can't be before the pool's first open year.
-- Stock is counted at the end of each day, so a sale may be dated the day of its receipt. An entry or a removal that leaves any later day short is refused.
-- Any employee may remove any entry in an open year, and the books keep no trace of it.
+- Stock is counted at the end of each day, so a sale may be dated the day of its receipt, or of a return. An entry or a removal that leaves any later day short is refused.
+- Any employee may remove any entry in an open year, except a sale that has returns, and the books keep no trace of it. A sale in a closed year gets `year_closed`, with or without returns.
+- A return is dated from its sale's day to 365 days after it, and counts in the year of its own date. So the sale's year may be closed, and stays as it was. Of a return's refusals, `bad_return` comes first, then `future` or `year_closed`, and then `over_returned`.
+- A fabric that sold out last year is in this year's report if any of it comes back, and is priced with its quality as usual. If that's unbought, it starts from last year's price.
+- Lost cloth is entered as a sale, and found cloth as a receipt.
 - Years close in order, each once it has ended in UTC. A year with no entries has to be closed too.
 - A fingerprint depends only on the pool, the year and the figures, so it's good again once a change has been undone, and entries that leave every figure as it was don't stop a close. A closed year's report has none.
 - Opening figures are shown as the year before the pool's first, and can be replaced until that first year closes. They have both layers and stock, or neither. Their fabrics count as being in closed books. They can be up to 2 MB of JSON, and any other request 64 KB.
