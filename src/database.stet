@@ -321,5 +321,24 @@ pub Migrations is db.Schema {
       "add_stock_line_estimated",
       "alter table stock_line add column estimated boolean not null default false",
     ),
+
+    // This rewrites the table, since Postgres can't alter a generated column. An older build has to
+    // be stopped first in any case, or it could leave returned cloth out of a year that it closed.
+    db.step(
+      "add_returns",
+      """
+        alter table entry drop column change,
+          add column change numeric(9, 2) not null
+            generated always as (case kind when 'sale' then -metres else metres end) stored,
+          add column sale_id bigint references entry,
+          drop constraint entry_kind_check,
+          add constraint entry_kind_check check (kind in ('receipt', 'sale', 'return')),
+          add check ((kind = 'return') = (sale_id is not null));
+        create index entry_by_sale on entry (sale_id) where sale_id is not null;
+        drop trigger stock_covers_removal on entry;
+        create constraint trigger stock_covers_removal after delete on entry initially deferred
+          for each row when (old.kind <> 'sale') execute function refuse_shortage()
+        """,
+    ).block_rollback(),
   ]
 }

@@ -1,4 +1,4 @@
-// The clerks' record of bolts received and lengths sold.
+// The clerks' record of bolts received, lengths sold and cloth that tailors bring back.
 import error
 import json { Json }
 import sql { Row }
@@ -17,18 +17,21 @@ import ./stock
 pub fn add_routes(edit router: access.Router) {
   router.change("POST /receipts", receive)
   router.change("POST /sales", sell)
+  router.change("POST /returns", take_back)
   router.read("GET /entries", list_entries)
   router.change("DELETE /entries/:id", remove_entry)
 }
 
-type Kind = receipt | sale
-Kind is Json
-Kind is Row
+type Kind = receipt | sale | returned
+Kind is Json { returned as "return" }
+Kind is Row { returned as "return" }
 
-// Only a receipt has a price. What a sale fetched has no bearing on the stock's cost.
+// Only a receipt has a price. What a sale fetched has no bearing on the stock's cost. Only a return
+// has a `sale_id`.
 data Entry is Json, Row {
   id: Id<Entries>,
   kind: Kind,
+  sale_id: Int?,
   fabric_id: Int,
   date: Date,
   metres: Metres,
@@ -51,6 +54,7 @@ data Receipt is Json {
 }
 
 data Sale is Json { fabric_id: Int, date: Date, metres: Cut, reference: Reference? }
+data Return is Json { sale_id: Int, date: Date, metres: Cut, reference: Reference? }
 
 fn receive(clerk: Employee, edit tx: Tx, new: Receipt) -> Created<Entry> {
   _ = pool_open_on(edit tx, new.fabric_id, new.date)
@@ -76,10 +80,50 @@ fn sell(clerk: Employee, edit tx: Tx, new: Sale) -> Created<Entry> {
   Created(entry)
 }
 
+const days_to_return = 365
+
+// Only the return's own year has to be open, and not the sale's.
+fn take_back(clerk: Employee, edit tx: Tx, new: Return) -> Created<Entry> {
+  sale =
+    tx.find<Entry>(access.entries(), new.sale_id) else fail error.not_found("there's no such sale")
+  error.check(sale.kind == :sale, "entry {new.sale_id} isn't a sale", "bad_return")
+  error.check(
+    0 <= time.days_between(sale.date, new.date) <= days_to_return,
+    "a return is dated from its sale's day to {days_to_return} days after it",
+    "bad_return",
+  )
+
+  _ = pool_open_on(edit tx, sale.fabric_id, new.date)
+  if new.metres > sale.metres - returned_of(edit tx, sale) {
+    fail error.conflict("that's more than is left of the sale", "over_returned")
+  }
+
+  Created(row.required(tx.execute_one<Entry>("""
+    insert into {access.entries_to_change(clerk)}
+      (kind, sale_id, fabric_id, date, metres, reference, recorded_by)
+    values ('return', {sale.id}, {sale.fabric_id}, {new.date}, {new.metres}, {new.reference},
+      {clerk.account_id})
+    returning *
+    """)))
+}
+
+// How much of a sale has come back, on any date.
+fn returned_of(edit tx: Tx, sale: Entry) -> Metres {
+  row.required(
+    tx.one<Metres>(
+      "select coalesce(sum(metres), 0) from {access.entries()} where sale_id = {sale.id}"
+    )
+  )
+}
+
 // A mistake is mended by removing its entry and recording another.
 fn remove_entry(clerk: Employee, edit tx: Tx, id: Int) {
   entry = error.found(tx.find<Entry>(access.entries(), id))
   pool = pool_open_on(edit tx, entry.fabric_id, entry.date)
+  if returned_of(edit tx, entry) > 0 {
+    fail error.conflict("remove that sale's returns first", "has_returns")
+  }
+
   tx.must_change("delete from {access.entries_to_change(clerk)} where id = {id}")
   stock.refuse_shortage(edit tx, pool, [entry.fabric_id])
 }

@@ -14,7 +14,7 @@ import server/two_worlds
 import ./shop {
   accountant, add_fabric, add_pool, admin_token, agreeing_to, close, close_as, figures, follow_rise,
   four_patterns, group, hire, layers_in, listed, old_tweed, old_wool, on_hand, open_wool, preview,
-  receive, refusal, sell, set_quality, warnings, with_token,
+  receive, refusal, sell, set_quality, take_back, warnings, with_token,
 }
 
 with scenarios
@@ -1220,6 +1220,140 @@ test "a purchase allows for the rise that its own receipt moves" {
   })
 }
 
+// ## Returns
+
+fn sold(fabric: Int, date: Str, metres: Str) -> Int { sell(fabric, date, metres).int_at("id") }
+fn remove(entry: Int) -> Reply { accountant().delete("/entries/{entry}") }
+
+test "a return keeps the layers that its sale would release, and leaves the price alone" {
+  with_server(() => {
+    tweed = old_tweed()
+    _ = receive(tweed, "2026-03-01", "100", "44")
+    sale = sold(tweed, "2026-04-01", "130")
+    first = preview(1)
+    expect figures(first, "value released_profit") == "2050.00 870.00"
+
+    back = take_back(sale, "2026-04-09", "30", hire("ann"))
+    expect back.status() == 201
+    expect back.body
+      == `{"id":3,"kind":"return","sale_id":2,"fabric_id":1,"date":"2026-04-09","metres":30.00,`
+        + `"recorded_by":2}`
+    expect on_hand(tweed) == "300.00"
+    expect figures(preview(1), "fabrics.0.price value index") == "44.0000 2500.00 8.8000"
+    expect warnings().json_at("items") == "[]"
+    expect refusal(close_as(first)) == "409 figures_differ"
+  })
+}
+
+test "a return is listed beside its sale, and a retry isn't counted twice" {
+  with_server(() => {
+    sale = sell(old_tweed(), "2026-09-14", "200")
+    clerk = hire("ann").with_header("idempotency-key", "k")
+    body = `{"sale_id":1,"date":"2026-09-20","metres":50,"reference":"CN-17"}`
+    _ = simulate(only: [:lost_reply], () => clerk.post("/returns", body))
+    back = clerk.post("/returns", body)
+    expect back.status() == 201 and figures(back, "sale_id reference") == `1 "CN-17"`
+
+    kill()
+    start([])
+    expect sale.body
+      == `{"id":1,"kind":"sale","fabric_id":1,"date":"2026-09-14","metres":200.00,"recorded_by":1}`
+    expect clerk.get("/entries").json_at("items") == "[{sale.body},{back.body}]"
+    seen = preview(1)
+    expect figures(seen, "value released_profit") == "750.00 4250.00"
+    expect listed(seen, "purchases", "metres price") == ["50.00 40.0000", "150.00 40.0000"]
+  })
+}
+
+test "a return leaves an unbought quality unbought" {
+  with_server(() => {
+    four_patterns([(200, "40"), (100, "40")])
+    _ = (follow_rise(1), receive(1, in_june, "50", "44"), sell(1, in_june, "50"))
+    expect take_back(sold(2, in_june, "100"), "2026-06-08", "40").status() == 201
+    seen = preview(1)
+    expect figures(seen, "rise fabrics.1.estimated fabrics.1.price") == "1.1000 true 44.0000"
+    expect figures(seen, "value released_profit") == "1600.00 1740.00"
+    expect listed(seen, "purchases", "metres fabric_id") == ["60.00 2"]
+  })
+}
+
+test "a sale comes back in parts up to its length, and can't be removed before they are" {
+  with_server(() => {
+    sale = sold(old_tweed(), "2026-05-01", "100")
+    first = take_back(sale, "2026-05-03", "60").int_at("id")
+    expect refusal(take_back(sale, "2026-05-02", "40.01")) == "409 over_returned"
+    second = take_back(sale, "2026-05-02", "40").int_at("id")
+    for part in [first, second] {
+      expect refusal(remove(sale)) == "409 has_returns"
+      expect remove(part).status() == 204
+    }
+
+    expect remove(sale).status() == 204 and on_hand(1) == "300.00"
+  })
+}
+
+test "returned cloth can be sold from the return's date, and then the return has to stay" {
+  with_server(() => {
+    back = take_back(sold(old_tweed(), "2026-05-01", "300"), "2026-05-10", "20").int_at("id")
+    expect refusal(sell(1, "2026-05-09", "20")) == "409 not_enough_stock"
+    expect sell(1, "2026-05-10", "20").status() == 201
+    expect refusal(remove(back)) == "409 not_enough_stock"
+    expect broken_by("delete from entry where id = {back}") == "stock_is_never_short"
+  })
+}
+
+test "a return needs a sale, a length and a date within 365 days after it" {
+  with_server(() => {
+    bolt = receive(old_tweed(), "2026-01-02", "10", "44").int_at("id")
+    sale = sold(1, "2026-01-05", "100")
+    for date in ["2026-01-04", "2027-01-06", "0000-01-01", "9999-12-31"] {
+      expect refusal(take_back(sale, date, "5")) == "400 bad_return"
+    }
+
+    expect refusal(take_back(bolt, "2026-01-05", "5")) == "400 bad_return"
+    for bad in ["0", "-1", "0.001", "1000000.01"] {
+      expect take_back(sale, "2026-01-05", bad).status() == 400
+    }
+
+    for extra in [`"price":70`, "\"reference\":\"{"x".repeat(201)}\""] {
+      body = "\{\"sale_id\":{sale},\"date\":\"2026-01-05\",\"metres\":5,{extra}}"
+      expect accountant().post("/returns", body).status() == 400
+    }
+
+    expect take_back(99, "2026-01-05", "5").status() == 404
+    back = take_back(sale, "2026-01-05", "5").int_at("id")
+    expect refusal(take_back(back, "2026-01-05", "5")) == "400 bad_return"
+    expect take_back(sale, "2027-01-05", "5").status() == 201
+  })
+}
+
+test "a leap day counts among a return's 365 days" {
+  with_server(() => {
+    _ = receive(tweed_from(2024), "2024-01-05", "10", "30")
+    sale = sold(1, "2024-01-05", "10")
+    expect refusal(take_back(sale, "2025-01-05", "1")) == "400 bad_return"
+    expect take_back(sale, "2025-01-04", "1").status() == 201
+  })
+}
+
+test "a closed year's sale can come back in an open year, on a date that has come" {
+  with_server(() => {
+    sale = sold(old_tweed(), "2026-11-01", "100")
+    early = take_back(sale, "2026-12-31", "10").int_at("id")
+    closed = close(1, 2026)
+    expect refusal(take_back(sale, "2026-12-31", "1")) == "409 year_closed"
+    expect refusal(remove(early)) == "409 year_closed"
+      and refusal(remove(sale)) == "409 year_closed"
+    expect refusal(take_back(sale, "2027-03-02", "1")) == "400 future"
+    expect refusal(take_back(sale, "2027-03-01", "90.01")) == "409 over_returned"
+    expect take_back(sale, "2027-03-01", "90").status() == 201 and on_hand(1) == "300.00"
+
+    // The cloth comes back, but the layer that it left doesn't.
+    expect layers_in(preview(1)) == "1974=1000.00 1990=150.00 2027=3600.00"
+    expect accountant().get("/pools/1/years/2026").body == closed.body
+  })
+}
+
 // ## Races between routes
 
 test "a sale, a removal and new opening figures that race leave no shortage" {
@@ -1557,7 +1691,8 @@ fn set_up_staff(name: Str) -> Customer {
       """,
   )
   _ = (regroup(fabric, pool), receive(fabric, "2025-02-01", "100", "10", clerk), close(pool, 2025))
-  _ = (sell(fabric, "2026-02-01", "1", clerk), set_quality(fabric, "Harris", boss))
+  sale = sell(fabric, "2026-02-01", "50", clerk).int_at("id")
+  _ = (take_back(sale, "2026-02-01", "0.01", clerk), set_quality(fabric, "Harris", boss))
   _ = follow_rise(pool, true, boss)
   _ = boss.delete("/entries/{sell(fabric, "2026-02-01", "1", clerk).int_at("id")}")
   _ = (boss.get("/pools/{pool}/years/2025"), boss.get("/years/2025"))
@@ -1567,7 +1702,7 @@ fn set_up_staff(name: Str) -> Customer {
     never_changes: [([boss, clerk], "select id, name, role, token_hash::text from account")],
     refused: [
       (boss, "/accounts/*"),
-      (clerk, "POST PUT PATCH DELETE /* except /receipts /sales /entries/*"),
+      (clerk, "POST PUT PATCH DELETE /* except /receipts /sales /returns /entries/*"),
       (clerk, "GET /* except /pools /fabrics/* /entries /healthz"),
     ],
   }
@@ -1597,6 +1732,9 @@ test "nothing that a clerk or a stranger is sent depends on the layers" {
     expect close(1, 2025).status() == 200
     sale = sell(tweed, "2026-03-01", "2", clerk).int_at("id")
     expect refusal(sell(tweed, "2026-03-01", "3", clerk)) == "409 not_enough_stock"
+    back = take_back(sale, "2026-03-02", "1", clerk).int_at("id")
+    expect refusal(take_back(sale, "2026-03-02", "2", clerk)) == "409 over_returned"
+    expect clerk.delete("/entries/{back}").status() == 204
     expect anonymous().delete("/entries/{sale}").status() == 401
     expect clerk.delete("/entries/{sale}").status() == 204
   })

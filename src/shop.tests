@@ -57,6 +57,10 @@ pub fn sell(fabric: Int, date: Str, metres: Str, by: TestClient = accountant()) 
   by.post("/sales", "\{\"fabric_id\":{fabric},\"date\":\"{date}\",\"metres\":{metres}}")
 }
 
+pub fn take_back(sale: Int, date: Str, metres: Str, by: TestClient = accountant()) -> Reply {
+  by.post("/returns", "\{\"sale_id\":{sale},\"date\":\"{date}\",\"metres\":{metres}}")
+}
+
 pub fn on_hand(fabric: Int) -> Text { accountant().get("/fabrics/{fabric}").json_at("metres") }
 
 pub fn preview(pool: Int) -> Reply { accountant().get("/pools/{pool}/preview") }
