@@ -340,5 +340,26 @@ pub Migrations is db.Schema {
           for each row when (old.kind <> 'sale') execute function refuse_shortage()
         """,
     ).block_rollback(),
+
+    // No entry is ever updated, and the foreign key keeps a sale that has returns. So these only
+    // have to look at a new return.
+    db_rules.on_insert(
+      "return_is_of_a_sale",
+      "entry",
+      """
+        new.sale_id is null or exists (select 1 from entry sale
+          where sale.id = new.sale_id and sale.kind = 'sale' and sale.fabric_id = new.fabric_id
+            and new.date - sale.date between 0 and 365)
+        """,
+    ),
+    db_rules.on_insert(
+      "returns_fit_their_sale",
+      "entry",
+      """
+        new.sale_id is null
+          or (select sum(part.metres) from entry part where part.sale_id = new.sale_id)
+            <= (select sale.metres from entry sale where sale.id = new.sale_id)
+        """,
+    ),
   ]
 }

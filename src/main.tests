@@ -693,6 +693,31 @@ test "the database refuses any write that leaves a day short" {
   })
 }
 
+fn return_by_hand(sale: Int?, fabric: Int, date: Str, metres: Str) -> Text {
+  broken_by("""
+    insert into entry (kind, sale_id, fabric_id, date, metres, recorded_by)
+    values ('return', {sale}, {fabric}, {date}::text::date, {metres}::text::numeric, 1)
+    """)
+}
+
+test "the database takes a return only of a sale, and of what's left of it" {
+  with_server(() => {
+    (tweed, serge) = old_wool()
+    bolt = receive(tweed, "2026-01-05", "10", "40").int_at("id")
+    sale = sold(tweed, "2026-01-05", "10")
+    expect return_by_hand(none, tweed, "2026-01-05", "1") == "constraint"
+    expect return_by_hand(bolt, tweed, "2026-01-05", "1") == "return_is_of_a_sale"
+    expect return_by_hand(sale, serge, "2026-01-05", "1") == "return_is_of_a_sale"
+    expect return_by_hand(sale, tweed, "2026-01-04", "1") == "return_is_of_a_sale"
+    expect return_by_hand(sale, tweed, "2027-01-06", "1") == "return_is_of_a_sale"
+
+    expect return_by_hand(sale, tweed, "2027-01-05", "6") == "none"
+    expect return_by_hand(sale, tweed, "2026-01-05", "4.01") == "returns_fit_their_sale"
+    expect return_by_hand(sale, tweed, "2026-01-05", "4") == "none"
+    expect broken_by("delete from entry where id = {sale}") == "foreign_key"
+  })
+}
+
 // The first release ended with `closed_entry_stays`.
 const first_release = 21
 
@@ -717,6 +742,20 @@ test "books that the first release closed are carried on, and kept by the newer 
       accountant().get("/pools/1/years/2025"),
       "rise fabrics.0.quality fabrics.0.estimated",
     ) == "null null false"
+  })
+}
+
+const entries_of_first_release: Sql = """
+  insert into entry (kind, fabric_id, date, metres, price, recorded_by)
+  values ('receipt', 1, '2026-02-01', 5, 33, 1), ('sale', 1, '2026-03-01', 12, null, 1)
+  """
+
+test "entries from before there were returns count as they did, and their sales can come back" {
+  steps = database.Migrations.steps[..first_release]
+  test_db.run(main, steps, inserts: [closed_by_first_release, entries_of_first_release], () => {
+    expect on_hand(1) == "3.00"
+    expect take_back(2, "2026-03-02", "7").status() == 201
+    expect figures(close(1, 2026), "value fabrics.0.price") == "300.00 33.0000"
   })
 }
 
@@ -1374,6 +1413,55 @@ test "a sale, a removal and new opening figures that race leave no shortage" {
       statuses[2],
     ])
     expect on_hand(tweed) == "0.00"
+  })
+}
+
+test "when three clerks take back most of a sale at once, only one does" {
+  with_server(() => {
+    (sale, clerks) = (sold(old_tweed(), in_june, "10"), [hire("ann"), hire("bo"), hire("cy")])
+    replies = simulate(only: [], () => tasks.map_index(3, i => {
+      take_back(sale, in_june, "6", clerks[i])
+    }))
+
+    refused = replies.filter(reply => reply.status() != 201).map(reply => refusal(reply))
+    expect refused == ["409 over_returned", "409 over_returned"] and on_hand(1) == "296.00"
+  })
+}
+
+test "a return that races its sale's removal either stops it or finds no sale" {
+  with_server(() => {
+    (sale, clerk) = (sold(old_tweed(), in_june, "10"), hire("ann"))
+    head_start = each(0ms, 5ms, 200ms)
+    replies = simulate(only: [], () => tasks.map_index(2, i => {
+      if i == 0 { return take_back(sale, in_june, "6", clerk) }
+      wait(head_start)
+      remove(sale)
+    }))
+
+    if replies[0].status() == 201 {
+      expect refusal(replies[1]) == "409 has_returns" and on_hand(1) == "296.00"
+    } else {
+      expect (replies[0].status(), replies[1].status()) == (404, 204) and on_hand(1) == "300.00"
+    }
+  })
+}
+
+test "a return that races the close is either in the closed year or refused" {
+  with_server(() => {
+    (sale, clerk) = (sold(old_tweed(), in_june, "10"), hire("ann"))
+    seen = preview(1)
+    head_start = each(0ms, 5ms, 200ms)
+    replies = simulate(only: [], () => tasks.map_index(2, i => {
+      if i == 0 { return close_as(seen) }
+      wait(head_start)
+      take_back(sale, in_june, "6", clerk)
+    }))
+
+    if replies[0].status() == 200 {
+      expect refusal(replies[1]) == "409 year_closed" and on_hand(1) == "290.00"
+    } else {
+      expect refusal(replies[0]) == "409 figures_differ" and on_hand(1) == "296.00"
+    }
   })
 }
 
