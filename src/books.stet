@@ -13,7 +13,7 @@ import ./valuation { Books }
 import ./year_ends
 
 // What a fabric's entries came to in the year. `paid` is what its receipts cost, in millionths.
-data Trade is Row { fabric_id: Int, change: Metres, received: Length, paid: i128 }
+data Trade is Row { fabric_id: Int, change: Metres, received: Length, paid: i128, returned: Length }
 
 pub fn of_open_year(accountant: Accountant, edit tx: Tx, pool: Pool) -> Books {
   last_layers = year_ends.layers_of(accountant, edit tx, pool.id.value, pool.open_year - 1)
@@ -59,7 +59,8 @@ fn trades_of(edit tx: Tx, fabric_ids: [Int], year: Year) -> List<Trade> {
   trades = tx.all<Trade>("""
     select fabric_id, sum(change) as change,
       coalesce(sum(metres) filter (where kind = 'receipt'), 0) as received,
-      coalesce(trunc(sum(metres * price) * 1000000), 0) as paid
+      coalesce(trunc(sum(metres * price) * 1000000), 0) as paid,
+      coalesce(sum(metres) filter (where kind = 'return'), 0) as returned
     from {access.entries()}
     where fabric_id = any({fabric_ids})
       and date between {first_day(year)} and {last_day(year)}
@@ -84,6 +85,7 @@ fn year_of(fabric: Fabric, last_year: Line?, trade: Trade?) -> FabricYear {
     last_price: last_year?.price,
     received: trade?.received else 0,
     paid: trade?.paid else 0,
+    returned: trade?.returned else 0,
   }
 }
 

@@ -1393,6 +1393,57 @@ test "a closed year's sale can come back in an open year, on a date that has com
   })
 }
 
+test "a fabric that sold out last year comes back into the books at last year's price" {
+  with_server(() => {
+    four_patterns([(200, "40"), (160, "25")])
+    sale = sold(2, "2026-12-01", "160")
+    _ = (take_back(sale, "2027-01-04", "32"), sell(1, "2027-01-04", "30"))
+    warned = warnings().json_at("items.0")
+    expect close(1, 2026).json_at("value") == "1000.00"
+
+    seen = preview(1)
+    expect listed(seen, "fabrics", "opening closing last_price price")[1]
+      == "0.00 32.00 25.0000 25.0000"
+    expect figures(seen, "value current_cost") == "950.00 7600.00"
+    expect warnings().json_at("items") == "[{warned}]"
+    expect warnings().json_at("items.0.purchase.metres") == "10.00"
+  })
+}
+
+test "a return restocks an empty pool, and can itself be sold and come back a year later" {
+  with_server(() => {
+    _ = receive(tweed_from(2023), "2023-06-01", "10", "30")
+    var sale = sold(1, "2023-06-01", "10")
+    _ = (follow_rise(1, each(true, false)), close(1, 2023))
+    for year in 2024..=2025 {
+      expect take_back(sale, "{year}-0{2029 - year}-01", "4").status() == 201
+      sale = sold(1, "{year}-06-01", "4")
+      expect listed(close(1, year), "fabrics", "opening closing price") == ["0.00 0.00 30.0000"]
+    }
+
+    expect take_back(sale, "2026-05-01", "3").status() == 201
+    expect layers_in(close(1, 2026)) == "2026=90.00" and on_hand(1) == "3.00"
+  })
+}
+
+// Leaves a fabric with no cloth and no price, and only a sale that came back on its own day.
+fn outlive_receipt(fabric: Int) {
+  bolt = receive(fabric, in_june, "10", "30").int_at("id")
+  expect take_back(sold(fabric, in_june, "10"), in_june, "10").status() == 201
+  expect remove(bolt).status() == 204
+}
+
+test "a sale that came back on its own day can outlive its receipt, and then counts for nothing" {
+  with_server(() => {
+    four_patterns()
+    seen = preview(1)
+    outlive_receipt(2)
+    expect preview(1).body == seen.body and warnings().json_at("items") == "[]"
+    expect refusal(remove(3)) == "409 not_enough_stock"
+    expect close_as(seen).status() == 200
+  })
+}
+
 // ## Races between routes
 
 test "a sale, a removal and new opening figures that race leave no shortage" {

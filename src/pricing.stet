@@ -14,9 +14,17 @@ pub data FabricYear {
   last_price: Price?,
   received: Length,
   paid: i128,
+  returned: Length = 0,
 }
 
 fn FabricYear.key(self) -> Quality { Quality.of(@fabric_id, @quality) }
+
+// Cloth that comes back needs a line even if it's all sold again, since that sale may come back
+// next year. But a sale that came back on its own day can outlive its receipt, and then there may
+// be no cloth and no price.
+fn FabricYear.was_stocked(self) -> Bool {
+  @opening > 0 or @closing > 0 or @received > 0 or (@returned > 0 and @last_price is not none)
+}
 
 // What a quality's fabrics share. A new one has no `last_price`, and an unbought one no `price`.
 data Averages { last_price: Price?, price: Price? }
@@ -35,7 +43,7 @@ pub fn price_year(fabrics: [FabricYear], follow_rise: Bool) -> (List<Line>, Rise
     averages[quality] = Averages { last_price: last_price_of(patterns), price: price_of(patterns) }
   }
 
-  stocked = fabrics.filter(fabric => fabric.opening > 0 or fabric.received > 0)
+  stocked = fabrics.filter(fabric => fabric.was_stocked())
   rise = if follow_rise {
     bought = stocked.filter(fabric => averages.get(fabric.key())?.price is not none)
     rise_of(bought.map(fabric => line_of(fabric, averages, none)))
@@ -52,7 +60,7 @@ fn line_of(fabric: FabricYear, averages: Map<Quality, Averages>, rise: Rise?) ->
     (some(then), some(now)) => (then, now)
     (some(then), none) => (then, inflate(then, rise else 1))
     (none, some(now)) => (deflate(now, rise else 1), now)
-    (none, none) => panic("cloth in stock was carried over or received")
+    (none, none) => panic("cloth in stock was in last year's report or was received")
   }
 
   Line {
