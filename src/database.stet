@@ -361,5 +361,16 @@ pub Migrations is db.Schema {
             <= (select sale.metres from entry sale where sale.id = new.sale_id)
         """,
     ),
+
+    // A fabric whose sales all came back on their own days may have no stock line to hold it.
+    db_rules.on_update(
+      "moved_entries_were_open",
+      "fabric",
+      """
+        new.pool_id = old.pool_id or not exists (select 1 from entry, pool
+          where entry.fabric_id = new.id and pool.id = old.pool_id
+            and extract(year from entry.date) < pool.open_year)
+        """,
+    ),
   ]
 }

@@ -52,9 +52,10 @@ fn regroup(accountant: Accountant, edit tx: Tx, id: Int, new: NewPool) -> Fabric
   pool = pools.find(edit tx, new.pool_id)
   if fabric.pool_id == new.pool_id { return fabric }
 
+  open_from = max(pools.find(edit tx, fabric.pool_id).open_from(), pool.open_from())
   is_in_closed_books = row.required(tx.one<Bool>("""
     select exists (select 1 from {access.lines()} where fabric_id = {id})
-      or exists (select 1 from {access.entries()} where fabric_id = {id} and date < {pool.open_from()})
+      or exists (select 1 from {access.entries()} where fabric_id = {id} and date < {open_from})
     """))
   if is_in_closed_books {
     fail error.conflict("that would change a closed year", "year_closed")

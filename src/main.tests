@@ -1444,6 +1444,17 @@ test "a sale that came back on its own day can outlive its receipt, and then cou
   })
 }
 
+test "a closed year's entries hold their fabric in its pool, even if it has no line" {
+  with_server(() => {
+    four_patterns()
+    outlive_receipt(2)
+    expect listed(close(1, 2026), "fabrics", "fabric_id") == ["1"]
+    silk = add_pool("Silk", 2026)
+    expect refusal(regroup(2, silk)) == "409 year_closed"
+    expect broken_by("update fabric set pool_id = {silk} where id = 2") == "moved_entries_were_open"
+  })
+}
+
 // ## Races between routes
 
 test "a sale, a removal and new opening figures that race leave no shortage" {
