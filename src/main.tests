@@ -11,6 +11,7 @@ import server/scenarios {
 }
 import server/test_db
 import server/two_worlds
+import ./amounts { Metres }
 import ./shop {
   accountant, add_fabric, add_pool, admin_token, agreeing_to, close, close_as, figures, follow_rise,
   four_patterns, group, hire, layers_in, listed, old_tweed, old_wool, on_hand, open_wool, preview,
@@ -1423,6 +1424,32 @@ test "a return restocks an empty pool, and can itself be sold and come back a ye
 
     expect take_back(sale, "2026-05-01", "3").status() == 201
     expect layers_in(close(1, 2026)) == "2026=90.00" and on_hand(1) == "3.00"
+  })
+}
+
+// As in "a purchase allows for the rise that its own receipt moves", with fabric 4 too. That came
+// back with no opening stock, and is estimated as a new fabric is, but its last price is fixed.
+test "a purchase is just enough beside cloth that came back, or of that cloth" {
+  with_server(() => {
+    (quality, last_price, to_buy) = each((some("Harris"), "0.0015", 4), (none, "40", 2))
+    four_patterns([(100, "40"), (1_000_000, "0.0015")])
+    _ = receive(4, in_june, "5", last_price)
+    sale = sold(4, in_june, "5")
+    _ = (close(1, 2026), follow_rise(1), group([2, 4], quality))
+
+    day = "2027-01-04"
+    _ = (receive(1, day, "1", "44"), sell(1, day, "1"), sell(2, day, "1000000"))
+    _ = (receive(3, day, "10", "44"), take_back(sale, day, "5"))
+    seen = preview(1)
+    expect listed(seen, "fabrics", "fabric_id estimated")
+      == ["1 false", "2 true", "3 true", "4 true"]
+    expect listed(seen, "purchases", "fabric_id price") == ["{to_buy} 0.0017"]
+
+    metres = json.decode<Metres>(seen.json_at("purchases.0.metres"))
+    expect receive(to_buy, day, "{metres - 0.01}", "0.0017").status() == 201
+    expect preview(1).int_at("releases.size") == 1
+    _ = receive(to_buy, day, "0.01", "0.0017")
+    expect figures(preview(1), "releases rise") == "[] 1.1091"
   })
 }
 

@@ -11,8 +11,9 @@ import ./amounts {
 }
 
 // One fabric's year. `opening` and `closing` are the lengths in stock at its start and its end.
-// It's `estimated` if the pool's rise gave one of its prices.
-pub data Line is Row {
+// It's `estimated` if the pool's rise gave one of its prices. That's its `last_price` if its
+// quality `is_new`, and otherwise its `price`. Only an open year's purchases need to know which.
+pub data Line {
   fabric_id: Int,
   quality: Text? = none,
   opening: Length,
@@ -20,9 +21,15 @@ pub data Line is Row {
   last_price: Price,
   price: Price,
   estimated: Bool = false,
-}
+  is_new: Bool = false,
+} where not is_new or opening == 0
 
-pub Line is Json { writes_null = true }
+pub Line is Row { skip is_new }
+
+pub Line is Json {
+  writes_null = true
+  skip is_new
+}
 
 // A pool's stock at both ends of the year, at both years' prices.
 pub data Costs { opening_then: Cost, opening_now: Cost, closing_then: Cost, closing_now: Cost }

@@ -71,6 +71,7 @@ fn line_of(fabric: FabricYear, averages: Map<Quality, Averages>, rise: Rise?) ->
     last_price,
     price,
     estimated: rise is not none and (known.last_price is none or known.price is none),
+    is_new: known.last_price is none,
   }
 }
 

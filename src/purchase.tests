@@ -58,17 +58,19 @@ test "nothing needs buying when nothing is released" {
 // The cheap ones are rounded a long way, and their rises take estimates to the limits.
 const odd_prices: List<Price> = [0.0001, 0.0003, 0.0014, 0.0015, 0.3333, 40, 44.0007, 2000]
 
-fn random_fabric(edit rng: random.Rng, fabric_id: Int) -> FabricYear {
+fn random_fabric(edit rng: random.Rng, fabric_id: Int, has_returns: Bool) -> FabricYear {
   (opening, received) = (rng.below(2) * rng.below(900), rng.below(2) * rng.below(900))
   is_listed = opening > 0 or rng.below(4) == 0
+  returned = if has_returns and is_listed { rng.below(2) * rng.below(900) } else { 0 }
   FabricYear {
     fabric_id,
     quality: if rng.below(2) == 0 { "{rng.below(3)}" } else { none },
     opening: Metres.units(opening),
-    closing: Metres.units(rng.below(opening + received + 1)),
+    closing: Metres.units(rng.below(opening + received + returned + 1)),
     last_price: if is_listed { odd_prices[rng.below(odd_prices.size)] } else { none },
     received: Metres.units(received),
     paid: received * odd_prices[rng.below(odd_prices.size)].units,
+    returned: Metres.units(returned),
   }
 }
 
@@ -86,10 +88,10 @@ fn with_receipt(take fabrics: List<FabricYear>, of: Purchase, metres: Length) ->
 }
 
 test "once it's received and the year is priced again, a purchase is just enough" {
-  follow_rise = each(true, false)
+  (follow_rise, has_returns) = (each(true, false), each(true, false))
   var rng = random.new(1), tried = 0, moved = 0
   for _ in 0..2000 {
-    fabrics = List.filled_by(6, id => random_fabric(edit rng, id))
+    fabrics = List.filled_by(6, id => random_fabric(edit rng, id, has_returns))
     if fabrics.all(fabric => fabric.opening == 0) { continue }
 
     before = books_of(fabrics, follow_rise)

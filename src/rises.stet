@@ -65,14 +65,14 @@ fn estimate(price: Price, times: Rise, over: Rise) -> Price {
 // The rise once any of lines[at] has been received at its price, or 0 if that moves no price.
 pub spec fn moved_rise(lines: [Line], at: Int) -> Int {
   bought = lines.get(at) else return 0
-  if not bought.estimated or bought.opening == 0 { return 0 }
+  if not bought.estimated or bought.is_new { return 0 }
 
   counted = lines.filter(line => not line.estimated or quality_of(line) == quality_of(bought))
   ratio(opening_now(counted), opening_then(counted))
 }
 
 pub spec fn moved_last_price(line: Line, rise: Int) -> Int {
-  if rise > 0 and line.estimated and line.opening == 0 {
+  if rise > 0 and line.estimated and line.is_new {
     min(ratio(line.price.units, rise), dearest)
   } else {
     line.last_price.units
@@ -103,9 +103,9 @@ pub fn closing_once_bought(lines: [Line], at: Int) -> i128 {
   total
 }
 
-// Of the estimated fabrics, the unbought ones were all in stock at the start, and no new one was.
-fn is_unbought(line: Line) -> Bool { line.estimated and line.opening > 0 }
-fn is_new(line: Line) -> Bool { line.estimated and line.opening == 0 }
+// Of the estimated fabrics, an unbought one may have no opening stock either, if it was returned.
+fn is_unbought(line: Line) -> Bool { line.estimated and not line.is_new }
+fn is_new(line: Line) -> Bool { line.estimated and line.is_new }
 
 // Returns none if the receipt can't move any price.
 fn rise_once_bought(lines: [Line], at: Int) -> Rise? {
