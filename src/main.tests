@@ -1613,6 +1613,7 @@ table Day | year: Int | date: Str {
 type Action =
   | receipt(Either, Day, Either)
   | sale(Either, Day, Either)
+  | taking_back(Few, Day, Either)
   | removal(Few)
   | opening(Either, Few)
   | move(Either, Either)
@@ -1620,7 +1621,7 @@ type Action =
 
 type Actions = List<Action> where it.size <= 20
 
-data Booked { id: Int, fabric: Int, day: Day, change: Int }
+data Booked { id: Int, fabric: Int, day: Day, change: Int, sale_id: Int? = none }
 
 // The lists are by id, so their first items are unused.
 data Ledger {
@@ -1643,6 +1644,14 @@ fn Ledger.is_open(self, entry: Booked) -> Bool {
   entry.day.year >= @open_year[@pool_of[entry.fabric]]
 }
 
+fn Ledger.returned_of(self, sale: Booked) -> Int {
+  @entries.filter(entry => entry.sale_id == sale.id).sum(entry => entry.change)
+}
+
+fn id_in(reply: Reply) -> Int {
+  if reply.status() == 201 { reply.int_at("id") } else { 0 }
+}
+
 fn book(edit ledger: Ledger, fabric: Int, day: Day, change: Int) -> (Reply, Bool) {
   reply = if change > 0 {
     receive(fabric, day.date, "{change}", "{10 + ledger.entries.size}")
@@ -1650,13 +1659,7 @@ fn book(edit ledger: Ledger, fabric: Int, day: Day, change: Int) -> (Reply, Bool
     sell(fabric, day.date, "{-change}")
   }
 
-  entry = Booked {
-    id: if reply.status() == 201 { reply.int_at("id") } else { 0 },
-    fabric,
-    day,
-    change,
-  }
-
+  entry = Booked { id: id_in(reply), fabric, day, change }
   ledger.entries.push(entry)
   (reply, ledger.is_open(entry))
 }
@@ -1667,10 +1670,20 @@ fn act(edit ledger: Ledger, action: Action) -> (Reply, Bool)? {
   match action {
     :receipt(fabric, day, metres) => book(edit ledger, fabric, day, metres)
     :sale(fabric, day, metres) => book(edit ledger, fabric, day, -metres)
+    :taking_back(at, wanted, metres) => {
+      sales = ledger.entries.filter(entry => entry.change < 0)
+      if sales.is_empty() { return none }
+      sale = sales[at % sales.size]
+      day = Day.all[max(Int(wanted), Int(sale.day))]
+      reply = take_back(sale.id, day.date, "{metres}")
+      entry = Booked { ..sale, id: id_in(reply), day, change: metres, sale_id: sale.id }
+      ledger.entries.push(entry)
+      (reply, ledger.is_open(entry) and ledger.returned_of(sale) <= -sale.change)
+    }
     :removal(at) => {
       if at >= ledger.entries.size { return none }
       entry = ledger.entries.remove(at)
-      (accountant().delete("/entries/{entry.id}"), ledger.is_open(entry))
+      (remove(entry.id), ledger.is_open(entry) and ledger.returned_of(entry) == 0)
     }
     :opening(pool, metres) => {
       fabrics = [1, 2].filter(fabric => ledger.pool_of[fabric] == pool)
@@ -1732,6 +1745,7 @@ test "a write is taken exactly when a plain ledger allows it, and closed years s
 type Change =
   | trade(fabric: Either, day: Day, received: Few, sold: Few, price: Either)
   | turnover(fabric: Either, day: Day, price: Either)
+  | sale_and_return(fabric: Either, sold_on: Day, back_on: Day, metres: Few, back: Either)
   | opening(age: Either, base: Either, price: Either)
   | move(pool: Either)
   | settings(Settings)
@@ -1747,6 +1761,9 @@ fn make(change: Change) {
       _ = (receive(fabric, day.date, "{received}", "{price}0"), sell(fabric, day.date, "{sold}"))
     }
     :turnover(fabric, day, price) => make(:trade(fabric, day, 1, 1, price))
+    :sale_and_return(fabric, sold_on, back_on, metres, back) => {
+      _ = take_back(id_in(sell(fabric, sold_on.date, "{metres}")), back_on.date, "{back}")
+    }
     :opening(age, base, price) => _ = open_with(
       "{one_layer},\{\"year\":{2025 - age},\"base\":{base}0,\"value\":30}",
       "\{\"fabric_id\":1,\"metres\":3,\"price\":{price}0}",
@@ -1803,6 +1820,33 @@ test "neither setting changes a closed year" (changes: Changes, before: Settings
     make(:settings(after))
     expect accountant().get("/pools/1/years/2024").body == opened.body
     expect accountant().get("/pools/1/years/2025").body == closed.body
+  })
+}
+
+test "a return never moves a price or the rise" (
+  changes: Changes,
+  chosen: Settings,
+  fabric: Either,
+  is_next_year: Bool,
+) {
+  set_time_limit(5m)
+  with_server(() => {
+    set_up_books(changes)
+    make(:settings(chosen))
+    _ = receive(fabric, "2025-12-31", "1", "25")
+    sale = sold(fabric, "2025-12-31", "1")
+    if is_next_year { _ = (close(1, 2025), close(2, 2025)) }
+    before = [preview(1), preview(2)]
+    expect take_back(sale, if is_next_year { "2026-01-01" } else { "2025-12-31" }, "1").status()
+      == 201
+
+    fields = "fabric_id last_price price estimated"
+    for at, seen in before {
+      after = preview(at + 1)
+      expect after.json_at("rise") == seen.json_at("rise")
+      expect Set.of(listed(after, "fabrics", fields))
+        .has_all(Set.of(listed(seen, "fabrics", fields)))
+    }
   })
 }
 

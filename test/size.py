@@ -1,6 +1,7 @@
 #!/usr/bin/env python3
 # Runs the built program on large books: a pool of 20,000 fabrics with a layer for each year since
-# 1800 and 200,000 entries in its open year, beside 200 other pools. Then 16 clerks sell at once.
+# 1800 and 200,000 entries in its open year, beside 200 other pools. Then 16 clerks sell at once,
+# and take back at once.
 import itertools, sys, threading, time
 from collections import Counter
 from concurrent.futures import ThreadPoolExecutor
@@ -20,6 +21,10 @@ def timed(name, action):
 
 def sell(fabric):
     return send("POST", "/sales", dict(fabric_id=fabric, date="2026-01-01", metres=1))[0]
+
+
+def take_back(sale):
+    return send("POST", "/returns", dict(sale_id=sale, date="2026-01-02", metres=0.25))[0]
 
 
 def sell_until(is_done, first_fabric):
@@ -83,3 +88,12 @@ with running():
         together = timed("200 sales of one fabric", lambda: Counter(clerks.map(sell, [1] * 200)))
     assert apart == {201: 800}, apart
     assert together == {201: 20, 409: 180}, together
+
+    # These are the closed year's sales, of 10 m each.
+    sales = call("GET", "/entries?from=2025-06-01")["items"]
+    with ThreadPoolExecutor(16) as clerks:
+        ids = [sale["id"] for sale in sales]
+        apart = timed("199 returns", lambda: Counter(clerks.map(take_back, ids[1:])))
+        together = timed("200 of one sale", lambda: Counter(clerks.map(take_back, ids[:1] * 200)))
+    assert apart == {201: 199}, apart
+    assert together == {201: 40, 409: 160}, together

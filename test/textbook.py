@@ -1,7 +1,8 @@
 #!/usr/bin/env python3
 # Keeps 50 years of random books in the built program, and beside it by the textbook's link-chain
-# method in exact fractions. Each year it also tries the purchase that the preview names. In half
-# of the pools, the accountant keeps changing the fabrics' qualities and the pool's follow_rise.
+# method in exact fractions. Each year it also tries the purchase that the preview names. In most
+# of the pools, the accountant keeps changing the fabrics' qualities and the pool's follow_rise. In
+# some, fabrics often sell out, and tailors bring back cloth from this year's and last year's sales.
 import random, sys
 from decimal import Decimal
 from fractions import Fraction
@@ -25,7 +26,7 @@ class Textbook:
     def __init__(self):
         self.index, self.prices, self.layers = Fraction(1), {}, []  # A layer is [year, base, index].
 
-    def price(self, kin, opening, bolts, follow_rise):
+    def price(self, kin, opening, bolts, returned, follow_rise):
         """Returns the rise, and each stocked fabric's last price, price and whether it's estimated.
         `kin` has the fabrics of each fabric's quality."""
         then, now = {}, {}
@@ -44,7 +45,7 @@ class Textbook:
                 bool(rise) and not (then[f] and now[f]),
             )
             for f in kin
-            if opening[f] or bolts[f]
+            if opening[f] or bolts[f] or returned[f]
         }
 
     def close(self, year, opening, stock, priced):
@@ -87,25 +88,36 @@ def try_purchase(rng, pool, before, preview):
             call("DELETE", f"/entries/{entry['id']}")
 
 
-def trade(rng, year, mood, fabric, held, level):
-    """Records one fabric's year. Returns its closing length, and the bolts that it received."""
+def take_back(rng, sale, date):
+    """Perhaps returns some of what's left of a sale. Returns that length."""
+    if not sale or rng.random() < 0.4:
+        return 0
+    metres = round(sale["metres"] * Decimal(rng.random() / 2), 2)
+    if metres:
+        call("POST", "/returns", dict(sale_id=sale["id"], date=date, metres=metres))
+        sale["metres"] -= metres
+    return metres
+
+
+def trade(rng, year, mood, fabric, held, returned, level):
+    """Records one fabric's year. Returns its closing length, the bolts that it received, and its
+    sale if it had one."""
     bolts = [
         (Decimal(rng.randrange(1, 30_000)) / 100, round(Decimal(level * rng.uniform(0.9, 1.1)), 4))
         for _ in range(rng.choice([0, 1, 1, 3]))
     ]
     for metres, price in bolts:
         receive(fabric, f"{year}-03-01", metres, price)
-    bought = sum(metres for metres, _ in bolts)
+    came = returned + sum(metres for metres, _ in bolts)
     sold = {
-        "grow": bought * Decimal(rng.random()),
-        "same": bought,
-        "shrink": bought + held * Decimal(rng.random() / 2),
-        "sell out": bought + held,
+        "grow": came * Decimal(rng.random()),
+        "same": came,
+        "shrink": came + held * Decimal(rng.random() / 2),
+        "sell out": came + held,
     }[mood]
     sold = round(sold, 2)
-    if sold:
-        call("POST", "/sales", dict(fabric_id=fabric, date=f"{year}-12-31", metres=sold))
-    return held + bought - sold, bolts
+    sale = sold and call("POST", "/sales", dict(fabric_id=fabric, date=f"{year}-12-31", metres=sold))
+    return held + came - sold, bolts, sale
 
 
 def change_pattern(year, old, new, stock, bolts, level):
@@ -118,7 +130,7 @@ def change_pattern(year, old, new, stock, bolts, level):
         stock[old], stock[new] = Decimal(0), stock[new] + metres
 
 
-def keep_books(seed, has_settings):
+def keep_books(seed, has_settings, has_returns):
     rng, textbook, before, releasing_years = random.Random(seed), Textbook(), [], 0
     pool = call("POST", "/pools", dict(name=f"Pool {seed}", first_year=1970))["id"]
     names = [f"Fabric {seed}.{n}" for n in range(6 if has_settings else 4)]
@@ -126,6 +138,7 @@ def keep_books(seed, has_settings):
     stock = {fabric: Decimal(0) for fabric in fabrics}
     levels = {fabric: rng.uniform(2, 20) for fabric in fabrics}
     quality, follow_rise = {fabric: fabric for fabric in fabrics}, False
+    sales, only_returned = {}, 0
 
     for year in range(1970, 2020):
         mood = rng.choices(["grow", "same", "shrink", "sell out"], [25, 10, 14, 1])[0]
@@ -136,18 +149,32 @@ def keep_books(seed, has_settings):
             call("PUT", f"/pools/{pool}/pricing", dict(follow_rise=follow_rise))
         kin = {fabric: [f for f in fabrics if quality[f] == quality[fabric]] for fabric in fabrics}
 
-        opening, bolts = dict(stock), {}
+        opening, bolts, returned = dict(stock), {}, dict.fromkeys(fabrics, 0)
         for n, fabric in enumerate(fabrics):
             levels[fabric] *= rng.uniform(0.95, 1.15)
             if has_settings and year < 1970 + 7 * (n - 1):
                 bolts[fabric] = []  # It isn't in the range yet.
                 continue
-            held = stock[fabric]
-            stock[fabric], bolts[fabric] = trade(rng, year, mood, fabric, held, levels[fabric])
+            sells_out = has_returns and mood == "shrink" and rng.random() < 0.5
+            returned[fabric] = take_back(rng, sales.get(fabric), f"{year}-12-30")
+            stock[fabric], bolts[fabric], sale = trade(
+                rng,
+                year,
+                "sell out" if sells_out else mood,
+                fabric,
+                stock[fabric],
+                returned[fabric],
+                levels[fabric],
+            )
+            if has_returns:
+                sales[fabric] = sale
+                if mood != "same" and not sells_out:
+                    stock[fabric] += take_back(rng, sale, f"{year}-12-31")
         if has_settings:
             old = rng.choice(fabrics)
             change_pattern(year, old, rng.choice(kin[old]), stock, bolts, levels[old])
-        rise, priced = textbook.price(kin, opening, bolts, follow_rise)
+        rise, priced = textbook.price(kin, opening, bolts, returned, follow_rise)
+        only_returned += sum(not opening[f] and not bolts[f] for f in priced)
         textbook.close(year, opening, {f: Fraction(metres) for f, metres in stock.items()}, priced)
 
         preview = call("GET", f"/pools/{pool}/preview")
@@ -176,9 +203,9 @@ def keep_books(seed, has_settings):
             assert abs(Fraction(layer["value"]) - base * index) <= drift, (seed, year, layer)
         before = layers
 
-    assert releasing_years >= 5
+    assert releasing_years >= 5 and (only_returned >= 3) == has_returns
 
 
 with running():
-    for seed in range(8):
-        keep_books(seed, has_settings=seed >= 4)
+    for seed in range(11):
+        keep_books(seed, has_settings=seed >= 4, has_returns=seed >= 8)
