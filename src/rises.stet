@@ -38,14 +38,20 @@ pub fn rise_of(lines: [Line]) -> Rise? {
   max(rise, 0.0001)
 }
 
+pub spec fn inflated(last_price: Int, rise: Int) -> Int {
+  min(max((last_price * rise + 5000) / 10_000, 1), dearest)
+}
+
+pub spec fn deflated(price: Int, rise: Int) -> Int { min(ratio(price, rise), dearest) }
+
 pub fn inflate(last_price: Price, rise: Rise) -> Price {
-  claim result.units == min(max((last_price.units * rise.units + 5000) / 10_000, 1), dearest)
+  claim result.units == inflated(last_price.units, rise.units)
 
   estimate(last_price, rise, 1)
 }
 
 pub fn deflate(price: Price, rise: Rise) -> Price {
-  claim result.units == min(ratio(price.units, rise.units), dearest)
+  claim result.units == deflated(price.units, rise.units)
 
   estimate(price, 1, rise)
 }
