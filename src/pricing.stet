@@ -43,6 +43,7 @@ pub fn price_year(fabrics: [FabricYear], follow_rise: Bool) -> (List<Line>, Rise
     result.0.sum(line => line.closing.units) == fabrics.sum(fabric => fabric.closing.units)
   }
 
+  // Neither of these reads a closing length or a return.
   claim if succeeds and follow_rise { (result.1?.units else 0) == rise_in(fabrics) }
   claim if succeeds {
     every line in result.0 { is_priced(line, fabrics, result.1 else 1) }
@@ -138,9 +139,10 @@ fn last_price_of(patterns: [FabricYear]) -> Price? {
   has_stock = patterns.any(fabric => fabric.opening > 0)
   var total: i128 = 0, weights = 0
   for done, fabric in patterns {
+    // These are the two sums of last_average, so far.
+    invariant weights == patterns[..done].sum(f => weight_of(f, has_stock))
     invariant total
       == patterns[..done].sum(f => weight_of(f, has_stock) * (f.last_price?.units else 0))
-    invariant weights == patterns[..done].sum(f => weight_of(f, has_stock))
 
     price = fabric.last_price else continue
     weight = if has_stock { fabric.opening.units } else { 1 }

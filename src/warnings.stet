@@ -75,7 +75,6 @@ fn warning_for(pool: Pool, open: Books, now: Moment) -> Warning? {
   proof purchase.each_release_has_a_purchase(open, valued, purchases, at)
   keeps_all = purchases.last() else panic("a released layer can be kept")
   age = open.year - oldest.year
-  proof layers.are_few(open.layers, open.year)
   profit = valued.released_profit()
   effect = if profit < 0 { "lower" } else { "raise" }
   year_ended = has_ended(open.year, now)
