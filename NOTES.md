@@ -24,7 +24,7 @@
 ## Other rules
 - Years are calendar years, and the index is link-chain, from each quality's average purchase price in the year.
 - The index comes from the base in whole cents, even for a scrap of stock. With 1 cm left at 31 a metre, an index of 8 becomes 10.33, and later years go on from that.
-- A fabric in closed books can't change pools.
+- A fabric in closed books, or with an entry in either pool's closed years, can't change pools.
 - A year's total is over the pools that there are now. One that's added later adds its opening figures to the year before its first, and makes the total null from its first year until it has closed them.
 - Lengths are in metres to the centimetre, and prices have up to four places. An entry has at most 1,000,000 m, at up to 1,000,000 a metre. There's one currency.
 - A year with a figure over a trillion gets 422 from its preview and its close, until the entry or the setting at fault is undone. So do the warnings of all pools, if it's either of the years that they cover, whatever `min_age` is.
@@ -33,6 +33,7 @@
 - Any employee may remove any entry in an open year, except a sale that has returns, and the books keep no trace of it. A sale in a closed year gets `year_closed`, with or without returns.
 - A return is dated from its sale's day to 365 days after it, and counts in the year of its own date. So the sale's year may be closed, and stays as it was. Of a return's refusals, `bad_return` comes first, then `future` or `year_closed`, and then `over_returned`.
 - A fabric that sold out last year is in this year's report if any of it comes back, and is priced with its quality as usual. If that's unbought, it starts from last year's price.
+- A sale that came back whole on its own day needs no stock, so its receipt can be removed. A fabric that's then left with no price of its own isn't in the report.
 - Lost cloth is entered as a sale, and found cloth as a receipt.
 - Years close in order, each once it has ended in UTC. A year with no entries has to be closed too.
 - A fingerprint depends only on the pool, the year and the figures, so it's good again once a change has been undone, and entries that leave every figure as it was don't stop a close. A closed year's report has none.

@@ -1,9 +1,9 @@
 # Old Layers of Cloth Cost
 
-An HTTP service on Postgres that values one cloth merchant's stock in yearly layers, newest used first (dollar-value LIFO). Clerks record bolts received and lengths sold. An accountant groups fabrics into pools, sees which old layers are about to be released into profit and what purchase would keep them, and closes each year.
+An HTTP service on Postgres that values one cloth merchant's stock in yearly layers, newest used first (dollar-value LIFO). Clerks record bolts received, lengths sold and cloth that tailors bring back. An accountant groups fabrics into pools, sees which old layers are about to be released into profit and what purchase would keep them, and closes each year.
 
 ## Running it
-Build it with `stet build`, and start it on Postgres 14 or later. It makes its own tables.
+Build it with `stet build`, and start it on Postgres 14 or later. It makes its own tables. To upgrade from a build that has no returns, stop every copy of that first. The table of entries is then rewritten, which takes a few seconds for a million, and the old build won't start again.
 
     export ADMIN_TOKEN=$(openssl rand -hex 16)    # the admin is an accountant too
     kit/bin/with-database tmp/main &              # a development database, unless DATABASE_URL is set
@@ -34,8 +34,9 @@ That warns: "Closing 2026 would release Wool costs from as far back as 1974, and
 |-|-|
 | `POST /receipts` | `fabric_id`, `date`, `metres`, `price` a metre, and an optional `reference` |
 | `POST /sales` | The same, with no price |
-| `GET /entries` | Receipts and sales by date. Filter by `fabric_id`, `from` and `to` |
-| `DELETE /entries/:id` | Removes a mistake from an open year |
+| `POST /returns` | `sale_id`, `date`, `metres` and an optional `reference`. The entry has the `kind` `return`, that `sale_id` and the sale's `fabric_id`. It gets 400 `bad_return` unless it's of a sale, and dated from that day to 365 days after, and 409 `over_returned` for more than is left of the sale |
+| `GET /entries` | Receipts, sales and returns by date. Filter by `fabric_id`, `from` and `to` |
+| `DELETE /entries/:id` | Removes a mistake from an open year. A sale gets 409 `has_returns` until its returns are removed |
 | `GET /pools`, `GET /fabrics` | Filter fabrics by `pool_id` |
 | `GET /fabrics/:id` | With the `metres` in stock |
 
@@ -68,6 +69,8 @@ The lists of accounts, entries, pools and fabrics come in pages of up to 200: pa
 4. Growth becomes this year's layer, at this year's index. Shrinkage comes off the newest layers, and one that's cut keeps its share of its cost.
 5. A release's `profit` is its `replacement_cost` less its old `cost`. The replacement cost is its share of the opening stock at this year's prices, so it's an estimate, and the books' `value` doesn't depend on it.
 
+Returned cloth is back in stock from the return's date, and counts in that date's year, even if the sale's is closed. A return isn't a receipt, so it's in no average, and an unbought quality stays unbought.
+
 Both settings apply at once to every open year, and never to a closed one. Opening figures, and years that were closed before there were qualities, show no `quality` and no `rise`, and nothing in them is `estimated`.
 
 A purchase is worked out for its quoted price. **Under a rise, paying another price may keep less,** since that moves the rise, and so the new qualities' last prices. So may buying a new quality for less, with or without a rise. Preview the year again once the receipt is recorded.
@@ -90,6 +93,8 @@ NOTES.md has the open questions and the smaller rules.
 
 The arithmetic of prices is proved too: that the average of some receipts, the rise of some stock and an estimate are each rounded half up, within their limits, and that a receipt at the rounded average doesn't move it. Without `follow_rise` there's no rise, and without a rise nothing is marked `estimated`.
 
+So is the pricing of a year, from each fabric's totals: its prices and its rise are those of steps 1 and 2 above, and its fabrics' closing lengths add up to all of the stock. Changing only what was returned, and the closing lengths, changes neither the year's rise nor any quality's prices. That a return changes no other total is only tested.
+
 It's also proved that a preview's fingerprint is that of the report it shows, and that a close saves nothing but figures whose report has the fingerprint that was sent.
 
 The proofs start from what's read from the database, and stop at the record that's turned into JSON. They take the opening layers to be oldest first, and to be there exactly when there's opening stock. That's checked on every call.
@@ -98,10 +103,11 @@ The proofs start from what's read from the database, and stop at the record that
 - A pool's years close one at a time and never reopen. A closed year's rows and entries can't be added to, updated or deleted, and nor can the opening figures once the first year has closed.
 - A fabric in closed books can't change pools, or bring entries into another pool's closed years.
 - A saved year's layers add up to its value. No layer returns or grows, the newest go first, and the releases are just what left the layers.
+- A sale's returns never add up to more than the sale. Each is of that sale's fabric, within 365 days after it, and the sale can't be deleted before them.
 - No fabric ends a day with less than nothing. That holds for the service's own writes when they race, but isn't promised for a statement from outside that races one. After such a shortage, the fabric's stock, its pool's preview and the warnings get 500 until the sale is removed.
 
 **Only tested:**
-- Which fabrics' figures go into each price and into the rise, how last prices are weighted, and which qualities are new or unbought.
+- Which fabrics a report lists, and under a rise, which of them are marked `estimated`, and which a purchase takes to be new.
 - That a closed year's report stays the same when `quality` or `follow_rise` changes.
 - Reading the lengths, the receipts' costs, the settings and the layers from the database, and writing a closed year's rows to it.
 - That different figures have different fingerprints, and that a close is taken if its figures haven't changed. A fingerprint is the first 128 bits of the SHA-256 of the report's JSON.
@@ -112,4 +118,4 @@ The proofs start from what's read from the database, and stop at the record that
 - The roles, that only the admin manages accounts, that an ended token stops working, and that no reply to a clerk depends on the layers.
 - Retries, races and crashes.
 
-test/textbook.py compares 400 years of random books with the textbook method in exact fractions, and changes the qualities and `follow_rise` in half of them. test/size.py runs a pool of 20,000 fabrics, 225 layers and 200,000 entries, which takes about a second to preview, and closes it during steady sales. test/stale_statistics.py and test/any_statistics.py check that such a pool stays quick when Postgres's statistics are out of date.
+test/textbook.py compares 550 years of random books with the textbook method in exact fractions. It changes the qualities and `follow_rise` in 350 of them, and takes back cloth in 150. test/size.py runs a pool of 20,000 fabrics, 225 layers and 200,000 entries, which takes about a second to preview, and closes it during steady sales. test/stale_statistics.py and test/any_statistics.py check that such a pool stays quick when Postgres's statistics are out of date.
