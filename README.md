@@ -107,7 +107,7 @@ The proofs start from what's read from the database, and stop at the record that
 - No fabric ends a day with less than nothing. That holds for the service's own writes when they race, but isn't promised for a statement from outside that races one. After such a shortage, the fabric's stock, its pool's preview and the warnings get 500 until the sale is removed.
 
 **Only tested:**
-- Which fabrics a report lists, and under a rise, which of them are marked `estimated`, and which a purchase takes to be new.
+- Which fabrics make one quality, which a report lists, and under a rise, which of them are marked `estimated`, and which a purchase takes to be new.
 - That a closed year's report stays the same when `quality` or `follow_rise` changes.
 - Reading the lengths, the receipts' costs, the settings and the layers from the database, and writing a closed year's rows to it.
 - That different figures have different fingerprints, and that a close is taken if its figures haven't changed. A fingerprint is the first 128 bits of the SHA-256 of the report's JSON.
