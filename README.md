@@ -78,26 +78,31 @@ A purchase is worked out for its quoted price. **Under a rise, paying another pr
 NOTES.md has the open questions and the smaller rules.
 
 ## What's proved, and what's tested
-**Proved,** for any year that's valued from its opening layers and each fabric's lengths and prices:
-- The year is valued, unless the stock's cost, its base or the layers' value is over a trillion. The other proofs say nothing of a year that's refused.
-- With unchanged quantities the layers stay exactly as they were, whatever prices did. No layer is added unless some fabric's stock grew, and none is released unless some shrank.
-- They also stay if every quality ends with the total length that it began with, whatever its patterns did. That takes a quality's fabrics to share their prices, which is proved of the code that prices a year.
+A year is worked out in three parts. Each fabric's lengths and costs are added up from the database, those totals are priced, and the priced stock is valued. The first part is only tested, and the proofs take its totals on trust. They say nothing of the figures in a year that's refused, and they stop before a reply is turned into JSON.
+
+**Proved of pricing:**
+- A year's prices and its rise are those of steps 1 and 2 above, each rounded half up and within its limits. A quality's fabrics share both prices.
+- A receipt at the year's rounded average price doesn't move that price.
+- Without `follow_rise` there's no rise, and without a rise nothing is marked `estimated`.
+- The fabrics that are priced hold all of the closing stock. That they hold all of the opening stock too is only tested.
+- A return moves neither the rise nor any quality's prices in its own year. That it isn't added up as a receipt is only tested. It can move the next year's prices.
+
+**Proved of valuing,** once the year is priced:
+- The year is valued, unless the stock's cost, its base or the layers' value is over a trillion.
+- With unchanged quantities the layers stay exactly as they were, whatever prices did. They also stay if every quality ends with the total length that it began with, whatever its patterns did.
+- No layer is added unless some fabric's stock grew, and none is released unless some shrank.
 - A year either takes from the newest end of its layers or adds one of its own. No earlier year's layer appears or grows, and they stay in order.
 - The layers' bases add up to the year's base. A layer that's cut keeps its share of its cost, and a new one costs its share of the closing stock, each to the nearest cent.
 - Each layer that isn't kept whole has one release, of just the base and the cost that it lost, and with its share of the replacement cost. The released profit is the sum of theirs.
 - A report has those layers, releases and totals, and its value is the sum of its layers, to the cent.
 - A pool has layers exactly when it has stock, and a year never adds more than its closing stock costs.
-- The preview has one purchase for each released layer. Its length keeps that layer and the older ones, and a centimetre less doesn't. That's at its quoted price, and allows for the rise moving once an unbought quality is received. That a real receipt moves the prices in just that way is only tested.
-- The year has a warning exactly when it releases a layer, and the warning's purchase is the least of its fabric that keeps every layer.
-- Working out a preview or a warning never panics. It's refused only if one of the year's figures is over a trillion, or if replacing all of the opening stock by the chosen fabric would cost more than that.
+- The preview has one purchase for each released layer. At its quoted price, its length keeps that layer and the older ones, and a centimetre less doesn't. The proof assumes how a receipt moves the prices and the rise, and that a real one does so is only tested.
+- A year that the warnings cover has one exactly when it releases a layer. Its purchase is the least of its fabric that keeps every layer, at the quoted price.
+- Making a preview or a warning from the priced year never crashes. It fails only if a figure is over a trillion, or if replacing all of the opening stock by the chosen fabric would cost more than that.
 
-The arithmetic of prices is proved too: that the average of some receipts, the rise of some stock and an estimate are each rounded half up, within their limits, and that a receipt at the rounded average doesn't move it. Without `follow_rise` there's no rise, and without a rise nothing is marked `estimated`.
+These proofs take the opening layers to be oldest first, and to be there exactly when there's opening stock. That's checked on every call.
 
-So is the pricing of a year, from each fabric's totals: its prices and its rise are those of steps 1 and 2 above, and its fabrics' closing lengths add up to all of the stock. Changing only what was returned, and the closing lengths, changes neither the year's rise nor any quality's prices. That a return changes no other total is only tested.
-
-It's also proved that a preview's fingerprint is that of the report it shows, and that a close saves nothing but figures whose report has the fingerprint that was sent.
-
-The proofs start from what's read from the database, and stop at the record that's turned into JSON. They take the opening layers to be oldest first, and to be there exactly when there's opening stock. That's checked on every call.
+**Proved of closing:** a preview's fingerprint is that of the report it shows, and a close saves only figures that have the fingerprint that was sent.
 
 **Checked by the database on every commit,** whichever route or statement made it:
 - A pool's years close one at a time and never reopen. A closed year's rows and entries can't be added to, updated or deleted, and nor can the opening figures once the first year has closed.
@@ -107,9 +112,10 @@ The proofs start from what's read from the database, and stop at the record that
 - No fabric ends a day with less than nothing. That holds for the service's own writes when they race, but isn't promised for a statement from outside that races one. After such a shortage, the fabric's stock, its pool's preview and the warnings get 500 until the sale is removed.
 
 **Only tested:**
+- That every year can be priced. Pricing isn't proved never to crash, or under `follow_rise` to refuse only figures over a trillion. So it isn't proved that a preview, the warnings or a close always get an answer.
 - Which fabrics make one quality, which a report lists, and under a rise, which of them are marked `estimated`, and which a purchase takes to be new.
 - That a closed year's report stays the same when `quality` or `follow_rise` changes.
-- Reading the lengths, the receipts' costs, the settings and the layers from the database, and writing a closed year's rows to it.
+- Reading the entries, the settings and the layers from the database, carrying each fabric's length and price into the next year, and writing a closed year's rows.
 - That different figures have different fingerprints, and that a close is taken if its figures haven't changed. A fingerprint is the first 128 bits of the SHA-256 of the report's JSON.
 - The index, `is_whole_layer`, the list of `fabrics`, the choice of fabric to buy, a warning's `message`, when a year has ended, and the order and filter of the warnings.
 - Which years the warnings cover, and that closing the first changes nothing in the next one's warning.
