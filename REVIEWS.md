@@ -34,3 +34,28 @@ README.md or NOTES.md allows each of these, but it could hurt a user. "The usual
 7. **Running a pool down to a scrap moves its index for good.** With 1 cm left at 31, it went from 8.0000 to 10.3333, and stayed there after restocking at 31. The value was right to three cents.
 
 Also seen: with 44,000 fabrics and eight clerks selling without a pause, the close took 18 s. One sale waited 15 s, where NOTES.md says up to 10 s.
+
+## 2027-01-09, a second review, at be1c245
+No new bug was found. The code hasn't changed since the review above, so its bug and its points stand, and weren't tried again.
+
+### What was tried
+All of it was on the running program, with Postgres 15.
+- **Two copies on one database,** with about 380 busy connections cut during 48,000 writes. Eight clerks raced entries, removals, moves and both settings against 47 closes, and retried on either copy. The entries that were listed were exactly those that had been taken, each close matched its preview, and each closed year's lengths matched its entries.
+- **Upgrades from real older builds,** 31afedb and ae6f8a1, each with 60 random pools over six years. About 1,700 replies stayed the same, apart from the fields that the first build lacks, and every open year up to 2026 then closed.
+- **Backup and restore,** then another time zone, date style and isolation level on the database, and a new `ADMIN_TOKEN`. By hand, `truncate` and deleting a closed year's rows were refused.
+- **Twenty years of books,** with 100 pools and 3.2 million entries. The warnings took 0.25 s, and a page of entries a few milliseconds at most. A pool of 400,000 fabrics took 2 s to preview.
+- **Many closes at once,** during sales. All went through, though twelve pools of 20,000 fabrics took up to 25 s, and six on two copies took up to 30 s.
+- One key used by two accounts, on two routes and after a refusal. Missing, doubled and unknown fields, extreme opening layers, and the example in README.md.
+
+### For the owner to decide
+README.md, NOTES.md or the ticket allows each of these, but it could hurt a user. The numbers go on from those above.
+
+8. **Stock that goes back to exactly its old length still cuts an old layer, and raises a decades-old warning.** A pool has the usual layers and opens 2025 with 700 m at 40. It receives 10 m at 40, closes 2025, and sells 10 m in 2026. In exact arithmetic only 2025's layer goes, and the value is 2,500.00. The preview has 2,499.97, and `GET /warnings?min_age=20` says that costs "from as far back as 1990" are released, for 0.16 of profit. This happened with 99 of 100 random lengths, as the base is rounded down each year. The money is slight, but should a cent of rounding count as releasing an old layer?
+9. **One cheap swatch can hide nearly all of the next year's release.** A pool has the usual layers and opens 2025 with 200 m of A and 100 m of B, both at 40. Selling all of B in 2026 gives a value of 1,000.00, and 2,500.00 of released profit. But if B's only receipt in 2025 was 0.10 m at 0.01, sold the next day, they're 2,499.43 and 0.44. Closing 2025 raises no warning, and its value is unchanged, though its index falls from 8.0000 to 5.3340. A price of 0 is refused, so a clerk could well enter a free sample or found cloth this way.
+10. **An older copy that's left running can lose returned cloth for good.** README.md says to stop it first, but nothing enforces that. With ae6f8a1 still serving beside this build, 40 m came back to a fabric that had sold out the year before. The old copy then closed the year at 1,000.00 in place of 2,600.00, the database took it, and the fabric has 0.00 m.
+11. **Cloth that was sold before a pool's first year can't come back as a return.** In a pool whose first year is 2027, a sale dated 2026-12-20 gets `year_closed`, so there's no `sale_id` to give. It still has to be entered as a receipt, with a price.
+12. **Closing a first year before its opening figures are in can't be undone.** An empty pool's close is taken, and the layers from the earlier books then get `year_closed`.
+
+Also seen:
+- Repeating the close of a pool of 20,000 fabrics under its key gets 409 `already_done`, and not the report. The year is closed once.
+- With 480,000 fabrics in 24 pools, the warnings took 7 s. Of 16 such calls at once, three got 504, and a sale waited 28 s.
