@@ -15,7 +15,7 @@ import ./amounts { Metres }
 import ./shop {
   accountant, add_fabric, add_pool, admin_token, agreeing_to, close, close_as, figures, follow_rise,
   four_patterns, group, hire, layers_in, listed, old_tweed, old_wool, on_hand, open_wool, preview,
-  receive, refusal, sell, set_quality, take_back, warnings, with_token,
+  receive, refusal, sell, set_quality, take_back, warnings, with_token, wool_from_2025,
 }
 
 with scenarios
@@ -1479,6 +1479,29 @@ test "a closed year's entries hold their fabric in its pool, even if it has no l
     silk = add_pool("Silk", 2026)
     expect refusal(regroup(2, silk)) == "409 year_closed"
     expect broken_by("update fabric set pool_id = {silk} where id = 2") == "moved_entries_were_open"
+  })
+}
+
+// ## Unusual prices
+
+// Sells the swatch and closes 2025. Returns 2026's figures once the rest of fabric 2 is sold.
+fn sell_out_after_swatch() -> Text {
+  expect sell(2, "2025-02-02", "0.10").status() == 201 and close(1, 2025).status() == 200
+  expect sell(2, "2026-03-01", "100").status() == 201
+  figures(preview(1), "value released_profit")
+}
+
+test "a swatch at a token price is refused, and at the usual price hides no release" {
+  with_server(() => {
+    wool_from_2025()
+    for by in [hire("ann"), accountant()] {
+      reply = receive(2, "2025-02-01", "0.10", "0.01", by)
+      expect reply.status() == 409 and reply.text_at("code") == "unusual_price"
+    }
+
+    expect accountant().get("/entries").json_at("items") == "[]"
+    expect receive(2, "2025-02-01", "0.10", "40").status() == 201
+    expect sell_out_after_swatch() == "1000.00 2500.00"
   })
 }
 

@@ -157,5 +157,12 @@ pub fn four_patterns(stock: [(Int, Str)] = [(300, "40")]) {
   expect open_wool(stock).status() == 200
 }
 
+// Makes the same pool a year earlier, with 200 m of fabric 1 and 100 m of fabric 2, both at 40.
+pub fn wool_from_2025() {
+  wool = add_pool("Wool", 2025)
+  _ = (add_fabric("Tweed", wool), add_fabric("Serge", wool))
+  expect open_wool([(200, "40"), (100, "40")]).status() == 200
+}
+
 // The status and the code of a refusal, as in "409 year_closed".
 pub fn refusal(reply: Reply) -> Text { "{reply.status()} {reply.text_at("code")}" }
