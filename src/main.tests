@@ -11,7 +11,7 @@ import server/scenarios {
 }
 import server/test_db
 import server/two_worlds
-import ./amounts { Metres }
+import ./amounts { Metres, PerMetre }
 import ./shop {
   accountant, add_fabric, add_pool, admin_token, agreeing_to, close, close_as, figures, follow_rise,
   four_patterns, group, hire, layers_in, listed, old_tweed, old_wool, on_hand, open_wool, preview,
@@ -1869,6 +1869,49 @@ test "a return never moves a price or the rise" (
       expect after.json_at("rise") == seen.json_at("rise")
       expect Set.of(listed(after, "fabrics", fields))
         .has_all(Set.of(listed(seen, "fabrics", fields)))
+    }
+  })
+}
+
+// The prices of some fabrics in a report, in ten-thousandths.
+fn prices_in(report: Reply, fabrics: [Int]) -> List<Int> {
+  if report.status() == 404 { return [] }
+  List
+    .filled_by(report.int_at("fabrics.size"), i => "fabrics.{i}")
+    .filter(line => fabrics.has(report.int_at("{line}.fabric_id")))
+    .map(line => json.decode<PerMetre>(report.json_at("{line}.price")).units)
+}
+
+test "a receipt is taken unconfirmed exactly when it's within five times its quality's prices" (
+  changes: Changes,
+  closes: Few,
+  chosen: Settings,
+  fabric: Either,
+) {
+  set_time_limit(5m)
+  with_server(() => {
+    set_up_books(changes)
+    latest = 2024 + min(closes, 2)
+    for year in 2025..=latest { _ = (close(1, year), close(2, year)) }
+    make(:settings(chosen))
+
+    pool_of = [1, 2].map(id => accountant().get("/fabrics/{id}").int_at("pool_id"))
+    are_kin = chosen.is_harris == [true, true] and pool_of[0] == pool_of[1]
+    report = accountant().get("/pools/{pool_of[fabric - 1]}/years/{latest}")
+    known = prices_in(report, [1, 2].filter(id => id == fabric or are_kin))
+
+    // These are the least and the greatest price, and both sides of either fabric's limits.
+    var tried: List<Int> = [1, 10_000_000_000]
+    for price in prices_in(report, [1, 2]) {
+      tried.extend([price.ceil_div(5) - 1, price.ceil_div(5), 5 * price, 5 * price + 1])
+    }
+
+    for price in tried {
+      reply = receive(fabric, "2027-01-04", "1", "{PerMetre.units(price)}")
+      is_usual = known.is_empty()
+        or (known.any(usual => usual <= 5 * price) and known.any(usual => price <= 5 * usual))
+      expect (reply.status() == 201) == is_usual
+      expect is_usual or refusal(reply) == "409 unusual_price"
     }
   })
 }
