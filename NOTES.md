@@ -20,6 +20,7 @@
 14. A purchase received at its quoted price keeps its layers, even if receiving it moves the rise, and a centimetre less doesn't.
 15. A sale's returns never add up to more than the sale.
 16. A return never moves a price or the rise of its year.
+17. A receipt at an unusual price is never taken unconfirmed.
 
 ## Other rules
 - Years are calendar years, and the index is link-chain, from each quality's average purchase price in the year.
@@ -35,6 +36,7 @@
 - A fabric that sold out last year is in this year's report if any of it comes back, and is priced with its quality as usual. If that's unbought, it starts from last year's price.
 - A sale that came back whole on its own day needs no stock, so its receipt can be removed. A fabric that's then left with no price of its own isn't in the report.
 - Lost cloth is entered as a sale, and found cloth as a receipt.
+- A price is judged once, as its receipt is recorded, by the `price` in the pool's latest report, estimated or not. Once a year has closed, the opening figures no longer count, even for a quality that's missing from that year. `unusual_price` comes after a receipt's other refusals, and a purchase's quoted price can get it too.
 - Years close in order, each once it has ended in UTC. A year with no entries has to be closed too.
 - A fingerprint depends only on the pool, the year and the figures, so it's good again once a change has been undone, and entries that leave every figure as it was don't stop a close. A closed year's report has none.
 - Opening figures are shown as the year before the pool's first, and can be replaced until that first year closes. They have both layers and stock, or neither. Their fabrics count as being in closed books. They can be up to 2 MB of JSON, and any other request 64 KB.

@@ -32,8 +32,8 @@ That warns: "Closing 2026 would release Wool costs from as far back as 1974, and
 ## Routes
 | Any employee | |
 |-|-|
-| `POST /receipts` | `fabric_id`, `date`, `metres`, `price` a metre, and an optional `reference` |
-| `POST /sales` | The same, with no price |
+| `POST /receipts` | `fabric_id`, `date`, `metres`, `price` a metre, and an optional `reference`. An [unusual price](#unusual-prices) gets 409 `unusual_price`, unless `confirm_price` is true |
+| `POST /sales` | `fabric_id`, `date`, `metres` and an optional `reference` |
 | `POST /returns` | `sale_id`, `date`, `metres` and an optional `reference`. The entry has the `kind` `return`, that `sale_id` and the sale's `fabric_id`. It gets 400 `bad_return` unless it's of a sale, and dated from that day to 365 days after, and 409 `over_returned` for more than is left of the sale |
 | `GET /entries` | Receipts, sales and returns by date. Filter by `fabric_id`, `from` and `to` |
 | `DELETE /entries/:id` | Removes a mistake from an open year. A sale gets 409 `has_returns` until its returns are removed |
@@ -61,6 +61,11 @@ That warns: "Closing 2026 would release Wool costs from as far back as 1974, and
 | `POST /accounts/:id/token` | Gives the account a token, and ends its last one. To shut someone out, do this and hand the token to nobody. Account 1 has only `ADMIN_TOKEN` |
 
 The lists of accounts, entries, pools and fabrics come in pages of up to 200: pass a page's `next` as `after`. A write that's sent again within a day with the same `idempotency-key` header is done only once. A refusal has an `error`, and often a `code` such as `not_enough_stock`, `year_closed` or `figures_differ`. `GET /healthz` needs no token.
+
+## Unusual prices
+A receipt is refused if its price is under a fifth of the lowest, or over five times the highest, that the fabrics now in its quality have in the pool's latest closed year, or else in its opening figures. If the price is right, send it again with `"confirm_price": true`. A quality that has no such prices isn't checked, so give a new pattern its `quality` before its first receipt.
+
+**Enter samples and found cloth at the usual price.** However short a receipt is, it sets its quality's price if it's the year's only one. A swatch that's confirmed at 0.01 can hide nearly all of the next year's released profit, and one within the limit can still hide some.
 
 ## How a year is valued
 1. A quality is one cloth in many patterns: a pool's fabrics with exactly the same `quality`, or one fabric that has null. Its fabrics share two prices. `price` is the average of their receipts in the year, weighted by length. `last_price` is the average of their prices in last year's report, weighted by their opening lengths, or the plain average if none has opening stock. Stock is still counted by fabric.
@@ -120,6 +125,7 @@ These proofs take the opening layers to be oldest first, and to be there exactly
 - The index, `is_whole_layer`, the list of `fabrics`, the choice of fabric to buy, a warning's `message`, when a year has ended, and the order and filter of the warnings.
 - Which years the warnings cover, and that closing the first changes nothing in the next one's warning.
 - The total over the pools.
+- That a receipt needs confirming exactly when its price is unusual.
 - That a valid write is taken, which random writes check against a plain ledger.
 - The roles, that only the admin manages accounts, that an ended token stops working, and that no reply to a clerk depends on the layers.
 - Retries, races and crashes.

@@ -6,6 +6,7 @@ import ./access { Accountant }
 import ./amounts { Length, Metres, TooLarge, Year, first_day, last_day }
 import ./fabrics { Fabric }
 import ./layers { Layer }
+import ./plans
 import ./pools { Pool }
 import ./price_index { Line }
 import ./pricing { FabricYear }
@@ -47,16 +48,10 @@ fn of_year(
   Books { year, layers: last_layers, lines, rise }
 }
 
-// Searching fewer ids than this for each entry is quicker than planning the statement again.
-const many_fabrics = 1000
-
 // A year is read without a join. Postgres's statistics may not know of the latest year, and it
-// would then expect one row of it, and go through all of them for each fabric. A plan that it has
-// kept may likewise go through all the ids for each entry, where a fresh one would hash them.
+// would then expect one row of it, and go through all of them for each fabric.
 fn trades_of(edit tx: Tx, fabric_ids: [Int], year: Year) -> List<Trade> {
-  is_large = fabric_ids.size >= many_fabrics
-  if is_large { set_plan_cache_mode(edit tx, "force_custom_plan") }
-  trades = tx.all<Trade>("""
+  plans.for_fabrics(edit tx, fabric_ids, same => same.all<Trade>("""
     select fabric_id, sum(change) as change,
       coalesce(sum(metres) filter (where kind = 'receipt'), 0) as received,
       coalesce(trunc(sum(metres * price) * 1000000), 0) as paid,
@@ -65,14 +60,7 @@ fn trades_of(edit tx: Tx, fabric_ids: [Int], year: Year) -> List<Trade> {
     where fabric_id = any({fabric_ids})
       and date between {first_day(year)} and {last_day(year)}
     group by fabric_id
-    """)
-  if is_large { set_plan_cache_mode(edit tx, "auto") }
-  trades
-}
-
-// This lasts until the transaction ends.
-fn set_plan_cache_mode(edit tx: Tx, mode: Str) {
-  _ = tx.one<Text>("select set_config('plan_cache_mode', {mode}, true)")
+    """))
 }
 
 fn year_of(fabric: Fabric, last_year: Line?, trade: Trade?) -> FabricYear {

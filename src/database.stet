@@ -372,5 +372,12 @@ pub Migrations is db.Schema {
             and extract(year from entry.date) < pool.open_year)
         """,
     ),
+    db.step(
+      "index_fabric_by_quality",
+      """
+        create index concurrently if not exists fabric_by_quality on fabric (quality, pool_id)
+          where quality is not null
+        """,
+    ),
   ]
 }

@@ -10,9 +10,10 @@ import server/row_ids { Id }
 import server/verbs { Verbs }
 import ./access { Employee, Entries }
 import ./amounts { Metres, Price }
-import ./fabrics
+import ./fabrics { Fabric }
 import ./pools { Paging, Pool }
 import ./stock
+import ./usual_prices
 
 pub fn add_routes(edit router: access.Router) {
   router.change("POST /receipts", receive)
@@ -50,6 +51,7 @@ data Receipt is Json {
   date: Date,
   metres: Cut,
   price: Price,
+  confirm_price: Bool = false,
   reference: Reference?,
 }
 
@@ -57,7 +59,12 @@ data Sale is Json { fabric_id: Int, date: Date, metres: Cut, reference: Referenc
 data Return is Json { sale_id: Int, date: Date, metres: Cut, reference: Reference? }
 
 fn receive(clerk: Employee, edit tx: Tx, new: Receipt) -> Created<Entry> {
-  _ = pool_open_on(edit tx, new.fabric_id, new.date)
+  fabric = fabrics.find(edit tx, new.fabric_id)
+  pool = pool_open_on(edit tx, fabric, new.date)
+  if not new.confirm_price {
+    usual_prices.refuse_unusual(edit tx, pool, fabric, new.price)
+  }
+
   Created(row.required(tx.execute_one<Entry>("""
     insert into {access.entries_to_change(clerk)}
       (kind, fabric_id, date, metres, price, reference, recorded_by)
@@ -68,7 +75,7 @@ fn receive(clerk: Employee, edit tx: Tx, new: Receipt) -> Created<Entry> {
 }
 
 fn sell(clerk: Employee, edit tx: Tx, new: Sale) -> Created<Entry> {
-  pool = pool_open_on(edit tx, new.fabric_id, new.date)
+  pool = pool_open_on(edit tx, fabrics.find(edit tx, new.fabric_id), new.date)
   entry = row.required(tx.execute_one<Entry>("""
     insert into {access.entries_to_change(clerk)}
       (kind, fabric_id, date, metres, reference, recorded_by)
@@ -93,7 +100,7 @@ fn take_back(clerk: Employee, edit tx: Tx, new: Return) -> Created<Entry> {
     "bad_return",
   )
 
-  _ = pool_open_on(edit tx, sale.fabric_id, new.date)
+  _ = pool_open_on(edit tx, fabrics.find(edit tx, sale.fabric_id), new.date)
   if new.metres > sale.metres - returned_of(edit tx, sale) {
     fail error.conflict("that's more than is left of the sale", "over_returned")
   }
@@ -119,7 +126,7 @@ fn returned_of(edit tx: Tx, sale: Entry) -> Metres {
 // A mistake is mended by removing its entry and recording another.
 fn remove_entry(clerk: Employee, edit tx: Tx, id: Int) {
   entry = error.found(tx.find<Entry>(access.entries(), id))
-  pool = pool_open_on(edit tx, entry.fabric_id, entry.date)
+  pool = pool_open_on(edit tx, fabrics.find(edit tx, entry.fabric_id), entry.date)
   if returned_of(edit tx, entry) > 0 {
     fail error.conflict("remove that sale's returns first", "has_returns")
   }
@@ -132,8 +139,8 @@ fn remove_entry(clerk: Employee, edit tx: Tx, id: Int) {
 const most_ahead = 14h
 
 // Returns the fabric's pool, and fails unless its books can take an entry on that date.
-fn pool_open_on(edit tx: Tx, fabric_id: Int, date: Date) -> Pool {
-  pool = pools.find(edit tx, fabrics.find(edit tx, fabric_id).pool_id)
+fn pool_open_on(edit tx: Tx, fabric: Fabric, date: Date) -> Pool {
+  pool = pools.find(edit tx, fabric.pool_id)
   error.check(date <= time.date(Clock.now() + most_ahead), "that date hasn't come", "future")
   if date.year < pool.open_year {
     fail error.conflict("this pool's books are closed before {pool.open_year}", "year_closed")

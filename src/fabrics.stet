@@ -32,6 +32,14 @@ pub fn in_pool(edit tx: Tx, pool: Pool) -> List<Fabric> {
   tx.all<Fabric>("select * from {access.fabrics()} where pool_id = {pool.id} order by id")
 }
 
+// The fabrics that share this one's prices, including itself.
+pub fn ids_in_quality(edit tx: Tx, fabric: Fabric) -> List<Int> {
+  quality = fabric.quality else return [fabric.id.value]
+  tx.all<Int>(
+    "select id from {access.fabrics()} where quality = {quality} and pool_id = {fabric.pool_id}"
+  )
+}
+
 data NewFabric is Json { name: Name, pool_id: Int, quality: Name? }
 
 fn add_fabric(accountant: Accountant, edit tx: Tx, new: NewFabric) -> Created<Fabric> {

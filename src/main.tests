@@ -360,7 +360,7 @@ test "a price that's mistyped after the preview stops the close, until it's remo
     tweed = old_tweed()
     seen = preview(1)
     expect seen.json_at("value") == "2500.00" and seen.json_at("released_profit") == "0.00"
-    bolt = receive(tweed, "2026-06-01", "1", "400").int_at("id")
+    bolt = receive(tweed, "2026-06-01", "1", "400", confirmed: true).int_at("id")
     sale = sell(tweed, "2026-06-01", "1").int_at("id")
     refused = close_as(seen)
     expect refused.status() == 409 and refused.text_at("code") == "figures_differ"
@@ -796,7 +796,7 @@ test "the preview names a purchase for each layer that's about to go, and not a 
 
     _ = receive(serge, "2026-12-31", "279.99", "33")
     expect layers_in(preview(1)) == "1974=1000.00 1990=1200.00 2020=699.72"
-    _ = receive(serge, "2026-12-31", "0.01", "1")
+    _ = receive(serge, "2026-12-31", "0.01", "1", confirmed: true)
     expect layers_in(close(1, 2026)) == "1974=1000.00 1990=1200.00 2020=700.00"
   })
 }
@@ -1213,7 +1213,7 @@ test "the rise is weighed by opening stock, and prices what's released and what'
 test "the fingerprint covers the rise, and a close saves even the greatest" {
   with_server(() => {
     four_patterns([(300, "0.0001")])
-    _ = (receive(1, in_june, "1", "1000000"), sell(1, in_june, "1"))
+    _ = (receive(1, in_june, "1", "1000000", confirmed: true), sell(1, in_june, "1"))
     first = preview(1)
     _ = follow_rise(1)
     expect refusal(close_as(first)) == "409 figures_differ" and close(1, 2026).status() == 200
@@ -1505,6 +1505,61 @@ test "a swatch at a token price is refused, and at the usual price hides no rele
   })
 }
 
+test "a swatch that's confirmed is taken, and sets the next year's usual price" {
+  with_server(() => {
+    wool_from_2025()
+    expect receive(2, "2025-02-01", "0.10", "0.01", confirmed: true).status() == 201
+    expect sell_out_after_swatch() == "2499.43 0.44"
+    expect refusal(receive(2, "2026-04-01", "1", "40")) == "409 unusual_price"
+  })
+}
+
+const in_february: Str = "2025-02-01"
+
+test "a price past a fifth or five times the last needs confirming, and other refusals come first" {
+  with_server(() => {
+    wool_from_2025()
+    for price in ["8", "200"] { expect receive(1, in_february, "1", price).status() == 201 }
+    for price in ["7.9999", "200.0001"] {
+      clerk = hire(price).with_header("idempotency-key", "k")
+      expect refusal(receive(1, in_february, "1", price, clerk)) == "409 unusual_price"
+      expect receive(1, in_february, "1", price, clerk, confirmed: true).status() == 201
+    }
+
+    body = `{"fabric_id":1,"date":"2025-02-01","metres":1,"price":1,"confirm_price":false}`
+    expect refusal(accountant().post("/receipts", body)) == "409 unusual_price"
+    expect accountant().post("/receipts", body.replace("false", `"yes"`)).status() == 400
+    expect refusal(receive(1, "2024-12-31", "1", "0.01")) == "409 year_closed"
+    expect refusal(receive(1, "2027-03-02", "1", "0.01")) == "400 future"
+    expect on_hand(1) == "204.00"
+  })
+}
+
+test "a new fabric has the usual prices of its quality in its own pool, or none" {
+  with_server(() => {
+    wool_from_2025()
+    expect receive(add_fabric("Flannel", 1), in_february, "1", "0.01").status() == 201
+    (twill, satin) = (add_fabric("Twill", 1), add_fabric("Satin", add_pool("Silk", 2025)))
+    group([1, twill, satin], "Harris")
+    expect refusal(receive(twill, in_february, "1", "0.01")) == "409 unusual_price"
+    expect receive(twill, in_february, "1", "44").status() == 201
+    expect receive(satin, in_february, "1", "0.01").status() == 201
+  })
+}
+
+test "a quality's limits come from its cheapest and its dearest fabric, even if they sold out" {
+  with_server(() => {
+    four_patterns([(100, "10"), (100, "1000")])
+    _ = (sell(1, in_june, "100"), sell(2, in_june, "100"), close(1, 2026))
+    group([1, 2, 3], "Harris")
+    statuses = ["1.9999", "2", "100", "5000", "5000.0001"].map(price => {
+      receive(3, "2027-01-04", "1", price).status()
+    })
+
+    expect statuses == [409, 201, 201, 201, 409]
+  })
+}
+
 // ## Races between routes
 
 test "a sale, a removal and new opening figures that race leave no shortage" {
@@ -1574,6 +1629,23 @@ test "a return that races the close is either in the closed year or refused" {
     } else {
       expect refusal(replies[0]) == "409 figures_differ" and on_hand(1) == "296.00"
     }
+  })
+}
+
+test "a receipt that races new opening prices is judged by the old ones or the new" {
+  with_server(() => {
+    wool_from_2025()
+    clerk = hire("ann")
+    head_start = each(0ms, 5ms, 200ms)
+    statuses = simulate(only: [], () => tasks.map_index(3, i => {
+      if i == 0 { return open_wool([(200, "4000")]).status() }
+      wait(head_start)
+      receive(1, in_february, "1", if i == 1 { "4000" } else { "400" }, clerk).status()
+    }))
+
+    // 400 is unusual under both, and there's no moment at which the fabric has no price.
+    expect statuses == [200, 201, 409] or statuses == [200, 409, 409]
+    expect on_hand(1) == if statuses[1] == 201 { "201.00" } else { "200.00" }
   })
 }
 

@@ -46,11 +46,10 @@ pub fn receive(
   metres: Str,
   price: Str,
   by: TestClient = accountant(),
+  confirmed: Bool = false,
 ) -> Reply {
-  by.post(
-    "/receipts",
-    "\{\"fabric_id\":{fabric},\"date\":\"{date}\",\"metres\":{metres},\"price\":{price}}",
-  )
+  fields = "\"fabric_id\":{fabric},\"date\":\"{date}\",\"metres\":{metres},\"price\":{price}"
+  by.post("/receipts", "\{{fields}{if confirmed { `,"confirm_price":true` } else { "" }}}")
 }
 
 pub fn sell(fabric: Int, date: Str, metres: Str, by: TestClient = accountant()) -> Reply {

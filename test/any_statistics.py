@@ -86,6 +86,8 @@ def keep_books(last_renewal):
         run.call("GET", "/warnings")
         sale = run.call("POST", "/sales", dict(fabric_id=LARGE[0], date="2026-01-01", metres=1))
         back = run.call("POST", "/returns", dict(sale_id=sale["id"], date="2026-01-01", metres=1))
+        for fabric in LARGE[0], LARGE[-1]:
+            run.call("POST", "/receipts", dict(fabric_id=fabric, date="2026-01-01", metres=1, price=10))
         run.call("GET", f"/fabrics/{LARGE[0]}")
         run.call("GET", "/entries?from=2026-01-01")
         run.call("DELETE", f"/entries/{back['id']}")

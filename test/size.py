@@ -80,6 +80,9 @@ with running():
         assert statuses == [{201}] * 4, statuses
     assert timed("closed year", lambda: call("GET", "/pools/1/years/2025")) == closed
     assert len(timed("total", lambda: call("GET", "/years/2025"))["pools"]) == 201
+    bolt = dict(fabric_id=1000, date="2026-01-01", metres=1, price=70)
+    timed("100 receipts in the large quality", lambda: [call("POST", "/receipts", bolt) for _ in range(100)])
+    assert send("POST", "/receipts", {**bolt, "price": 70.0001})[1]["code"] == "unusual_price"
     assert len(timed("entries", lambda: call("GET", "/entries?from=2025-06-01"))["items"]) == 200
 
     # Each fabric has 20.25 m left.

@@ -8,7 +8,7 @@ from decimal import Decimal
 from fractions import Fraction
 
 sys.dont_write_bytecode = True
-from service import call, close, running
+from service import call, close, running, send
 
 
 def rounded(exact):
@@ -48,6 +48,10 @@ class Textbook:
             if opening[f] or bolts[f] or returned[f]
         }
 
+    def is_unusual(self, price, patterns):
+        known = [self.prices[f] for f in patterns if f in self.prices]
+        return bool(known) and not min(known) / 5 <= Fraction(price) <= 5 * max(known)
+
     def close(self, year, opening, stock, priced):
         if self.layers:
             # A quality's last price is rounded, and that mustn't count as growth.
@@ -69,11 +73,21 @@ class Textbook:
                 self.layers.pop()
 
 
-def receive(fabric, date, metres, price):
-    return call("POST", "/receipts", dict(fabric_id=fabric, date=date, metres=metres, price=price))
+def receiver(textbook, kin):
+    """Returns a function that records a receipt, which has to be confirmed just if it's unusual."""
+
+    def receive(fabric, date, metres, price):
+        receipt = dict(fabric_id=fabric, date=date, metres=metres, price=price)
+        if textbook.is_unusual(price, kin[fabric]):
+            status, reply = send("POST", "/receipts", receipt)
+            assert (status, reply.get("code")) == (409, "unusual_price"), (receipt, reply)
+            receipt["confirm_price"] = True
+        return call("POST", "/receipts", receipt)
+
+    return receive
 
 
-def try_purchase(rng, pool, before, preview):
+def try_purchase(rng, receive, pool, before, preview):
     """Checks that a purchase keeps its layers, and that a centimetre less doesn't."""
     fabric = rng.choice(preview["fabrics"])["fabric_id"]
     options = call("GET", f"/pools/{pool}/preview?fabric_id={fabric}")["purchases"]
@@ -99,7 +113,7 @@ def take_back(rng, sale, date):
     return metres
 
 
-def trade(rng, year, mood, fabric, held, returned, level):
+def trade(rng, receive, year, mood, fabric, held, returned, level):
     """Records one fabric's year. Returns its closing length, the bolts that it received, and its
     sale if it had one."""
     bolts = [
@@ -120,7 +134,7 @@ def trade(rng, year, mood, fabric, held, returned, level):
     return held + came - sold, bolts, sale
 
 
-def change_pattern(year, old, new, stock, bolts, level):
+def change_pattern(receive, year, old, new, stock, bolts, level):
     """Replaces all of one fabric by as much of another."""
     metres, price = stock[old], round(Decimal(level), 4)
     if metres and new != old:
@@ -148,6 +162,7 @@ def keep_books(seed, has_settings, has_returns):
             call("PUT", f"/fabrics/{fabric}/quality", dict(quality=name))
             call("PUT", f"/pools/{pool}/pricing", dict(follow_rise=follow_rise))
         kin = {fabric: [f for f in fabrics if quality[f] == quality[fabric]] for fabric in fabrics}
+        receive = receiver(textbook, kin)
 
         opening, bolts, returned = dict(stock), {}, dict.fromkeys(fabrics, 0)
         for n, fabric in enumerate(fabrics):
@@ -159,6 +174,7 @@ def keep_books(seed, has_settings, has_returns):
             returned[fabric] = take_back(rng, sales.get(fabric), f"{year}-12-30")
             stock[fabric], bolts[fabric], sale = trade(
                 rng,
+                receive,
                 year,
                 "sell out" if sells_out else mood,
                 fabric,
@@ -172,7 +188,7 @@ def keep_books(seed, has_settings, has_returns):
                     stock[fabric] += take_back(rng, sale, f"{year}-12-31")
         if has_settings:
             old = rng.choice(fabrics)
-            change_pattern(year, old, rng.choice(kin[old]), stock, bolts, levels[old])
+            change_pattern(receive, year, old, rng.choice(kin[old]), stock, bolts, levels[old])
         rise, priced = textbook.price(kin, opening, bolts, returned, follow_rise)
         only_returned += sum(not opening[f] and not bolts[f] for f in priced)
         textbook.close(year, opening, {f: Fraction(metres) for f, metres in stock.items()}, priced)
@@ -187,7 +203,7 @@ def keep_books(seed, has_settings, has_returns):
             fall = lambda fabric: sum(Fraction(opening[f] - stock[f]) for f in kin[fabric])
             worst = max(priced, key=lambda f: (fall(f) * priced[f][0], -f))
             assert preview["purchases"][0]["fabric_id"] == max(f for f in kin[worst] if f in priced)
-            try_purchase(rng, pool, before, preview)
+            try_purchase(rng, receive, pool, before, preview)
             releasing_years += 1
         closed = close(pool, preview)
         assert {**closed, **{name: preview[name] for name in ("purchases", "fingerprint")}} == preview
