@@ -7,9 +7,9 @@ import sys, time
 sys.dont_write_bytecode = True
 from service import running, send, sql
 
-SMALL, LARGE = range(1, 501), range(501, 20_501)
+SMALL, LARGE, ONLY = range(1, 501), range(501, 20_501), range(20_501, 20_502)
 TABLES = ["pool", "fabric", "entry", "year_end", "layer", "released", "stock_line"]
-POINTS = ["small pool", "fabrics", "entries", "opening", "close"]
+POINTS = ["no fabrics", "one fabric", "small pool", "fabrics", "entries", "opening", "close"]
 
 
 class Run:
@@ -23,13 +23,18 @@ class Run:
         self.requests.append((f"{method} {path}", reply, time.time() - start))
         return reply
 
-    def reach(self, point):
+    def renew(self, point):
         if point in self.renewals:
             sql("analyze " + ", ".join(TABLES))
-        # After five uses of a statement, Postgres may keep one plan for it.
+
+    def reach(self, point, pool=1, fabric=SMALL[0]):
+        self.renew(point)
+        # After five uses of a statement, Postgres may keep one plan for it. That goes for those in
+        # triggers and foreign keys too.
         for _ in range(6):
-            self.call("POST", "/sales", dict(fabric_id=1, date="2026-01-01", metres=1))
-            self.call("GET", "/pools/1/preview")
+            self.call("POST", "/sales", dict(fabric_id=fabric, date="2026-01-01", metres=1))
+            self.call("GET", f"/pools/{pool}/preview")
+            self.open(3, ONLY)
 
     def open(self, pool, fabrics):
         layers = [dict(year=1974, base=1000, value=1000)]
@@ -61,16 +66,24 @@ def keep_books(last_renewal):
     run = Run(last_renewal)
     with running():
         sql(";".join(f"alter table {table} set (autovacuum_enabled = false)" for table in TABLES))
-        run.call("POST", "/pools", dict(name="Small", first_year=2000))
+        for name, first_year in ("Small", 2000), ("Large", 2025), ("Tiny", 2000):
+            run.call("POST", "/pools", dict(name=name, first_year=first_year))
+        run.renew("no fabrics")
+
+        add_fabrics(3, ONLY)
+        run.open(3, ONLY)
+        for _ in range(20):
+            run.call("POST", "/sales", dict(fabric_id=ONLY[0], date="2026-01-01", metres=1))
+        run.reach("one fabric", 3, ONLY[0])
+
         add_fabrics(1, SMALL)
         run.open(1, SMALL)
         run.call("POST", "/sales", dict(fabric_id=1, date="2000-01-01", metres=1))
         run.close(1)
         run.reach("small pool")
 
-        run.call("POST", "/pools", dict(name="Large", first_year=2025))
         add_fabrics(2, LARGE)
-        sql("update fabric set quality = id / 10 where id > 10000")
+        sql("update fabric set quality = id / 10 where id > 10000 and pool_id = 2")
         run.reach("fabrics")
         run.call("PUT", f"/fabrics/{LARGE[0]}/quality", dict(quality="Harris"))
         run.call("PUT", "/pools/2/pricing", dict(follow_rise=True))
@@ -79,6 +92,7 @@ def keep_books(last_renewal):
         run.open(2, LARGE)
         run.reach("opening")
         sell_each_fabric(2026)
+        run.open(2, LARGE)
         assert len(run.call("GET", "/warnings")["items"]) == 2
         run.close(2)
         run.reach("close")
