@@ -130,4 +130,4 @@ These proofs take the opening layers to be oldest first, and to be there exactly
 - The roles, that only the admin manages accounts, that an ended token stops working, and that no reply to a clerk depends on the layers.
 - Retries, races and crashes.
 
-test/textbook.py compares 550 years of random books with the textbook method in exact fractions. It changes the qualities and `follow_rise` in 350 of them, and takes back cloth in 150. test/size.py runs a pool of 20,000 fabrics, 225 layers and 200,000 entries, which takes about a second to preview, and closes it during steady sales. test/stale_statistics.py and test/any_statistics.py check that such a pool stays quick when Postgres's statistics are out of date.
+test/textbook.py compares 550 years of random books with the textbook method in exact fractions. It changes the qualities and `follow_rise` in 350 of them, and takes back cloth in 150. test/size.py runs a pool of 20,000 fabrics, 225 layers and 200,000 entries, which takes about a second to preview, and closes it during steady sales. test/stale_statistics.py, test/any_statistics.py and test/lopsided_statistics.py check that such a pool stays quick when Postgres's statistics are out of date, or know of only one fabric's entries.

@@ -379,5 +379,41 @@ pub Migrations is db.Schema {
           where quality is not null
         """,
     ),
+
+    // A whole pool is checked in one pass, as in stock.stet. If each fabric's entries were looked
+    // up, the statistics could have Postgres go through all the entries each time. From here on,
+    // refuse_shortage only checks single fabrics.
+    db.step(
+      "pool_is_checked_in_one_pass",
+      """
+        create function refuse_pool_shortage() returns trigger language plpgsql
+        set plan_cache_mode = force_custom_plan as $$
+        declare
+          changed bigint := coalesce(new.pool_id, old.pool_id);
+          fabric_ids bigint[] := array(select id from fabric where pool_id = changed);
+          first_open int := (select open_year from pool where id = changed);
+          open_from date := make_date(first_open, 1, 1);
+        begin
+          if exists (select 1 from (
+              select sum(sum(change)) over (partition by fabric_id order by date) as so_far
+              from (
+                select fabric_id, open_from as date, closing as change from stock_line
+                where pool_id = changed and closed_year = first_open - 1
+                union all
+                select fabric_id, date, change from entry
+                where fabric_id = any(fabric_ids) and date >= open_from) changes
+              group by fabric_id, date) days
+            where so_far < 0)
+          then
+            raise 'a fabric would be short' using errcode = '23R01',
+              constraint = 'stock_is_never_short';
+          end if;
+          return null;
+        end $$;
+        drop trigger stock_covers_next_year on year_end;
+        create constraint trigger stock_covers_next_year after insert or delete on year_end
+          initially deferred for each row execute function refuse_pool_shortage()
+        """,
+    ),
   ]
 }

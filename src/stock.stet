@@ -6,6 +6,7 @@ import server/db { Tx }
 import server/row
 import ./access
 import ./amounts { Length, Metres }
+import ./plans
 import ./pools { Pool }
 
 pub fn on_hand(edit tx: Tx, pool: Pool, fabric_id: Int) -> Length {
@@ -27,7 +28,7 @@ data Shortage is Row { fabric_id: Int, date: Date }
 // the commit anyway, but with 500, and without saying which day.
 pub fn refuse_shortage(edit tx: Tx, pool: Pool, fabric_ids: [Int]) {
   // The opening stock counts as a change on the first day. A join could be slow, as in books.stet.
-  shortage = tx.one<Shortage>("""
+  shortage = plans.for_fabrics(edit tx, fabric_ids, same => same.one<Shortage>("""
     select fabric_id, date from (
       select fabric_id, date, sum(sum(change)) over (partition by fabric_id order by date) as so_far
       from (
@@ -39,7 +40,7 @@ pub fn refuse_shortage(edit tx: Tx, pool: Pool, fabric_ids: [Int]) {
       group by fabric_id, date) days
     where so_far < 0
     order by date, fabric_id limit 1
-    """)
+    """))
     else return
 
   fail error.conflict(

@@ -9,6 +9,7 @@ from service import call, close, running, sql
 
 FABRICS = 20_000
 TABLES = ["pool", "fabric", "entry", "year_end", "layer", "released", "stock_line"]
+ANALYZE = "analyze " + ", ".join(TABLES)
 
 
 def quickly(name, action):
@@ -38,7 +39,7 @@ with running():
     open_pool(1, [1])
     for _ in range(60):
         sell()
-    sql("analyze")
+    sql(ANALYZE)
 
     large = range(2, FABRICS + 2)
     sql(f"insert into fabric select n, n, 2 from generate_series(2, {large[-1]}) n")
@@ -64,5 +65,5 @@ with running():
     sql(f"""
         insert into entry (kind, fabric_id, date, metres, price, recorded_by)
         select 'receipt', 1, date '2025-01-01' + n % 365, 10, 44, 1 from generate_series(1, {FABRICS}) n;
-        analyze""")
+        {ANALYZE}""")
     quickly("opening again", lambda: open_pool(1, range(1, FABRICS + 1)))
