@@ -937,6 +937,35 @@ test "the warnings are refused if either of their years is over a trillion, but 
   })
 }
 
+test "a pool that's over a trillion hides no warning but its own, and its years are listed" {
+  with_server(() => {
+    wool_from_2025()
+    linen = add_fabric("Linen", add_pool("Linen", 2026))
+    _ = open_with(
+      `{"year":1974,"base":1000,"value":1000},{"year":1990,"base":500,"value":1500}`,
+      `{"fabric_id":3,"metres":300,"price":40}`,
+      2,
+    )
+    _ = (sell(2, "2025-03-01", "100"), sell(linen, "2026-03-01", "200"))
+    before = warnings()
+    expect listed(before, "items", "pool_id year released_profit")
+      == ["2 2026 6000.00", "1 2025 2500.00"]
+
+    huge = receive(1, "2026-02-01", "1000000", "1000000", confirmed: true).int_at("id")
+    expect warnings().status() == 200 and warnings().json_at("items") == before.json_at("items")
+    expect before.json_at("left_out") == "[]"
+    expect warnings().json_at("left_out") == `[{"pool_id":1,"year":2026}]`
+    expect warnings(min_age: 100).body == `{"items":[],"left_out":[{"pool_id":1,"year":2026}]}`
+
+    _ = (remove(huge), receive(1, "2025-02-01", "1000000", "1000000", confirmed: true))
+    expect warnings().json_at("items") == "[{before.json_at("items.0")}]"
+    expect listed(warnings(), "left_out", "pool_id year") == ["1 2025", "1 2026"]
+    expect refusal(preview(1)) == "422 too_large"
+    agreed = `{"value":0,"released_profit":0,"fingerprint":""}`
+    expect refusal(accountant().post("/pools/1/years/2025/close", agreed)) == "422 too_large"
+  })
+}
+
 // ## Across pools
 
 fn regroup(fabric: Int, pool: Int) -> Reply {
