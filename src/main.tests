@@ -2017,12 +2017,13 @@ test "a receipt is taken unconfirmed exactly when it's within five times its qua
   })
 }
 
-// A year's warnings, each as its JSON.
-fn warnings_of(year: Int) -> List<Text> {
-  warned = warnings()
+fn warnings_of(year: Int) -> List<Text> { warnings_in(warnings(), "year", year) }
+
+// The warnings that have some value in a field, each as its JSON.
+fn warnings_in(warned: Reply, field: Str, value: Int) -> List<Text> {
   List
     .filled_by(warned.int_at("items.size"), i => "items.{i}")
-    .filter(item => warned.int_at("{item}.year") == year)
+    .filter(item => warned.int_at("{item}.{field}") == value)
     .map(item => warned.json_at(item))
 }
 
@@ -2037,6 +2038,51 @@ test "closing a year changes nothing in the next year's warnings" (changes: Chan
     }
 
     expect early.size == [1, 2].count(pool => preview(pool).int_at("releases.size") > 0)
+  })
+}
+
+// A receipt with the least or the greatest length and price, which may be sold again at once.
+data Extreme { fabric: Either, day: Day, is_short: Bool, is_cheap: Bool, is_sold: Bool }
+type Extremes = List<Extreme> where 1 <= it.size <= 3
+
+test "each year is left out just if it can't be previewed, and no pool hides another's warning" (
+  changes: Changes,
+  extremes: Extremes,
+  chosen: Settings,
+) {
+  set_time_limit(5m)
+  with_server(() => {
+    set_up_books(changes)
+    make(:settings(chosen))
+    linen = add_fabric("Linen", add_pool("Linen", 2025))
+    _ = open_with(one_layer, `{"fabric_id":3,"metres":5,"price":40}`, 3)
+    for day in Day.all { _ = sell(linen, day.date, "1") }
+    of_linen = warnings_in(warnings(), "pool_id", 3)
+    expect of_linen.size == 2
+
+    for extreme in extremes {
+      metres = if extreme.is_short { "0.01" } else { "1000000" }
+      price = if extreme.is_cheap { "0.0001" } else { "1000000" }
+      _ = receive(extreme.fabric, extreme.day.date, metres, price, confirmed: true)
+      if extreme.is_sold { _ = sell(extreme.fabric, "2026-12-31", metres) }
+    }
+
+    warned = warnings()
+    expect warned.status() == 200 and warnings_in(warned, "pool_id", 3) == of_linen
+
+    // A year that can't be previewed can't be closed here, so the next is left in doubt.
+    left_out = listed(warned, "left_out", "pool_id year")
+    expect left_out.is_sorted() and not left_out.any(year => year.starts_with("3"))
+    for pool in 1..=2 {
+      for year in 2025..=2026 {
+        seen = preview(pool)
+        expect left_out.has("{pool} {year}") == (seen.status() == 422)
+        releases = seen.status() == 200 and seen.int_at("releases.size") > 0
+        expect listed(warned, "items", "pool_id year").has("{pool} {year}") == releases
+        if seen.status() == 422 { break }
+        expect close_as(seen).status() == 200
+      }
+    }
   })
 }
 
