@@ -21,6 +21,7 @@
 15. A sale's returns never add up to more than the sale.
 16. A return never moves a price or the rise of its year.
 17. A receipt at an unusual price is never taken unconfirmed.
+18. One pool's figures never hide another pool's warning.
 
 ## Other rules
 - Years are calendar years, and the index is link-chain, from each quality's average purchase price in the year.
@@ -28,7 +29,7 @@
 - A fabric in closed books, or with an entry in either pool's closed years, can't change pools.
 - A year's total is over the pools that there are now. One that's added later adds its opening figures to the year before its first, and makes the total null from its first year until it has closed them.
 - Lengths are in metres to the centimetre, and prices have up to four places. An entry has at most 1,000,000 m, at up to 1,000,000 a metre. There's one currency.
-- A year with a figure over a trillion gets 422 from its preview and its close, until the entry or the setting at fault is undone. So do the warnings of all pools, if it's either of the years that they cover, whatever `min_age` is.
+- A year with a figure over a trillion gets 422 from its preview and its close, until the entry or the setting at fault is undone. The warnings list it in `left_out`, with the year after if that's covered, since it has no layers to start from. If only its purchase is over a trillion, the year after is warned of as usual, and the year can be previewed with another `fabric_id`, and closed.
 - An entry's date has to have come somewhere on earth, and can't be before the pool's first open year.
 - Stock is counted at the end of each day, so a sale may be dated the day of its receipt, or of a return. An entry or a removal that leaves any later day short is refused.
 - Any employee may remove any entry in an open year, except a sale that has returns, and the books keep no trace of it. A sale in a closed year gets `year_closed`, with or without returns.

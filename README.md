@@ -49,7 +49,7 @@ That warns: "Closing 2026 would release Wool costs from as far back as 1974, and
 | `PUT /fabrics/:id/pool` | Moves a fabric to another `pool_id` |
 | `PUT /pools/:id/opening` | The `layers` and `stock` from earlier books, if there are any |
 | `GET /pools/:id/preview` | The first year that isn't closed, as it would close now. Each of its `purchases` keeps one more layer. They're of the newest fabric in the quality that was run down the most, unless `fabric_id` chooses another |
-| `GET /warnings` | One for each pool's first open year if it releases a layer, and one for the year after, as it would be if the first were closed now. Later years aren't covered. They come by greatest `age`, then by pool and year. `min_age=20` leaves only decades-old costs. `year_ended` is true once the year has ended in UTC |
+| `GET /warnings` | One for each pool's first open year if it releases a layer, and one for the year after, as it would be if the first were closed now. Later years aren't covered. They come by greatest `age`, then by pool and year. `min_age=20` leaves only decades-old costs. `year_ended` is true once the year has ended in UTC. `left_out` has the `pool_id` and `year` of each covered year that couldn't be worked out, in that order, whatever `min_age` is. It's usually empty, and such a year may be hiding a release |
 | `POST /pools/:id/years/:year/close` | Closes the year for good. Repeat the preview's `value`, `released_profit` and `fingerprint`. If any figure has changed since, even one fabric's length or price, it gets 409 `figures_differ` |
 | `GET /pools/:id/years/:year` | A closed year |
 | `GET /years/:year` | Each pool's value, and their total once all have closed the year |
@@ -102,7 +102,7 @@ A year is worked out in three parts. Each fabric's lengths and costs are added u
 - A report has those layers, releases and totals, and its value is the sum of its layers, to the cent.
 - A pool has layers exactly when it has stock, and a year never adds more than its closing stock costs.
 - The preview has one purchase for each released layer. At its quoted price, its length keeps that layer and the older ones, and a centimetre less doesn't. The proof assumes how a receipt moves the prices and the rise, and that a real one does so is only tested.
-- A year that the warnings cover has one exactly when it releases a layer. Its purchase is the least of its fabric that keeps every layer, at the quoted price.
+- A year that the warnings cover, and don't leave out, has one exactly when it releases a layer. Its purchase is the least of its fabric that keeps every layer, at the quoted price.
 - Making a preview or a warning from the priced year never crashes. It fails only if a figure is over a trillion, or if replacing all of the opening stock by the chosen fabric would cost more than that.
 
 These proofs take the opening layers to be oldest first, and to be there exactly when there's opening stock. That's checked on every call.
@@ -114,7 +114,7 @@ These proofs take the opening layers to be oldest first, and to be there exactly
 - A fabric in closed books can't change pools, or bring entries into another pool's closed years.
 - A saved year's layers add up to its value. No layer returns or grows, the newest go first, and the releases are just what left the layers.
 - A sale's returns never add up to more than the sale. Each is of that sale's fabric, within 365 days after it, and the sale can't be deleted before them.
-- No fabric ends a day with less than nothing. That holds for the service's own writes when they race, but isn't promised for a statement from outside that races one. After such a shortage, the fabric's stock, its pool's preview and the warnings get 500 until the sale is removed.
+- No fabric ends a day with less than nothing. That holds for the service's own writes when they race, but isn't promised for a statement from outside that races one. After such a shortage, the fabric's stock and its pool's preview get 500, and the warnings leave that pool out, until the sale is removed.
 
 **Only tested:**
 - That every year can be priced. Pricing isn't proved never to crash, or under `follow_rise` to refuse only figures over a trillion. So it isn't proved that a preview, the warnings or a close always get an answer.
@@ -123,7 +123,7 @@ These proofs take the opening layers to be oldest first, and to be there exactly
 - Reading the entries, the settings and the layers from the database, carrying each fabric's length and price into the next year, and writing a closed year's rows.
 - That different figures have different fingerprints, and that a close is taken if its figures haven't changed. A fingerprint is the first 128 bits of the SHA-256 of the report's JSON.
 - The index, `is_whole_layer`, the list of `fabrics`, the choice of fabric to buy, a warning's `message`, when a year has ended, and the order and filter of the warnings.
-- Which years the warnings cover, and that closing the first changes nothing in the next one's warning.
+- Which years the warnings cover or leave out, that no pool's figures hide another's warning, and that closing the first year changes nothing in the next one's warning.
 - The total over the pools.
 - That a receipt needs confirming exactly when its price is unusual.
 - That a valid write is taken, which random writes check against a plain ledger.

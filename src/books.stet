@@ -65,11 +65,15 @@ fn trades_of(edit tx: Tx, fabric_ids: [Int], year: Year) -> List<Trade> {
 
 fn year_of(fabric: Fabric, last_year: Line?, trade: Trade?) -> FabricYear {
   opening = last_year?.closing else 0
+
+  // The database can miss a shortage if a statement from outside races one of the service's.
+  closing = Length.of(opening + (trade?.change else 0))
+    else fail error.new(500, "fabric {fabric.id.value} has less than nothing", "short")
   FabricYear {
     fabric_id: fabric.id.value,
     quality: fabric.quality,
     opening,
-    closing: opening + (trade?.change else 0),
+    closing,
     last_price: last_year?.price,
     received: trade?.received else 0,
     paid: trade?.paid else 0,
@@ -82,4 +86,9 @@ pub fn within_limit<T>(pool: Pool, sum: fn() -> T fails TooLarge) -> T {
   sum() catch _ {
     fail error.new(422, "a figure in pool {pool.id.value} is over a trillion", "too_large")
   }
+}
+
+// Returns none if a pool's own figures stop the work. Any other failure is passed on.
+pub fn if_workable<T>(work: fn() -> T fails error.Error) -> T? {
+  work() catch error.Error { source: :app, code: "too_large" | "short", .. } { return none }
 }

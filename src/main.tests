@@ -821,7 +821,7 @@ test "a warning stands for each pool that's run down, oldest first, until it's r
     (tweed, _) = old_wool()
     satin = add_fabric("Satin", add_pool("Silk", 2025))
     _ = (receive(satin, "2025-01-01", "10", "90"), close(2, 2025))
-    expect accountant().get("/warnings").body == `{"items":[]}`
+    expect accountant().get("/warnings").body == `{"items":[],"left_out":[]}`
 
     _ = (receive(satin, "2026-01-01", "1", "80"), sell(satin, "2026-03-01", "5"))
     _ = sell(tweed, "2026-03-01", "150")
@@ -926,13 +926,15 @@ test "the next year's warning can be for a layer that the open year has yet to a
   })
 }
 
-test "the warnings are refused if either of their years is over a trillion, but not a later one" {
+test "the warnings leave out a year that's over a trillion and the next, if they cover them" {
   with_server(() => {
     (tweed, year) = (tweed_from(2025), each(2025, 2026, 2027))
     _ = receive(tweed, "{year}-02-01", "1000000", "1000000")
-    expect warnings().status() == 200
+    expect warnings().json_at("left_out") == "[]"
     _ = receive(tweed, "{year}-02-01", "0.01", "1000000")
-    expect if year < 2027 { refusal(warnings()) == "422 too_large" } else { warned_years() == "" }
+    expect listed(warnings(), "left_out", "year").join(" ")
+      == ["2025 2026", "2026", ""][year - 2025]
+    expect warned_years() == ""
     expect preview(1).status() == if year == 2025 { 422 } else { 200 }
   })
 }
@@ -963,6 +965,33 @@ test "a pool that's over a trillion hides no warning but its own, and its years 
     expect refusal(preview(1)) == "422 too_large"
     agreed = `{"value":0,"released_profit":0,"fingerprint":""}`
     expect refusal(accountant().post("/pools/1/years/2025/close", agreed)) == "422 too_large"
+  })
+}
+
+test "a year whose purchase is over a trillion is left out, and the next is still warned of" {
+  with_server(() => {
+    four_patterns([(900_000, "0.0001"), (2, "40"), (1, "40")])
+    _ = (receive(1, in_june, "1", "1000000", confirmed: true), sell(1, in_june, "900001"))
+    _ = (sell(2, in_june, "2"), sell(3, "2027-01-04", "1"))
+    expect refusal(preview(1)) == "422 too_large"
+    expect listed(warnings(), "left_out", "year") == ["2026"] and warned_years() == "1:2027"
+  })
+}
+
+// The first release's database didn't refuse this, and today's can miss it in a race.
+const shortage_from_outside: Sql = """
+  insert into entry (kind, fabric_id, date, metres, recorded_by)
+  values ('sale', 1, '2026-03-01', 11, 1)
+  """
+
+test "a pool that a statement from outside left short hides no other pool's warning" {
+  steps = database.Migrations.steps[..first_release]
+  test_db.run(main, steps, inserts: [closed_by_first_release, shortage_from_outside], () => {
+    satin = add_fabric("Satin", add_pool("Silk", 2026))
+    _ = (receive(satin, in_june, "10", "90"), sell(satin, "2027-01-04", "1"))
+    expect preview(1).status() == 500 and warned_years() == "2:2027"
+    expect listed(warnings(), "left_out", "pool_id year") == ["1 2026", "1 2027"]
+    expect remove(1).status() == 204 and warnings().json_at("left_out") == "[]"
   })
 }
 
@@ -2070,7 +2099,7 @@ test "each year is left out just if it can't be previewed, and no pool hides ano
     warned = warnings()
     expect warned.status() == 200 and warnings_in(warned, "pool_id", 3) == of_linen
 
-    // A year that can't be previewed can't be closed here, so the next is left in doubt.
+    // A year is closed to preview the next, so that's only done if it could be previewed itself.
     left_out = listed(warned, "left_out", "pool_id year")
     expect left_out.is_sorted() and not left_out.any(year => year.starts_with("3"))
     for pool in 1..=2 {

@@ -4,8 +4,8 @@ import server/db { Tx }
 import server/http
 import server/verbs { Verbs }
 import ./access { Accountant }
-import ./amounts { Money, Year, has_ended }
-import ./books { within_limit }
+import ./amounts { Money, TooLarge, Year, has_ended }
+import ./books { if_workable }
 import ./layers
 import ./pools { Pool }
 import ./purchase { Purchase, can_quote, is_purchase }
@@ -26,23 +26,41 @@ data Warning {
   message: Text,
 }
 
-data Warnings is Json { items: List<Warning> }
+// A year that the warnings cover, but that couldn't be worked out.
+data LeftOut { pool_id: Int, year: Year }
+
+data Warnings is Json { items: List<Warning>, left_out: List<LeftOut> }
 data Filter is http.Query { min_age: Int = 0 }
 
 // The oldest come first. The sort is stable, so ties stay in order of pool, and then of year.
 fn list_warnings(accountant: Accountant, edit tx: Tx, filter: Filter) -> Warnings {
   now = Clock.now()
-  var items = List<Warning>()
+  var items = List<Warning>(), left_out = List<LeftOut>()
   for pool in tx.all<Pool>("select * from {access.pools()} order by id") {
-    first = books.of_open_year(accountant, edit tx, pool)
-    next = books.of_next_year(edit tx, pool, first)
-    for open in [first, next] {
-      warning = within_limit(pool, () => warning_for(pool, open, now)) else continue
-      if warning.age >= filter.min_age { items.push(warning) }
+    first = if_workable(() => books.of_open_year(accountant, edit tx, pool))
+    next = if first is some(open) {
+      if_workable(() => books.of_next_year(edit tx, pool, open))
+    } else {
+      none
+    }
+
+    for later, covered in [first, next] {
+      place = LeftOut { pool_id: pool.id.value, year: pool.open_year + later }
+      open = covered else {
+        left_out.push(place)
+        continue
+      }
+
+      found = warning_for(pool, open, now) catch TooLarge(_) {
+        left_out.push(place)
+        continue
+      }
+
+      if found is some(warning) and warning.age >= filter.min_age { items.push(warning) }
     }
   }
 
-  Warnings { items: items.sorted_by(warning => -warning.age) }
+  Warnings { items: items.sorted_by(warning => -warning.age), left_out }
 }
 
 fn warning_for(pool: Pool, open: Books, now: Moment) -> Warning? {
