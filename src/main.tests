@@ -15,7 +15,8 @@ import ./amounts { Metres, PerMetre }
 import ./shop {
   accountant, add_fabric, add_pool, admin_token, agreeing_to, close, close_as, figures, follow_rise,
   four_patterns, group, hire, layers_in, listed, old_tweed, old_wool, on_hand, open_wool, preview,
-  receive, refusal, sell, set_quality, take_back, warnings, with_token, wool_from_2025,
+  receive, refusal, sell, set_first_year, set_quality, take_back, warnings, with_token,
+  wool_from_2025,
 }
 
 with scenarios
@@ -1050,6 +1051,23 @@ test "a pool that's added later joins a year's total, and changes no other pool'
     _ = (close(lace, 2024), close(lace, 2025))
     expect accountant().get(total).json_at("value") == "310.00"
     expect accountant().get("/pools/1/years/2025").body == wool
+  })
+}
+
+test "a mistyped first year can be mended, and the year's total comes back" {
+  with_server(() => {
+    wool_from_2025()
+    expect close(1, 2025).status() == 200
+    linen = add_pool("Linen", 2016)
+    fabric = add_fabric("Linen", linen)
+    _ = receive(fabric, "2026-03-01", "10", "20")
+    expect accountant().get("/years/2025").json_at("value") == "null"
+
+    expect set_first_year(linen, 2026, hire("bo", "accountant")).body
+      == `{"id":2,"name":"Linen","first_year":2026,"open_year":2026,"follow_rise":false}`
+    expect accountant().get("/years/2025").json_at("value") == "2500.00"
+    expect figures(preview(linen), "year value") == "2026 200.00"
+    expect refusal(receive(fabric, "2025-12-31", "1", "20")) == "409 year_closed"
   })
 }
 

@@ -22,6 +22,10 @@ pub fn add_pool(name: Str, first_year: Int) -> Int {
   accountant().post("/pools", body).int_at("id")
 }
 
+pub fn set_first_year(pool: Int, year: Int, by: TestClient = accountant()) -> Reply {
+  by.put("/pools/{pool}/first_year", json.object().put("first_year", year).finish())
+}
+
 pub fn add_fabric(name: Str, pool: Int) -> Int {
   body = json.object().put("name", name).put("pool_id", pool).finish()
   accountant().post("/fabrics", body).int_at("id")
