@@ -1789,6 +1789,7 @@ type Action =
   | opening(Either, Few)
   | move(Either, Either)
   | closing(Either)
+  | first_year(Either, Day)
 
 type Actions = List<Action> where it.size <= 20
 
@@ -1799,6 +1800,7 @@ data Ledger {
   entries: List<Booked> = [],
   brought_in: List<Int> = [0, 0, 0],
   pool_of: List<Int> = [0, 1, 1],
+  first_year: List<Int> = [0, 2025, 2025],
   open_year: List<Int> = [0, 2025, 2025],
 }
 
@@ -1863,7 +1865,7 @@ fn act(edit ledger: Ledger, action: Action) -> (Reply, Bool)? {
         .filter(_ => metres > 0)
         .map(fabric => "\{\"fabric_id\":{fabric},\"metres\":{metres},\"price\":9}")
       reply = open_with(if held.is_empty() { "" } else { one_layer }, held.join(","), pool)
-      (reply, ledger.open_year[pool] == 2025)
+      (reply, ledger.open_year[pool] == ledger.first_year[pool])
     }
     :move(fabric, pool) => {
       from = replace(edit ledger.pool_of[fabric], pool)
@@ -1876,6 +1878,17 @@ fn act(edit ledger: Ledger, action: Action) -> (Reply, Bool)? {
       year = ledger.open_year[pool]
       ledger.open_year[pool] += 1
       (close(pool, year), year < 2027)
+    }
+    :first_year(pool, day) => {
+      has_closed = ledger.open_year[pool] > ledger.first_year[pool]
+      has_layers = [1, 2].any(id => ledger.pool_of[id] == pool and ledger.brought_in[id] > 0)
+      has_earlier = ledger.entries.any(entry => {
+        ledger.pool_of[entry.fabric] == pool and entry.day.year < day.year
+      })
+
+      ledger.first_year[pool] = day.year
+      ledger.open_year[pool] = day.year
+      (set_first_year(pool, day.year), not (has_closed or has_layers or has_earlier))
     }
   }
 }
@@ -2130,6 +2143,46 @@ test "each year is left out just if it can't be previewed, and no pool hides ano
         expect close_as(seen).status() == 200
       }
     }
+  })
+}
+
+type Recent = Int where 2023 <= it <= 2027
+
+// A pool's years and their figures, without its name and its ids.
+fn view_of(pool: Int) -> List<Text> {
+  var view = List<Text>()
+  view.push(figures(accountant().get("/pools"), "first_year open_year", "items.{pool - 1}."))
+  for year in 2022..=2027 {
+    saved = accountant().get("/pools/{pool}/years/{year}")
+    view.push(if saved.status() == 404 { "none" } else { layers_in(saved) })
+  }
+
+  view + [figures(preview(pool), "year value layers releases")]
+}
+
+test "a pool whose first year is mended is like one that was made with that year" (
+  typed: Recent,
+  meant: Recent,
+  has_empty_opening: Bool,
+  receipts: [Recent; 2],
+) {
+  set_time_limit(5m)
+  with_server(() => {
+    for (name, first_year) in [("Mended", typed), ("Right", meant)] {
+      fabric = add_fabric(name, add_pool(name, first_year))
+      _ = receive(fabric, "{max(receipts[0], max(typed, meant))}-01-01", "10", "20")
+    }
+
+    if has_empty_opening { expect open_with("", "").status() == 200 }
+    expect set_first_year(1, meant).status() == 200 and view_of(1) == view_of(2)
+
+    statuses = [1, 2].map(fabric => receive(fabric, "{receipts[1]}-01-01", "5", "30").status())
+    expect statuses[0] == statuses[1]
+    for year in meant..2027 {
+      expect close(1, year).status() == 200 and close(2, year).status() == 200
+    }
+
+    expect view_of(1) == view_of(2)
   })
 }
 
