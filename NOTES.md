@@ -27,6 +27,7 @@
 - Years are calendar years, and the index is link-chain, from each quality's average purchase price in the year.
 - The index comes from the base in whole cents, even for a scrap of stock. With 1 cm left at 31 a metre, an index of 8 becomes 10.33, and later years go on from that.
 - A fabric in closed books, or with an entry in either pool's closed years, can't change pools.
+- Changing `first_year` drops a pool's opening figures if they're empty. A pool that's in use gets `pool_in_use` even for the year that it already has, and `future` comes before that.
 - A year's total is over the pools that there are now. One that's added later adds its opening figures to the year before its first, and makes the total null from its first year until it has closed them.
 - Lengths are in metres to the centimetre, and prices have up to four places. An entry has at most 1,000,000 m, at up to 1,000,000 a metre. There's one currency.
 - A year with a figure over a trillion gets 422 from its preview and its close, until the entry or the setting at fault is undone. The warnings list it in `left_out`, with the year after if that's covered, since it has no layers to start from. If only its purchase is over a trillion, the year after is warned of as usual, and the year can be previewed with another `fabric_id`, and closed.

@@ -43,6 +43,7 @@ That warns: "Closing 2026 would release Wool costs from as far back as 1974, and
 | Accountants | |
 |-|-|
 | `POST /pools` | `name`, `first_year` |
+| `PUT /pools/:id/first_year` | Mends a mistyped `first_year`. It gets 409 `pool_in_use` if the pool has closed a year, has opening layers, or has an entry before the new year |
 | `PUT /pools/:id/pricing` | Sets `follow_rise`, which starts false |
 | `POST /fabrics` | `name`, `pool_id`, and an optional `quality` |
 | `PUT /fabrics/:id/quality` | Sets `quality` to a name or null |
@@ -111,6 +112,7 @@ These proofs take the opening layers to be oldest first, and to be there exactly
 
 **Checked by the database on every commit,** whichever route or statement made it:
 - A pool's years close one at a time and never reopen. A closed year's rows and entries can't be added to, updated or deleted, and nor can the opening figures once the first year has closed.
+- A pool's first year can only change while it has no closed year or opening figures, and not to a year after one of its entries.
 - A fabric in closed books can't change pools, or bring entries into another pool's closed years.
 - A saved year's layers add up to its value. No layer returns or grows, the newest go first, and the releases are just what left the layers.
 - A sale's returns never add up to more than the sale. Each is of that sale's fabric, within 365 days after it, and the sale can't be deleted before them.

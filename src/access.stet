@@ -108,11 +108,7 @@ pub fn accounts(admin: Admin) -> sql.Writable<Accounts, sql.Everyone> {
 }
 
 pub type Pools {}
-
-Pools is tables.Shared {
-  name = "pool"
-  fixed = ["first_year"]
-}
+Pools is tables.Shared { name = "pool" }
 
 pub Pools is row_ids.Table {
   Key = Int

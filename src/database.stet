@@ -415,5 +415,40 @@ pub Migrations is db.Schema {
           initially deferred for each row execute function refuse_pool_shortage()
         """,
     ),
+
+    // A pool that has saved no year can move its first, and its open year with it, but not past an
+    // entry. These three rules take the place of those that are dropped below.
+    db_rules.on_update(
+      "first_year_moves_while_unused",
+      "pool",
+      """
+        new.first_year = old.first_year
+          or (old.open_year = old.first_year and new.open_year = new.first_year
+            and not exists (select 1 from year_end where pool_id = new.id)
+            and not exists (
+              select fabric.id from fabric where fabric.pool_id = new.id
+              intersect
+              select entry.fabric_id from entry
+              where entry.date >= make_date(old.first_year, 1, 1)
+                and entry.date < make_date(new.first_year, 1, 1)))
+        """,
+    ),
+    db_rules.on_update(
+      "closed_year_never_reopens",
+      "pool",
+      "new.open_year >= old.open_year or old.open_year = old.first_year",
+    ),
+    db_rules.on_update(
+      "closing_saves_its_year",
+      "pool",
+      """
+        new.first_year <> old.first_year or new.open_year = old.open_year
+          or (new.open_year = old.open_year + 1 and exists (
+            select 1 from year_end where pool_id = new.id and closed_year = old.open_year))
+        """,
+    ),
+    db_rules.drop("first_year_is_fixed"),
+    db_rules.drop("year_never_reopens"),
+    db_rules.drop("closed_year_is_saved"),
   ]
 }

@@ -551,7 +551,7 @@ test "the database refuses a statement that would rewrite a closed year" {
       insert into layer values (1, 2027, 2020, 100, 700)
       """)
       == "layer_never_returns"
-    expect broken_by("update pool set open_year = 2026") == "year_never_reopens"
+    expect broken_by("update pool set open_year = 2026") == "closed_year_never_reopens"
     expect broken_by("update layer set base = base + 1") == "layer_is_final"
     expect broken_by("update year_end set current_cost = 0") == "year_end_is_final"
     expect broken_by("update released set cost = 0") == "released_is_final"
@@ -592,17 +592,36 @@ test "the database lets nothing be added to a closed year" {
 test "the database has a year saved exactly when it's closed" {
   with_server(() => {
     _ = (tweed_from(2024), close(1, 2024))
-    expect broken_by("update pool set open_year = 2026") == "closed_year_is_saved"
+    expect broken_by("update pool set open_year = 2026") == "closing_saves_its_year"
     expect broken_by("insert into year_end values (1, 2025, 0, 0, 1)") == "saved_year_is_closed"
     expect broken_by("insert into year_end values (1, 2023, 0, 0, 1)") == "saved_year_is_closed"
     expect broken_by("""
       with next as (insert into year_end values (1, 2026, 0, 0, 1)) update pool set open_year = 2027
       """)
-      == "closed_year_is_saved"
+      == "closing_saves_its_year"
 
     // The pool would look as if it had closed nothing, and then its years could be deleted.
-    expect broken_by("update pool set first_year = open_year") == "first_year_is_fixed"
+    expect broken_by("update pool set first_year = open_year") == "first_year_moves_while_unused"
     expect close(1, 2025).status() == 200
+  })
+}
+
+fn move_by_hand(pool: Int, first_year: Int, open_year: Int) -> Text {
+  broken_by("update pool set first_year = {first_year}, open_year = {open_year} where id = {pool}")
+}
+
+test "the database lets a first year move only while no saved year or earlier entry needs it" {
+  with_server(() => {
+    _ = old_tweed()
+    (silk, lace) = (add_pool("Silk", 2020), add_pool("Lace", 2020))
+    _ = (receive(add_fabric("Satin", silk), "2024-12-31", "1", "9"), close(lace, 2020))
+
+    in_use = "first_year_moves_while_unused"
+    for year in [2025, 2027] { expect move_by_hand(1, year, year) == in_use }
+    for year in [2019, 2021, 2022] { expect move_by_hand(lace, year, year) == in_use }
+    expect move_by_hand(silk, 2025, 2025) == in_use
+    expect move_by_hand(silk, 2019, 2020) == in_use and move_by_hand(silk, 2022, 2023) == in_use
+    for year in [2024, 2000] { expect move_by_hand(silk, year, year) == "none" }
   })
 }
 
@@ -1068,6 +1087,41 @@ test "a mistyped first year can be mended, and the year's total comes back" {
     expect accountant().get("/years/2025").json_at("value") == "2500.00"
     expect figures(preview(linen), "year value") == "2026 200.00"
     expect refusal(receive(fabric, "2025-12-31", "1", "20")) == "409 year_closed"
+  })
+}
+
+test "only an accountant sets a first year, which has begun and is no later than any entry" {
+  with_server(() => {
+    _ = receive(tweed_from(2016), "2026-12-31", "10", "20")
+    _ = receive(add_fabric("Satin", add_pool("Silk", 2016)), "2020-01-01", "10", "20")
+    expect refusal(set_first_year(1, 2027)) == "409 pool_in_use"
+    expect refusal(set_first_year(1, 2028)) == "400 future"
+    expect set_first_year(1, 2026, hire("ann")).status() == 403
+    expect set_first_year(9, 2026).status() == 404 and set_first_year(1, 1800).status() == 400
+    expect accountant().put("/pools/1/first_year", `{}`).status() == 400
+    expect listed(accountant().get("/pools"), "items", "first_year") == ["2016", "2016"]
+
+    _ = follow_rise(1)
+    for year in [1801, 2026] {
+      expect figures(set_first_year(1, year), "first_year open_year follow_rise")
+        == "{year} {year} true"
+    }
+  })
+}
+
+test "a pool that has opening layers or a closed year keeps its first year" {
+  with_server(() => {
+    wool_from_2025()
+    empty = add_pool("Silk", 2025)
+    for year in 2024..=2026 { expect refusal(set_first_year(1, year)) == "409 pool_in_use" }
+    for pool in [1, empty] {
+      closed = close(pool, 2025)
+      for year in 2024..=2026 {
+        expect refusal(set_first_year(pool, year)) == "409 pool_in_use"
+      }
+
+      expect accountant().get("/pools/{pool}/years/2025").body == closed.body
+    }
   })
 }
 
@@ -1725,6 +1779,40 @@ test "a receipt that races new opening prices is judged by the old ones or the n
   })
 }
 
+test "a write that races a new first year either stops it or goes by it" {
+  set_time_limit(5m)
+  with_server(() => {
+    tweed = tweed_from(2025)
+    satin = add_fabric("Satin", add_pool("Silk", 2025))
+    _ = receive(satin, in_february, "1", "9")
+    seen = preview(1)
+    (rival, head_start) = (each(0..4), each(0ms, 5ms, 200ms))
+    statuses = simulate(only: [], () => tasks.map_index(2, i => {
+      if i == 0 {
+        wait(head_start)
+        return set_first_year(1, 2026).status()
+      }
+
+      wait(5ms)
+      match rival {
+        0 => receive(tweed, in_february, "1", "9").status()
+        1 => regroup(satin, 1).status()
+        2 => close_as(seen).status()
+        else => open_with(`{"year":2024,"base":10,"value":10}`, one_holding).status()
+      }
+    }))
+
+    has_moved = statuses[0] == 200
+    expect has_moved or statuses[0] == 409
+    expect accountant().get("/pools").int_at("items.0.first_year")
+      == if has_moved { 2026 } else { 2025 }
+
+    // Opening figures that come second are those of the new first year.
+    expect if has_moved and rival < 3 { statuses[1] == 409 } else { statuses[1] < 300 }
+    expect rival < 3 or preview(1).json_at("value") == "10.00"
+  })
+}
+
 test "a fabric that moves as both pools close is in just one's closed year" {
   with_server(() => {
     (tweed, silk) = (tweed_from(2026), add_pool("Silk", 2026))
@@ -2227,7 +2315,7 @@ fn set_up_staff(name: Str) -> Customer {
   _ = (regroup(fabric, pool), receive(fabric, "2025-02-01", "100", "10", clerk), close(pool, 2025))
   sale = sell(fabric, "2026-02-01", "50", clerk).int_at("id")
   _ = (take_back(sale, "2026-02-01", "0.01", clerk), set_quality(fabric, "Harris", boss))
-  _ = follow_rise(pool, true, boss)
+  _ = (follow_rise(pool, true, boss), set_first_year(add_pool("{name} lace", 2016), 2026, boss))
   _ = boss.delete("/entries/{sell(fabric, "2026-02-01", "1", clerk).int_at("id")}")
   _ = (boss.get("/pools/{pool}/years/2025"), boss.get("/years/2025"))
   _ = boss.get("/pools/{pool}/preview?fabric_id={fabric}")
@@ -2262,6 +2350,9 @@ test "nothing that a clerk or a stranger is sent depends on the layers" {
       ),
     )
 
+    expect set_first_year(1, 2024, clerk).status() == 403
+    expect set_first_year(1, 2024, anonymous()).status() == 401
+    expect refusal(receive(tweed, "2025-02-01", "1", "1", clerk)) == "409 unusual_price"
     _ = (receive(tweed, "2025-02-01", "1", "44", clerk), sell(tweed, "2025-03-01", "2", clerk))
     expect close(1, 2025).status() == 200
     sale = sell(tweed, "2026-03-01", "2", clerk).int_at("id")

@@ -6,15 +6,18 @@ import time { Date }
 import server/db { Page, Tx }
 import server/http { Created }
 import server/owned
+import server/row
 import server/row_ids { Id }
 import server/verbs { Verbs }
 import ./access { Accountant, Employee, Pools }
 import ./amounts { Year, first_day }
+import ./year_ends { Key }
 
 pub fn add_routes(edit router: access.Router) {
   router.change("POST /pools", add_pool)
   router.read("GET /pools", list_pools)
   router.change("PUT /pools/:id/pricing", set_pricing)
+  router.change("PUT /pools/:id/first_year", set_first_year)
 }
 
 // The years from first_year up to open_year, but not including it, are closed. With `follow_rise`,
@@ -46,16 +49,59 @@ pub type Name = Text
 // The year before it has to be a Year too, for the opening figures.
 type FirstYear = Year where it > 1800
 
+fn refuse_future(first_year: FirstYear) {
+  error.check(first_year <= time.date(Clock.now()).year, "first_year hasn't begun", "future")
+}
+
 data NewPool is Json { name: Name, first_year: FirstYear }
 
 fn add_pool(accountant: Accountant, edit tx: Tx, new: NewPool) -> Created<Pool> {
-  error.check(new.first_year <= time.date(Clock.now()).year, "first_year hasn't begun", "future")
+  refuse_future(new.first_year)
   added = tx.execute_one<Pool>("""
     insert into {access.pools_to_change(accountant)} (name, first_year, open_year)
     values ({new.name}, {new.first_year}, {new.first_year})
     on conflict (name) do nothing returning *
     """)
   Created(added else fail error.conflict("another pool has that name", "name_taken"))
+}
+
+data NewFirstYear is Json { first_year: FirstYear }
+
+// Mends a mistyped year, so long as nothing in the books depends on it.
+fn set_first_year(accountant: Accountant, edit tx: Tx, id: Int, new: NewFirstYear) -> Pool {
+  (pool, year) = (find(edit tx, id), new.first_year)
+  refuse_future(year)
+  if pool.open_year > pool.first_year {
+    fail error.conflict("this pool has closed {pool.first_year}", "pool_in_use")
+  }
+
+  opening = Key { pool_id: id, closed_year: pool.first_year - 1 }
+  if not year_ends.layers_of(accountant, edit tx, id, opening.closed_year).is_empty() {
+    fail error.conflict("this pool has opening layers", "pool_in_use")
+  }
+
+  if has_entry_before(edit tx, pool, year) {
+    fail error.conflict("this pool has an entry before {year}", "pool_in_use")
+  }
+
+  // Empty opening figures would be left as the end of the wrong year.
+  year_ends.remove(accountant, edit tx, opening)
+  tx.must_change("""
+    update {access.pools_to_change(accountant)} set first_year = {year}, open_year = {year}
+    where id = {id}
+    """)
+  Pool { ..pool, first_year: year, open_year: year }
+}
+
+// Unlike a join, `intersect` reads each table once, whatever the statistics say.
+fn has_entry_before(edit tx: Tx, pool: Pool, year: Year) -> Bool {
+  row.required(tx.one<Bool>("""
+    select exists (
+      select id from {access.fabrics()} where pool_id = {pool.id}
+      intersect
+      select fabric_id from {access.entries()}
+      where date >= {pool.open_from()} and date < {first_day(year)})
+    """))
 }
 
 data Pricing is Json { follow_rise: Bool }

@@ -89,6 +89,8 @@ def keep_books(last_renewal):
         run.call("PUT", "/pools/2/pricing", dict(follow_rise=True))
         sell_each_fabric(2025)
         run.reach("entries")
+        for year in 2015, 2025:
+            run.call("PUT", "/pools/2/first_year", dict(first_year=year))
         run.open(2, LARGE)
         run.reach("opening")
         sell_each_fabric(2026)

@@ -55,6 +55,9 @@ with running():
         analyze pool, fabric, entry, stock_line""")
     timed("opening again", lambda: call("PUT", "/pools/1/opening", opening))
 
+    timed("first year", lambda: call("PUT", "/pools/2/first_year", dict(first_year=2026)))
+    call("PUT", "/pools/2/first_year", dict(first_year=2025))
+
     preview = timed("preview", lambda: call("GET", "/pools/1/preview"))
     assert len(preview["fabrics"]) == FABRICS and len(preview["purchases"]) == 180
     warnings = timed("warnings", lambda: call("GET", "/warnings"))
