@@ -1395,6 +1395,10 @@ test "a purchase allows for the rise that its own receipt moves" {
 fn sold(fabric: Int, date: Str, metres: Str) -> Int { sell(fabric, date, metres).int_at("id") }
 fn remove(entry: Int) -> Reply { accountant().delete("/entries/{entry}") }
 
+fn remove_with_returns(entry: Int, by: TestClient = accountant()) -> Reply {
+  by.delete("/entries/{entry}?with_returns=true")
+}
+
 test "a return keeps the layers that its sale would release, and leaves the price alone" {
   with_server(() => {
     tweed = old_tweed()
@@ -1609,6 +1613,20 @@ test "a closed year's entries hold their fabric in its pool, even if it has no l
     silk = add_pool("Silk", 2026)
     expect refusal(regroup(2, silk)) == "409 year_closed"
     expect broken_by("update fabric set pool_id = {silk} where id = 2") == "moved_entries_were_open"
+  })
+}
+
+test "a sale and a return that block each other's removal can go together" {
+  with_server(() => {
+    bolt = receive(tweed_from(2026), "2026-02-01", "10", "30").int_at("id")
+    sale = sold(1, "2026-03-01", "10")
+    back = take_back(sale, "2026-03-01", "10").int_at("id")
+    expect remove(bolt).status() == 204
+    expect refusal(remove(sale)) == "409 has_returns"
+    expect refusal(remove(back)) == "409 not_enough_stock"
+
+    expect remove_with_returns(sale, hire("ann")).status() == 204
+    expect accountant().get("/entries").json_at("items") == "[]"
   })
 }
 
