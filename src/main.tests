@@ -1892,6 +1892,7 @@ type Action =
   | sale(Either, Day, Either)
   | taking_back(Few, Day, Either)
   | removal(Few)
+  | removal_with_returns(Few)
   | opening(Either, Few)
   | move(Either, Either)
   | closing(Either)
@@ -1963,6 +1964,12 @@ fn act(edit ledger: Ledger, action: Action) -> (Reply, Bool)? {
       if at >= ledger.entries.size { return none }
       entry = ledger.entries.remove(at)
       (remove(entry.id), ledger.is_open(entry) and ledger.returned_of(entry) == 0)
+    }
+    :removal_with_returns(at) => {
+      if at >= ledger.entries.size { return none }
+      entry = ledger.entries.remove(at)
+      ledger.entries.retain(other => other.sale_id != entry.id)
+      (remove_with_returns(entry.id), ledger.is_open(entry))
     }
     :opening(pool, metres) => {
       fabrics = [1, 2].filter(fabric => ledger.pool_of[fabric] == pool)
@@ -2289,6 +2296,39 @@ test "a pool whose first year is mended is like one that was made with that year
     }
 
     expect view_of(1) == view_of(2)
+  })
+}
+
+// The ids of the entries from some year on.
+fn entries_from(year: Int) -> List<Int> {
+  found = accountant().get("/entries?from={year}-01-01")
+  List.filled_by(found.int_at("items.size"), i => found.int_at("items.{i}.id"))
+}
+
+test "whatever has been recorded in the open years can all be removed again" (
+  changes: Changes,
+  fabric: Either,
+  day: Day,
+  closes: Bool,
+) {
+  set_time_limit(5m)
+  with_server(() => {
+    set_up_books(changes)
+    _ = receive(fabric, day.date, "4", "10", confirmed: true)
+    _ = take_back(sold(fabric, day.date, "4"), day.date, "4")
+    if closes { _ = (close(1, 2025), close(2, 2025)) }
+    open_year = if closes { 2026 } else { 2025 }
+    closed_count = entries_from(2025).size - entries_from(open_year).size
+
+    // Removing what can go singly comes first, since that's what leaves entries in a knot.
+    for entry in entries_from(open_year) { _ = remove(entry) }
+    var left = entries_from(open_year)
+    while not left.is_empty() {
+      expect left.any(entry => remove_with_returns(entry).status() == 204)
+      left = entries_from(open_year)
+    }
+
+    expect entries_from(2025).size == closed_count
   })
 }
 
