@@ -33,7 +33,7 @@
 - A year with a figure over a trillion gets 422 from its preview and its close, until the entry or the setting at fault is undone. The warnings list it in `left_out`, with the year after if that's covered, since it has no layers to start from. If only its purchase is over a trillion, the year after is warned of as usual, and the year can be previewed with another `fabric_id`, and closed.
 - An entry's date has to have come somewhere on earth, and can't be before the pool's first open year.
 - Stock is counted at the end of each day, so a sale may be dated the day of its receipt, or of a return. An entry or a removal that leaves any later day short is refused.
-- Any employee may remove any entry in an open year, except a sale that has returns, and the books keep no trace of it. A sale in a closed year gets `year_closed`, with or without returns.
+- Any employee may remove any entry in an open year, and the books keep no trace of it. A sale that has returns goes only with `with_returns=true`, and takes them all with it, whatever their years. A sale in a closed year gets `year_closed`, with or without returns.
 - A return is dated from its sale's day to 365 days after it, and counts in the year of its own date. So the sale's year may be closed, and stays as it was. Of a return's refusals, `bad_return` comes first, then `future` or `year_closed`, and then `over_returned`.
 - A fabric that sold out last year is in this year's report if any of it comes back, and is priced with its quality as usual. If that's unbought, it starts from last year's price.
 - A sale that came back whole on its own day needs no stock, so its receipt can be removed. A fabric that's then left with no price of its own isn't in the report.

@@ -36,7 +36,7 @@ That warns: "Closing 2026 would release Wool costs from as far back as 1974, and
 | `POST /sales` | `fabric_id`, `date`, `metres` and an optional `reference` |
 | `POST /returns` | `sale_id`, `date`, `metres` and an optional `reference`. The entry has the `kind` `return`, that `sale_id` and the sale's `fabric_id`. It gets 400 `bad_return` unless it's of a sale, and dated from that day to 365 days after, and 409 `over_returned` for more than is left of the sale |
 | `GET /entries` | Receipts, sales and returns by date. Filter by `fabric_id`, `from` and `to` |
-| `DELETE /entries/:id` | Removes a mistake from an open year. A sale gets 409 `has_returns` until its returns are removed |
+| `DELETE /entries/:id` | Removes a mistake from an open year. A sale that has returns gets 409 `has_returns`, unless `with_returns=true` removes it and all of them together |
 | `GET /pools`, `GET /fabrics` | Filter fabrics by `pool_id` |
 | `GET /fabrics/:id` | With the `metres` in stock |
 
@@ -130,6 +130,7 @@ These proofs take the opening layers to be oldest first, and to be there exactly
 - That a receipt needs confirming exactly when its price is unusual.
 - That a valid write is taken, which random writes check against a plain ledger.
 - The roles, that only the admin manages accounts, that an ended token stops working, and that no reply to a clerk depends on the layers.
+- That every entry in an open year can be removed, in some order.
 - Retries, races and crashes.
 
 test/textbook.py compares 550 years of random books with the textbook method in exact fractions. It changes the qualities and `follow_rise` in 350 of them, and takes back cloth in 150. test/size.py runs a pool of 20,000 fabrics, 225 layers and 200,000 entries, which takes about a second to preview, and closes it during steady sales. test/stale_statistics.py, test/any_statistics.py and test/lopsided_statistics.py check that such a pool stays quick when Postgres's statistics are out of date, or know of only one fabric's entries.

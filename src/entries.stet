@@ -123,15 +123,18 @@ fn returned_of(edit tx: Tx, sale: Entry) -> Metres {
   )
 }
 
-// A mistake is mended by removing its entry and recording another.
-fn remove_entry(clerk: Employee, edit tx: Tx, id: Int) {
+data Removal is http.Query { with_returns: Bool = false }
+
+// A mistake is mended by removing its entry and recording another. No return is dated before its
+// sale, so if the sale's year is open, theirs are too.
+fn remove_entry(clerk: Employee, edit tx: Tx, id: Int, removal: Removal) {
   entry = error.found(tx.find<Entry>(access.entries(), id))
   pool = pool_open_on(edit tx, fabrics.find(edit tx, entry.fabric_id), entry.date)
-  if returned_of(edit tx, entry) > 0 {
+  if not removal.with_returns and returned_of(edit tx, entry) > 0 {
     fail error.conflict("remove that sale's returns first", "has_returns")
   }
 
-  tx.must_change("delete from {access.entries_to_change(clerk)} where id = {id}")
+  tx.must_change("delete from {access.entries_to_change(clerk)} where id = {id} or sale_id = {id}")
   stock.refuse_shortage(edit tx, pool, [entry.fabric_id])
 }
 

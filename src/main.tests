@@ -1630,6 +1630,37 @@ test "a sale and a return that block each other's removal can go together" {
   })
 }
 
+test "a sale goes with its returns in any year, unless its own year is closed" {
+  with_server(() => {
+    wool_from_2025()
+    first = sold(2, "2025-12-01", "100")
+    _ = (take_back(first, "2025-12-10", "30"), take_back(first, "2026-01-10", "20"))
+    second = sold(2, "2026-02-01", "50")
+    if each(false, true) {
+      expect close(1, 2025).status() == 200
+      expect refusal(remove_with_returns(first)) == "409 year_closed"
+      expect entries_from(2025).size == 4
+    } else {
+      expect remove_with_returns(first).status() == 204
+      expect entries_from(2025) == [second] and on_hand(2) == "50.00"
+    }
+  })
+}
+
+test "with_returns makes no difference to a receipt or a return, and has to be true" {
+  with_server(() => {
+    bolt = receive(tweed_from(2026), in_june, "10", "30").int_at("id")
+    sale = sold(1, in_june, "10")
+    parts = ["1", "2"].map(metres => take_back(sale, in_june, metres).int_at("id"))
+    expect refusal(remove_with_returns(bolt)) == "409 not_enough_stock"
+    expect remove_with_returns(99).status() == 404
+    expect refusal(accountant().delete("/entries/{sale}?with_returns=false")) == "409 has_returns"
+    expect accountant().delete("/entries/{sale}?with_returns=maybe").status() == 400
+    expect remove_with_returns(parts[0]).status() == 204
+    expect entries_from(2026) == [bolt, sale, parts[1]]
+  })
+}
+
 // ## Unusual prices
 
 // Sells the swatch and closes 2025. Returns 2026's figures once the rest of fabric 2 is sold.
@@ -1758,6 +1789,22 @@ test "a return that races its sale's removal either stops it or finds no sale" {
     } else {
       expect (replies[0].status(), replies[1].status()) == (404, 204) and on_hand(1) == "300.00"
     }
+  })
+}
+
+test "a return that races its sale's removal with its returns either goes too or finds no sale" {
+  with_server(() => {
+    (sale, clerk) = (sold(old_tweed(), in_june, "10"), hire("ann"))
+    _ = take_back(sale, in_june, "1")
+    head_start = each(0ms, 5ms, 200ms)
+    statuses = simulate(only: [], () => tasks.map_index(2, i => {
+      if i == 0 { return take_back(sale, in_june, "6", clerk).status() }
+      wait(head_start)
+      remove_with_returns(sale).status()
+    }))
+
+    expect statuses == [201, 204] or statuses == [404, 204]
+    expect entries_from(2026) == [] and on_hand(1) == "300.00"
   })
 }
 
