@@ -381,8 +381,7 @@ pub Migrations is db.Schema {
     ),
 
     // A whole pool is checked in one pass, as in stock.stet. If each fabric's entries were looked
-    // up, the statistics could have Postgres go through all the entries each time. From here on,
-    // refuse_shortage only checks single fabrics.
+    // up, the statistics could have Postgres go through all the entries each time.
     db.step(
       "pool_is_checked_in_one_pass",
       """
@@ -450,5 +449,36 @@ pub Migrations is db.Schema {
     db_rules.drop("first_year_is_fixed"),
     db_rules.drop("year_never_reopens"),
     db_rules.drop("closed_year_is_saved"),
+
+    // A sale's returns bring back no more than it took, and no sooner. So removing them all with it
+    // leaves no day short, and the fabric's entries needn't be read again for each. This also drops
+    // the check of a whole pool, which refuse_pool_shortage has taken over.
+    db.step(
+      "returns_go_with_their_sale",
+      """
+        create or replace function refuse_shortage() returns trigger language plpgsql
+        set plan_cache_mode = force_generic_plan as $$ begin
+          if tg_table_name = 'entry' then
+            if old.kind = 'return' and not exists (select 1 from entry where id = old.sale_id) then
+              return null;
+            end if;
+          end if;
+          if exists (select 1 from fabric join pool on pool.id = fabric.pool_id
+            left join stock_line held
+              on held.fabric_id = fabric.id and held.closed_year = pool.open_year - 1
+            cross join lateral (
+              select sum(sum(change)) over (order by date) as so_far from entry
+              where entry.fabric_id = fabric.id and date >= make_date(pool.open_year, 1, 1)
+              group by date) days
+            where fabric.id = coalesce(new.fabric_id, old.fabric_id)
+              and coalesce(held.closing, 0) + so_far < 0)
+          then
+            raise 'a fabric would be short' using errcode = '23R01',
+              constraint = 'stock_is_never_short';
+          end if;
+          return null;
+        end $$
+        """,
+    ),
   ]
 }

@@ -714,6 +714,18 @@ test "the database refuses any write that leaves a day short" {
   })
 }
 
+test "the database still sees a shortage when a receipt goes with a sale and its return" {
+  with_server(() => {
+    bolt = receive(tweed_from(2026), in_june, "10", "30").int_at("id")
+    sale = sold(1, in_june, "10")
+    back = take_back(sale, in_june, "10").int_at("id")
+    _ = sold(1, in_june, "1")
+    expect broken_by("delete from entry where id = any({[bolt, sale, back]})")
+      == "stock_is_never_short"
+    expect broken_by("delete from entry where id = any({[sale, back]})") == "none"
+  })
+}
+
 fn return_by_hand(sale: Int?, fabric: Int, date: Str, metres: Str) -> Text {
   broken_by("""
     insert into entry (kind, sale_id, fabric_id, date, metres, recorded_by)

@@ -103,3 +103,16 @@ with running():
         together = timed("200 of one sale", lambda: Counter(clerks.map(take_back, ids[:1] * 200)))
     assert apart == {201: 199}, apart
     assert together == {201: 40, 409: 160}, together
+
+    # A sale goes with all of its returns, which are of a centimetre each.
+    call("POST", "/receipts", {**bolt, "metres": 200})
+    sale = call("POST", "/sales", dict(fabric_id=1000, date="2026-01-01", metres=200))["id"]
+    sql(f"""
+        alter table entry disable trigger user;
+        insert into entry (kind, sale_id, fabric_id, date, metres, recorded_by)
+        select 'return', {sale}, 1000, '2026-01-02', 0.01, 1 from generate_series(1, 20000);
+        alter table entry enable trigger user""")
+    held = call("GET", "/fabrics/1000")["metres"]
+    start = time.time()
+    timed("a sale and 20,000 returns", lambda: call("DELETE", f"/entries/{sale}?with_returns=true"))
+    assert time.time() - start < 10 and call("GET", "/fabrics/1000")["metres"] == held
