@@ -1,7 +1,7 @@
 # Notes
 
 ## Open questions
-- **Does "a return never moves a price or the rise" reach into the next year?** It's taken to cover the return's own year. Returned cloth that's left at the end is the next year's opening stock, like any other, and so weighs in that year's `last_price` and `rise`.
+- **Do the opening figures still count for `unusual_price` once a year has closed?** "Or else its opening figures" is taken to mean a pool that has closed no year. So a quality that's missing from the latest closed year isn't checked, even if the opening figures had it.
 
 ## Rules that must always hold
 1. A price rise with unchanged quantities never creates a new layer.
@@ -35,10 +35,11 @@
 - Stock is counted at the end of each day, so a sale may be dated the day of its receipt, or of a return. An entry or a removal that leaves any later day short is refused.
 - Any employee may remove any entry in an open year, and the books keep no trace of it. A sale that has returns goes only with `with_returns=true`, and takes them all with it, whatever their years. A sale in a closed year gets `year_closed`, with or without returns.
 - A return is dated from its sale's day to 365 days after it, and counts in the year of its own date. So the sale's year may be closed, and stays as it was. Of a return's refusals, `bad_return` comes first, then `future` or `year_closed`, and then `over_returned`.
+- Later years start from the report of a return's year as usual, even if the cloth was sold again. So a return can move their `last_price` and `rise`.
 - A fabric that sold out last year is in this year's report if any of it comes back, and is priced with its quality as usual. If that's unbought, it starts from last year's price.
 - A sale that came back whole on its own day needs no stock, so its receipt can be removed. A fabric that's then left with no price of its own isn't in the report.
 - Lost cloth is entered as a sale, and found cloth as a receipt.
-- A price is judged once, as its receipt is recorded, by the `price` in the pool's latest report, estimated or not. Once a year has closed, the opening figures no longer count, even for a quality that's missing from that year. `unusual_price` comes after a receipt's other refusals, and a purchase's quoted price can get it too.
+- A price is judged once, as its receipt is recorded, by the `price` in the pool's latest report, estimated or not. `unusual_price` comes after a receipt's other refusals, and a purchase's quoted price can get it too.
 - Years close in order, each once it has ended in UTC. A year with no entries has to be closed too.
 - A fingerprint depends only on the pool, the year and the figures, so it's good again once a change has been undone, and entries that leave every figure as it was don't stop a close. A closed year's report has none.
 - Opening figures are shown as the year before the pool's first, and can be replaced until that first year closes. They have both layers and stock, or neither. Their fabrics count as being in closed books. They can be up to 2 MB of JSON, and any other request 64 KB.
@@ -47,7 +48,7 @@
 - Under `follow_rise`, the pool's rise gives a new quality's `last_price` and an unbought one's `price`. Those count as `estimated` even if the rise is 1.0000. The next year starts from the saved prices, estimated or not.
 - `quality` and `follow_rise` can change at any time, and apply at once to every open year. Opening figures keep their prices as given.
 - A pool that ends a year empty has no index. The year that it's restocked becomes its base year.
-- The rise and each price are rounded half up to four places before further use, and are at least 0.0001. An estimated price is at most 1,000,000. Money is rounded half up to the cent. The base is rounded down, and any stock at all keeps a cent of it.
+- The rise and each price are rounded half up to four places before further use, and are at least 0.0001. An estimated price is at most 1,000,000. Money is rounded half up to the cent. The base is rounded down, and any stock at all keeps a cent of it. So stock that grows and then goes back to its old length can take a cent from an old layer, which raises a warning.
 - A purchase is worked out for the quality that was run down the most, in total at `last_price`, and a tie goes to the one with the lowest fabric id in the report. It names that quality's highest fabric id in the report, unless another fabric in the report is chosen. It's quoted at that fabric's price for the year, and assumes no more sales.
 - If any receipt at the quoted price would move the rise enough to keep a layer, that layer's purchase is 0.01 m.
 - Any release raises a warning, however young its layer, and even if it lowers profit. Once its year has ended it no longer advises a receipt, but it keeps its `purchase`, since a delivery may not have been recorded yet.

@@ -339,6 +339,14 @@ test "layers come and go over the years, and one that has gone never returns" {
   })
 }
 
+test "rounding can take a cent of base from an old layer when stock goes back to its old length" {
+  with_server(() => {
+    _ = (tweed_from(2025), open_wool([(700, "40")]), receive(1, "2025-06-01", "10", "40"))
+    _ = (close(1, 2025), sell(1, in_june, "10"))
+    expect figures(preview(1), "value releases.0.year releases.0.base") == "2499.97 1990 0.01"
+  })
+}
+
 test "years close once, in order, after they end and on the figures that were seen" {
   with_server(() => {
     tweed = tweed_from(2026)
@@ -1570,6 +1578,24 @@ test "a return restocks an empty pool, and can itself be sold and come back a ye
 
     expect take_back(sale, "2026-05-01", "3").status() == 201
     expect layers_in(close(1, 2026)) == "2026=90.00" and on_hand(1) == "3.00"
+  })
+}
+
+test "cloth that came back and was sold again still gives the next year its last price" {
+  with_server(() => {
+    _ = (tweed_from(2024), add_fabric("Serge", 1), follow_rise(1))
+    _ = (open_wool([(200, "40"), (100, "40")]), receive(1, "2024-06-01", "100", "40"))
+    sale = sold(2, "2024-06-01", "100")
+    _ = (close(1, 2024), receive(1, "2025-06-01", "10", "60"), sell(1, "2025-06-01", "10"))
+    came_back = each(false, true)
+    if came_back {
+      _ = (take_back(sale, "2025-01-10", "1"), sell(2, "2025-01-11", "1"))
+    }
+
+    _ = (close(1, 2025), receive(1, in_june, "10", "60"), receive(2, in_june, "150", "80"))
+    _ = sell(1, in_june, "160")
+    expect figures(preview(1), "fabrics.1.last_price value")
+      == if came_back { "60.0000 2500.00" } else { "80.0000 5500.00" }
   })
 }
 
