@@ -6,7 +6,7 @@
 ## Rules that must always hold
 1. A price rise with unchanged quantities never creates a new layer.
 2. Shrinking stock removes the newest layers first.
-3. A layer removed in a closed year never returns, and nothing in a pool's closed year changes. This covers each pool's own years, and not the total over all pools.
+3. A layer removed in a closed year never returns, and a pool's closed year never changes or reopens. This covers each pool's own years, and not the total over all pools.
 4. The remaining layers add up to the reported value to the cent.
 5. The preview shows what closing will do, and the purchase that it names really does keep the layers.
 6. No cloth is sold that isn't in stock on that day, and an entry that's retried under its idempotency key isn't counted twice.
