@@ -1,8 +1,5 @@
 # Notes
 
-## Open questions
-- **Do the opening figures still count for `unusual_price` once a year has closed?** "Or else its opening figures" is taken to mean a pool that has closed no year. So a quality that's missing from the latest closed year isn't checked, even if the opening figures had it.
-
 ## Rules that must always hold
 1. A price rise with unchanged quantities never creates a new layer.
 2. Shrinking stock removes the newest layers first.

@@ -64,7 +64,7 @@ That warns: "Closing 2026 would release Wool costs from as far back as 1974, and
 The lists of accounts, entries, pools and fabrics come in pages of up to 200: pass a page's `next` as `after`. A write that's sent again within a day with the same `idempotency-key` header is done only once. A refusal has an `error`, and often a `code` such as `not_enough_stock`, `year_closed` or `figures_differ`. `GET /healthz` needs no token.
 
 ## Unusual prices
-A receipt is refused if its price is under a fifth of the lowest, or over five times the highest, that the fabrics now in its quality have in the pool's latest closed year, or else in its opening figures. If the price is right, send it again with `"confirm_price": true`. A quality that has no such prices isn't checked, so give a new pattern its `quality` before its first receipt.
+A receipt is refused if its price is under a fifth of the lowest, or over five times the highest, that the fabrics now in its quality have in the pool's latest closed year. Opening figures count only until the pool has closed a year. If the price is right, send it again with `"confirm_price": true`. A quality that has no such prices isn't checked, so give a new pattern its `quality` before its first receipt.
 
 **Enter samples and found cloth at the usual price.** However short a receipt is, it sets its quality's price if it's the year's only one. A swatch that's confirmed at 0.01 can hide nearly all of the next year's released profit, and one within the limit can still hide some.
 
@@ -81,7 +81,7 @@ Both settings apply at once to every open year, and never to a closed one. Openi
 
 A purchase is worked out for its quoted price. **Under a rise, paying another price may keep less,** since that moves the rise, and so the new qualities' last prices. So may buying a new quality for less, with or without a rise. Preview the year again once the receipt is recorded.
 
-NOTES.md has the open questions and the smaller rules.
+NOTES.md has the smaller rules.
 
 ## What's proved, and what's tested
 A year is worked out in three parts. Each fabric's lengths and costs are added up from the database, those totals are priced, and the priced stock is valued. The first part is only tested, and the proofs take its totals on trust. They say nothing of the figures in a year that's refused, and they stop before a reply is turned into JSON.
