@@ -13,10 +13,10 @@ import server/test_db
 import server/two_worlds
 import ./amounts { Metres, PerMetre }
 import ./shop {
-  accountant, add_fabric, add_pool, admin_token, agreeing_to, close, close_as, figures, follow_rise,
-  four_patterns, group, hire, layers_in, listed, old_tweed, old_wool, on_hand, open_wool, preview,
-  receive, refusal, sell, set_first_year, set_quality, take_back, warnings, with_token,
-  wool_from_2025,
+  Holding, OldLayer, accountant, add_fabric, add_pool, admin_token, agreeing_to, close, close_as,
+  figures, follow_rise, group, hire, layers_in, listed, new_wool, old_wool,
+  old_wool_in_three_layers, on_hand, one_holding, one_layer, open_with, preview, receive, refusal,
+  sell, set_first_year, set_quality, take_back, usual_layers, warnings, with_token,
 }
 
 with scenarios
@@ -41,7 +41,7 @@ test "only the admin hands out tokens, and a new token ends the last one" {
 
 test "an accountant can't make an account or take a token, and so can be shut out" {
   with_server(() => {
-    _ = old_tweed()
+    _ = old_wool()
     (bo, cy) = (hire("Bo", "accountant"), hire("Cy"))
     for employee in [bo, cy] {
       expect employee.post("/accounts", `{"name":"Di","role":"accountant"}`).status() == 403
@@ -166,11 +166,9 @@ test "an accountant groups fabrics into pools, and a clerk can list them" {
 
 // ## Entries
 
-fn tweed_from(first_year: Int) -> Int { add_fabric("Tweed", add_pool("Wool", first_year)) }
-
 test "a clerk records receipts and sales, and can remove a mistake" {
   with_server(() => {
-    (tweed, clerk) = (tweed_from(2026), hire("ann"))
+    (tweed, clerk) = (new_wool(2026), hire("ann"))
     expect receive(tweed, "2026-02-01", "50", "31.5", clerk).int_at("recorded_by") == 2
     mistake = sell(tweed, "2026-03-01", "32.5", clerk).int_at("id")
     expect sell(tweed, "2026-02-10", "3.25", clerk).status() == 201
@@ -185,7 +183,7 @@ test "a clerk records receipts and sales, and can remove a mistake" {
 
 test "an entry needs a fabric, a length, a price and a date in the open books" {
   with_server(() => {
-    tweed = tweed_from(2026)
+    tweed = new_wool(2026)
     expect receive(9, "2026-02-01", "1", "1").status() == 404
     for bad in ["0", "-1", "0.00001", "1000000.01"] {
       expect receive(tweed, "2026-02-01", bad, "1").status() == 400
@@ -201,7 +199,7 @@ test "an entry needs a fabric, a length, a price and a date in the open books" {
 
 test "stock is never short on any day" {
   with_server(() => {
-    tweed = tweed_from(2026)
+    tweed = new_wool(2026)
     first = receive(tweed, "2026-02-01", "10", "30").int_at("id")
     expect refusal(sell(tweed, "2026-01-31", "1")) == "409 not_enough_stock"
     expect refusal(sell(tweed, "2026-02-01", "10.01")) == "409 not_enough_stock"
@@ -217,7 +215,7 @@ test "stock is never short on any day" {
 
 test "a shortage names its first day as dates are written everywhere else" {
   with_server(() => {
-    tweed = tweed_from(2026)
+    tweed = new_wool(2026)
     _ = (receive(tweed, "2026-01-01", "10", "30"), sell(tweed, "2026-02-01", "10"))
     expect sell(tweed, "2026-01-05", "1").text_at("error")
       == "fabric 1 would be short on 2026-02-01"
@@ -226,7 +224,7 @@ test "a shortage names its first day as dates are written everywhere else" {
 
 test "when three clerks sell the last length at once, only one does" {
   with_server(() => {
-    (tweed, clerks) = (tweed_from(2026), [hire("ann"), hire("bo"), hire("cy")])
+    (tweed, clerks) = (new_wool(2026), [hire("ann"), hire("bo"), hire("cy")])
     _ = receive(tweed, "2026-02-01", "10", "30")
     statuses = tasks.map_index(3, i => sell(tweed, "2026-03-01", "6", clerks[i]).status())
     expect statuses.sorted() == [201, 409, 409] and on_hand(tweed) == "4.00"
@@ -235,7 +233,7 @@ test "when three clerks sell the last length at once, only one does" {
 
 test "a retry isn't counted twice, even if a reply is lost" {
   with_server(() => {
-    (tweed, clerk) = (tweed_from(2026), accountant().with_header("idempotency-key", "k"))
+    (tweed, clerk) = (new_wool(2026), accountant().with_header("idempotency-key", "k"))
     _ = simulate(only: [:lost_reply], () => receive(tweed, "2026-02-01", "10", "30", clerk))
     expect receive(tweed, "2026-02-01", "10", "30", clerk).status() == 201
     expect on_hand(tweed) == "10.00"
@@ -244,7 +242,7 @@ test "a retry isn't counted twice, even if a reply is lost" {
 
 test "a retry isn't counted twice if the clerk has been given a new token since" {
   with_server(() => {
-    (tweed, before) = (tweed_from(2026), hire("ann").with_header("idempotency-key", "k"))
+    (tweed, before) = (new_wool(2026), hire("ann").with_header("idempotency-key", "k"))
     first = receive(tweed, "2026-02-01", "10", "30", before)
     token = accountant().post("/accounts/2/token", "").text_at("token")
     after = with_token("ann", token).with_header("idempotency-key", "k")
@@ -275,7 +273,7 @@ test "a year is valued at the average price of the pool's own purchases in that 
 
 test "an average price is rounded once, however near it is to a half" {
   with_server(() => {
-    tweed = tweed_from(2026)
+    tweed = new_wool(2026)
     _ = receive(tweed, "2026-02-01", "1000000", "90000.0000")
     _ = receive(tweed, "2026-02-01", "999999.99", "90000.0001")
     expect preview(1).json_at("fabrics.0.price") == "90000.0000"
@@ -286,7 +284,7 @@ test "an average price is rounded once, however near it is to a half" {
 
 test "a pool that's worth over a trillion is refused until the entry is removed" {
   with_server(() => {
-    tweed = tweed_from(2026)
+    tweed = new_wool(2026)
     _ = receive(tweed, "2026-02-01", "1000000", "1000000")
     expect preview(1).json_at("value") == "1000000000000.00"
     extra = receive(tweed, "2026-02-01", "0.01", "1000000").int_at("id")
@@ -298,7 +296,7 @@ test "a pool that's worth over a trillion is refused until the entry is removed"
 
 test "receipts that cost many trillions are still averaged, if little is left of them" {
   with_server(() => {
-    tweed = tweed_from(2026)
+    tweed = new_wool(2026)
     for _ in 0..10 {
       _ = (receive(tweed, "2026-02-01", "1000000", "999999"), sell(tweed, "2026-02-01", "999999"))
     }
@@ -311,7 +309,7 @@ test "receipts that cost many trillions are still averaged, if little is left of
 
 test "layers come and go over the years, and one that has gone never returns" {
   with_server(() => {
-    tweed = tweed_from(2020)
+    tweed = new_wool(2020)
     _ = receive(tweed, "2020-05-01", "100", "10")
     expect layers_in(close(1, 2020)) == "2020=1000.00"
 
@@ -341,7 +339,11 @@ test "layers come and go over the years, and one that has gone never returns" {
 
 test "rounding can take a cent of base from an old layer when stock goes back to its old length" {
   with_server(() => {
-    _ = (tweed_from(2025), open_wool([(700, "40")]), receive(1, "2025-06-01", "10", "40"))
+    _ = (
+      new_wool(2025),
+      open_with(usual_layers, [(1, 700, "40")]),
+      receive(1, "2025-06-01", "10", "40"),
+    )
     _ = (close(1, 2025), sell(1, in_june, "10"))
     expect figures(preview(1), "value releases.0.year releases.0.base") == "2499.97 1990 0.01"
   })
@@ -349,7 +351,7 @@ test "rounding can take a cent of base from an old layer when stock goes back to
 
 test "years close once, in order, after they end and on the figures that were seen" {
   with_server(() => {
-    tweed = tweed_from(2026)
+    tweed = new_wool(2026)
     stale = agreeing_to(preview(1))
     entry = receive(tweed, "2026-05-01", "100", "10").int_at("id")
     expect refusal(accountant().post("/pools/1/years/2026/close", stale)) == "409 figures_differ"
@@ -366,7 +368,7 @@ test "years close once, in order, after they end and on the figures that were se
 
 test "a price that's mistyped after the preview stops the close, until it's removed" {
   with_server(() => {
-    tweed = old_tweed()
+    tweed = old_wool()
     seen = preview(1)
     expect seen.json_at("value") == "2500.00" and seen.json_at("released_profit") == "0.00"
     bolt = receive(tweed, "2026-06-01", "1", "400", confirmed: true).int_at("id")
@@ -382,7 +384,7 @@ test "a price that's mistyped after the preview stops the close, until it's remo
 
 test "a price that's mistyped for a fabric that sold out stops the close, though no total moves" {
   with_server(() => {
-    _ = old_tweed()
+    _ = old_wool()
     first = preview(1)
     serge = add_fabric("Serge", 1)
     _ = (receive(serge, "2026-06-01", "100", "400"), sell(serge, "2026-07-01", "100"))
@@ -404,7 +406,7 @@ test "a price that's mistyped for a fabric that sold out stops the close, though
 
 test "the right fingerprint doesn't make up for a wrong value or released profit" {
   with_server(() => {
-    _ = old_tweed()
+    _ = old_wool()
     wrong = agreeing_to(preview(1)).replace(each(":2500.00", ":0.00"), ":0.01")
     expect refusal(accountant().post("/pools/1/years/2026/close", wrong)) == "409 figures_differ"
   })
@@ -412,7 +414,7 @@ test "the right fingerprint doesn't make up for a wrong value or released profit
 
 test "a fingerprint outlasts a restart, the choice of fabric, and other years' and pools' entries" {
   with_server(() => {
-    (tweed, serge) = (old_tweed(), add_fabric("Serge", 1))
+    (tweed, serge) = (old_wool(), add_fabric("Serge", 1))
     _ = receive(serge, "2026-06-01", "10", "40")
     seen = [tweed, serge].map(fabric => accountant().get("/pools/1/preview?fabric_id={fabric}"))
     expect seen[0].text_at("fingerprint") == seen[1].text_at("fingerprint")
@@ -438,7 +440,7 @@ test "a fingerprint is good only for its own pool and year" {
 
 test "a sale that races the close is either in the closed year or refused" {
   with_server(() => {
-    (tweed, clerk) = (tweed_from(2026), hire("ann"))
+    (tweed, clerk) = (new_wool(2026), hire("ann"))
     _ = receive(tweed, "2026-05-01", "100", "10")
     agreed = agreeing_to(preview(1))
     statuses = simulate(only: [], () => tasks.map_index(3, i => {
@@ -454,7 +456,7 @@ test "a sale that races the close is either in the closed year or refused" {
 test "whatever fails while a year closes, it's closed whole or not at all" {
   set_time_limit(5m)
   with_server(() => {
-    (tweed, _) = old_wool()
+    (tweed, _) = old_wool_in_three_layers()
     _ = sell(tweed, "2026-03-01", "60")
     seen = preview(1)
     agreed = agreeing_to(seen)
@@ -476,7 +478,7 @@ test "whatever fails while a year closes, it's closed whole or not at all" {
 
 test "layers from earlier books are carried on" {
   with_server(() => {
-    (tweed, _) = old_wool()
+    (tweed, _) = old_wool_in_three_layers()
     opened = accountant().get("/pools/1/years/2025")
     expect layers_in(opened) == "1974=1000.00 1990=1200.00 2020=700.00"
     expect opened.json_at("index") == "8.0000" and opened.json_at("reserve") == "9100.00"
@@ -490,48 +492,39 @@ test "layers from earlier books are carried on" {
   })
 }
 
-fn open_with(layer_list: Str, stock_list: Str, pool: Int = 1) -> Reply {
-  accountant().put("/pools/{pool}/opening", "\{\"layers\":[{layer_list}],\"stock\":[{stock_list}]}")
-}
-
-const one_layer: Str = `{"year":1974,"base":10,"value":10}`
-const one_holding: Str = `{"fabric_id":1,"metres":5,"price":40}`
-
 test "opening figures have to make sense" {
   with_server(() => {
-    _ = (tweed_from(2026), add_fabric("Satin", add_pool("Silk", 2026)))
-    for (layer_list, stock_list) in [
-      (one_layer, ""),
-      ("", one_holding),
-      (`{"year":2026,"base":10,"value":10}`, one_holding),
-      (`{"year":1974,"base":10,"value":10},{"year":1974,"base":1,"value":1}`, one_holding),
-      (one_layer, `{"fabric_id":2,"metres":5,"price":40}`),
-      (one_layer, `{"fabric_id":1,"metres":5,"price":40},{"fabric_id":1,"metres":5,"price":40}`),
-    ] {
-      expect refusal(open_with(layer_list, stock_list)) == "400 bad_opening"
+    _ = (new_wool(2026), add_fabric("Satin", add_pool("Silk", 2026)))
+    senseless: List<(List<OldLayer>, List<Holding>)> = [
+      ([one_layer], []),
+      ([], [one_holding]),
+      ([(2026, 10, 10)], [one_holding]),
+      ([one_layer, (1974, 1, 1)], [one_holding]),
+      ([one_layer], [(2, 5, "40")]),
+      ([one_layer], [one_holding, one_holding]),
+    ]
+    for (layers, stock) in senseless {
+      expect refusal(open_with(layers, stock)) == "400 bad_opening"
     }
 
-    expect open_with(`{"year":1974,"base":0,"value":10}`, one_holding).status() == 400
-    for huge in [
-      `{"year":1980,"base":1000000000000,"value":1}`,
-      `{"year":1980,"base":1,"value":1000000000000}`,
-    ] {
-      expect refusal(open_with("{one_layer},{huge}", one_holding)) == "422 too_large"
+    expect open_with([(1974, 0, 10)], [one_holding]).status() == 400
+    for huge in [(1980, 1_000_000_000_000, 1), (1980, 1, 1_000_000_000_000)] {
+      expect refusal(open_with([one_layer, huge], [one_holding])) == "422 too_large"
     }
   })
 }
 
 test "opening figures can be mended until the first year closes, unless a sale would be short" {
   with_server(() => {
-    (tweed, serge) = old_wool()
+    (tweed, serge) = old_wool_in_three_layers()
     sale = sell(serge, "2026-01-01", "1").int_at("id")
-    expect refusal(open_with(one_layer, one_holding)) == "409 not_enough_stock"
+    expect refusal(open_with([one_layer], [one_holding])) == "409 not_enough_stock"
     _ = accountant().delete("/entries/{sale}")
-    expect layers_in(open_with(one_layer, one_holding)) == "1974=10.00"
+    expect layers_in(open_with([one_layer], [one_holding])) == "1974=10.00"
     expect on_hand(tweed) == "5.00" and on_hand(serge) == "0.00"
 
     expect layers_in(close(1, 2026)) == "1974=10.00"
-    expect refusal(open_with(one_layer, one_holding)) == "409 year_closed"
+    expect refusal(open_with([one_layer], [one_holding])) == "409 year_closed"
   })
 }
 
@@ -548,7 +541,7 @@ fn broken_by(statement: sql.Statement) -> Text {
 
 test "the database refuses a statement that would rewrite a closed year" {
   with_server(() => {
-    (tweed, _) = old_wool()
+    (tweed, _) = old_wool_in_three_layers()
     _ = sell(tweed, "2026-03-01", "60")
     closed = close(1, 2026)
     expect layers_in(closed) == "1974=1000.00 1990=600.00"
@@ -581,7 +574,7 @@ test "the database refuses a statement that would rewrite a closed year" {
 
 test "the database lets nothing be added to a closed year" {
   with_server(() => {
-    (tweed, _) = old_wool()
+    (tweed, _) = old_wool_in_three_layers()
     _ = (add_fabric("Flannel", 1), sell(tweed, "2026-03-01", "10"))
     closed = close(1, 2026)
     expect layers_in(closed) == "1974=1000.00 1990=1200.00 2020=350.00"
@@ -599,7 +592,7 @@ test "the database lets nothing be added to a closed year" {
 
 test "the database has a year saved exactly when it's closed" {
   with_server(() => {
-    _ = (tweed_from(2024), close(1, 2024))
+    _ = (new_wool(2024), close(1, 2024))
     expect broken_by("update pool set open_year = 2026") == "closing_saves_its_year"
     expect broken_by("insert into year_end values (1, 2025, 0, 0, 1)") == "saved_year_is_closed"
     expect broken_by("insert into year_end values (1, 2023, 0, 0, 1)") == "saved_year_is_closed"
@@ -620,7 +613,7 @@ fn move_by_hand(pool: Int, first_year: Int, open_year: Int) -> Text {
 
 test "the database lets a first year move only while no saved year or earlier entry needs it" {
   with_server(() => {
-    _ = old_tweed()
+    _ = old_wool()
     (silk, lace) = (add_pool("Silk", 2020), add_pool("Lace", 2020))
     _ = (receive(add_fabric("Satin", silk), "2024-12-31", "1", "9"), close(lace, 2020))
 
@@ -633,7 +626,8 @@ test "the database lets a first year move only while no saved year or earlier en
   })
 }
 
-// Closes old_wool's 2026 in plain SQL. A layer or a release is its year, its base and its cost.
+// Closes 2026 of old_wool_in_three_layers in plain SQL. A layer or a release is its year, its base
+// and its cost.
 fn close_by_hand(kept: [(Int, Int, Int)], released: [(Int, Int, Int)]) -> Text {
   broken_by("""
     with kept as (
@@ -649,7 +643,7 @@ fn close_by_hand(kept: [(Int, Int, Int)], released: [(Int, Int, Int)]) -> Text {
 
 test "the database takes a close only if it releases the newest layers, and says so" {
   with_server(() => {
-    _ = old_wool()
+    _ = old_wool_in_three_layers()
     oldest = (1974, 1000, 1000)
     middle = (1990, 400, 1200)
     newest = (2020, 100, 700)
@@ -672,7 +666,7 @@ test "the database takes a close only if it releases the newest layers, and says
 
 test "the database lets a fabric neither leave closed books nor enter them" {
   with_server(() => {
-    (tweed, serge) = old_wool()
+    (tweed, serge) = old_wool_in_three_layers()
     (silk, lace) = (add_pool("Silk", 2026), add_pool("Lace", 2026))
     (satin, flannel) = (add_fabric("Satin", silk), add_fabric("Flannel", 1))
     _ = (receive(satin, "2026-12-31", "10", "90"), sell(serge, "2026-01-01", "160"))
@@ -699,7 +693,7 @@ fn sell_by_hand(fabric: Int, date: Str, metres: Str) -> Text {
 
 test "the database refuses any write that leaves a day short" {
   with_server(() => {
-    (tweed, serge) = old_wool()
+    (tweed, serge) = old_wool_in_three_layers()
     short = "stock_is_never_short"
     bolt = receive(tweed, "2026-02-01", "10", "40").int_at("id")
     expect sell_by_hand(tweed, "2026-01-31", "200.01") == short
@@ -724,7 +718,7 @@ test "the database refuses any write that leaves a day short" {
 
 test "the database still sees a shortage when a receipt goes with a sale and its return" {
   with_server(() => {
-    bolt = receive(tweed_from(2026), in_june, "10", "30").int_at("id")
+    bolt = receive(new_wool(2026), in_june, "10", "30").int_at("id")
     sale = sold(1, in_june, "10")
     back = take_back(sale, in_june, "10").int_at("id")
     _ = sold(1, in_june, "1")
@@ -743,7 +737,7 @@ fn return_by_hand(sale: Int?, fabric: Int, date: Str, metres: Str) -> Text {
 
 test "the database takes a return only of a sale, and of what's left of it" {
   with_server(() => {
-    (tweed, serge) = old_wool()
+    (tweed, serge) = old_wool_in_three_layers()
     bolt = receive(tweed, "2026-01-05", "10", "40").int_at("id")
     sale = sold(tweed, "2026-01-05", "10")
     expect return_by_hand(none, tweed, "2026-01-05", "1") == "constraint"
@@ -818,7 +812,7 @@ test "a token that the first release gave the admin's account is ended, and no o
 
 test "the preview names a purchase for each layer that's about to go, and not a centimetre more" {
   with_server(() => {
-    (tweed, serge) = old_wool()
+    (tweed, serge) = old_wool_in_three_layers()
     expect preview(1).json_at("purchases") == "[]"
     expect hire("ann").get("/pools/1/preview").status() == 403
     _ = (sell(tweed, "2026-03-01", "100"), sell(serge, "2026-03-01", "120"))
@@ -843,7 +837,7 @@ test "the preview names a purchase for each layer that's about to go, and not a 
 
 test "a fabric that's new this year keeps the layers too, at the price that's quoted" {
   with_server(() => {
-    (tweed, _) = old_wool()
+    (tweed, _) = old_wool_in_three_layers()
     flannel = add_fabric("Flannel", 1)
     _ = (receive(flannel, "2026-02-01", "1", "10"), receive(flannel, "2026-02-01", "2", "15"))
     _ = sell(tweed, "2026-03-01", "200")
@@ -858,7 +852,7 @@ test "a fabric that's new this year keeps the layers too, at the price that's qu
 
 test "a warning stands for each pool that's run down, oldest first, until it's restocked" {
   with_server(() => {
-    (tweed, _) = old_wool()
+    (tweed, _) = old_wool_in_three_layers()
     satin = add_fabric("Satin", add_pool("Silk", 2025))
     _ = (receive(satin, "2025-01-01", "10", "90"), close(2, 2025))
     expect accountant().get("/warnings").body == `{"items":[],"left_out":[]}`
@@ -882,7 +876,7 @@ test "a warning stands for each pool that's run down, oldest first, until it's r
 
 test "this year's sales raise a warning while last year is open" {
   with_server(() => {
-    tweed = old_tweed()
+    tweed = old_wool()
     _ = sell(tweed, "2027-01-04", "290")
     warned = warnings()
     expect warned.int_at("items.size") == 1 and warned.int_at("items.0.year") == 2027
@@ -901,7 +895,7 @@ test "this year's sales raise a warning while last year is open" {
 
 test "a warning for a year that has ended doesn't ask for a receipt" {
   with_server(() => {
-    tweed = old_tweed()
+    tweed = old_wool()
     _ = (receive(tweed, "2026-03-02", "50", "44"), sell(tweed, "2026-09-14", "200"))
     warned = warnings()
     expect warned.int_at("items.size") == 1 and warned.json_at("items.0.year_ended") == "true"
@@ -915,7 +909,7 @@ test "a warning for a year that has ended doesn't ask for a receipt" {
 
 test "a pool can have two warnings, and closing its first year leaves the second as it was" {
   with_server(() => {
-    tweed = old_tweed()
+    tweed = old_wool()
     _ = (receive(tweed, "2026-03-02", "50", "44"), sell(tweed, "2026-09-14", "200"))
     last_year = warnings().json_at("items.0")
     _ = sell(tweed, "2027-01-04", "100")
@@ -948,7 +942,7 @@ test "warnings cover two years of each pool, by age and then by pool" {
     for name in ["Wool", "Silk"] {
       pool = add_pool(name, 2025)
       fabric = add_fabric(name, pool)
-      _ = open_with(one_layer, "\{\"fabric_id\":{fabric},\"metres\":5,\"price\":40}", pool)
+      _ = open_with([one_layer], [(fabric, 5, "40")], pool)
       for year in 2025..=2027 { _ = sell(fabric, "{year}-01-01", "1") }
     }
 
@@ -960,7 +954,7 @@ test "warnings cover two years of each pool, by age and then by pool" {
 
 test "the next year's warning can be for a layer that the open year has yet to add" {
   with_server(() => {
-    tweed = tweed_from(2026)
+    tweed = new_wool(2026)
     _ = (receive(tweed, "2026-12-31", "10", "30"), sell(tweed, "2027-01-01", "4"))
     expect warned_years() == "1:2027" and warnings().int_at("items.0.oldest_layer") == 2026
   })
@@ -968,7 +962,7 @@ test "the next year's warning can be for a layer that the open year has yet to a
 
 test "the warnings leave out a year that's over a trillion and the next, if they cover them" {
   with_server(() => {
-    (tweed, year) = (tweed_from(2025), each(2025, 2026, 2027))
+    (tweed, year) = (new_wool(2025), each(2025, 2026, 2027))
     _ = receive(tweed, "{year}-02-01", "1000000", "1000000")
     expect warnings().json_at("left_out") == "[]"
     _ = receive(tweed, "{year}-02-01", "0.01", "1000000")
@@ -981,13 +975,9 @@ test "the warnings leave out a year that's over a trillion and the next, if they
 
 test "a pool that's over a trillion hides no warning but its own, and its years are listed" {
   with_server(() => {
-    wool_from_2025()
+    _ = old_wool([(1, 200, "40"), (2, 100, "40")], first_year: 2025)
     linen = add_fabric("Linen", add_pool("Linen", 2026))
-    _ = open_with(
-      `{"year":1974,"base":1000,"value":1000},{"year":1990,"base":500,"value":1500}`,
-      `{"fabric_id":3,"metres":300,"price":40}`,
-      2,
-    )
+    _ = open_with(usual_layers, [(linen, 300, "40")], 2)
     _ = (sell(2, "2025-03-01", "100"), sell(linen, "2026-03-01", "200"))
     before = warnings()
     expect listed(before, "items", "pool_id year released_profit")
@@ -1010,7 +1000,7 @@ test "a pool that's over a trillion hides no warning but its own, and its years 
 
 test "a year whose purchase is over a trillion is left out, and the next is still warned of" {
   with_server(() => {
-    four_patterns([(900_000, "0.0001"), (2, "40"), (1, "40")])
+    _ = old_wool([(1, 900_000, "0.0001"), (2, 2, "40"), (3, 1, "40")], fabrics: 4)
     _ = (receive(1, in_june, "1", "1000000", confirmed: true), sell(1, in_june, "900001"))
     _ = (sell(2, in_june, "2"), sell(3, "2027-01-04", "1"))
     expect refusal(preview(1)) == "422 too_large"
@@ -1043,7 +1033,7 @@ fn regroup(fabric: Int, pool: Int) -> Reply {
 
 test "a fabric can change pools until it's in closed books" {
   with_server(() => {
-    (tweed, _) = old_wool()
+    (tweed, _) = old_wool_in_three_layers()
     (silk, lace) = (add_pool("Silk", 2026), add_pool("Lace", 2027))
     satin = add_fabric("Satin", 1)
     _ = receive(satin, "2026-02-01", "10", "90")
@@ -1059,7 +1049,7 @@ test "a fabric can change pools until it's in closed books" {
 
 test "the whole stock has a value for a year once every pool has closed it" {
   with_server(() => {
-    _ = old_wool()
+    _ = old_wool_in_three_layers()
     _ = receive(add_fabric("Satin", add_pool("Silk", 2026)), "2026-02-01", "10", "90.011")
     _ = (add_pool("Lace", 2027), close(1, 2026))
     expect accountant().get("/years/2026").body
@@ -1075,13 +1065,13 @@ test "the whole stock has a value for a year once every pool has closed it" {
 
 test "a pool that's added later joins a year's total, and changes no other pool's value" {
   with_server(() => {
-    _ = (receive(tweed_from(2025), "2025-02-01", "10", "30"), close(1, 2025))
+    _ = (receive(new_wool(2025), "2025-02-01", "10", "30"), close(1, 2025))
     (wool, total) = (accountant().get("/pools/1/years/2025").body, "/years/2025")
     expect accountant().get(total).json_at("value") == "300.00"
 
     _ = add_fabric("Satin", add_pool("Silk", 2026))
     expect accountant().get(total).json_at("value") == "300.00"
-    _ = open_with(one_layer, `{"fabric_id":2,"metres":5,"price":40}`, 2)
+    _ = open_with([one_layer], [(2, 5, "40")], 2)
     expect accountant().get(total).json_at("value") == "310.00"
 
     lace = add_pool("Lace", 2024)
@@ -1095,7 +1085,7 @@ test "a pool that's added later joins a year's total, and changes no other pool'
 
 test "a mistyped first year can be mended, and the year's total comes back" {
   with_server(() => {
-    wool_from_2025()
+    _ = old_wool([(1, 200, "40"), (2, 100, "40")], first_year: 2025)
     expect close(1, 2025).status() == 200
     linen = add_pool("Linen", 2016)
     fabric = add_fabric("Linen", linen)
@@ -1112,7 +1102,7 @@ test "a mistyped first year can be mended, and the year's total comes back" {
 
 test "only an accountant sets a first year, which has begun and is no later than any entry" {
   with_server(() => {
-    _ = receive(tweed_from(2016), "2026-12-31", "10", "20")
+    _ = receive(new_wool(2016), "2026-12-31", "10", "20")
     _ = receive(add_fabric("Satin", add_pool("Silk", 2016)), "2020-01-01", "10", "20")
     expect refusal(set_first_year(1, 2027)) == "409 pool_in_use"
     expect refusal(set_first_year(1, 2028)) == "400 future"
@@ -1131,7 +1121,7 @@ test "only an accountant sets a first year, which has begun and is no later than
 
 test "a pool that has opening layers or a closed year keeps its first year" {
   with_server(() => {
-    wool_from_2025()
+    _ = old_wool([(1, 200, "40"), (2, 100, "40")], first_year: 2025)
     empty = add_pool("Silk", 2025)
     for year in 2024..=2026 { expect refusal(set_first_year(1, year)) == "409 pool_in_use" }
     for pool in [1, empty] {
@@ -1149,7 +1139,7 @@ test "a pool that has opening layers or a closed year keeps its first year" {
 
 test "a fabric shows its quality, and keeps it when it changes pools" {
   with_server(() => {
-    (tweed, silk, clerk) = (tweed_from(2026), add_pool("Silk", 2026), hire("ann"))
+    (tweed, silk, clerk) = (new_wool(2026), add_pool("Silk", 2026), hire("ann"))
     expect clerk.get("/fabrics").json_at("items.0.quality") == "null"
     expect clerk.get("/fabrics/1").json_at("quality") == "null"
     expect set_quality(tweed, "Harris").body
@@ -1168,7 +1158,7 @@ test "a fabric shows its quality, and keeps it when it changes pools" {
 
 test "only an accountant sets a quality, which is a name or null" {
   with_server(() => {
-    tweed = old_tweed()
+    tweed = old_wool()
     expect set_quality(tweed, "é".repeat(100)).status() == 200
     expect set_quality(tweed, "Harris", hire("ann")).status() == 403
     expect set_quality(99, "Harris").status() == 404
@@ -1190,7 +1180,7 @@ const in_june: Str = "2026-06-01"
 
 test "a change of pattern within a quality is inflation, and not growth" {
   with_server(() => {
-    four_patterns()
+    _ = old_wool(fabrics: 4)
     _ = (sell(1, in_june, "300"), receive(2, in_june, "300", "48"))
     first = preview(1)
     expect first.json_at("value") == "4900.00"
@@ -1206,7 +1196,7 @@ test "a change of pattern within a quality is inflation, and not growth" {
 
 test "a quality's last price is weighed by the opening lengths, within its own pool" {
   with_server(() => {
-    four_patterns([(100, "30"), (200, "45")])
+    _ = old_wool([(1, 100, "30"), (2, 200, "45")], fabrics: 4)
     elsewhere = add_fabric("Satin", add_pool("Silk", 2026))
     group([1, 2, elsewhere], "Harris")
     _ = (sell(2, in_june, "100"), receive(1, in_june, "100", "42"))
@@ -1222,7 +1212,7 @@ test "a quality's last price is weighed by the opening lengths, within its own p
 
 test "a quality that sold out last year starts from the plain average of its prices" {
   with_server(() => {
-    four_patterns()
+    _ = old_wool(fabrics: 4)
     _ = (receive(2, in_june, "10", "30"), receive(3, in_june, "90", "45"))
     _ = (sell(2, in_june, "10"), sell(3, in_june, "90"), close(1, 2026))
     group([2, 3, 4], "Flannel")
@@ -1236,7 +1226,7 @@ test "a quality that sold out last year starts from the plain average of its pri
 
 test "a quality's patterns share a price but not their stock, and its newest is the one to buy" {
   with_server(() => {
-    four_patterns()
+    _ = old_wool(fabrics: 4)
     group([1, 2, 3, 4], "Harris")
     _ = (sell(1, in_june, "250"), receive(2, in_june, "100", "44"), sell(2, in_june, "100"))
     _ = receive(3, in_june, "100", "48")
@@ -1253,7 +1243,7 @@ test "a quality's patterns share a price but not their stock, and its newest is 
 
 test "qualities apply at once to the warnings' second year, and not to a closed one" {
   with_server(() => {
-    four_patterns()
+    _ = old_wool(fabrics: 4)
     group([1, 2, 3], "Harris")
     _ = (sell(1, in_june, "300"), receive(2, in_june, "300", "48"))
     _ = (sell(2, "2027-01-04", "200"), receive(3, "2027-01-04", "50", "54"))
@@ -1272,7 +1262,7 @@ test "qualities apply at once to the warnings' second year, and not to a closed 
 
 test "the fingerprint covers qualities, and a close saves them" {
   with_server(() => {
-    four_patterns()
+    _ = old_wool(fabrics: 4)
     first = preview(1)
     group([1], "Harris")
     expect report_in(preview(1)) == report_in(first).replace(`"quality":null`, `"quality":"Harris"`)
@@ -1287,10 +1277,10 @@ test "the fingerprint covers qualities, and a close saves them" {
 
 test "opening figures keep their prices as given" {
   with_server(() => {
-    four_patterns()
+    _ = old_wool(fabrics: 4)
     group([1, 2], "Harris")
     _ = (follow_rise(1), receive(1, in_june, "10", "44"))
-    opened = open_wool([(100, "30"), (200, "45")])
+    opened = open_with(usual_layers, [(1, 100, "30"), (2, 200, "45")])
     expect listed(opened, "fabrics", "quality last_price price estimated")
       == ["null 30.0000 30.0000 false", "null 45.0000 45.0000 false"]
     expect opened.json_at("rise") == "null"
@@ -1318,7 +1308,7 @@ test "only an accountant has a pool follow its rise, and a clerk sees whether it
 
 test "new and unbought fabrics follow the pool's rise, and a close saves that for good" {
   with_server(() => {
-    four_patterns([(200, "40"), (100, "40")])
+    _ = old_wool([(1, 200, "40"), (2, 100, "40")], fabrics: 4)
     _ = (receive(1, in_june, "50", "44"), sell(1, in_june, "50"))
     _ = (sell(2, in_june, "100"), receive(3, in_june, "100", "44"))
     expect figures(preview(1), "value rise") == "2925.81 null"
@@ -1343,7 +1333,7 @@ test "new and unbought fabrics follow the pool's rise, and a close saves that fo
 
 test "the rise is weighed by opening stock, and prices what's released and what's to buy" {
   with_server(() => {
-    four_patterns([(200, "40"), (100, "40"), (60, "25")])
+    _ = old_wool([(1, 200, "40"), (2, 100, "40"), (3, 60, "25")], fabrics: 4)
     _ = (follow_rise(1), sell(3, in_june, "60"))
     expect figures(preview(1), "rise released_profit fabrics.2.estimated") == "null 1000.02 false"
 
@@ -1362,7 +1352,7 @@ test "the rise is weighed by opening stock, and prices what's released and what'
 
 test "the fingerprint covers the rise, and a close saves even the greatest" {
   with_server(() => {
-    four_patterns([(300, "0.0001")])
+    _ = old_wool([(1, 300, "0.0001")], fabrics: 4)
     _ = (receive(1, in_june, "1", "1000000", confirmed: true), sell(1, in_june, "1"))
     first = preview(1)
     _ = follow_rise(1)
@@ -1374,7 +1364,7 @@ test "the fingerprint covers the rise, and a close saves even the greatest" {
 
 test "the rise applies at once to the warnings' second year" {
   with_server(() => {
-    four_patterns([(200, "40"), (100, "40")])
+    _ = old_wool([(1, 200, "40"), (2, 100, "40")], fabrics: 4)
     for (date, price) in [(in_june, "44"), ("2027-01-04", "55")] {
       _ = (receive(1, date, "1", price), sell(1, date, "1"))
     }
@@ -1396,7 +1386,7 @@ test "a purchase allows for the rise that its own receipt moves" {
       ("0.0014", "10", "712350.72", "712350.71", "0.0015", "1.0926"),
       ("0.0014", "34.9", "0.01", "0", "0.0015", "1.0926"),
     )
-    four_patterns([(100, "40"), (1_000_000, last_price)])
+    _ = old_wool([(1, 100, "40"), (2, 1_000_000, last_price)], fabrics: 4)
     _ = (follow_rise(1), receive(1, in_june, "1", "44"), sell(1, in_june, "1"))
     _ = (sell(2, in_june, "1000000"), receive(3, in_june, new_metres, "44"))
     seen = preview(1)
@@ -1421,7 +1411,7 @@ fn remove_with_returns(entry: Int, by: TestClient = accountant()) -> Reply {
 
 test "a return keeps the layers that its sale would release, and leaves the price alone" {
   with_server(() => {
-    tweed = old_tweed()
+    tweed = old_wool()
     _ = receive(tweed, "2026-03-01", "100", "44")
     sale = sold(tweed, "2026-04-01", "130")
     first = preview(1)
@@ -1441,7 +1431,7 @@ test "a return keeps the layers that its sale would release, and leaves the pric
 
 test "a return is listed beside its sale, and a retry isn't counted twice" {
   with_server(() => {
-    sale = sell(old_tweed(), "2026-09-14", "200")
+    sale = sell(old_wool(), "2026-09-14", "200")
     clerk = hire("ann").with_header("idempotency-key", "k")
     body = `{"sale_id":1,"date":"2026-09-20","metres":50,"reference":"CN-17"}`
     _ = simulate(only: [:lost_reply], () => clerk.post("/returns", body))
@@ -1461,7 +1451,7 @@ test "a return is listed beside its sale, and a retry isn't counted twice" {
 
 test "a return leaves an unbought quality unbought" {
   with_server(() => {
-    four_patterns([(200, "40"), (100, "40")])
+    _ = old_wool([(1, 200, "40"), (2, 100, "40")], fabrics: 4)
     _ = (follow_rise(1), receive(1, in_june, "50", "44"), sell(1, in_june, "50"))
     expect take_back(sold(2, in_june, "100"), "2026-06-08", "40").status() == 201
     seen = preview(1)
@@ -1473,7 +1463,7 @@ test "a return leaves an unbought quality unbought" {
 
 test "a sale comes back in parts up to its length, and can't be removed before they are" {
   with_server(() => {
-    sale = sold(old_tweed(), "2026-05-01", "100")
+    sale = sold(old_wool(), "2026-05-01", "100")
     first = take_back(sale, "2026-05-03", "60").int_at("id")
     expect refusal(take_back(sale, "2026-05-02", "40.01")) == "409 over_returned"
     second = take_back(sale, "2026-05-02", "40").int_at("id")
@@ -1488,7 +1478,7 @@ test "a sale comes back in parts up to its length, and can't be removed before t
 
 test "returned cloth can be sold from the return's date, and then the return has to stay" {
   with_server(() => {
-    back = take_back(sold(old_tweed(), "2026-05-01", "300"), "2026-05-10", "20").int_at("id")
+    back = take_back(sold(old_wool(), "2026-05-01", "300"), "2026-05-10", "20").int_at("id")
     expect refusal(sell(1, "2026-05-09", "20")) == "409 not_enough_stock"
     expect sell(1, "2026-05-10", "20").status() == 201
     expect refusal(remove(back)) == "409 not_enough_stock"
@@ -1498,7 +1488,7 @@ test "returned cloth can be sold from the return's date, and then the return has
 
 test "a return needs a sale, a length and a date within 365 days after it" {
   with_server(() => {
-    bolt = receive(old_tweed(), "2026-01-02", "10", "44").int_at("id")
+    bolt = receive(old_wool(), "2026-01-02", "10", "44").int_at("id")
     sale = sold(1, "2026-01-05", "100")
     for date in ["2026-01-04", "2027-01-06", "0000-01-01", "9999-12-31"] {
       expect refusal(take_back(sale, date, "5")) == "400 bad_return"
@@ -1523,7 +1513,7 @@ test "a return needs a sale, a length and a date within 365 days after it" {
 
 test "a leap day counts among a return's 365 days" {
   with_server(() => {
-    _ = receive(tweed_from(2024), "2024-01-05", "10", "30")
+    _ = receive(new_wool(2024), "2024-01-05", "10", "30")
     sale = sold(1, "2024-01-05", "10")
     expect refusal(take_back(sale, "2025-01-05", "1")) == "400 bad_return"
     expect take_back(sale, "2025-01-04", "1").status() == 201
@@ -1532,7 +1522,7 @@ test "a leap day counts among a return's 365 days" {
 
 test "a closed year's sale can come back in an open year, on a date that has come" {
   with_server(() => {
-    sale = sold(old_tweed(), "2026-11-01", "100")
+    sale = sold(old_wool(), "2026-11-01", "100")
     early = take_back(sale, "2026-12-31", "10").int_at("id")
     closed = close(1, 2026)
     expect refusal(take_back(sale, "2026-12-31", "1")) == "409 year_closed"
@@ -1550,7 +1540,7 @@ test "a closed year's sale can come back in an open year, on a date that has com
 
 test "a fabric that sold out last year comes back into the books at last year's price" {
   with_server(() => {
-    four_patterns([(200, "40"), (160, "25")])
+    _ = old_wool([(1, 200, "40"), (2, 160, "25")], fabrics: 4)
     sale = sold(2, "2026-12-01", "160")
     _ = (take_back(sale, "2027-01-04", "32"), sell(1, "2027-01-04", "30"))
     warned = warnings().json_at("items.0")
@@ -1567,7 +1557,7 @@ test "a fabric that sold out last year comes back into the books at last year's 
 
 test "a return restocks an empty pool, and can itself be sold and come back a year later" {
   with_server(() => {
-    _ = receive(tweed_from(2023), "2023-06-01", "10", "30")
+    _ = receive(new_wool(2023), "2023-06-01", "10", "30")
     var sale = sold(1, "2023-06-01", "10")
     _ = (follow_rise(1, each(true, false)), close(1, 2023))
     for year in 2024..=2025 {
@@ -1583,8 +1573,11 @@ test "a return restocks an empty pool, and can itself be sold and come back a ye
 
 test "cloth that came back and was sold again still gives the next year its last price" {
   with_server(() => {
-    _ = (tweed_from(2024), add_fabric("Serge", 1), follow_rise(1))
-    _ = (open_wool([(200, "40"), (100, "40")]), receive(1, "2024-06-01", "100", "40"))
+    _ = (new_wool(2024), add_fabric("Serge", 1), follow_rise(1))
+    _ = (
+      open_with(usual_layers, [(1, 200, "40"), (2, 100, "40")]),
+      receive(1, "2024-06-01", "100", "40"),
+    )
     sale = sold(2, "2024-06-01", "100")
     _ = (close(1, 2024), receive(1, "2025-06-01", "10", "60"), sell(1, "2025-06-01", "10"))
     came_back = each(false, true)
@@ -1604,7 +1597,7 @@ test "cloth that came back and was sold again still gives the next year its last
 test "a purchase is just enough beside cloth that came back, or of that cloth" {
   with_server(() => {
     (quality, last_price, to_buy) = each((some("Harris"), "0.0015", 4), (none, "40", 2))
-    four_patterns([(100, "40"), (1_000_000, "0.0015")])
+    _ = old_wool([(1, 100, "40"), (2, 1_000_000, "0.0015")], fabrics: 4)
     _ = receive(4, in_june, "5", last_price)
     sale = sold(4, in_june, "5")
     _ = (close(1, 2026), follow_rise(1), group([2, 4], quality))
@@ -1634,7 +1627,7 @@ fn outlive_receipt(fabric: Int) {
 
 test "a sale that came back on its own day can outlive its receipt, and then counts for nothing" {
   with_server(() => {
-    four_patterns()
+    _ = old_wool(fabrics: 4)
     seen = preview(1)
     outlive_receipt(2)
     expect preview(1).body == seen.body and warnings().json_at("items") == "[]"
@@ -1645,7 +1638,7 @@ test "a sale that came back on its own day can outlive its receipt, and then cou
 
 test "a closed year's entries hold their fabric in its pool, even if it has no line" {
   with_server(() => {
-    four_patterns()
+    _ = old_wool(fabrics: 4)
     outlive_receipt(2)
     expect listed(close(1, 2026), "fabrics", "fabric_id") == ["1"]
     silk = add_pool("Silk", 2026)
@@ -1656,7 +1649,7 @@ test "a closed year's entries hold their fabric in its pool, even if it has no l
 
 test "a sale and a return that block each other's removal can go together" {
   with_server(() => {
-    bolt = receive(tweed_from(2026), "2026-02-01", "10", "30").int_at("id")
+    bolt = receive(new_wool(2026), "2026-02-01", "10", "30").int_at("id")
     sale = sold(1, "2026-03-01", "10")
     back = take_back(sale, "2026-03-01", "10").int_at("id")
     expect remove(bolt).status() == 204
@@ -1670,7 +1663,7 @@ test "a sale and a return that block each other's removal can go together" {
 
 test "a sale goes with its returns in any year, unless its own year is closed" {
   with_server(() => {
-    wool_from_2025()
+    _ = old_wool([(1, 200, "40"), (2, 100, "40")], first_year: 2025)
     first = sold(2, "2025-12-01", "100")
     _ = (take_back(first, "2025-12-10", "30"), take_back(first, "2026-01-10", "20"))
     second = sold(2, "2026-02-01", "50")
@@ -1687,7 +1680,7 @@ test "a sale goes with its returns in any year, unless its own year is closed" {
 
 test "with_returns makes no difference to a receipt or a return, and has to be true" {
   with_server(() => {
-    bolt = receive(tweed_from(2026), in_june, "10", "30").int_at("id")
+    bolt = receive(new_wool(2026), in_june, "10", "30").int_at("id")
     sale = sold(1, in_june, "10")
     parts = ["1", "2"].map(metres => take_back(sale, in_june, metres).int_at("id"))
     expect refusal(remove_with_returns(bolt)) == "409 not_enough_stock"
@@ -1710,7 +1703,7 @@ fn sell_out_after_swatch() -> Text {
 
 test "a swatch at a token price is refused, and at the usual price hides no release" {
   with_server(() => {
-    wool_from_2025()
+    _ = old_wool([(1, 200, "40"), (2, 100, "40")], first_year: 2025)
     for by in [hire("ann"), accountant()] {
       reply = receive(2, "2025-02-01", "0.10", "0.01", by)
       expect reply.status() == 409 and reply.text_at("code") == "unusual_price"
@@ -1724,7 +1717,7 @@ test "a swatch at a token price is refused, and at the usual price hides no rele
 
 test "a swatch that's confirmed is taken, and sets the next year's usual price" {
   with_server(() => {
-    wool_from_2025()
+    _ = old_wool([(1, 200, "40"), (2, 100, "40")], first_year: 2025)
     expect receive(2, "2025-02-01", "0.10", "0.01", confirmed: true).status() == 201
     expect sell_out_after_swatch() == "2499.43 0.44"
     expect refusal(receive(2, "2026-04-01", "1", "40")) == "409 unusual_price"
@@ -1735,7 +1728,7 @@ const in_february: Str = "2025-02-01"
 
 test "a price past a fifth or five times the last needs confirming, and other refusals come first" {
   with_server(() => {
-    wool_from_2025()
+    _ = old_wool([(1, 200, "40"), (2, 100, "40")], first_year: 2025)
     for price in ["8", "200"] { expect receive(1, in_february, "1", price).status() == 201 }
     for price in ["7.9999", "200.0001"] {
       clerk = hire(price).with_header("idempotency-key", "k")
@@ -1754,7 +1747,7 @@ test "a price past a fifth or five times the last needs confirming, and other re
 
 test "a new fabric has the usual prices of its quality in its own pool, or none" {
   with_server(() => {
-    wool_from_2025()
+    _ = old_wool([(1, 200, "40"), (2, 100, "40")], first_year: 2025)
     expect receive(add_fabric("Flannel", 1), in_february, "1", "0.01").status() == 201
     (twill, satin) = (add_fabric("Twill", 1), add_fabric("Satin", add_pool("Silk", 2025)))
     group([1, twill, satin], "Harris")
@@ -1766,7 +1759,7 @@ test "a new fabric has the usual prices of its quality in its own pool, or none"
 
 test "a quality's limits come from its cheapest and its dearest fabric, even if they sold out" {
   with_server(() => {
-    four_patterns([(100, "10"), (100, "1000")])
+    _ = old_wool([(1, 100, "10"), (2, 100, "1000")], fabrics: 4)
     _ = (sell(1, in_june, "100"), sell(2, in_june, "100"), close(1, 2026))
     group([1, 2, 3], "Harris")
     statuses = ["1.9999", "2", "100", "5000", "5000.0001"].map(price => {
@@ -1781,13 +1774,13 @@ test "a quality's limits come from its cheapest and its dearest fabric, even if 
 
 test "a sale, a removal and new opening figures that race leave no shortage" {
   with_server(() => {
-    tweed = tweed_from(2026)
-    _ = open_with(one_layer, one_holding)
+    tweed = new_wool(2026)
+    _ = open_with([one_layer], [one_holding])
     bolt = receive(tweed, "2026-02-01", "5", "40").int_at("id")
     statuses = simulate(only: [], () => tasks.map_index(3, i => match i {
       0 => sell(tweed, "2026-03-01", "5").status()
       1 => accountant().delete("/entries/{bolt}").status()
-      else => open_with("", "").status()
+      else => open_with([], []).status()
     }))
 
     // Each takes 5 m of the 10, so any two can be done.
@@ -1802,7 +1795,7 @@ test "a sale, a removal and new opening figures that race leave no shortage" {
 
 test "when three clerks take back most of a sale at once, only one does" {
   with_server(() => {
-    (sale, clerks) = (sold(old_tweed(), in_june, "10"), [hire("ann"), hire("bo"), hire("cy")])
+    (sale, clerks) = (sold(old_wool(), in_june, "10"), [hire("ann"), hire("bo"), hire("cy")])
     replies = simulate(only: [], () => tasks.map_index(3, i => {
       take_back(sale, in_june, "6", clerks[i])
     }))
@@ -1814,7 +1807,7 @@ test "when three clerks take back most of a sale at once, only one does" {
 
 test "a return that races its sale's removal either stops it or finds no sale" {
   with_server(() => {
-    (sale, clerk) = (sold(old_tweed(), in_june, "10"), hire("ann"))
+    (sale, clerk) = (sold(old_wool(), in_june, "10"), hire("ann"))
     head_start = each(0ms, 5ms, 200ms)
     replies = simulate(only: [], () => tasks.map_index(2, i => {
       if i == 0 { return take_back(sale, in_june, "6", clerk) }
@@ -1832,7 +1825,7 @@ test "a return that races its sale's removal either stops it or finds no sale" {
 
 test "a return that races its sale's removal with its returns either goes too or finds no sale" {
   with_server(() => {
-    (sale, clerk) = (sold(old_tweed(), in_june, "10"), hire("ann"))
+    (sale, clerk) = (sold(old_wool(), in_june, "10"), hire("ann"))
     _ = take_back(sale, in_june, "1")
     head_start = each(0ms, 5ms, 200ms)
     statuses = simulate(only: [], () => tasks.map_index(2, i => {
@@ -1848,7 +1841,7 @@ test "a return that races its sale's removal with its returns either goes too or
 
 test "a return that races the close is either in the closed year or refused" {
   with_server(() => {
-    (sale, clerk) = (sold(old_tweed(), in_june, "10"), hire("ann"))
+    (sale, clerk) = (sold(old_wool(), in_june, "10"), hire("ann"))
     seen = preview(1)
     head_start = each(0ms, 5ms, 200ms)
     replies = simulate(only: [], () => tasks.map_index(2, i => {
@@ -1867,11 +1860,11 @@ test "a return that races the close is either in the closed year or refused" {
 
 test "a receipt that races new opening prices is judged by the old ones or the new" {
   with_server(() => {
-    wool_from_2025()
+    _ = old_wool([(1, 200, "40"), (2, 100, "40")], first_year: 2025)
     clerk = hire("ann")
     head_start = each(0ms, 5ms, 200ms)
     statuses = simulate(only: [], () => tasks.map_index(3, i => {
-      if i == 0 { return open_wool([(200, "4000")]).status() }
+      if i == 0 { return open_with(usual_layers, [(1, 200, "4000")]).status() }
       wait(head_start)
       receive(1, in_february, "1", if i == 1 { "4000" } else { "400" }, clerk).status()
     }))
@@ -1885,7 +1878,7 @@ test "a receipt that races new opening prices is judged by the old ones or the n
 test "a write that races a new first year either stops it or goes by it" {
   set_time_limit(5m)
   with_server(() => {
-    tweed = tweed_from(2025)
+    tweed = new_wool(2025)
     satin = add_fabric("Satin", add_pool("Silk", 2025))
     _ = receive(satin, in_february, "1", "9")
     seen = preview(1)
@@ -1901,7 +1894,7 @@ test "a write that races a new first year either stops it or goes by it" {
         0 => receive(tweed, in_february, "1", "9").status()
         1 => regroup(satin, 1).status()
         2 => close_as(seen).status()
-        else => open_with(`{"year":2024,"base":10,"value":10}`, one_holding).status()
+        else => open_with([(2024, 10, 10)], [one_holding]).status()
       }
     }))
 
@@ -1918,7 +1911,7 @@ test "a write that races a new first year either stops it or goes by it" {
 
 test "a fabric that moves as both pools close is in just one's closed year" {
   with_server(() => {
-    (tweed, silk) = (tweed_from(2026), add_pool("Silk", 2026))
+    (tweed, silk) = (new_wool(2026), add_pool("Silk", 2026))
     _ = receive(tweed, "2026-02-01", "10", "30")
     agreed = [agreeing_to(preview(1)), agreeing_to(preview(silk))]
     statuses = simulate(only: [], () => tasks.map_index(3, i => {
@@ -1938,7 +1931,7 @@ test "a fabric that moves as both pools close is in just one's closed year" {
 test "settings that race the close either stop it or are left out of the closed year" {
   set_time_limit(5m)
   with_server(() => {
-    four_patterns()
+    _ = old_wool(fabrics: 4)
     _ = (receive(1, in_june, "10", "44"), receive(2, in_june, "10", "48"))
     seen = preview(1)
     head_start = each(0ms, 5ms, 20ms, 200ms)
@@ -2059,10 +2052,8 @@ fn act(edit ledger: Ledger, action: Action) -> (Reply, Bool)? {
     :opening(pool, metres) => {
       fabrics = [1, 2].filter(fabric => ledger.pool_of[fabric] == pool)
       for fabric in fabrics { ledger.brought_in[fabric] = metres }
-      held = fabrics
-        .filter(_ => metres > 0)
-        .map(fabric => "\{\"fabric_id\":{fabric},\"metres\":{metres},\"price\":9}")
-      reply = open_with(if held.is_empty() { "" } else { one_layer }, held.join(","), pool)
+      held = fabrics.filter(_ => metres > 0).map<Holding>(fabric => (fabric, metres, "9"))
+      reply = open_with(if held.is_empty() { [] } else { [one_layer] }, held, pool)
       (reply, ledger.open_year[pool] == ledger.first_year[pool])
     }
     :move(fabric, pool) => {
@@ -2096,7 +2087,7 @@ test "a write is taken exactly when a plain ledger allows it, and closed years s
 ) {
   set_time_limit(5m)
   with_server(() => {
-    _ = (tweed_from(2025), add_fabric("Serge", 1), add_pool("Silk", 2025))
+    _ = (new_wool(2025), add_fabric("Serge", 1), add_pool("Silk", 2025))
     var ledger = Ledger {}, closed = List<Reply>()
     for action in actions {
       var next = copy ledger
@@ -2146,10 +2137,9 @@ fn make(change: Change) {
     :sale_and_return(fabric, sold_on, back_on, metres, back) => {
       _ = take_back(id_in(sell(fabric, sold_on.date, "{metres}")), back_on.date, "{back}")
     }
-    :opening(age, base, price) => _ = open_with(
-      "{one_layer},\{\"year\":{2025 - age},\"base\":{base}0,\"value\":30}",
-      "\{\"fabric_id\":1,\"metres\":3,\"price\":{price}0}",
-    )
+    :opening(age, base, price) => {
+      _ = open_with([one_layer, (2025 - age, 10 * base, 30)], [(1, 3, "{price}0")])
+    }
     :move(pool) => _ = regroup(2, pool)
     :settings(chosen) => {
       for at, is_harris in chosen.is_harris {
@@ -2163,7 +2153,7 @@ fn make(change: Change) {
 
 // Makes two pools that are open from 2025, with both fabrics in the first, and then the changes.
 fn set_up_books(changes: Changes) {
-  _ = (tweed_from(2025), add_fabric("Serge", 1), add_pool("Silk", 2025))
+  _ = (new_wool(2025), add_fabric("Serge", 1), add_pool("Silk", 2025))
   make(:opening(1, 1, 1))
   for change in changes { make(change) }
 }
@@ -2313,7 +2303,7 @@ test "each year is left out just if it can't be previewed, and no pool hides ano
     set_up_books(changes)
     make(:settings(chosen))
     linen = add_fabric("Linen", add_pool("Linen", 2025))
-    _ = open_with(one_layer, `{"fabric_id":3,"metres":5,"price":40}`, 3)
+    _ = open_with([one_layer], [(3, 5, "40")], 3)
     for day in Day.all { _ = sell(linen, day.date, "1") }
     of_linen = warnings_in(warnings(), "pool_id", 3)
     expect of_linen.size == 2
@@ -2371,7 +2361,7 @@ test "a pool whose first year is mended is like one that was made with that year
       _ = receive(fabric, "{max(receipts[0], max(typed, meant))}-01-01", "10", "20")
     }
 
-    if has_empty_opening { expect open_with("", "").status() == 200 }
+    if has_empty_opening { expect open_with([], []).status() == 200 }
     expect set_first_year(1, meant).status() == 200 and view_of(1) == view_of(2)
 
     statuses = [1, 2].map(fabric => receive(fabric, "{receipts[1]}-01-01", "5", "30").status())
@@ -2423,7 +2413,7 @@ type Hours = Int where -15 <= it <= 13
 test "a warning asks for a receipt exactly while its year is too early to close" (hours: Hours) {
   set_time_limit(5m)
   with_server(() => {
-    tweed = old_tweed()
+    tweed = old_wool()
     _ = (sell(tweed, "2026-03-01", "1"), sell(tweed, "2027-03-01", "1"))
     new_year = time.parse("2028-01-01T00:00:00Z") else never
     late_by = 1h * hours + each(-10s, 0s)
@@ -2446,15 +2436,8 @@ fn set_up_staff(name: Str) -> Customer {
   (boss, clerk) = (hire("{name} accountant", "accountant"), hire("{name} clerk"))
   (pool, other) = (add_pool(name, 2025), add_pool("{name} cotton", 2025))
   fabric = add_fabric(name, pool)
-  _ = boss.put(
-    "/pools/{other}/opening",
-    """
-      \{"layers": [{one_layer}, \{"year": 1990, "base": 4, "value": 12}],
-       "stock": [
-        \{"fabric_id": {add_fabric("{name} twill", other)}, "metres": 2, "price": 40},
-        \{"fabric_id": {add_fabric("{name} drill", other)}, "metres": 2, "price": 25}]}
-      """,
-  )
+  (twill, drill) = (add_fabric("{name} twill", other), add_fabric("{name} drill", other))
+  _ = open_with([one_layer, (1990, 4, 12)], [(twill, 2, "40"), (drill, 2, "25")], other, boss)
   _ = (regroup(fabric, pool), receive(fabric, "2025-02-01", "100", "10", clerk), close(pool, 2025))
   sale = sell(fabric, "2026-02-01", "50", clerk).int_at("id")
   _ = (take_back(sale, "2026-02-01", "0.01", clerk), set_quality(fabric, "Harris", boss))
@@ -2482,15 +2465,12 @@ test "only the admin manages accounts, a clerk only keeps entries, and a strange
 test "nothing that a clerk or a stranger is sent depends on the layers" {
   set_time_limit(5m)
   two_worlds.run(with_server, worlds => {
-    (tweed, clerk) = (tweed_from(2025), hire("ann"))
+    (tweed, clerk) = (new_wool(2025), hire("ann"))
     _ = worlds.secretly_either(
       owner: accountant(),
       outsiders: [clerk, anonymous()],
-      () => open_with(one_layer, one_holding),
-      () => open_with(
-        `{"year":1980,"base":7,"value":30},{"year":2001,"base":9,"value":90}`,
-        one_holding,
-      ),
+      () => open_with([one_layer], [one_holding]),
+      () => open_with([(1980, 7, 30), (2001, 9, 90)], [one_holding]),
     )
 
     expect set_first_year(1, 2024, clerk).status() == 403

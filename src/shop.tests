@@ -109,62 +109,51 @@ pub fn listed(reply: Reply, list: Str, fields: Str) -> List<Text> {
   List.filled_by(reply.int_at("{list}.size"), i => figures(reply, fields, "{list}.{i}."))
 }
 
-// Makes pool 1, which opens 2026 with layers from 1974, 1990 and 2020, and an index of 8.
-pub fn old_wool() -> (Int, Int) {
-  wool = add_pool("Wool", 2026)
-  (tweed, serge) = (add_fabric("Tweed", wool), add_fabric("Serge", wool))
-  opened = accountant().put(
-    "/pools/{wool}/opening",
-    """
-      \{"layers": [
-        \{"year": 2020, "base": 100, "value": 700},
-        \{"year": 1974, "base": 1000, "value": 1000},
-        \{"year": 1990, "base": 400, "value": 1200}],
-       "stock": [
-        \{"fabric_id": {tweed}, "metres": 200, "price": 40},
-        \{"fabric_id": {serge}, "metres": 160, "price": 25}]}
-      """,
-  )
-  expect opened.status() == 200
-  (tweed, serge)
-}
+// A layer's year, base and value.
+pub type OldLayer = (Int, Int, Int)
 
-// Opens pool 1 with layers from 1974 and 1990, and these metres and prices of its first fabrics.
-pub fn open_wool(stock: [(Int, Str)]) -> Reply {
-  held = List.filled_by(stock.size, i => {
-    "\{\"fabric_id\": {i + 1}, \"metres\": {stock[i].0}, \"price\": {stock[i].1}}"
+// A fabric's id, its metres and its price.
+pub type Holding = (Int, Int, Text)
+
+pub const one_layer: OldLayer = (1974, 10, 10)
+pub const one_holding: Holding = (1, 5, "40")
+pub const usual_layers: List<OldLayer> = [(1974, 1000, 1000), (1990, 500, 1500)]
+
+pub fn open_with(
+  layers: [OldLayer],
+  stock: [Holding],
+  pool: Int = 1,
+  by: TestClient = accountant(),
+) -> Reply {
+  sent = layers.map(((year, base, value)) => "\{\"year\":{year},\"base\":{base},\"value\":{value}}")
+  held = stock.map(((fabric, metres, price)) => {
+    "\{\"fabric_id\":{fabric},\"metres\":{metres},\"price\":{price}}"
   })
 
-  accountant().put(
-    "/pools/1/opening",
-    """
-      \{"layers": [
-        \{"year": 1974, "base": 1000, "value": 1000},
-        \{"year": 1990, "base": 500, "value": 1500}],
-       "stock": [{held.join(",")}]}
-      """,
-  )
+  by.put("/pools/{pool}/opening", "\{\"layers\":[{sent.join(",")}],\"stock\":[{held.join(",")}]}")
 }
 
-// Makes pool 1, which opens 2026 with layers from 1974 and 1990, and 300 m of fabric 1 at 40.
-pub fn old_tweed() -> Int {
-  tweed = add_fabric("Tweed", add_pool("Wool", 2026))
-  expect open_wool([(300, "40")]).status() == 200
-  tweed
+// Makes pool 1 with no opening figures, and returns its one fabric.
+pub fn new_wool(first_year: Int) -> Int { add_fabric("Tweed", add_pool("Wool", first_year)) }
+
+// Makes pool 1 with opening figures, and returns its first fabric. It has a fabric for each
+// holding, unless `fabrics` asks for more.
+pub fn old_wool(
+  stock: [Holding] = [(1, 300, "40")],
+  first_year: Int = 2026,
+  fabrics: Int? = none,
+  layers: [OldLayer] = usual_layers,
+) -> Int {
+  first = new_wool(first_year)
+  for n in 2..=(fabrics else stock.size) { _ = add_fabric("Pattern {n}", 1) }
+  expect open_with(layers, stock).status() == 200
+  first
 }
 
-// Makes the same pool with fabrics 1 to 4, and any opening stock.
-pub fn four_patterns(stock: [(Int, Str)] = [(300, "40")]) {
-  wool = add_pool("Wool", 2026)
-  for n in 1..=4 { _ = add_fabric("Pattern {n}", wool) }
-  expect open_wool(stock).status() == 200
-}
-
-// Makes the same pool a year earlier, with 200 m of fabric 1 and 100 m of fabric 2, both at 40.
-pub fn wool_from_2025() {
-  wool = add_pool("Wool", 2025)
-  _ = (add_fabric("Tweed", wool), add_fabric("Serge", wool))
-  expect open_wool([(200, "40"), (100, "40")]).status() == 200
+// Returns its two fabrics. Its index is 8, and its layers are sent out of order.
+pub fn old_wool_in_three_layers() -> (Int, Int) {
+  layers = [(2020, 100, 700), (1974, 1000, 1000), (1990, 400, 1200)]
+  (old_wool([(1, 200, "40"), (2, 160, "25")], layers: layers), 2)
 }
 
 // The status and the code of a refusal, as in "409 year_closed".
