@@ -13,10 +13,12 @@ import server/test_db
 import server/two_worlds
 import ./amounts { Metres, PerMetre }
 import ./shop {
-  Holding, OldLayer, accountant, add_fabric, add_pool, admin_token, agreeing_to, close, close_as,
-  figures, follow_rise, group, hire, layers_in, listed, new_wool, old_wool,
-  old_wool_in_three_layers, on_hand, one_holding, one_layer, open_with, preview, receive, refusal,
-  sell, set_first_year, set_quality, take_back, usual_layers, warnings, with_token,
+  close_with, closed_year, entries_from, id_in, in_february, in_june, paths_in, regroup, remove,
+  remove_with_returns, report_in, sold, total_for, Holding, OldLayer, accountant, add_fabric,
+  add_pool, admin_token, agreeing_to, close, close_as, figures, follow_rise, group, hire, layers_in,
+  listed, new_wool, old_wool, old_wool_in_three_layers, on_hand, one_holding, one_layer, open_with,
+  preview, receive, refusal, sell, set_first_year, set_quality, take_back, usual_layers, warnings,
+  with_token,
 }
 
 with scenarios
@@ -174,8 +176,8 @@ test "a clerk records receipts and sales, and can remove a mistake" {
     expect sell(tweed, "2026-02-10", "3.25", clerk).status() == 201
     expect on_hand(tweed) == "14.25"
 
-    listed = clerk.get("/entries?fabric_id={tweed}&from=2026-02-10&to=2026-03-01")
-    expect listed.int_at("items.size") == 2 and listed.int_at("items.1.id") == mistake
+    found = clerk.get("/entries?fabric_id={tweed}&from=2026-02-10&to=2026-03-01")
+    expect found.int_at("items.size") == 2 and found.int_at("items.1.id") == mistake
     expect clerk.delete("/entries/{mistake}").status() == 204
     expect on_hand(tweed) == "46.75"
   })
@@ -208,7 +210,7 @@ test "stock is never short on any day" {
 
     // There's cloth on this day and at the end, but April's sale would be left short.
     expect refusal(sell(tweed, "2026-03-01", "1")) == "409 not_enough_stock"
-    expect refusal(accountant().delete("/entries/{first}")) == "409 not_enough_stock"
+    expect refusal(remove(first)) == "409 not_enough_stock"
     expect on_hand(tweed) == "99.00"
   })
 }
@@ -289,7 +291,7 @@ test "a pool that's worth over a trillion is refused until the entry is removed"
     expect preview(1).json_at("value") == "1000000000000.00"
     extra = receive(tweed, "2026-02-01", "0.01", "1000000").int_at("id")
     expect refusal(preview(1)) == "422 too_large"
-    _ = accountant().delete("/entries/{extra}")
+    _ = remove(extra)
     expect preview(1).status() == 200
   })
 }
@@ -332,8 +334,8 @@ test "layers come and go over the years, and one that has gone never returns" {
 
     _ = receive(tweed, "2024-05-01", "70", "20")
     expect layers_in(close(1, 2024)) == "2020=800.00 2024=1400.00"
-    expect accountant().get("/pools/1/years/2023").body == closed.body
-    expect accountant().get("/pools/1/years/2025").status() == 404
+    expect closed_year(1, 2023).body == closed.body
+    expect closed_year(1, 2025).status() == 404
   })
 }
 
@@ -354,14 +356,14 @@ test "years close once, in order, after they end and on the figures that were se
     tweed = new_wool(2026)
     stale = agreeing_to(preview(1))
     entry = receive(tweed, "2026-05-01", "100", "10").int_at("id")
-    expect refusal(accountant().post("/pools/1/years/2026/close", stale)) == "409 figures_differ"
+    expect refusal(close_with(1, 2026, stale)) == "409 figures_differ"
     expect refusal(close(1, 2027)) == "409 earlier_year_open"
     expect close(1, 2026).status() == 200
     expect refusal(close(1, 2026)) == "409 year_closed"
     expect refusal(close(1, 2027)) == "409 year_not_over"
 
     expect refusal(sell(tweed, "2026-12-31", "1")) == "409 year_closed"
-    expect refusal(accountant().delete("/entries/{entry}")) == "409 year_closed"
+    expect refusal(remove(entry)) == "409 year_closed"
     expect refusal(sell(tweed, "2027-01-01", "100.01")) == "409 not_enough_stock"
   })
 }
@@ -372,12 +374,12 @@ test "a price that's mistyped after the preview stops the close, until it's remo
     seen = preview(1)
     expect seen.json_at("value") == "2500.00" and seen.json_at("released_profit") == "0.00"
     bolt = receive(tweed, "2026-06-01", "1", "400", confirmed: true).int_at("id")
-    sale = sell(tweed, "2026-06-01", "1").int_at("id")
+    sale = sold(tweed, "2026-06-01", "1")
     refused = close_as(seen)
     expect refused.status() == 409 and refused.text_at("code") == "figures_differ"
     expect accountant().get("/pools").int_at("items.0.open_year") == 2026
 
-    _ = (accountant().delete("/entries/{sale}"), accountant().delete("/entries/{bolt}"))
+    _ = (remove(sale), remove(bolt))
     expect close_as(seen).json_at("index") == "8.0000"
   })
 }
@@ -397,10 +399,10 @@ test "a price that's mistyped for a fabric that sold out stops the close, though
     refused = close_as(first)
     expect refused.status() == 409 and refused.text_at("code") == "figures_differ"
     without = agreeing_to(second, ["value", "released_profit"])
-    expect accountant().post("/pools/1/years/2026/close", without).status() == 400
+    expect close_with(1, 2026, without).status() == 400
     closed = close_as(second)
     expect closed.status() == 200 and not closed.contains("fingerprint")
-    expect accountant().get("/pools/1/years/2026").body == closed.body
+    expect closed_year(1, 2026).body == closed.body
   })
 }
 
@@ -408,7 +410,7 @@ test "the right fingerprint doesn't make up for a wrong value or released profit
   with_server(() => {
     _ = old_wool()
     wrong = agreeing_to(preview(1)).replace(each(":2500.00", ":0.00"), ":0.01")
-    expect refusal(accountant().post("/pools/1/years/2026/close", wrong)) == "409 figures_differ"
+    expect refusal(close_with(1, 2026, wrong)) == "409 figures_differ"
   })
 }
 
@@ -416,7 +418,7 @@ test "a fingerprint outlasts a restart, the choice of fabric, and other years' a
   with_server(() => {
     (tweed, serge) = (old_wool(), add_fabric("Serge", 1))
     _ = receive(serge, "2026-06-01", "10", "40")
-    seen = [tweed, serge].map(fabric => accountant().get("/pools/1/preview?fabric_id={fabric}"))
+    seen = [tweed, serge].map(fabric => preview(1, buying: fabric))
     expect seen[0].text_at("fingerprint") == seen[1].text_at("fingerprint")
 
     expect sell(tweed, "2027-01-04", "5").status() == 201
@@ -432,9 +434,9 @@ test "a fingerprint is good only for its own pool and year" {
   with_server(() => {
     _ = (add_pool("Wool", 2025), add_pool("Silk", 2025))
     empty = agreeing_to(preview(1))
-    expect refusal(accountant().post("/pools/2/years/2025/close", empty)) == "409 figures_differ"
-    expect accountant().post("/pools/1/years/2025/close", empty).status() == 200
-    expect refusal(accountant().post("/pools/1/years/2026/close", empty)) == "409 figures_differ"
+    expect refusal(close_with(2, 2025, empty)) == "409 figures_differ"
+    expect close_with(1, 2025, empty).status() == 200
+    expect refusal(close_with(1, 2026, empty)) == "409 figures_differ"
   })
 }
 
@@ -445,7 +447,7 @@ test "a sale that races the close is either in the closed year or refused" {
     agreed = agreeing_to(preview(1))
     statuses = simulate(only: [], () => tasks.map_index(3, i => {
       if i == 0 { return sell(tweed, "2026-12-31", "1", clerk).status() }
-      accountant().post("/pools/1/years/2026/close", agreed).status()
+      close_with(1, 2026, agreed).status()
     }))
 
     expect statuses.sorted() == [201, 409, 409] or statuses.sorted() == [200, 409, 409]
@@ -460,7 +462,7 @@ test "whatever fails while a year closes, it's closed whole or not at all" {
     _ = sell(tweed, "2026-03-01", "60")
     seen = preview(1)
     agreed = agreeing_to(seen)
-    reply = simulate(() => accountant().post("/pools/1/years/2026/close", agreed))
+    reply = simulate(() => close_with(1, 2026, agreed))
 
     // A close whose caller was cut off goes on, for up to a request's 30 s.
     wait(31s)
@@ -469,7 +471,7 @@ test "whatever fails while a year closes, it's closed whole or not at all" {
       expect close(1, 2026).status() == 200
     }
 
-    saved = accountant().get("/pools/1/years/2026")
+    saved = closed_year(1, 2026)
     expect seen.body.starts_with(saved.body.trim_suffix("}") + `,"purchases":`)
   })
 }
@@ -479,7 +481,7 @@ test "whatever fails while a year closes, it's closed whole or not at all" {
 test "layers from earlier books are carried on" {
   with_server(() => {
     (tweed, _) = old_wool_in_three_layers()
-    opened = accountant().get("/pools/1/years/2025")
+    opened = closed_year(1, 2025)
     expect layers_in(opened) == "1974=1000.00 1990=1200.00 2020=700.00"
     expect opened.json_at("index") == "8.0000" and opened.json_at("reserve") == "9100.00"
 
@@ -517,9 +519,9 @@ test "opening figures have to make sense" {
 test "opening figures can be mended until the first year closes, unless a sale would be short" {
   with_server(() => {
     (tweed, serge) = old_wool_in_three_layers()
-    sale = sell(serge, "2026-01-01", "1").int_at("id")
+    sale = sold(serge, "2026-01-01", "1")
     expect refusal(open_with([one_layer], [one_holding])) == "409 not_enough_stock"
-    _ = accountant().delete("/entries/{sale}")
+    _ = remove(sale)
     expect layers_in(open_with([one_layer], [one_holding])) == "1974=10.00"
     expect on_hand(tweed) == "5.00" and on_hand(serge) == "0.00"
 
@@ -568,7 +570,7 @@ test "the database refuses a statement that would rewrite a closed year" {
       """)
       == "entry_is_in_open_year"
     expect broken_by("update pool set name = 'Woollens'") == "none"
-    expect accountant().get("/pools/1/years/2026").body == closed.body
+    expect closed_year(1, 2026).body == closed.body
   })
 }
 
@@ -586,7 +588,7 @@ test "the database lets nothing be added to a closed year" {
     expect broken_by("insert into released values (1, 2025, 1974, 5, 5, 40)") == late
     expect broken_by("insert into stock_line values (1, 2026, 3, 0, 9, 1, 1)") == late
     expect broken_by("insert into stock_line values (1, 2025, 3, 9, 9, 1, 1)") == late
-    expect accountant().get("/pools/1/years/2026").body == closed.body
+    expect closed_year(1, 2026).body == closed.body
   })
 }
 
@@ -773,10 +775,8 @@ test "books that the first release closed are carried on, and kept by the newer 
       == "rows_come_with_their_year"
     group([1], "Harris")
     expect layers_in(close(1, 2026)) == "2025=180.00"
-    expect figures(
-      accountant().get("/pools/1/years/2025"),
-      "rise fabrics.0.quality fabrics.0.estimated",
-    ) == "null null false"
+    expect figures(closed_year(1, 2025), "rise fabrics.0.quality fabrics.0.estimated")
+      == "null null false"
   })
 }
 
@@ -823,10 +823,10 @@ test "the preview names a purchase for each layer that's about to go, and not a 
         + `"price":40.0000,"cost":3000.00,"receive_by":"2026-12-31"}`
     expect seen.json_at("purchases.1.metres") == "155.00"
 
-    in_serge = accountant().get("/pools/1/preview?fabric_id={serge}")
+    in_serge = preview(1, buying: serge)
     expect in_serge.json_at("purchases.2.metres") == "280.00"
     expect in_serge.text_at("fingerprint") == seen.text_at("fingerprint")
-    expect refusal(accountant().get("/pools/1/preview?fabric_id=9")) == "409 no_price"
+    expect refusal(preview(1, buying: 9)) == "409 no_price"
 
     _ = receive(serge, "2026-12-31", "279.99", "33")
     expect layers_in(preview(1)) == "1974=1000.00 1990=1200.00 2020=699.72"
@@ -842,7 +842,7 @@ test "a fabric that's new this year keeps the layers too, at the price that's qu
     _ = (receive(flannel, "2026-02-01", "1", "10"), receive(flannel, "2026-02-01", "2", "15"))
     _ = sell(tweed, "2026-03-01", "200")
 
-    seen = accountant().get("/pools/1/preview?fabric_id={flannel}")
+    seen = preview(1, buying: flannel)
     (metres, price) = (seen.json_at("purchases.2.metres"), seen.json_at("purchases.2.price"))
     expect (metres, price) == ("597.01", "13.3333")
     _ = receive(flannel, "2026-12-31", metres, price)
@@ -855,11 +855,11 @@ test "a warning stands for each pool that's run down, oldest first, until it's r
     (tweed, _) = old_wool_in_three_layers()
     satin = add_fabric("Satin", add_pool("Silk", 2025))
     _ = (receive(satin, "2025-01-01", "10", "90"), close(2, 2025))
-    expect accountant().get("/warnings").body == `{"items":[],"left_out":[]}`
+    expect warnings().body == `{"items":[],"left_out":[]}`
 
     _ = (receive(satin, "2026-01-01", "1", "80"), sell(satin, "2026-03-01", "5"))
     _ = sell(tweed, "2026-03-01", "150")
-    warned = accountant().get("/warnings")
+    warned = warnings()
     expect warned.int_at("items.0.age") == 52
       and warned.json_at("items.1.released_profit") == "-40.00"
     expect warned.text_at("items.0.message")
@@ -867,10 +867,10 @@ test "a warning stands for each pool that's run down, oldest first, until it's r
         + "back as 1974, and raise profit by 3,850.00. 2026 has ended, and keeping every layer "
         + "needed 150.00 m more of fabric 1 by 2026-12-31."
     expect warned.text_at("items.1.message").contains("lower profit by 40.00.")
-    expect accountant().get("/warnings?min_age=52").int_at("items.size") == 1
+    expect warnings(min_age: 52).int_at("items.size") == 1
 
     _ = receive(tweed, "2026-12-31", "150", "55")
-    expect accountant().get("/warnings?min_age=2").int_at("items.size") == 0
+    expect warnings(min_age: 2).int_at("items.size") == 0
   })
 }
 
@@ -927,16 +927,6 @@ test "a pool can have two warnings, and closing its first year leaves the second
   })
 }
 
-// The warnings' pools and years, as in "1:2027 2:2026".
-fn warned_years() -> Text {
-  warned = warnings()
-  List
-    .filled_by(warned.int_at("items.size"), i => {
-      "{warned.int_at("items.{i}.pool_id")}:{warned.int_at("items.{i}.year")}"
-    })
-    .join(" ")
-}
-
 test "warnings cover two years of each pool, by age and then by pool" {
   with_server(() => {
     for name in ["Wool", "Silk"] {
@@ -946,9 +936,9 @@ test "warnings cover two years of each pool, by age and then by pool" {
       for year in 2025..=2027 { _ = sell(fabric, "{year}-01-01", "1") }
     }
 
-    expect warned_years() == "1:2026 2:2026 1:2025 2:2025"
+    expect listed(warnings(), "items", "pool_id year") == ["1 2026", "2 2026", "1 2025", "2 2025"]
     _ = close(2, 2025)
-    expect warned_years() == "2:2027 1:2026 2:2026 1:2025"
+    expect listed(warnings(), "items", "pool_id year") == ["2 2027", "1 2026", "2 2026", "1 2025"]
   })
 }
 
@@ -956,7 +946,8 @@ test "the next year's warning can be for a layer that the open year has yet to a
   with_server(() => {
     tweed = new_wool(2026)
     _ = (receive(tweed, "2026-12-31", "10", "30"), sell(tweed, "2027-01-01", "4"))
-    expect warned_years() == "1:2027" and warnings().int_at("items.0.oldest_layer") == 2026
+    expect listed(warnings(), "items", "pool_id year") == ["1 2027"]
+    expect warnings().int_at("items.0.oldest_layer") == 2026
   })
 }
 
@@ -968,7 +959,7 @@ test "the warnings leave out a year that's over a trillion and the next, if they
     _ = receive(tweed, "{year}-02-01", "0.01", "1000000")
     expect listed(warnings(), "left_out", "year").join(" ")
       == ["2025 2026", "2026", ""][year - 2025]
-    expect warned_years() == ""
+    expect listed(warnings(), "items", "pool_id year") == []
     expect preview(1).status() == if year == 2025 { 422 } else { 200 }
   })
 }
@@ -994,7 +985,7 @@ test "a pool that's over a trillion hides no warning but its own, and its years 
     expect listed(warnings(), "left_out", "pool_id year") == ["1 2025", "1 2026"]
     expect refusal(preview(1)) == "422 too_large"
     agreed = `{"value":0,"released_profit":0,"fingerprint":""}`
-    expect refusal(accountant().post("/pools/1/years/2025/close", agreed)) == "422 too_large"
+    expect refusal(close_with(1, 2025, agreed)) == "422 too_large"
   })
 }
 
@@ -1004,7 +995,8 @@ test "a year whose purchase is over a trillion is left out, and the next is stil
     _ = (receive(1, in_june, "1", "1000000", confirmed: true), sell(1, in_june, "900001"))
     _ = (sell(2, in_june, "2"), sell(3, "2027-01-04", "1"))
     expect refusal(preview(1)) == "422 too_large"
-    expect listed(warnings(), "left_out", "year") == ["2026"] and warned_years() == "1:2027"
+    expect listed(warnings(), "left_out", "year") == ["2026"]
+    expect listed(warnings(), "items", "pool_id year") == ["1 2027"]
   })
 }
 
@@ -1019,17 +1011,14 @@ test "a pool that a statement from outside left short hides no other pool's warn
   test_db.run(main, steps, inserts: [closed_by_first_release, shortage_from_outside], () => {
     satin = add_fabric("Satin", add_pool("Silk", 2026))
     _ = (receive(satin, in_june, "10", "90"), sell(satin, "2027-01-04", "1"))
-    expect preview(1).status() == 500 and warned_years() == "2:2027"
+    expect preview(1).status() == 500
+    expect listed(warnings(), "items", "pool_id year") == ["2 2027"]
     expect listed(warnings(), "left_out", "pool_id year") == ["1 2026", "1 2027"]
     expect remove(1).status() == 204 and warnings().json_at("left_out") == "[]"
   })
 }
 
 // ## Across pools
-
-fn regroup(fabric: Int, pool: Int) -> Reply {
-  accountant().put("/fabrics/{fabric}/pool", json.object().put("pool_id", pool).finish())
-}
 
 test "a fabric can change pools until it's in closed books" {
   with_server(() => {
@@ -1052,34 +1041,34 @@ test "the whole stock has a value for a year once every pool has closed it" {
     _ = old_wool_in_three_layers()
     _ = receive(add_fabric("Satin", add_pool("Silk", 2026)), "2026-02-01", "10", "90.011")
     _ = (add_pool("Lace", 2027), close(1, 2026))
-    expect accountant().get("/years/2026").body
+    expect total_for(2026).body
       == `{"year":2026,"value":null,"pools":[`
         + `{"pool_id":1,"name":"Wool","value":2900.00},{"pool_id":2,"name":"Silk","value":null}]}`
 
     _ = close(2, 2026)
-    expect accountant().get("/years/2026").json_at("value") == "3800.11"
-    expect accountant().get("/years/2025").json_at("value") == "2900.00"
-    expect accountant().get("/years/2024").status() == 404
+    expect total_for(2026).json_at("value") == "3800.11"
+    expect total_for(2025).json_at("value") == "2900.00"
+    expect total_for(2024).status() == 404
   })
 }
 
 test "a pool that's added later joins a year's total, and changes no other pool's value" {
   with_server(() => {
     _ = (receive(new_wool(2025), "2025-02-01", "10", "30"), close(1, 2025))
-    (wool, total) = (accountant().get("/pools/1/years/2025").body, "/years/2025")
-    expect accountant().get(total).json_at("value") == "300.00"
+    wool = closed_year(1, 2025).body
+    expect total_for(2025).json_at("value") == "300.00"
 
     _ = add_fabric("Satin", add_pool("Silk", 2026))
-    expect accountant().get(total).json_at("value") == "300.00"
+    expect total_for(2025).json_at("value") == "300.00"
     _ = open_with([one_layer], [(2, 5, "40")], 2)
-    expect accountant().get(total).json_at("value") == "310.00"
+    expect total_for(2025).json_at("value") == "310.00"
 
     lace = add_pool("Lace", 2024)
-    expect accountant().get(total).json_at("value") == "null"
-    expect accountant().get(total).json_at("pools.0.value") == "300.00"
+    expect total_for(2025).json_at("value") == "null"
+    expect total_for(2025).json_at("pools.0.value") == "300.00"
     _ = (close(lace, 2024), close(lace, 2025))
-    expect accountant().get(total).json_at("value") == "310.00"
-    expect accountant().get("/pools/1/years/2025").body == wool
+    expect total_for(2025).json_at("value") == "310.00"
+    expect closed_year(1, 2025).body == wool
   })
 }
 
@@ -1090,11 +1079,11 @@ test "a mistyped first year can be mended, and the year's total comes back" {
     linen = add_pool("Linen", 2016)
     fabric = add_fabric("Linen", linen)
     _ = receive(fabric, "2026-03-01", "10", "20")
-    expect accountant().get("/years/2025").json_at("value") == "null"
+    expect total_for(2025).json_at("value") == "null"
 
     expect set_first_year(linen, 2026, hire("bo", "accountant")).body
       == `{"id":2,"name":"Linen","first_year":2026,"open_year":2026,"follow_rise":false}`
-    expect accountant().get("/years/2025").json_at("value") == "2500.00"
+    expect total_for(2025).json_at("value") == "2500.00"
     expect figures(preview(linen), "year value") == "2026 200.00"
     expect refusal(receive(fabric, "2025-12-31", "1", "20")) == "409 year_closed"
   })
@@ -1130,7 +1119,7 @@ test "a pool that has opening layers or a closed year keeps its first year" {
         expect refusal(set_first_year(pool, year)) == "409 pool_in_use"
       }
 
-      expect accountant().get("/pools/{pool}/years/2025").body == closed.body
+      expect closed_year(pool, 2025).body == closed.body
     }
   })
 }
@@ -1175,8 +1164,6 @@ test "only an accountant sets a quality, which is a name or null" {
     expect accountant().get("/fabrics/1").text_at("quality") == "é".repeat(100)
   })
 }
-
-const in_june: Str = "2026-06-01"
 
 test "a change of pattern within a quality is inflation, and not growth" {
   with_server(() => {
@@ -1235,8 +1222,7 @@ test "a quality's patterns share a price but not their stock, and its newest is 
     expect figures(seen, "value released_profit") == "750.00 5150.00"
     expect listed(seen, "purchases", "metres fabric_id price")
       == ["50.00 3 46.0000", "150.00 3 46.0000"]
-    expect listed(accountant().get("/pools/1/preview?fabric_id=1"), "purchases", "metres fabric_id")
-      == ["50.00 1", "150.00 1"]
+    expect listed(preview(1, buying: 1), "purchases", "metres fabric_id") == ["50.00 1", "150.00 1"]
     expect refusal(sell(1, in_june, "51")) == "409 not_enough_stock"
   })
 }
@@ -1254,7 +1240,7 @@ test "qualities apply at once to the warnings' second year, and not to a closed 
 
     group([1, 2, 3], none)
     expect listed(warnings(), "items", fields) == ["2027 5181.25 143.75 2 48.0000"]
-    closed = accountant().get("/pools/1/years/2026")
+    closed = closed_year(1, 2026)
     expect figures(closed, "fabrics.0.quality fabrics.1.quality index")
       == `"Harris" "Harris" 9.6000`
   })
@@ -1271,7 +1257,7 @@ test "the fingerprint covers qualities, and a close saves them" {
     closed = close(1, 2026)
     expect closed.text_at("fabrics.0.quality") == "Harris"
     group([1], "Flannel")
-    expect accountant().get("/pools/1/years/2026").body == closed.body
+    expect closed_year(1, 2026).body == closed.body
   })
 }
 
@@ -1284,7 +1270,7 @@ test "opening figures keep their prices as given" {
     expect listed(opened, "fabrics", "quality last_price price estimated")
       == ["null 30.0000 30.0000 false", "null 45.0000 45.0000 false"]
     expect opened.json_at("rise") == "null"
-    expect accountant().get("/pools/1/years/2025").body == opened.body
+    expect closed_year(1, 2025).body == opened.body
   })
 }
 
@@ -1323,7 +1309,7 @@ test "new and unbought fabrics follow the pool's rise, and a close saves that fo
     expect closed.body == report_in(seen) and follow_rise(1, false).status() == 200
     kill()
     start([])
-    expect accountant().get("/pools/1/years/2026").body == closed.body
+    expect closed_year(1, 2026).body == closed.body
 
     // The next year starts from the estimate.
     _ = receive(2, "2027-01-04", "1", "50")
@@ -1357,7 +1343,7 @@ test "the fingerprint covers the rise, and a close saves even the greatest" {
     first = preview(1)
     _ = follow_rise(1)
     expect refusal(close_as(first)) == "409 figures_differ" and close(1, 2026).status() == 200
-    expect accountant().get("/pools/1/years/2026").body
+    expect closed_year(1, 2026).body
       == report_in(first).replace(`"rise":null`, `"rise":10000000000.0000`)
   })
 }
@@ -1401,13 +1387,6 @@ test "a purchase allows for the rise that its own receipt moves" {
 }
 
 // ## Returns
-
-fn sold(fabric: Int, date: Str, metres: Str) -> Int { sell(fabric, date, metres).int_at("id") }
-fn remove(entry: Int) -> Reply { accountant().delete("/entries/{entry}") }
-
-fn remove_with_returns(entry: Int, by: TestClient = accountant()) -> Reply {
-  by.delete("/entries/{entry}?with_returns=true")
-}
 
 test "a return keeps the layers that its sale would release, and leaves the price alone" {
   with_server(() => {
@@ -1534,7 +1513,7 @@ test "a closed year's sale can come back in an open year, on a date that has com
 
     // The cloth comes back, but the layer that it left doesn't.
     expect layers_in(preview(1)) == "1974=1000.00 1990=150.00 2027=3600.00"
-    expect accountant().get("/pools/1/years/2026").body == closed.body
+    expect closed_year(1, 2026).body == closed.body
   })
 }
 
@@ -1724,8 +1703,6 @@ test "a swatch that's confirmed is taken, and sets the next year's usual price" 
   })
 }
 
-const in_february: Str = "2025-02-01"
-
 test "a price past a fifth or five times the last needs confirming, and other refusals come first" {
   with_server(() => {
     _ = old_wool([(1, 200, "40"), (2, 100, "40")], first_year: 2025)
@@ -1779,7 +1756,7 @@ test "a sale, a removal and new opening figures that race leave no shortage" {
     bolt = receive(tweed, "2026-02-01", "5", "40").int_at("id")
     statuses = simulate(only: [], () => tasks.map_index(3, i => match i {
       0 => sell(tweed, "2026-03-01", "5").status()
-      1 => accountant().delete("/entries/{bolt}").status()
+      1 => remove(bolt).status()
       else => open_with([], []).status()
     }))
 
@@ -1916,13 +1893,13 @@ test "a fabric that moves as both pools close is in just one's closed year" {
     agreed = [agreeing_to(preview(1)), agreeing_to(preview(silk))]
     statuses = simulate(only: [], () => tasks.map_index(3, i => {
       if i == 2 { return regroup(tweed, silk).status() }
-      accountant().post("/pools/{i + 1}/years/2026/close", agreed[i]).status()
+      close_with(i + 1, 2026, agreed[i]).status()
     }))
 
     has_moved = statuses[2] == 200
     expect statuses == if has_moved { [409, 409, 200] } else { [200, 200, 409] }
     if has_moved { _ = (close(1, 2026), close(silk, 2026)) }
-    total = accountant().get("/years/2026")
+    total = total_for(2026)
     expect total.json_at("value") == "300.00"
     expect total.json_at("pools.1.value") == if has_moved { "300.00" } else { "0.00" }
   })
@@ -1941,7 +1918,7 @@ test "settings that race the close either stop it or are left out of the closed 
       if i == 1 { set_quality(1, "Harris").status() } else { follow_rise(1).status() }
     }))
 
-    saved = accountant().get("/pools/1/years/2026")
+    saved = closed_year(1, 2026)
     if saved.status() == 404 {
       expect statuses == [409, 200, 200]
     } else {
@@ -2004,10 +1981,6 @@ fn Ledger.is_open(self, entry: Booked) -> Bool {
 
 fn Ledger.returned_of(self, sale: Booked) -> Int {
   @entries.filter(entry => entry.sale_id == sale.id).sum(entry => entry.change)
-}
-
-fn id_in(reply: Reply) -> Int {
-  if reply.status() == 201 { reply.int_at("id") } else { 0 }
 }
 
 fn book(edit ledger: Ledger, fabric: Int, day: Day, change: Int) -> (Reply, Bool) {
@@ -2106,8 +2079,7 @@ test "a write is taken exactly when a plain ledger allows it, and closed years s
     }
 
     for report in closed {
-      path = "/pools/{report.int_at("pool_id")}/years/{report.int_at("year")}"
-      expect accountant().get(path).body == report.body
+      expect closed_year(report.int_at("pool_id"), report.int_at("year")).body == report.body
     }
   })
 }
@@ -2158,9 +2130,6 @@ fn set_up_books(changes: Changes) {
   for change in changes { make(change) }
 }
 
-// The part of a preview that a closed year has too.
-fn report_in(seen: Reply) -> Text { seen.body.cut_text(`,"purchases":`).0 + "}" }
-
 test "a close saves just what its preview showed, and is refused only if that has changed" (
   earlier: Changes,
   since: Changes,
@@ -2172,7 +2141,7 @@ test "a close saves just what its preview showed, and is refused only if that ha
     for change in since { make(change) }
     latest = preview(1)
     reply = close_as(seen)
-    saved = accountant().get("/pools/1/years/2025")
+    saved = closed_year(1, 2025)
     if report_in(latest) == report_in(seen) {
       expect reply.status() == 200 and saved.body == report_in(seen)
     } else {
@@ -2186,12 +2155,12 @@ test "neither setting changes a closed year" (changes: Changes, before: Settings
   set_time_limit(5m)
   with_server(() => {
     set_up_books(changes)
-    opened = accountant().get("/pools/1/years/2024")
+    opened = closed_year(1, 2024)
     make(:settings(before))
     closed = close(1, 2025)
     make(:settings(after))
-    expect accountant().get("/pools/1/years/2024").body == opened.body
-    expect accountant().get("/pools/1/years/2025").body == closed.body
+    expect closed_year(1, 2024).body == opened.body
+    expect closed_year(1, 2025).body == closed.body
   })
 }
 
@@ -2225,8 +2194,7 @@ test "a return never moves a price or the rise" (
 // The prices of some fabrics in a report, in ten-thousandths.
 fn prices_in(report: Reply, fabrics: [Int]) -> List<Int> {
   if report.status() == 404 { return [] }
-  List
-    .filled_by(report.int_at("fabrics.size"), i => "fabrics.{i}")
+  paths_in(report, "fabrics")
     .filter(line => fabrics.has(report.int_at("{line}.fabric_id")))
     .map(line => json.decode<PerMetre>(report.json_at("{line}.price")).units)
 }
@@ -2246,7 +2214,7 @@ test "a receipt is taken unconfirmed exactly when it's within five times its qua
 
     pool_of = [1, 2].map(id => accountant().get("/fabrics/{id}").int_at("pool_id"))
     are_kin = chosen.is_harris == [true, true] and pool_of[0] == pool_of[1]
-    report = accountant().get("/pools/{pool_of[fabric - 1]}/years/{latest}")
+    report = closed_year(pool_of[fabric - 1], latest)
     known = prices_in(report, [1, 2].filter(id => id == fabric or are_kin))
 
     // These are the least and the greatest price, and both sides of either fabric's limits.
@@ -2269,8 +2237,7 @@ fn warnings_of(year: Int) -> List<Text> { warnings_in(warnings(), "year", year) 
 
 // The warnings that have some value in a field, each as its JSON.
 fn warnings_in(warned: Reply, field: Str, value: Int) -> List<Text> {
-  List
-    .filled_by(warned.int_at("items.size"), i => "items.{i}")
+  paths_in(warned, "items")
     .filter(item => warned.int_at("{item}.{field}") == value)
     .map(item => warned.json_at(item))
 }
@@ -2341,7 +2308,7 @@ fn view_of(pool: Int) -> List<Text> {
   var view = List<Text>()
   view.push(figures(accountant().get("/pools"), "first_year open_year", "items.{pool - 1}."))
   for year in 2022..=2027 {
-    saved = accountant().get("/pools/{pool}/years/{year}")
+    saved = closed_year(pool, year)
     view.push(if saved.status() == 404 { "none" } else { layers_in(saved) })
   }
 
@@ -2372,12 +2339,6 @@ test "a pool whose first year is mended is like one that was made with that year
 
     expect view_of(1) == view_of(2)
   })
-}
-
-// The ids of the entries from some year on.
-fn entries_from(year: Int) -> List<Int> {
-  found = accountant().get("/entries?from={year}-01-01")
-  List.filled_by(found.int_at("items.size"), i => found.int_at("items.{i}.id"))
 }
 
 test "whatever has been recorded in the open years can all be removed again" (
