@@ -1,170 +1,21 @@
 // These tests run the real server beside an empty database, on a simulated network and clock.
 import json
-import keys { FakeKeys }
 import sql
 import tasks
 import time
-import server/access_test { Customer }
-import server/db { Schema }
-import server/scenarios {
-  Reply, TestClient, anonymous, fill_in_path, kill, move_clock, served_routes, start, wait,
-}
+import server/db
+import server/scenarios { Reply, kill, move_clock, start, wait }
 import server/test_db
-import server/two_worlds
 import ./amounts { Metres, PerMetre }
-import ./shop {
-  close_with, closed_year, entries_from, id_in, in_february, in_june, paths_in, regroup, remove,
-  remove_with_returns, report_in, sold, total_for, Holding, OldLayer, accountant, add_fabric,
-  add_pool, admin_token, agreeing_to, close, close_as, figures, follow_rise, group, hire, layers_in,
-  listed, new_wool, old_wool, old_wool_in_three_layers, on_hand, one_holding, one_layer, open_with,
-  preview, receive, refusal, sell, set_first_year, set_quality, take_back, usual_layers, warnings,
-  with_token,
+import ./scenes/shop {
+  Holding, accountant, add_fabric, add_pool, agreeing_to, close, close_as, close_with, closed_year,
+  entries_from, figures, follow_rise, group, hire, id_in, in_february, in_june, layers_in, listed,
+  new_wool, old_wool, old_wool_in_three_layers, on_hand, one_holding, one_layer, open_with,
+  paths_in, preview, receive, refusal, regroup, remove, remove_with_returns, report_in, sell,
+  set_first_year, set_quality, sold, take_back, total_for, usual_layers, warnings, with_token,
 }
 
-with scenarios
-
-// The test database accepts any client, so its password is empty.
-with Keys, KeyChecks =
-  FakeKeys.with_keys([("DATABASE_URL", "".bytes), ("ADMIN_TOKEN", admin_token.bytes)])
-
-fn with_server(scene: fn()) { test_db.run(main, database.Migrations.steps, scene) }
-
-// ## Accounts and pools
-
-test "only the admin hands out tokens, and a new token ends the last one" {
-  with_server(() => {
-    ann = hire("ann")
-    expect anonymous().post("/accounts/2/token", "").status() == 401
-    expect ann.post("/accounts/2/token", "").status() == 403
-    expect accountant().post("/accounts/2/token", "").status() == 201
-    expect ann.post("/accounts/2/token", "").status() == 401
-  })
-}
-
-test "an accountant can't make an account or take a token, and so can be shut out" {
-  with_server(() => {
-    _ = old_wool()
-    (bo, cy) = (hire("Bo", "accountant"), hire("Cy"))
-    for employee in [bo, cy] {
-      expect employee.post("/accounts", `{"name":"Di","role":"accountant"}`).status() == 403
-      for id in 1..=4 {
-        expect employee.post("/accounts/{id}/token", "").status() == 403
-      }
-
-      expect employee.get("/accounts").status() == 403
-    }
-
-    expect bo.get("/pools").status() == 200 and cy.get("/pools").status() == 200
-    expect close_as(bo.get("/pools/1/preview"), by: bo).status() == 200
-    expect accountant().get("/accounts").json_at("items")
-      == `[{"id":1,"name":"admin","role":"accountant"},{"id":2,"name":"Bo","role":"accountant"},`
-        + `{"id":3,"name":"Cy","role":"clerk"}]`
-
-    expect accountant().post("/accounts/2/token", "").status() == 201
-    expect bo.get("/pools").status() == 401
-  })
-}
-
-test "the accounts come in pages" {
-  with_server(() => {
-    _ = (hire("Cy"), hire("Bo"))
-    first = accountant().get("/accounts?limit=2")
-    expect first.int_at("items.size") == 2 and first.text_at("items.1.name") == "Cy"
-    rest = accountant().get("/accounts?after={first.text_at("next")}")
-    expect rest.json_at("items") == `[{"id":3,"name":"Bo","role":"clerk"}]`
-  })
-}
-
-test "the admin's account can't be given a token beside ADMIN_TOKEN" {
-  with_server(() => {
-    expect hire("bo", "accountant").post("/accounts/1/token", "").status() == 403
-    reply = accountant().post("/accounts/1/token", "")
-    expect reply.status() == 409 and reply.text_at("code") == "admin_token"
-  })
-}
-
-// The first is the admin's, the second an accountant's and the third a clerk's.
-type AccountId = Int where 1 <= it <= 3
-data Handout { by: AccountId, for_account: AccountId }
-type Handouts = List<Handout> where it.size <= 6
-
-test "of all the tokens that an account has had, only its latest works" (handouts: Handouts) {
-  set_time_limit(5m)
-  with_server(() => {
-    var latest = [accountant(), hire("bo", "accountant"), hire("cy")], ended = List<TestClient>()
-    for handout in handouts {
-      reply = latest[handout.by - 1].post("/accounts/{handout.for_account}/token", "")
-      expect (reply.status() == 403) == (handout.by != 1)
-      if reply.status() == 201 {
-        next = with_token("holder {ended.size}", reply.text_at("token"))
-        ended.push(replace(edit latest[handout.for_account - 1], next))
-      }
-
-      for holder in latest { expect holder.get("/pools").status() == 200 }
-      for holder in ended { expect holder.get("/pools").status() == 401 }
-    }
-  })
-}
-
-// Makes a call with a body that's slow to arrive, and meanwhile ends account 2's token. Returns the
-// call's reply, and a client that has the account's new token.
-fn end_token_during(call: fn(TestClient) -> Reply, holder: TestClient) -> (Reply, TestClient) {
-  replies = tasks.map_index(2, i => {
-    if i == 0 { return call(holder.with_slow_body(1s)) }
-    wait(300ms)
-    accountant().post("/accounts/2/token", "")
-  })
-
-  (replies[0], with_token("successor", replies[1].text_at("token")))
-}
-
-test "a request that's on its way when its token is ended can't take the account back" {
-  with_server(() => {
-    thief = hire("bo", "accountant")
-    (late, successor) = end_token_during(by => by.post("/accounts/2/token", `{       }`), thief)
-    expect late.status() == 401
-    expect successor.get("/warnings").status() == 200
-  })
-}
-
-// This finds each route by itself, so it covers those that are added later.
-test "no route serves a request whose token was ended while it was on its way" {
-  with_server(() => {
-    var holder = hire("bo", "accountant"), served = List<Text>()
-    for (method, pattern) in served_routes().filter(route => route.1 != "/healthz") {
-      path = fill_in_path(pattern, ["2026"])[0]
-      (late, successor) = end_token_during(by => by.call(method, path, `{       }`), holder)
-      if late.status() != 401 { served.push("{method} {pattern}") }
-      holder = successor
-    }
-
-    expect served == []
-  })
-}
-
-test "a pool has a name of its own, and a first year that has begun" {
-  with_server(() => {
-    _ = add_pool("Wool", 2027)
-    add = accountant()
-    expect refusal(add.post("/pools", `{"name":"Wool","first_year":2020}`)) == "409 name_taken"
-    expect refusal(add.post("/pools", `{"name":"Silk","first_year":2028}`)) == "400 future"
-    expect add.post("/pools", `{"name":" ","first_year":2020}`).status() == 400
-  })
-}
-
-test "an accountant groups fabrics into pools, and a clerk can list them" {
-  with_server(() => {
-    (wool, silk, clerk) = (add_pool("Wool", 2025), add_pool("Silk", 2025), hire("ann"))
-    _ = (add_fabric("Tweed", wool), add_fabric("Satin", silk), add_fabric("Serge", wool))
-    expect clerk.get("/pools").text_at("items.1.name") == "Silk"
-    expect clerk.get("/fabrics").int_at("items.size") == 3
-    expect clerk.get("/fabrics?pool_id={wool}").text_at("items.1.name") == "Serge"
-
-    taken = accountant().post("/fabrics", `{"name":"Tweed","pool_id":2}`)
-    expect refusal(taken) == "409 name_taken"
-    expect accountant().post("/fabrics", `{"name":"Lace","pool_id":9}`).status() == 404
-  })
-}
+with main
 
 // ## Entries
 
@@ -476,60 +327,6 @@ test "whatever fails while a year closes, it's closed whole or not at all" {
   })
 }
 
-// ## Opening figures
-
-test "layers from earlier books are carried on" {
-  with_server(() => {
-    (tweed, _) = old_wool_in_three_layers()
-    opened = closed_year(1, 2025)
-    expect layers_in(opened) == "1974=1000.00 1990=1200.00 2020=700.00"
-    expect opened.json_at("index") == "8.0000" and opened.json_at("reserve") == "9100.00"
-
-    _ = (receive(tweed, "2026-02-01", "10", "50"), sell(tweed, "2026-03-01", "70"))
-    closed = close(1, 2026)
-    expect layers_in(closed) == "1974=1000.00 1990=600.00"
-
-    // A fifth of the opening stock went. All of it would now cost 200 * 50 + 160 * 25.
-    expect closed.json_at("released_profit") == "1500.00"
-  })
-}
-
-test "opening figures have to make sense" {
-  with_server(() => {
-    _ = (new_wool(2026), add_fabric("Satin", add_pool("Silk", 2026)))
-    senseless: List<(List<OldLayer>, List<Holding>)> = [
-      ([one_layer], []),
-      ([], [one_holding]),
-      ([(2026, 10, 10)], [one_holding]),
-      ([one_layer, (1974, 1, 1)], [one_holding]),
-      ([one_layer], [(2, 5, "40")]),
-      ([one_layer], [one_holding, one_holding]),
-    ]
-    for (layers, stock) in senseless {
-      expect refusal(open_with(layers, stock)) == "400 bad_opening"
-    }
-
-    expect open_with([(1974, 0, 10)], [one_holding]).status() == 400
-    for huge in [(1980, 1_000_000_000_000, 1), (1980, 1, 1_000_000_000_000)] {
-      expect refusal(open_with([one_layer, huge], [one_holding])) == "422 too_large"
-    }
-  })
-}
-
-test "opening figures can be mended until the first year closes, unless a sale would be short" {
-  with_server(() => {
-    (tweed, serge) = old_wool_in_three_layers()
-    sale = sold(serge, "2026-01-01", "1")
-    expect refusal(open_with([one_layer], [one_holding])) == "409 not_enough_stock"
-    _ = remove(sale)
-    expect layers_in(open_with([one_layer], [one_holding])) == "1974=10.00"
-    expect on_hand(tweed) == "5.00" and on_hand(serge) == "0.00"
-
-    expect layers_in(close(1, 2026)) == "1974=10.00"
-    expect refusal(open_with([one_layer], [one_holding])) == "409 year_closed"
-  })
-}
-
 // ## The database's own rules
 
 // Returns the name of the rule that the statement breaks.
@@ -755,9 +552,6 @@ test "the database takes a return only of a sale, and of what's left of it" {
   })
 }
 
-// The first release ended with `closed_entry_stays`.
-const first_release = 21
-
 const closed_by_first_release: Sql = """
   insert into pool (name, first_year, open_year) values ('Wool', 2025, 2026);
   insert into fabric (name, pool_id) values ('Tweed', 1), ('Serge', 1);
@@ -767,8 +561,7 @@ const closed_by_first_release: Sql = """
   """
 
 test "books that the first release closed are carried on, and kept by the newer rules" {
-  steps = database.Migrations.steps[..first_release]
-  test_db.run(main, steps, inserts: [closed_by_first_release], () => {
+  with_upgraded_server([closed_by_first_release], () => {
     expect sell(1, "2026-03-01", "4").status() == 201
     expect sell_by_hand(1, "2026-03-01", "7") == "stock_is_never_short"
     expect broken_by("insert into stock_line values (1, 2025, 2, 0, 9, 1, 1)")
@@ -786,8 +579,7 @@ const entries_of_first_release: Sql = """
   """
 
 test "entries from before there were returns count as they did, and their sales can come back" {
-  steps = database.Migrations.steps[..first_release]
-  test_db.run(main, steps, inserts: [closed_by_first_release, entries_of_first_release], () => {
+  with_upgraded_server([closed_by_first_release, entries_of_first_release], () => {
     expect on_hand(1) == "3.00"
     expect take_back(2, "2026-03-02", "7").status() == 201
     expect figures(close(1, 2026), "value fabrics.0.price") == "300.00 33.0000"
@@ -800,8 +592,7 @@ const tokens_of_first_release: Sql = """
   """
 
 test "a token that the first release gave the admin's account is ended, and no other is" {
-  steps = database.Migrations.steps[..first_release]
-  test_db.run(main, steps, inserts: [tokens_of_first_release], () => {
+  with_upgraded_server([tokens_of_first_release], () => {
     expect with_token("bo", "second token").get("/pools").status() == 401
     expect with_token("ann", "token of ann").get("/pools").status() == 200
     expect broken_by("update account set token_hash = 'x' where id = 1") == "constraint"
@@ -1007,120 +798,13 @@ const shortage_from_outside: Sql = """
   """
 
 test "a pool that a statement from outside left short hides no other pool's warning" {
-  steps = database.Migrations.steps[..first_release]
-  test_db.run(main, steps, inserts: [closed_by_first_release, shortage_from_outside], () => {
+  with_upgraded_server([closed_by_first_release, shortage_from_outside], () => {
     satin = add_fabric("Satin", add_pool("Silk", 2026))
     _ = (receive(satin, in_june, "10", "90"), sell(satin, "2027-01-04", "1"))
     expect preview(1).status() == 500
     expect listed(warnings(), "items", "pool_id year") == ["2 2027"]
     expect listed(warnings(), "left_out", "pool_id year") == ["1 2026", "1 2027"]
     expect remove(1).status() == 204 and warnings().json_at("left_out") == "[]"
-  })
-}
-
-// ## Across pools
-
-test "a fabric can change pools until it's in closed books" {
-  with_server(() => {
-    (tweed, _) = old_wool_in_three_layers()
-    (silk, lace) = (add_pool("Silk", 2026), add_pool("Lace", 2027))
-    satin = add_fabric("Satin", 1)
-    _ = receive(satin, "2026-02-01", "10", "90")
-    expect refusal(regroup(satin, lace)) == "409 year_closed"
-    expect refusal(regroup(tweed, silk)) == "409 year_closed"
-
-    expect regroup(satin, silk).int_at("pool_id") == silk
-    expect preview(1).json_at("value") == "2900.00"
-    expect close(silk, 2026).json_at("value") == "900.00"
-    expect refusal(regroup(satin, 1)) == "409 year_closed" and regroup(satin, silk).status() == 200
-  })
-}
-
-test "the whole stock has a value for a year once every pool has closed it" {
-  with_server(() => {
-    _ = old_wool_in_three_layers()
-    _ = receive(add_fabric("Satin", add_pool("Silk", 2026)), "2026-02-01", "10", "90.011")
-    _ = (add_pool("Lace", 2027), close(1, 2026))
-    expect total_for(2026).body
-      == `{"year":2026,"value":null,"pools":[`
-        + `{"pool_id":1,"name":"Wool","value":2900.00},{"pool_id":2,"name":"Silk","value":null}]}`
-
-    _ = close(2, 2026)
-    expect total_for(2026).json_at("value") == "3800.11"
-    expect total_for(2025).json_at("value") == "2900.00"
-    expect total_for(2024).status() == 404
-  })
-}
-
-test "a pool that's added later joins a year's total, and changes no other pool's value" {
-  with_server(() => {
-    _ = (receive(new_wool(2025), "2025-02-01", "10", "30"), close(1, 2025))
-    wool = closed_year(1, 2025).body
-    expect total_for(2025).json_at("value") == "300.00"
-
-    _ = add_fabric("Satin", add_pool("Silk", 2026))
-    expect total_for(2025).json_at("value") == "300.00"
-    _ = open_with([one_layer], [(2, 5, "40")], 2)
-    expect total_for(2025).json_at("value") == "310.00"
-
-    lace = add_pool("Lace", 2024)
-    expect total_for(2025).json_at("value") == "null"
-    expect total_for(2025).json_at("pools.0.value") == "300.00"
-    _ = (close(lace, 2024), close(lace, 2025))
-    expect total_for(2025).json_at("value") == "310.00"
-    expect closed_year(1, 2025).body == wool
-  })
-}
-
-test "a mistyped first year can be mended, and the year's total comes back" {
-  with_server(() => {
-    _ = old_wool([(1, 200, "40"), (2, 100, "40")], first_year: 2025)
-    expect close(1, 2025).status() == 200
-    linen = add_pool("Linen", 2016)
-    fabric = add_fabric("Linen", linen)
-    _ = receive(fabric, "2026-03-01", "10", "20")
-    expect total_for(2025).json_at("value") == "null"
-
-    expect set_first_year(linen, 2026, hire("bo", "accountant")).body
-      == `{"id":2,"name":"Linen","first_year":2026,"open_year":2026,"follow_rise":false}`
-    expect total_for(2025).json_at("value") == "2500.00"
-    expect figures(preview(linen), "year value") == "2026 200.00"
-    expect refusal(receive(fabric, "2025-12-31", "1", "20")) == "409 year_closed"
-  })
-}
-
-test "only an accountant sets a first year, which has begun and is no later than any entry" {
-  with_server(() => {
-    _ = receive(new_wool(2016), "2026-12-31", "10", "20")
-    _ = receive(add_fabric("Satin", add_pool("Silk", 2016)), "2020-01-01", "10", "20")
-    expect refusal(set_first_year(1, 2027)) == "409 pool_in_use"
-    expect refusal(set_first_year(1, 2028)) == "400 future"
-    expect set_first_year(1, 2026, hire("ann")).status() == 403
-    expect set_first_year(9, 2026).status() == 404 and set_first_year(1, 1800).status() == 400
-    expect accountant().put("/pools/1/first_year", `{}`).status() == 400
-    expect listed(accountant().get("/pools"), "items", "first_year") == ["2016", "2016"]
-
-    _ = follow_rise(1)
-    for year in [1801, 2026] {
-      expect figures(set_first_year(1, year), "first_year open_year follow_rise")
-        == "{year} {year} true"
-    }
-  })
-}
-
-test "a pool that has opening layers or a closed year keeps its first year" {
-  with_server(() => {
-    _ = old_wool([(1, 200, "40"), (2, 100, "40")], first_year: 2025)
-    empty = add_pool("Silk", 2025)
-    for year in 2024..=2026 { expect refusal(set_first_year(1, year)) == "409 pool_in_use" }
-    for pool in [1, empty] {
-      closed = close(pool, 2025)
-      for year in 2024..=2026 {
-        expect refusal(set_first_year(pool, year)) == "409 pool_in_use"
-      }
-
-      expect closed_year(pool, 2025).body == closed.body
-    }
   })
 }
 
@@ -1258,19 +942,6 @@ test "the fingerprint covers qualities, and a close saves them" {
     expect closed.text_at("fabrics.0.quality") == "Harris"
     group([1], "Flannel")
     expect closed_year(1, 2026).body == closed.body
-  })
-}
-
-test "opening figures keep their prices as given" {
-  with_server(() => {
-    _ = old_wool(fabrics: 4)
-    group([1, 2], "Harris")
-    _ = (follow_rise(1), receive(1, in_june, "10", "44"))
-    opened = open_with(usual_layers, [(1, 100, "30"), (2, 200, "45")])
-    expect listed(opened, "fabrics", "quality last_price price estimated")
-      == ["null 30.0000 30.0000 false", "null 45.0000 45.0000 false"]
-    expect opened.json_at("rise") == "null"
-    expect closed_year(1, 2025).body == opened.body
   })
 }
 
@@ -2301,46 +1972,6 @@ test "each year is left out just if it can't be previewed, and no pool hides ano
   })
 }
 
-type Recent = Int where 2023 <= it <= 2027
-
-// A pool's years and their figures, without its name and its ids.
-fn view_of(pool: Int) -> List<Text> {
-  var view = List<Text>()
-  view.push(figures(accountant().get("/pools"), "first_year open_year", "items.{pool - 1}."))
-  for year in 2022..=2027 {
-    saved = closed_year(pool, year)
-    view.push(if saved.status() == 404 { "none" } else { layers_in(saved) })
-  }
-
-  view + [figures(preview(pool), "year value layers releases")]
-}
-
-test "a pool whose first year is mended is like one that was made with that year" (
-  typed: Recent,
-  meant: Recent,
-  has_empty_opening: Bool,
-  receipts: [Recent; 2],
-) {
-  set_time_limit(5m)
-  with_server(() => {
-    for (name, first_year) in [("Mended", typed), ("Right", meant)] {
-      fabric = add_fabric(name, add_pool(name, first_year))
-      _ = receive(fabric, "{max(receipts[0], max(typed, meant))}-01-01", "10", "20")
-    }
-
-    if has_empty_opening { expect open_with([], []).status() == 200 }
-    expect set_first_year(1, meant).status() == 200 and view_of(1) == view_of(2)
-
-    statuses = [1, 2].map(fabric => receive(fabric, "{receipts[1]}-01-01", "5", "30").status())
-    expect statuses[0] == statuses[1]
-    for year in meant..2027 {
-      expect close(1, year).status() == 200 and close(2, year).status() == 200
-    }
-
-    expect view_of(1) == view_of(2)
-  })
-}
-
 test "whatever has been recorded in the open years can all be removed again" (
   changes: Changes,
   fabric: Either,
@@ -2388,63 +2019,5 @@ test "a warning asks for a receipt exactly while its year is too early to close"
       expect warned.text_at("{item}.message").contains("Receiving") == not is_over
       expect warned.json_at("{item}.year_ended") == "{is_over}"
     }
-  })
-}
-
-// ## Roles
-
-fn set_up_staff(name: Str) -> Customer {
-  (boss, clerk) = (hire("{name} accountant", "accountant"), hire("{name} clerk"))
-  (pool, other) = (add_pool(name, 2025), add_pool("{name} cotton", 2025))
-  fabric = add_fabric(name, pool)
-  (twill, drill) = (add_fabric("{name} twill", other), add_fabric("{name} drill", other))
-  _ = open_with([one_layer, (1990, 4, 12)], [(twill, 2, "40"), (drill, 2, "25")], other, boss)
-  _ = (regroup(fabric, pool), receive(fabric, "2025-02-01", "100", "10", clerk), close(pool, 2025))
-  sale = sell(fabric, "2026-02-01", "50", clerk).int_at("id")
-  _ = (take_back(sale, "2026-02-01", "0.01", clerk), set_quality(fabric, "Harris", boss))
-  _ = (follow_rise(pool, true, boss), set_first_year(add_pool("{name} lace", 2016), 2026, boss))
-  _ = boss.delete("/entries/{sell(fabric, "2026-02-01", "1", clerk).int_at("id")}")
-  _ = (boss.get("/pools/{pool}/years/2025"), boss.get("/years/2025"))
-  _ = boss.get("/pools/{pool}/preview?fabric_id={fabric}")
-  Customer {
-    people: [accountant(), boss, clerk],
-    never_changes: [([boss, clerk], "select id, name, role, token_hash::text from account")],
-    refused: [
-      (boss, "/accounts/*"),
-      (clerk, "POST PUT PATCH DELETE /* except /receipts /sales /returns /entries/*"),
-      (clerk, "GET /* except /pools /fabrics/* /entries /healthz"),
-    ],
-  }
-}
-
-// This finds each route by itself, so a new one is taken to be only for accountants.
-test "only the admin manages accounts, a clerk only keeps entries, and a stranger can do nothing" {
-  set_time_limit(5m)
-  access_test.run(with_server, set_up_staff, [:shared("/*")], read_rows: test_db.rows)
-}
-
-test "nothing that a clerk or a stranger is sent depends on the layers" {
-  set_time_limit(5m)
-  two_worlds.run(with_server, worlds => {
-    (tweed, clerk) = (new_wool(2025), hire("ann"))
-    _ = worlds.secretly_either(
-      owner: accountant(),
-      outsiders: [clerk, anonymous()],
-      () => open_with([one_layer], [one_holding]),
-      () => open_with([(1980, 7, 30), (2001, 9, 90)], [one_holding]),
-    )
-
-    expect set_first_year(1, 2024, clerk).status() == 403
-    expect set_first_year(1, 2024, anonymous()).status() == 401
-    expect refusal(receive(tweed, "2025-02-01", "1", "1", clerk)) == "409 unusual_price"
-    _ = (receive(tweed, "2025-02-01", "1", "44", clerk), sell(tweed, "2025-03-01", "2", clerk))
-    expect close(1, 2025).status() == 200
-    sale = sell(tweed, "2026-03-01", "2", clerk).int_at("id")
-    expect refusal(sell(tweed, "2026-03-01", "3", clerk)) == "409 not_enough_stock"
-    back = take_back(sale, "2026-03-02", "1", clerk).int_at("id")
-    expect refusal(take_back(sale, "2026-03-02", "2", clerk)) == "409 over_returned"
-    expect clerk.delete("/entries/{back}").status() == 204
-    expect anonymous().delete("/entries/{sale}").status() == 401
-    expect clerk.delete("/entries/{sale}").status() == 204
   })
 }

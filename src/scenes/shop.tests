@@ -1,11 +1,9 @@
-// Helpers for the tests that run the real server beside an empty database. Their clock starts on
-// 2027-03-01.
+// The calls that the tests in this folder make to the server. Their clock starts on 2027-03-01.
 import json
 import server/scenarios { Reply, TestClient, as_user }
+import ../main { admin_token }
 
 // ## Accounts
-
-pub const admin_token: Str = "the admin's token for tests"
 
 pub fn with_token(name: Str, token: Str) -> TestClient {
   as_user(name).with_header("authorization", "Bearer {token}")
