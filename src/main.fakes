@@ -1,6 +1,7 @@
 // What the tests in scenes/ need to run the real server beside an empty database, on a simulated
 // network and clock. Each of those files says `with main`.
 import keys { FakeKeys }
+import sql
 import server/db { Schema }
 import server/scenarios
 import server/test_db
