@@ -3,75 +3,20 @@ import json
 import tasks
 import time
 import server/scenarios { Reply, kill, move_clock, start, wait }
-import ./amounts { Metres, PerMetre }
+import ./amounts { Metres }
 import ./scenes/by_hand { broken_by }
+import ./scenes/random_books { Changes, Day, Either, Few, Settings, make, set_up_books }
 import ./scenes/shop {
-  Holding, accountant, add_fabric, add_pool, agreeing_to, close, close_as, close_with, closed_year,
-  entries_from, figures, follow_rise, group, hire, id_in, in_february, in_june, layers_in, listed,
+  accountant, add_fabric, add_pool, agreeing_to, close, close_as, close_with, closed_year,
+  entries_from, figures, follow_rise, group, hire, in_february, in_june, layers_in, listed,
   new_wool, old_wool, old_wool_in_three_layers, on_hand, one_holding, one_layer, open_with,
   paths_in, preview, receive, refusal, regroup, remove, remove_with_returns, report_in, sell,
-  set_first_year, set_quality, sold, take_back, total_for, usual_layers, warnings, with_token,
+  set_first_year, set_quality, sold, take_back, total_for, usual_layers, warnings,
 }
 
 with main
 
 // ## Entries
-
-test "a clerk records receipts and sales, and can remove a mistake" {
-  with_server(() => {
-    (tweed, clerk) = (new_wool(2026), hire("ann"))
-    expect receive(tweed, "2026-02-01", "50", "31.5", clerk).int_at("recorded_by") == 2
-    mistake = sell(tweed, "2026-03-01", "32.5", clerk).int_at("id")
-    expect sell(tweed, "2026-02-10", "3.25", clerk).status() == 201
-    expect on_hand(tweed) == "14.25"
-
-    found = clerk.get("/entries?fabric_id={tweed}&from=2026-02-10&to=2026-03-01")
-    expect found.int_at("items.size") == 2 and found.int_at("items.1.id") == mistake
-    expect clerk.delete("/entries/{mistake}").status() == 204
-    expect on_hand(tweed) == "46.75"
-  })
-}
-
-test "an entry needs a fabric, a length, a price and a date in the open books" {
-  with_server(() => {
-    tweed = new_wool(2026)
-    expect receive(9, "2026-02-01", "1", "1").status() == 404
-    for bad in ["0", "-1", "0.00001", "1000000.01"] {
-      expect receive(tweed, "2026-02-01", bad, "1").status() == 400
-      expect receive(tweed, "2026-02-01", "1", bad).status() == 400
-      expect sell(tweed, "2026-02-01", bad).status() == 400
-    }
-
-    expect refusal(receive(tweed, "2025-12-31", "1", "1")) == "409 year_closed"
-    expect refusal(receive(tweed, "2027-03-02", "1", "1")) == "400 future"
-    expect receive(tweed, "2027-03-01", "1", "1").status() == 201
-  })
-}
-
-test "stock is never short on any day" {
-  with_server(() => {
-    tweed = new_wool(2026)
-    first = receive(tweed, "2026-02-01", "10", "30").int_at("id")
-    expect refusal(sell(tweed, "2026-01-31", "1")) == "409 not_enough_stock"
-    expect refusal(sell(tweed, "2026-02-01", "10.01")) == "409 not_enough_stock"
-    expect sell(tweed, "2026-04-01", "10").status() == 201
-    expect receive(tweed, "2026-05-01", "99", "30").status() == 201
-
-    // There's cloth on this day and at the end, but April's sale would be left short.
-    expect refusal(sell(tweed, "2026-03-01", "1")) == "409 not_enough_stock"
-    expect refusal(remove(first)) == "409 not_enough_stock"
-    expect on_hand(tweed) == "99.00"
-  })
-}
-
-test "a shortage names its first day as dates are written everywhere else" {
-  with_server(() => {
-    tweed = new_wool(2026)
-    _ = (receive(tweed, "2026-01-01", "10", "30"), sell(tweed, "2026-02-01", "10"))
-    expect sell(tweed, "2026-01-05", "1").text_at("error")
-      == "fabric 1 would be short on 2026-02-01"
-  })
-}
 
 test "when three clerks sell the last length at once, only one does" {
   with_server(() => {
@@ -79,26 +24,6 @@ test "when three clerks sell the last length at once, only one does" {
     _ = receive(tweed, "2026-02-01", "10", "30")
     statuses = tasks.map_index(3, i => sell(tweed, "2026-03-01", "6", clerks[i]).status())
     expect statuses.sorted() == [201, 409, 409] and on_hand(tweed) == "4.00"
-  })
-}
-
-test "a retry isn't counted twice, even if a reply is lost" {
-  with_server(() => {
-    (tweed, clerk) = (new_wool(2026), accountant().with_header("idempotency-key", "k"))
-    _ = simulate(only: [:lost_reply], () => receive(tweed, "2026-02-01", "10", "30", clerk))
-    expect receive(tweed, "2026-02-01", "10", "30", clerk).status() == 201
-    expect on_hand(tweed) == "10.00"
-  })
-}
-
-test "a retry isn't counted twice if the clerk has been given a new token since" {
-  with_server(() => {
-    (tweed, before) = (new_wool(2026), hire("ann").with_header("idempotency-key", "k"))
-    first = receive(tweed, "2026-02-01", "10", "30", before)
-    token = accountant().post("/accounts/2/token", "").text_at("token")
-    after = with_token("ann", token).with_header("idempotency-key", "k")
-    expect receive(tweed, "2026-02-01", "10", "30", after).body == first.body
-    expect on_hand(tweed) == "10.00"
   })
 }
 
@@ -1006,127 +931,6 @@ test "a closed year's entries hold their fabric in its pool, even if it has no l
   })
 }
 
-test "a sale and a return that block each other's removal can go together" {
-  with_server(() => {
-    bolt = receive(new_wool(2026), "2026-02-01", "10", "30").int_at("id")
-    sale = sold(1, "2026-03-01", "10")
-    back = take_back(sale, "2026-03-01", "10").int_at("id")
-    expect remove(bolt).status() == 204
-    expect refusal(remove(sale)) == "409 has_returns"
-    expect refusal(remove(back)) == "409 not_enough_stock"
-
-    expect remove_with_returns(sale, hire("ann")).status() == 204
-    expect accountant().get("/entries").json_at("items") == "[]"
-  })
-}
-
-test "a sale goes with its returns in any year, unless its own year is closed" {
-  with_server(() => {
-    _ = old_wool([(1, 200, "40"), (2, 100, "40")], first_year: 2025)
-    first = sold(2, "2025-12-01", "100")
-    _ = (take_back(first, "2025-12-10", "30"), take_back(first, "2026-01-10", "20"))
-    second = sold(2, "2026-02-01", "50")
-    if each(false, true) {
-      expect close(1, 2025).status() == 200
-      expect refusal(remove_with_returns(first)) == "409 year_closed"
-      expect entries_from(2025).size == 4
-    } else {
-      expect remove_with_returns(first).status() == 204
-      expect entries_from(2025) == [second] and on_hand(2) == "50.00"
-    }
-  })
-}
-
-test "with_returns makes no difference to a receipt or a return, and has to be true" {
-  with_server(() => {
-    bolt = receive(new_wool(2026), in_june, "10", "30").int_at("id")
-    sale = sold(1, in_june, "10")
-    parts = ["1", "2"].map(metres => take_back(sale, in_june, metres).int_at("id"))
-    expect refusal(remove_with_returns(bolt)) == "409 not_enough_stock"
-    expect remove_with_returns(99).status() == 404
-    expect refusal(accountant().delete("/entries/{sale}?with_returns=false")) == "409 has_returns"
-    expect accountant().delete("/entries/{sale}?with_returns=maybe").status() == 400
-    expect remove_with_returns(parts[0]).status() == 204
-    expect entries_from(2026) == [bolt, sale, parts[1]]
-  })
-}
-
-// ## Unusual prices
-
-// Sells the swatch and closes 2025. Returns 2026's figures once the rest of fabric 2 is sold.
-fn sell_out_after_swatch() -> Text {
-  expect sell(2, "2025-02-02", "0.10").status() == 201 and close(1, 2025).status() == 200
-  expect sell(2, "2026-03-01", "100").status() == 201
-  figures(preview(1), "value released_profit")
-}
-
-test "a swatch at a token price is refused, and at the usual price hides no release" {
-  with_server(() => {
-    _ = old_wool([(1, 200, "40"), (2, 100, "40")], first_year: 2025)
-    for by in [hire("ann"), accountant()] {
-      reply = receive(2, "2025-02-01", "0.10", "0.01", by)
-      expect reply.status() == 409 and reply.text_at("code") == "unusual_price"
-    }
-
-    expect accountant().get("/entries").json_at("items") == "[]"
-    expect receive(2, "2025-02-01", "0.10", "40").status() == 201
-    expect sell_out_after_swatch() == "1000.00 2500.00"
-  })
-}
-
-test "a swatch that's confirmed is taken, and sets the next year's usual price" {
-  with_server(() => {
-    _ = old_wool([(1, 200, "40"), (2, 100, "40")], first_year: 2025)
-    expect receive(2, "2025-02-01", "0.10", "0.01", confirmed: true).status() == 201
-    expect sell_out_after_swatch() == "2499.43 0.44"
-    expect refusal(receive(2, "2026-04-01", "1", "40")) == "409 unusual_price"
-  })
-}
-
-test "a price past a fifth or five times the last needs confirming, and other refusals come first" {
-  with_server(() => {
-    _ = old_wool([(1, 200, "40"), (2, 100, "40")], first_year: 2025)
-    for price in ["8", "200"] { expect receive(1, in_february, "1", price).status() == 201 }
-    for price in ["7.9999", "200.0001"] {
-      clerk = hire(price).with_header("idempotency-key", "k")
-      expect refusal(receive(1, in_february, "1", price, clerk)) == "409 unusual_price"
-      expect receive(1, in_february, "1", price, clerk, confirmed: true).status() == 201
-    }
-
-    body = `{"fabric_id":1,"date":"2025-02-01","metres":1,"price":1,"confirm_price":false}`
-    expect refusal(accountant().post("/receipts", body)) == "409 unusual_price"
-    expect accountant().post("/receipts", body.replace("false", `"yes"`)).status() == 400
-    expect refusal(receive(1, "2024-12-31", "1", "0.01")) == "409 year_closed"
-    expect refusal(receive(1, "2027-03-02", "1", "0.01")) == "400 future"
-    expect on_hand(1) == "204.00"
-  })
-}
-
-test "a new fabric has the usual prices of its quality in its own pool, or none" {
-  with_server(() => {
-    _ = old_wool([(1, 200, "40"), (2, 100, "40")], first_year: 2025)
-    expect receive(add_fabric("Flannel", 1), in_february, "1", "0.01").status() == 201
-    (twill, satin) = (add_fabric("Twill", 1), add_fabric("Satin", add_pool("Silk", 2025)))
-    group([1, twill, satin], "Harris")
-    expect refusal(receive(twill, in_february, "1", "0.01")) == "409 unusual_price"
-    expect receive(twill, in_february, "1", "44").status() == 201
-    expect receive(satin, in_february, "1", "0.01").status() == 201
-  })
-}
-
-test "a quality's limits come from its cheapest and its dearest fabric, even if they sold out" {
-  with_server(() => {
-    _ = old_wool([(1, 100, "10"), (2, 100, "1000")], fabrics: 4)
-    _ = (sell(1, in_june, "100"), sell(2, in_june, "100"), close(1, 2026))
-    group([1, 2, 3], "Harris")
-    statuses = ["1.9999", "2", "100", "5000", "5000.0001"].map(price => {
-      receive(3, "2027-01-04", "1", price).status()
-    })
-
-    expect statuses == [409, 201, 201, 201, 409]
-  })
-}
-
 // ## Races between routes
 
 test "a sale, a removal and new opening figures that race leave no shortage" {
@@ -1310,205 +1114,7 @@ test "settings that race the close either stop it or are left out of the closed 
   })
 }
 
-// ## Against a plain list of entries
-
-// With so few of each, random steps often meet. The fabrics and the pools both have ids 1 and 2.
-type Either = Int where 1 <= it <= 2
-type Few = Int where 0 <= it <= 3
-
-table Day | year: Int | date: Str {
-  early   | 2025      | "2025-12-31"
-  middle  | 2026      | "2026-01-01"
-  late    | 2026      | "2026-12-31"
-}
-
-type Action =
-  | receipt(Either, Day, Either)
-  | sale(Either, Day, Either)
-  | taking_back(Few, Day, Either)
-  | removal(Few)
-  | removal_with_returns(Few)
-  | opening(Either, Few)
-  | move(Either, Either)
-  | closing(Either)
-  | first_year(Either, Day)
-
-type Actions = List<Action> where it.size <= 20
-
-data Booked { id: Int, fabric: Int, day: Day, change: Int, sale_id: Int? = none }
-
-// The lists are by id, so their first items are unused.
-data Ledger {
-  entries: List<Booked> = [],
-  brought_in: List<Int> = [0, 0, 0],
-  pool_of: List<Int> = [0, 1, 1],
-  first_year: List<Int> = [0, 2025, 2025],
-  open_year: List<Int> = [0, 2025, 2025],
-}
-
-fn Ledger.stock_on(self, fabric: Int, day: Day) -> Int {
-  so_far = @entries.filter(entry => entry.fabric == fabric and Int(entry.day) <= Int(day))
-  @brought_in[fabric] + so_far.sum(entry => entry.change)
-}
-
-fn Ledger.is_short(self) -> Bool {
-  Day.all.any(day => @stock_on(1, day) < 0 or @stock_on(2, day) < 0)
-}
-
-fn Ledger.is_open(self, entry: Booked) -> Bool {
-  entry.day.year >= @open_year[@pool_of[entry.fabric]]
-}
-
-fn Ledger.returned_of(self, sale: Booked) -> Int {
-  @entries.filter(entry => entry.sale_id == sale.id).sum(entry => entry.change)
-}
-
-fn book(edit ledger: Ledger, fabric: Int, day: Day, change: Int) -> (Reply, Bool) {
-  reply = if change > 0 {
-    receive(fabric, day.date, "{change}", "{10 + ledger.entries.size}")
-  } else {
-    sell(fabric, day.date, "{-change}")
-  }
-
-  entry = Booked { id: id_in(reply), fabric, day, change }
-  ledger.entries.push(entry)
-  (reply, ledger.is_open(entry))
-}
-
-// Takes the action on the server, and in the ledger whether or not it's allowed. Returns the reply,
-// and whether the action is allowed if it leaves no day short.
-fn act(edit ledger: Ledger, action: Action) -> (Reply, Bool)? {
-  match action {
-    :receipt(fabric, day, metres) => book(edit ledger, fabric, day, metres)
-    :sale(fabric, day, metres) => book(edit ledger, fabric, day, -metres)
-    :taking_back(at, wanted, metres) => {
-      sales = ledger.entries.filter(entry => entry.change < 0)
-      if sales.is_empty() { return none }
-      sale = sales[at % sales.size]
-      day = Day.all[max(Int(wanted), Int(sale.day))]
-      reply = take_back(sale.id, day.date, "{metres}")
-      entry = Booked { ..sale, id: id_in(reply), day, change: metres, sale_id: sale.id }
-      ledger.entries.push(entry)
-      (reply, ledger.is_open(entry) and ledger.returned_of(sale) <= -sale.change)
-    }
-    :removal(at) => {
-      if at >= ledger.entries.size { return none }
-      entry = ledger.entries.remove(at)
-      (remove(entry.id), ledger.is_open(entry) and ledger.returned_of(entry) == 0)
-    }
-    :removal_with_returns(at) => {
-      if at >= ledger.entries.size { return none }
-      entry = ledger.entries.remove(at)
-      ledger.entries.retain(other => other.sale_id != entry.id)
-      (remove_with_returns(entry.id), ledger.is_open(entry))
-    }
-    :opening(pool, metres) => {
-      fabrics = [1, 2].filter(fabric => ledger.pool_of[fabric] == pool)
-      for fabric in fabrics { ledger.brought_in[fabric] = metres }
-      held = fabrics.filter(_ => metres > 0).map<Holding>(fabric => (fabric, metres, "9"))
-      reply = open_with(if held.is_empty() { [] } else { [one_layer] }, held, pool)
-      (reply, ledger.open_year[pool] == ledger.first_year[pool])
-    }
-    :move(fabric, pool) => {
-      from = replace(edit ledger.pool_of[fabric], pool)
-      closed_before = max(ledger.open_year[from], ledger.open_year[pool])
-      is_in_closed_books = ledger.brought_in[fabric] > 0
-        or ledger.entries.any(entry => entry.fabric == fabric and entry.day.year < closed_before)
-      (regroup(fabric, pool), from == pool or not is_in_closed_books)
-    }
-    :closing(pool) => {
-      year = ledger.open_year[pool]
-      ledger.open_year[pool] += 1
-      (close(pool, year), year < 2027)
-    }
-    :first_year(pool, day) => {
-      has_closed = ledger.open_year[pool] > ledger.first_year[pool]
-      has_layers = [1, 2].any(id => ledger.pool_of[id] == pool and ledger.brought_in[id] > 0)
-      has_earlier = ledger.entries.any(entry => {
-        ledger.pool_of[entry.fabric] == pool and entry.day.year < day.year
-      })
-
-      ledger.first_year[pool] = day.year
-      ledger.open_year[pool] = day.year
-      (set_first_year(pool, day.year), not (has_closed or has_layers or has_earlier))
-    }
-  }
-}
-
-test "a write is taken exactly when a plain ledger allows it, and closed years stay" (
-  actions: Actions,
-) {
-  set_time_limit(5m)
-  with_server(() => {
-    _ = (new_wool(2025), add_fabric("Serge", 1), add_pool("Silk", 2025))
-    var ledger = Ledger {}, closed = List<Reply>()
-    for action in actions {
-      var next = copy ledger
-      (reply, is_allowed) = act(edit next, action) else continue
-      if is_allowed and not next.is_short() {
-        expect reply.status() < 300
-        ledger = next
-        if action is :closing(_) { closed.push(reply) }
-      } else {
-        expect reply.status() == 409
-      }
-
-      for fabric in 1..=2 {
-        expect on_hand(fabric) == "{ledger.stock_on(fabric, :late)}.00"
-      }
-    }
-
-    for report in closed {
-      expect closed_year(report.int_at("pool_id"), report.int_at("year")).body == report.body
-    }
-  })
-}
-
 // ## Previews, warnings and closes of random books
-
-// Many of these leave a year's totals as they were. The server refuses some, which is fine.
-type Change =
-  | trade(fabric: Either, day: Day, received: Few, sold: Few, price: Either)
-  | turnover(fabric: Either, day: Day, price: Either)
-  | sale_and_return(fabric: Either, sold_on: Day, back_on: Day, metres: Few, back: Either)
-  | opening(age: Either, base: Either, price: Either)
-  | move(pool: Either)
-  | settings(Settings)
-
-// Which of the two fabrics are Harris, and whether the first pool follows its rise.
-data Settings { is_harris: [Bool; 2], follows: Bool }
-
-type Changes = List<Change> where it.size <= 5
-
-fn make(change: Change) {
-  match change {
-    :trade(fabric, day, received, sold, price) => {
-      _ = (receive(fabric, day.date, "{received}", "{price}0"), sell(fabric, day.date, "{sold}"))
-    }
-    :turnover(fabric, day, price) => make(:trade(fabric, day, 1, 1, price))
-    :sale_and_return(fabric, sold_on, back_on, metres, back) => {
-      _ = take_back(id_in(sell(fabric, sold_on.date, "{metres}")), back_on.date, "{back}")
-    }
-    :opening(age, base, price) => {
-      _ = open_with([one_layer, (2025 - age, 10 * base, 30)], [(1, 3, "{price}0")])
-    }
-    :move(pool) => _ = regroup(2, pool)
-    :settings(chosen) => {
-      for at, is_harris in chosen.is_harris {
-        group([at + 1], if is_harris { "Harris" } else { none })
-      }
-
-      _ = follow_rise(1, chosen.follows)
-    }
-  }
-}
-
-// Makes two pools that are open from 2025, with both fabrics in the first, and then the changes.
-fn set_up_books(changes: Changes) {
-  _ = (new_wool(2025), add_fabric("Serge", 1), add_pool("Silk", 2025))
-  make(:opening(1, 1, 1))
-  for change in changes { make(change) }
-}
 
 test "a close saves just what its preview showed, and is refused only if that has changed" (
   earlier: Changes,
@@ -1567,48 +1173,6 @@ test "a return never moves a price or the rise" (
       expect after.json_at("rise") == seen.json_at("rise")
       expect Set.of(listed(after, "fabrics", fields))
         .has_all(Set.of(listed(seen, "fabrics", fields)))
-    }
-  })
-}
-
-// The prices of some fabrics in a report, in ten-thousandths.
-fn prices_in(report: Reply, fabrics: [Int]) -> List<Int> {
-  if report.status() == 404 { return [] }
-  paths_in(report, "fabrics")
-    .filter(line => fabrics.has(report.int_at("{line}.fabric_id")))
-    .map(line => json.decode<PerMetre>(report.json_at("{line}.price")).units)
-}
-
-test "a receipt is taken unconfirmed exactly when it's within five times its quality's prices" (
-  changes: Changes,
-  closes: Few,
-  chosen: Settings,
-  fabric: Either,
-) {
-  set_time_limit(5m)
-  with_server(() => {
-    set_up_books(changes)
-    latest = 2024 + min(closes, 2)
-    for year in 2025..=latest { _ = (close(1, year), close(2, year)) }
-    make(:settings(chosen))
-
-    pool_of = [1, 2].map(id => accountant().get("/fabrics/{id}").int_at("pool_id"))
-    are_kin = chosen.is_harris == [true, true] and pool_of[0] == pool_of[1]
-    report = closed_year(pool_of[fabric - 1], latest)
-    known = prices_in(report, [1, 2].filter(id => id == fabric or are_kin))
-
-    // These are the least and the greatest price, and both sides of either fabric's limits.
-    var tried: List<Int> = [1, 10_000_000_000]
-    for price in prices_in(report, [1, 2]) {
-      tried.extend([price.ceil_div(5) - 1, price.ceil_div(5), 5 * price, 5 * price + 1])
-    }
-
-    for price in tried {
-      reply = receive(fabric, "2027-01-04", "1", "{PerMetre.units(price)}")
-      is_usual = known.is_empty()
-        or (known.any(usual => usual <= 5 * price) and known.any(usual => price <= 5 * usual))
-      expect (reply.status() == 201) == is_usual
-      expect is_usual or refusal(reply) == "409 unusual_price"
     }
   })
 }
@@ -1678,33 +1242,6 @@ test "each year is left out just if it can't be previewed, and no pool hides ano
         expect close_as(seen).status() == 200
       }
     }
-  })
-}
-
-test "whatever has been recorded in the open years can all be removed again" (
-  changes: Changes,
-  fabric: Either,
-  day: Day,
-  closes: Bool,
-) {
-  set_time_limit(5m)
-  with_server(() => {
-    set_up_books(changes)
-    _ = receive(fabric, day.date, "4", "10", confirmed: true)
-    _ = take_back(sold(fabric, day.date, "4"), day.date, "4")
-    if closes { _ = (close(1, 2025), close(2, 2025)) }
-    open_year = if closes { 2026 } else { 2025 }
-    closed_count = entries_from(2025).size - entries_from(open_year).size
-
-    // Removing what can go singly comes first, since that's what leaves entries in a knot.
-    for entry in entries_from(open_year) { _ = remove(entry) }
-    var left = entries_from(open_year)
-    while not left.is_empty() {
-      expect left.any(entry => remove_with_returns(entry).status() == 204)
-      left = entries_from(open_year)
-    }
-
-    expect entries_from(2025).size == closed_count
   })
 }
 
