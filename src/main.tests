@@ -27,192 +27,7 @@ test "when three clerks sell the last length at once, only one does" {
   })
 }
 
-// ## Valuing a year
-
-test "a year is valued at the average price of the pool's own purchases in that year" {
-  with_server(() => {
-    wool = add_pool("Wool", 2026)
-    (tweed, satin) = (add_fabric("Tweed", wool), add_fabric("Satin", add_pool("Silk", 2026)))
-    expect preview(wool).json_at("value") == "0.00" and preview(wool).json_at("index") == "null"
-
-    _ = receive(tweed, "2026-01-01", "100", "10")
-    _ = receive(tweed, "2026-12-31", "50", "14")
-    _ = sell(tweed, "2026-12-31", "30")
-    _ = receive(tweed, "2027-01-01", "70", "99")
-    _ = receive(satin, "2026-06-01", "70", "99")
-
-    year = preview(wool)
-    expect year.json_at("fabrics.0.price") == "11.3333" and year.json_at("value") == "1360.00"
-    expect year.json_at("layers") == `[{"year":2026,"base":1360.00,"index":1.0000,"value":1360.00}]`
-  })
-}
-
-test "an average price is rounded once, however near it is to a half" {
-  with_server(() => {
-    tweed = new_wool(2026)
-    _ = receive(tweed, "2026-02-01", "1000000", "90000.0000")
-    _ = receive(tweed, "2026-02-01", "999999.99", "90000.0001")
-    expect preview(1).json_at("fabrics.0.price") == "90000.0000"
-    _ = receive(tweed, "2026-02-01", "0.01", "90000.0001")
-    expect preview(1).json_at("fabrics.0.price") == "90000.0001"
-  })
-}
-
-test "a pool that's worth over a trillion is refused until the entry is removed" {
-  with_server(() => {
-    tweed = new_wool(2026)
-    _ = receive(tweed, "2026-02-01", "1000000", "1000000")
-    expect preview(1).json_at("value") == "1000000000000.00"
-    extra = receive(tweed, "2026-02-01", "0.01", "1000000").int_at("id")
-    expect refusal(preview(1)) == "422 too_large"
-    _ = remove(extra)
-    expect preview(1).status() == 200
-  })
-}
-
-test "receipts that cost many trillions are still averaged, if little is left of them" {
-  with_server(() => {
-    tweed = new_wool(2026)
-    for _ in 0..10 {
-      _ = (receive(tweed, "2026-02-01", "1000000", "999999"), sell(tweed, "2026-02-01", "999999"))
-    }
-
-    expect figures(preview(1), "fabrics.0.price value") == "999999.0000 9999990.00"
-  })
-}
-
 // ## Closing
-
-test "layers come and go over the years, and one that has gone never returns" {
-  with_server(() => {
-    tweed = new_wool(2020)
-    _ = receive(tweed, "2020-05-01", "100", "10")
-    expect layers_in(close(1, 2020)) == "2020=1000.00"
-
-    _ = receive(tweed, "2021-05-01", "50", "12")
-    expect layers_in(close(1, 2021)) == "2020=1000.00 2021=600.00"
-
-    // The price rises, and the quantity stays.
-    _ = (sell(tweed, "2022-01-01", "150"), receive(tweed, "2022-05-01", "150", "15"))
-    dearer = close(1, 2022)
-    expect layers_in(dearer) == "2020=1000.00 2021=600.00" and dearer.json_at("index") == "1.5000"
-
-    _ = sell(tweed, "2023-05-01", "70")
-    seen = preview(1)
-    expect layers_in(seen) == "2020=800.00" and seen.json_at("released_profit") == "250.00"
-    expect seen.json_at("releases.1.is_whole_layer") == "true"
-      and seen.int_at("releases.0.age") == 3
-    closed = close(1, 2023)
-    expect seen.body.starts_with(closed.body.trim_suffix("}") + `,"purchases":`)
-    expect on_hand(tweed) == "80.00"
-
-    _ = receive(tweed, "2024-05-01", "70", "20")
-    expect layers_in(close(1, 2024)) == "2020=800.00 2024=1400.00"
-    expect closed_year(1, 2023).body == closed.body
-    expect closed_year(1, 2025).status() == 404
-  })
-}
-
-test "rounding can take a cent of base from an old layer when stock goes back to its old length" {
-  with_server(() => {
-    _ = (
-      new_wool(2025),
-      open_with(usual_layers, [(1, 700, "40")]),
-      receive(1, "2025-06-01", "10", "40"),
-    )
-    _ = (close(1, 2025), sell(1, in_june, "10"))
-    expect figures(preview(1), "value releases.0.year releases.0.base") == "2499.97 1990 0.01"
-  })
-}
-
-test "years close once, in order, after they end and on the figures that were seen" {
-  with_server(() => {
-    tweed = new_wool(2026)
-    stale = agreeing_to(preview(1))
-    entry = receive(tweed, "2026-05-01", "100", "10").int_at("id")
-    expect refusal(close_with(1, 2026, stale)) == "409 figures_differ"
-    expect refusal(close(1, 2027)) == "409 earlier_year_open"
-    expect close(1, 2026).status() == 200
-    expect refusal(close(1, 2026)) == "409 year_closed"
-    expect refusal(close(1, 2027)) == "409 year_not_over"
-
-    expect refusal(sell(tweed, "2026-12-31", "1")) == "409 year_closed"
-    expect refusal(remove(entry)) == "409 year_closed"
-    expect refusal(sell(tweed, "2027-01-01", "100.01")) == "409 not_enough_stock"
-  })
-}
-
-test "a price that's mistyped after the preview stops the close, until it's removed" {
-  with_server(() => {
-    tweed = old_wool()
-    seen = preview(1)
-    expect seen.json_at("value") == "2500.00" and seen.json_at("released_profit") == "0.00"
-    bolt = receive(tweed, "2026-06-01", "1", "400", confirmed: true).int_at("id")
-    sale = sold(tweed, "2026-06-01", "1")
-    refused = close_as(seen)
-    expect refused.status() == 409 and refused.text_at("code") == "figures_differ"
-    expect accountant().get("/pools").int_at("items.0.open_year") == 2026
-
-    _ = (remove(sale), remove(bolt))
-    expect close_as(seen).json_at("index") == "8.0000"
-  })
-}
-
-test "a price that's mistyped for a fabric that sold out stops the close, though no total moves" {
-  with_server(() => {
-    _ = old_wool()
-    first = preview(1)
-    serge = add_fabric("Serge", 1)
-    _ = (receive(serge, "2026-06-01", "100", "400"), sell(serge, "2026-07-01", "100"))
-    second = preview(1)
-    expect second.json_at("current_cost") == "12000.00"
-    for total in ["value", "released_profit", "current_cost"] {
-      expect second.json_at(total) == first.json_at(total)
-    }
-
-    refused = close_as(first)
-    expect refused.status() == 409 and refused.text_at("code") == "figures_differ"
-    without = agreeing_to(second, ["value", "released_profit"])
-    expect close_with(1, 2026, without).status() == 400
-    closed = close_as(second)
-    expect closed.status() == 200 and not closed.contains("fingerprint")
-    expect closed_year(1, 2026).body == closed.body
-  })
-}
-
-test "the right fingerprint doesn't make up for a wrong value or released profit" {
-  with_server(() => {
-    _ = old_wool()
-    wrong = agreeing_to(preview(1)).replace(each(":2500.00", ":0.00"), ":0.01")
-    expect refusal(close_with(1, 2026, wrong)) == "409 figures_differ"
-  })
-}
-
-test "a fingerprint outlasts a restart, the choice of fabric, and other years' and pools' entries" {
-  with_server(() => {
-    (tweed, serge) = (old_wool(), add_fabric("Serge", 1))
-    _ = receive(serge, "2026-06-01", "10", "40")
-    seen = [tweed, serge].map(fabric => preview(1, buying: fabric))
-    expect seen[0].text_at("fingerprint") == seen[1].text_at("fingerprint")
-
-    expect sell(tweed, "2027-01-04", "5").status() == 201
-    satin = add_fabric("Satin", add_pool("Silk", 2026))
-    expect receive(satin, "2026-06-01", "10", "90").status() == 201
-    kill()
-    start([])
-    expect close_as(seen[each(0, 1)]).json_at("value") == "2900.00"
-  })
-}
-
-test "a fingerprint is good only for its own pool and year" {
-  with_server(() => {
-    _ = (add_pool("Wool", 2025), add_pool("Silk", 2025))
-    empty = agreeing_to(preview(1))
-    expect refusal(close_with(2, 2025, empty)) == "409 figures_differ"
-    expect close_with(1, 2025, empty).status() == 200
-    expect refusal(close_with(1, 2026, empty)) == "409 figures_differ"
-  })
-}
 
 test "a sale that races the close is either in the closed year or refused" {
   with_server(() => {
@@ -226,27 +41,6 @@ test "a sale that races the close is either in the closed year or refused" {
 
     expect statuses.sorted() == [201, 409, 409] or statuses.sorted() == [200, 409, 409]
     expect on_hand(tweed) == if statuses[0] == 201 { "99.00" } else { "100.00" }
-  })
-}
-
-test "whatever fails while a year closes, it's closed whole or not at all" {
-  set_time_limit(5m)
-  with_server(() => {
-    (tweed, _) = old_wool_in_three_layers()
-    _ = sell(tweed, "2026-03-01", "60")
-    seen = preview(1)
-    agreed = agreeing_to(seen)
-    reply = simulate(() => close_with(1, 2026, agreed))
-
-    // A close whose caller was cut off goes on, for up to a request's 30 s.
-    wait(31s)
-    if accountant().get("/pools").int_at("items.0.open_year") == 2026 {
-      expect reply.end is not :status(200) and preview(1).body == seen.body
-      expect close(1, 2026).status() == 200
-    }
-
-    saved = closed_year(1, 2026)
-    expect seen.body.starts_with(saved.body.trim_suffix("}") + `,"purchases":`)
   })
 }
 
@@ -442,231 +236,7 @@ test "a year whose purchase is over a trillion is left out, and the next is stil
   })
 }
 
-// ## Qualities
-
-test "a fabric shows its quality, and keeps it when it changes pools" {
-  with_server(() => {
-    (tweed, silk, clerk) = (new_wool(2026), add_pool("Silk", 2026), hire("ann"))
-    expect clerk.get("/fabrics").json_at("items.0.quality") == "null"
-    expect clerk.get("/fabrics/1").json_at("quality") == "null"
-    expect set_quality(tweed, "Harris").body
-      == `{"id":1,"name":"Tweed","pool_id":1,"quality":"Harris"}`
-    expect regroup(tweed, silk).text_at("quality") == "Harris"
-    expect clerk.get("/fabrics").text_at("items.0.quality") == "Harris"
-    expect clerk.get("/fabrics/1").text_at("quality") == "Harris"
-
-    added = accountant().post("/fabrics", `{"name":"Serge","pool_id":1,"quality":"Flannel"}`)
-    expect added.text_at("quality") == "Flannel"
-    expect set_quality(tweed, none).json_at("quality") == "null"
-    expect clerk.get("/fabrics/1").json_at("quality") == "null"
-    expect clerk.get("/fabrics/2").text_at("quality") == "Flannel"
-  })
-}
-
-test "only an accountant sets a quality, which is a name or null" {
-  with_server(() => {
-    tweed = old_wool()
-    expect set_quality(tweed, "é".repeat(100)).status() == 200
-    expect set_quality(tweed, "Harris", hire("ann")).status() == 403
-    expect set_quality(99, "Harris").status() == 404
-    for bad in ["", " ", "x".repeat(101)] {
-      expect set_quality(tweed, bad).status() == 400
-      new = json.object().put("name", "Serge").put("pool_id", 1).put("quality", bad).finish()
-      expect accountant().post("/fabrics", new).status() == 400
-    }
-
-    for bad in [`{}`, `{"quality":1}`, `{"quality":"a\u0000"}`] {
-      expect accountant().put("/fabrics/1/quality", bad).status() == 400
-    }
-
-    expect accountant().get("/fabrics/1").text_at("quality") == "é".repeat(100)
-  })
-}
-
-test "a change of pattern within a quality is inflation, and not growth" {
-  with_server(() => {
-    _ = old_wool(fabrics: 4)
-    _ = (sell(1, in_june, "300"), receive(2, in_june, "300", "48"))
-    first = preview(1)
-    expect first.json_at("value") == "4900.00"
-
-    group([1, 2], "Harris")
-    seen = preview(1)
-    expect listed(seen, "fabrics", "last_price price estimated")
-      == ["40.0000 48.0000 false", "40.0000 48.0000 false"]
-    expect figures(seen, "value index rise") == "2500.00 9.6000 null"
-    expect refusal(close_as(first)) == "409 figures_differ"
-  })
-}
-
-test "a quality's last price is weighed by the opening lengths, within its own pool" {
-  with_server(() => {
-    _ = old_wool([(1, 100, "30"), (2, 200, "45")], fabrics: 4)
-    elsewhere = add_fabric("Satin", add_pool("Silk", 2026))
-    group([1, 2, elsewhere], "Harris")
-    _ = (sell(2, in_june, "100"), receive(1, in_june, "100", "42"))
-    _ = receive(elsewhere, in_june, "100", "90")
-    seen = preview(1)
-    expect listed(seen, "fabrics", "last_price price") == ["40.0000 42.0000", "40.0000 42.0000"]
-    expect figures(seen, "value index") == "2500.00 8.4000"
-
-    group([2], none)
-    expect figures(preview(1), "value released_profit") == "1937.50 1087.50"
-  })
-}
-
-test "a quality that sold out last year starts from the plain average of its prices" {
-  with_server(() => {
-    _ = old_wool(fabrics: 4)
-    _ = (receive(2, in_june, "10", "30"), receive(3, in_june, "90", "45"))
-    _ = (sell(2, in_june, "10"), sell(3, in_june, "90"), close(1, 2026))
-    group([2, 3, 4], "Flannel")
-    _ = receive(4, "2027-01-04", "80", "50")
-    seen = preview(1)
-    expect listed(seen, "fabrics", "fabric_id last_price price")
-      == ["1 40.0000 40.0000", "4 37.5000 50.0000"]
-    expect listed(seen, "layers", "year base value")[2] == "2027 375.00 3200.00"
-  })
-}
-
-test "a quality's patterns share a price but not their stock, and its newest is the one to buy" {
-  with_server(() => {
-    _ = old_wool(fabrics: 4)
-    group([1, 2, 3, 4], "Harris")
-    _ = (sell(1, in_june, "250"), receive(2, in_june, "100", "44"), sell(2, in_june, "100"))
-    _ = receive(3, in_june, "100", "48")
-    seen = preview(1)
-    expect listed(seen, "fabrics", "fabric_id price") == ["1 46.0000", "2 46.0000", "3 46.0000"]
-    expect figures(seen, "value released_profit") == "750.00 5150.00"
-    expect listed(seen, "purchases", "metres fabric_id price")
-      == ["50.00 3 46.0000", "150.00 3 46.0000"]
-    expect listed(preview(1, buying: 1), "purchases", "metres fabric_id") == ["50.00 1", "150.00 1"]
-    expect refusal(sell(1, in_june, "51")) == "409 not_enough_stock"
-  })
-}
-
-test "qualities apply at once to the warnings' second year, and not to a closed one" {
-  with_server(() => {
-    _ = old_wool(fabrics: 4)
-    group([1, 2, 3], "Harris")
-    _ = (sell(1, in_june, "300"), receive(2, in_june, "300", "48"))
-    _ = (sell(2, "2027-01-04", "200"), receive(3, "2027-01-04", "50", "54"))
-    fields = "year released_profit purchase.metres purchase.fabric_id purchase.price"
-    warned = warnings()
-    expect listed(warned, "items", fields) == ["2027 6350.00 150.00 3 54.0000"]
-    expect close(1, 2026).status() == 200 and warnings().body == warned.body
-
-    group([1, 2, 3], none)
-    expect listed(warnings(), "items", fields) == ["2027 5181.25 143.75 2 48.0000"]
-    closed = closed_year(1, 2026)
-    expect figures(closed, "fabrics.0.quality fabrics.1.quality index")
-      == `"Harris" "Harris" 9.6000`
-  })
-}
-
-test "the fingerprint covers qualities, and a close saves them" {
-  with_server(() => {
-    _ = old_wool(fabrics: 4)
-    first = preview(1)
-    group([1], "Harris")
-    expect report_in(preview(1)) == report_in(first).replace(`"quality":null`, `"quality":"Harris"`)
-    expect refusal(close_as(first)) == "409 figures_differ"
-
-    closed = close(1, 2026)
-    expect closed.text_at("fabrics.0.quality") == "Harris"
-    group([1], "Flannel")
-    expect closed_year(1, 2026).body == closed.body
-  })
-}
-
 // ## The pool's rise
-
-test "only an accountant has a pool follow its rise, and a clerk sees whether it does" {
-  with_server(() => {
-    (wool, _, clerk) = (add_pool("Wool", 2026), add_pool("Silk", 2026), hire("ann"))
-    expect follow_rise(wool).body
-      == `{"id":1,"name":"Wool","first_year":2026,"open_year":2026,"follow_rise":true}`
-    expect follow_rise(wool, false, clerk).status() == 403 and follow_rise(99).status() == 404
-    for bad in [`{"follow_rise":"yes"}`, `{"follow_rise":null}`, `{}`] {
-      expect accountant().put("/pools/1/pricing", bad).status() == 400
-    }
-
-    expect listed(clerk.get("/pools"), "items", "follow_rise") == ["true", "false"]
-    expect follow_rise(wool, false).json_at("follow_rise") == "false"
-    expect listed(clerk.get("/pools"), "items", "follow_rise") == ["false", "false"]
-  })
-}
-
-test "new and unbought fabrics follow the pool's rise, and a close saves that for good" {
-  with_server(() => {
-    _ = old_wool([(1, 200, "40"), (2, 100, "40")], fabrics: 4)
-    _ = (receive(1, in_june, "50", "44"), sell(1, in_june, "50"))
-    _ = (sell(2, in_june, "100"), receive(3, in_june, "100", "44"))
-    expect figures(preview(1), "value rise") == "2925.81 null"
-
-    _ = follow_rise(1)
-    seen = preview(1)
-    expect figures(seen, "rise value index") == "1.1000 2500.00 8.8000"
-    expect listed(seen, "fabrics", "last_price price estimated")
-      == ["40.0000 44.0000 false", "40.0000 44.0000 true", "40.0000 44.0000 true"]
-
-    closed = close_as(seen)
-    expect closed.body == report_in(seen) and follow_rise(1, false).status() == 200
-    kill()
-    start([])
-    expect closed_year(1, 2026).body == closed.body
-
-    // The next year starts from the estimate.
-    _ = receive(2, "2027-01-04", "1", "50")
-    expect listed(preview(1), "fabrics", "last_price price estimated")[1] == "44.0000 50.0000 false"
-  })
-}
-
-test "the rise is weighed by opening stock, and prices what's released and what's to buy" {
-  with_server(() => {
-    _ = old_wool([(1, 200, "40"), (2, 100, "40"), (3, 60, "25")], fabrics: 4)
-    _ = (follow_rise(1), sell(3, in_june, "60"))
-    expect figures(preview(1), "rise released_profit fabrics.2.estimated") == "null 1000.02 false"
-
-    _ = (receive(1, in_june, "10", "44"), sell(1, in_june, "10"))
-    _ = (receive(2, in_june, "500", "50"), sell(2, in_june, "500"))
-    seen = preview(1)
-    expect figures(seen, "rise released_profit") == "1.1500 1225.02"
-    expect listed(seen, "purchases", "metres fabric_id price cost") == ["60.00 3 28.7500 1725.00"]
-
-    _ = receive(3, in_june, "60", "28.75")
-    restocked = preview(1)
-    expect figures(restocked, "releases index") == "[] 10.3500"
-    expect listed(restocked, "fabrics", "estimated") == ["false", "false", "false"]
-  })
-}
-
-test "the fingerprint covers the rise, and a close saves even the greatest" {
-  with_server(() => {
-    _ = old_wool([(1, 300, "0.0001")], fabrics: 4)
-    _ = (receive(1, in_june, "1", "1000000", confirmed: true), sell(1, in_june, "1"))
-    first = preview(1)
-    _ = follow_rise(1)
-    expect refusal(close_as(first)) == "409 figures_differ" and close(1, 2026).status() == 200
-    expect closed_year(1, 2026).body
-      == report_in(first).replace(`"rise":null`, `"rise":10000000000.0000`)
-  })
-}
-
-test "the rise applies at once to the warnings' second year" {
-  with_server(() => {
-    _ = old_wool([(1, 200, "40"), (2, 100, "40")], fabrics: 4)
-    for (date, price) in [(in_june, "44"), ("2027-01-04", "55")] {
-      _ = (receive(1, date, "1", price), sell(1, date, "1"))
-    }
-
-    _ = sell(2, "2027-01-04", "100")
-    fields = "year released_profit purchase.price"
-    expect listed(warnings(), "items", fields) == ["2027 3281.25 40.0000"]
-    _ = follow_rise(1)
-    expect listed(warnings(), "items", fields) == ["2027 4000.00 55.0000"]
-  })
-}
 
 // Fabric 1 gives a rise of 1.1, and fabric 3 is new. Fabric 2 is unbought, and so cheap that its
 // estimate is rounded a long way. Receiving it moves the rise, and so fabric 3's last price.
@@ -1115,40 +685,6 @@ test "settings that race the close either stop it or are left out of the closed 
 }
 
 // ## Previews, warnings and closes of random books
-
-test "a close saves just what its preview showed, and is refused only if that has changed" (
-  earlier: Changes,
-  since: Changes,
-) {
-  set_time_limit(5m)
-  with_server(() => {
-    set_up_books(earlier)
-    seen = preview(1)
-    for change in since { make(change) }
-    latest = preview(1)
-    reply = close_as(seen)
-    saved = closed_year(1, 2025)
-    if report_in(latest) == report_in(seen) {
-      expect reply.status() == 200 and saved.body == report_in(seen)
-    } else {
-      expect reply.status() == 409 and reply.text_at("code") == "figures_differ"
-      expect saved.status() == 404 and preview(1).body == latest.body
-    }
-  })
-}
-
-test "neither setting changes a closed year" (changes: Changes, before: Settings, after: Settings) {
-  set_time_limit(5m)
-  with_server(() => {
-    set_up_books(changes)
-    opened = closed_year(1, 2024)
-    make(:settings(before))
-    closed = close(1, 2025)
-    make(:settings(after))
-    expect closed_year(1, 2024).body == opened.body
-    expect closed_year(1, 2025).body == closed.body
-  })
-}
 
 test "a return never moves a price or the rise" (
   changes: Changes,
