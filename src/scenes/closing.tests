@@ -3,8 +3,9 @@ import server/scenarios { kill, start, wait }
 import ../main { with_server }
 import ./random_books { Changes, Settings, make, set_up_books }
 import ./shop {
-  accountant, add_fabric, add_pool, agreeing_to, close, close_as, close_with, closed_year, new_wool,
-  old_wool, old_wool_in_three_layers, preview, receive, refusal, remove, report_in, sell, sold,
+  accountant, add_fabric, add_pool, agreeing_to, close, close_as, close_with, closed_year, figures,
+  new_wool, old_wool, old_wool_in_three_layers, preview, receive, refusal, remove, report_in, sell,
+  sold,
 }
 
 with main
@@ -85,6 +86,17 @@ test "a fingerprint outlasts a restart, the choice of fabric, and other years' a
     kill()
     start([])
     expect close_as(seen[each(0, 1)]).json_at("value") == "2900.00"
+  })
+}
+
+// README.md's example closes its year with this fingerprint.
+test "a fingerprint is the same from one build to the next" {
+  with_server(() => {
+    tweed = old_wool()
+    _ = (receive(tweed, "2026-03-02", "50", "44"), sell(tweed, "2026-09-14", "200"))
+    _ = receive(tweed, "2026-12-18", "50", "44")
+    expect figures(preview(1), "value released_profit") == "1000.00 2900.00"
+    expect preview(1).text_at("fingerprint") == "27b05467e4e0efba74189c02481d93d0"
   })
 }
 

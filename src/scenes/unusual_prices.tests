@@ -5,8 +5,8 @@ import ../amounts { PerMetre }
 import ../main { with_server }
 import ./random_books { Changes, Either, Few, Settings, make, set_up_books }
 import ./shop {
-  accountant, add_fabric, add_pool, close, closed_year, figures, group, hire, in_february, in_june,
-  old_wool, on_hand, paths_in, preview, receive, refusal, sell,
+  accountant, add_fabric, add_pool, close, closed_year, figures, follow_rise, group, hire,
+  in_february, in_june, listed, old_wool, on_hand, paths_in, preview, receive, refusal, sell, sold,
 }
 
 with main
@@ -82,6 +82,29 @@ test "a quality's limits come from its cheapest and its dearest fabric, even if 
     })
 
     expect statuses == [409, 201, 201, 201, 409]
+  })
+}
+
+test "opening prices count only until the pool has closed a year" {
+  with_server(() => {
+    _ = old_wool([(1, 200, "40"), (2, 100, "40")], first_year: 2025)
+    _ = (sold(2, "2025-03-01", "100"), close(1, 2025))
+    expect refusal(receive(2, "2026-02-01", "1", "0.01")) == "409 unusual_price"
+    expect listed(close(1, 2026), "fabrics", "fabric_id") == ["1"]
+    expect receive(2, "2027-01-04", "1", "0.01").status() == 201
+  })
+}
+
+test "an estimated price sets the next year's limits" {
+  with_server(() => {
+    _ = old_wool([(1, 200, "40"), (2, 100, "40")], first_year: 2025)
+    _ = (follow_rise(1), receive(1, "2025-03-01", "10", "44"), sold(1, "2025-03-01", "10"))
+    expect figures(close(1, 2025), "value fabrics.1.price fabrics.1.estimated")
+      == "2500.00 44.0000 true"
+    for price in ["8.80", "220"] { expect receive(2, in_june, "1", price).status() == 201 }
+    for price in ["8.7999", "220.0001"] {
+      expect refusal(receive(2, in_june, "1", price)) == "409 unusual_price"
+    }
   })
 }
 

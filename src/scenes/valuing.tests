@@ -1,8 +1,9 @@
 // What a year is worth, and how its layers come and go.
 import ../main { with_server }
 import ./shop {
-  add_fabric, add_pool, close, closed_year, figures, in_june, layers_in, new_wool, on_hand,
-  open_with, preview, receive, refusal, remove, sell, usual_layers,
+  add_fabric, add_pool, close, closed_year, figures, in_february, in_june, layers_in, listed,
+  new_wool, old_wool, on_hand, open_with, preview, receive, refusal, remove, sell, sold,
+  usual_layers,
 }
 
 with main
@@ -98,5 +99,27 @@ test "rounding can take a cent of base from an old layer when stock goes back to
     )
     _ = (close(1, 2025), sell(1, in_june, "10"))
     expect figures(preview(1), "value releases.0.year releases.0.base") == "2499.97 1990 0.01"
+  })
+}
+
+test "a pool that sells out has no index, and the year that it's restocked becomes its base year" {
+  with_server(() => {
+    _ = old_wool([(1, 200, "40"), (2, 100, "40")], first_year: 2025)
+    _ = (sold(1, in_february, "200"), sold(2, in_february, "100"))
+    expect figures(close(1, 2025), "value released_profit index layers") == "0.00 9500.00 null []"
+
+    _ = receive(1, in_june, "10", "50")
+    expect preview(1).json_at("index") == "1.0000"
+    expect listed(preview(1), "layers", "year base value") == ["2026 500.00 500.00"]
+  })
+}
+
+test "the index comes from the base in whole cents, even for a scrap of stock" {
+  with_server(() => {
+    _ = old_wool([(1, 200, "40"), (2, 100, "40")], first_year: 2025)
+    _ = receive(1, in_february, "1", "31")
+    _ = (sold(1, in_february, "200.99"), sold(2, in_february, "100"))
+    expect figures(preview(1), "current_cost index") == "0.31 6.2000"
+    expect listed(preview(1), "layers", "year base value") == ["1974 0.05 0.05"]
   })
 }

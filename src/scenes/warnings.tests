@@ -4,9 +4,9 @@ import server/scenarios { Reply, move_clock }
 import ../main { with_server }
 import ./random_books { Changes, Day, Either, Few, Settings, make, set_up_books }
 import ./shop {
-  add_fabric, add_pool, close, close_as, close_with, in_june, listed, new_wool, old_wool,
-  old_wool_in_three_layers, one_layer, open_with, paths_in, preview, receive, refusal, remove, sell,
-  usual_layers, warnings,
+  add_fabric, add_pool, close, close_as, close_with, figures, in_february, in_june, listed,
+  new_wool, old_wool, old_wool_in_three_layers, one_layer, open_with, paths_in, preview, receive,
+  refusal, remove, sell, sold, usual_layers, warnings,
 }
 
 with main
@@ -206,6 +206,21 @@ test "a year whose purchase is over a trillion is left out, and the next is stil
     expect refusal(preview(1)) == "422 too_large"
     expect listed(warnings(), "left_out", "year") == ["2026"]
     expect listed(warnings(), "items", "pool_id year") == ["1 2027"]
+  })
+}
+
+test "a year that's left out for its purchase can be previewed with another fabric, and closed" {
+  with_server(() => {
+    _ = old_wool([(1, 900_000, "0.0001"), (2, 2, "40")], first_year: 2025)
+    _ = receive(1, in_february, "1", "1000000", confirmed: true)
+    _ = (sold(1, in_february, "900001"), sold(2, in_february, "2"))
+    expect refusal(preview(1)) == "422 too_large"
+    expect listed(warnings(), "left_out", "pool_id year") == ["1 2025"]
+
+    seen = preview(1, buying: 2)
+    expect figures(seen, "value released_profit") == "0.00 899999997580.00"
+    expect listed(seen, "purchases", "metres") == ["2.84", "4.25"]
+    expect close_as(seen).status() == 200
   })
 }
 
