@@ -17,8 +17,8 @@ import ./year_ends
 data Trade is Row { fabric_id: Int, change: Metres, received: Length, paid: i128, returned: Length }
 
 pub fn of_open_year(accountant: Accountant, edit tx: Tx, pool: Pool) -> Books {
-  last_layers = year_ends.layers_of(accountant, edit tx, pool.id.value, pool.open_year - 1)
-  last_lines = year_ends.lines_of(edit tx, pool.id.value, pool.open_year - 1)
+  last_layers = year_ends.layers_of(accountant, edit tx, pool.latest_end())
+  last_lines = year_ends.lines_of(edit tx, pool.latest_end())
   of_year(edit tx, pool, pool.open_year, last_layers, last_lines)
 }
 

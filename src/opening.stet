@@ -15,7 +15,7 @@ import ./price_index { Line }
 import ./report { Report }
 import ./stock
 import ./valuation { Books }
-import ./year_ends { Key }
+import ./year_ends
 
 pub fn add_routes(edit router: access.Router) {
   router.with(http.Options { max_body: 2_000_000 }, group => {
@@ -31,7 +31,7 @@ data Opening is Json { layers: List<Layer>, stock: List<Holding> }
 
 fn set_opening(accountant: Accountant, edit tx: Tx, id: Int, opening: Opening) -> Report {
   pool = pools.find(edit tx, id)
-  if pool.open_year > pool.first_year {
+  if pool.has_closed_a_year() {
     fail error.conflict("{pool.first_year} is closed already", "year_closed")
   }
 
@@ -41,7 +41,7 @@ fn set_opening(accountant: Accountant, edit tx: Tx, id: Int, opening: Opening) -
   // Valuing the first year as if nothing had moved leaves its layers as they are.
   still = opening.as_still_year(pool)
   valued = within_limit(pool, () => still.valuation())
-  key = Key { pool_id: id, closed_year: pool.first_year - 1 }
+  key = pool.opening_figures()
   year_ends.remove(accountant, edit tx, key)
   year_ends.save(accountant, edit tx, key, valued, still.lines, still.rise)
   stock.refuse_shortage(edit tx, pool, fabric_ids)

@@ -31,6 +31,16 @@ pub data Pool is Json, Row {
 }
 
 pub fn Pool.open_from(self) -> Date { first_day(@open_year) }
+pub fn Pool.has_closed_a_year(self) -> Bool { @open_year > @first_year }
+
+// Opening figures are saved as the end of the year before the pool's first.
+pub fn Pool.opening_figures(self) -> Key {
+  Key { pool_id: @id.value, closed_year: @first_year - 1 }
+}
+
+// What the open year starts from: the latest closed year, or the opening figures until there is
+// one.
+pub fn Pool.latest_end(self) -> Key { Key { pool_id: @id.value, closed_year: @open_year - 1 } }
 
 pub fn find(edit tx: Tx, id: Int) -> Pool {
   tx.find<Pool>(access.pools(), id) else fail error.not_found("there's no such pool")
@@ -71,12 +81,11 @@ data NewFirstYear is Json { first_year: FirstYear }
 fn set_first_year(accountant: Accountant, edit tx: Tx, id: Int, new: NewFirstYear) -> Pool {
   (pool, year) = (find(edit tx, id), new.first_year)
   refuse_future(year)
-  if pool.open_year > pool.first_year {
+  if pool.has_closed_a_year() {
     fail error.conflict("this pool has closed {pool.first_year}", "pool_in_use")
   }
 
-  opening = Key { pool_id: id, closed_year: pool.first_year - 1 }
-  if not year_ends.layers_of(accountant, edit tx, id, opening.closed_year).is_empty() {
+  if not year_ends.layers_of(accountant, edit tx, pool.opening_figures()).is_empty() {
     fail error.conflict("this pool has opening layers", "pool_in_use")
   }
 
@@ -85,7 +94,7 @@ fn set_first_year(accountant: Accountant, edit tx: Tx, id: Int, new: NewFirstYea
   }
 
   // Empty opening figures would be left as the end of the wrong year.
-  year_ends.remove(accountant, edit tx, opening)
+  year_ends.remove(accountant, edit tx, pool.opening_figures())
   tx.must_change("""
     update {access.pools_to_change(accountant)} set first_year = {year}, open_year = {year}
     where id = {id}

@@ -12,7 +12,7 @@ import ./pools { Pool }
 pub fn on_hand(edit tx: Tx, pool: Pool, fabric_id: Int) -> Length {
   opening = tx.one<Length>("""
     select closing from {access.lines()}
-    where fabric_id = {fabric_id} and closed_year = {pool.open_year - 1}
+    where fabric_id = {fabric_id} and closed_year = {pool.latest_end().closed_year}
     """)
   change = row.required(tx.one<Metres>("""
     select coalesce(sum(change), 0) from {access.entries()}
@@ -33,7 +33,7 @@ pub fn refuse_shortage(edit tx: Tx, pool: Pool, fabric_ids: [Int]) {
       select fabric_id, date, sum(sum(change)) over (partition by fabric_id order by date) as so_far
       from (
         select fabric_id, {pool.open_from()}::date as date, closing as change from {access.lines()}
-        where fabric_id = any({fabric_ids}) and closed_year = {pool.open_year - 1}
+        where fabric_id = any({fabric_ids}) and closed_year = {pool.latest_end().closed_year}
         union all
         select fabric_id, date, change from {access.entries()}
         where fabric_id = any({fabric_ids}) and date >= {pool.open_from()}) changes

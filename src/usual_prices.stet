@@ -19,7 +19,7 @@ pub fn refuse_unusual(edit tx: Tx, pool: Pool, fabric: Fabric, price: Price) {
   fabric_ids = fabrics.ids_in_quality(edit tx, fabric)
   known = plans.for_fabrics(edit tx, fabric_ids, same => row.required(same.one<Known>("""
     select min(price) as lowest, max(price) as highest from {access.lines()}
-    where fabric_id = any({fabric_ids}) and closed_year = {pool.open_year - 1}
+    where fabric_id = any({fabric_ids}) and closed_year = {pool.latest_end().closed_year}
     """)))
   (some(lowest), some(highest)) = (known.lowest, known.highest) else return
   if price * 5 < lowest or price > highest * 5 {

@@ -9,7 +9,7 @@ import ./price_index { Line }
 import ./rises { Rise }
 import ./valuation { Release, Valuation }
 
-// A pool's year.
+// Says which pool's year is meant.
 pub data Key is Row { pool_id: Int, closed_year: Year }
 
 data YearEndRow is Row {
@@ -56,17 +56,17 @@ pub fn remove(accountant: Accountant, edit tx: Tx, key: Key) {
     """)
 }
 
-pub fn layers_of(accountant: Accountant, edit tx: Tx, pool_id: Int, year: Int) -> List<Layer> {
+pub fn layers_of(accountant: Accountant, edit tx: Tx, key: Key) -> List<Layer> {
   tx.all<Layer>("""
     select * from {access.layers(accountant)}
-    where pool_id = {pool_id} and closed_year = {year} order by year
+    where pool_id = {key.pool_id} and closed_year = {key.closed_year} order by year
     """)
 }
 
-pub fn lines_of(edit tx: Tx, pool_id: Int, year: Int) -> List<Line> {
+pub fn lines_of(edit tx: Tx, key: Key) -> List<Line> {
   tx.all<Line>("""
     select * from {access.lines()}
-    where pool_id = {pool_id} and closed_year = {year} order by fabric_id
+    where pool_id = {key.pool_id} and closed_year = {key.closed_year} order by fabric_id
     """)
 }
 
@@ -87,7 +87,7 @@ pub fn find(accountant: Accountant, edit tx: Tx, key: Key) -> YearEnd? {
     select * from {access.releases(accountant)}
     where pool_id = {key.pool_id} and closed_year = {key.closed_year} order by year
     """)
-  lines = lines_of(edit tx, key.pool_id, key.closed_year)
-  left = layers_of(accountant, edit tx, key.pool_id, key.closed_year)
+  lines = lines_of(edit tx, key)
+  left = layers_of(accountant, edit tx, key)
   YearEnd { layers: left, current_cost: saved.current_cost, releases, lines, rise: saved.rise }
 }
