@@ -25,7 +25,7 @@ pub fn of_open_year(accountant: Accountant, edit tx: Tx, pool: Pool) -> Books {
 // The year after `open`, starting from the layers and the lines that closing `open` would save.
 pub fn of_next_year(edit tx: Tx, pool: Pool, open: Books) -> Books {
   valued = within_limit(pool, () => open.valuation())
-  of_year(edit tx, pool, open.year + 1, valued.layers, open.lines)
+  of_year(edit tx, pool, open.year + 1, valued.layers, open.stock.lines)
 }
 
 // Has a line for each fabric that was in stock at any time in the year.
@@ -44,8 +44,8 @@ fn of_year(
     year_of(fabric, last_year.get(fabric.id.value), traded.get(fabric.id.value))
   })
 
-  (lines, rise) = within_limit(pool, () => pricing.price_year(years, pool.follow_rise))
-  Books { year, layers: last_layers, lines, rise }
+  stock = within_limit(pool, () => pricing.price_year(years, pool.follow_rise))
+  Books { year, layers: last_layers, stock }
 }
 
 // A year is read without a join. Postgres's statistics may not know of the latest year, and it

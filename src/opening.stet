@@ -12,6 +12,7 @@ import ./fabrics
 import ./layers { Layer }
 import ./pools { Pool }
 import ./price_index { Line }
+import ./pricing { PricedStock }
 import ./report { Report }
 import ./stock
 import ./valuation { Books }
@@ -43,9 +44,9 @@ fn set_opening(accountant: Accountant, edit tx: Tx, id: Int, opening: Opening) -
   valued = within_limit(pool, () => still.valuation())
   key = pool.opening_figures()
   year_ends.remove(accountant, edit tx, key)
-  year_ends.save(accountant, edit tx, key, valued, still.lines, still.rise)
+  year_ends.save(accountant, edit tx, key, valued, still.stock)
   stock.refuse_shortage(edit tx, pool, fabric_ids)
-  Report.of(id, key.closed_year, valued, still.lines, still.rise)
+  Report.of(id, key.closed_year, valued, still.stock)
 }
 
 fn Opening.check(self, pool: Pool, fabric_ids: Set<Int>) {
@@ -79,5 +80,6 @@ fn Opening.as_still_year(self, pool: Pool) -> Books {
     price: holding.price,
   })
 
-  Books { year: pool.first_year, layers: @layers.sorted_by(layer => layer.year), lines }
+  layers = @layers.sorted_by(layer => layer.year)
+  Books { year: pool.first_year, layers, stock: PricedStock { lines } }
 }

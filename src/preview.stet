@@ -14,7 +14,12 @@ pub data Preview is Json {
 
 // The purchases are of the fabric in lines[at], which is none only if the pool stocked nothing.
 pub fn Preview.of(pool_id: Int, open: Books, at: Int?) -> Preview {
-  require if at is some(line) { 0 <= line < open.lines.size } else { open.lines.is_empty() }
+  require if at is some(line) {
+    0 <= line < open.stock.lines.size
+  } else {
+    open.stock.lines.is_empty()
+  }
+
   claim never panics
   claim if is_within_limits(open) and (if at is some(line) { can_quote(open, line) }) { succeeds }
   claim if succeeds {
@@ -38,7 +43,7 @@ pub fn Preview.of(pool_id: Int, open: Books, at: Int?) -> Preview {
 
   valued = open.valuation()
   proof layers.are_few(open.layers, open.year)
-  report = format.Flat(Report.of(pool_id, open.year, valued, open.lines, open.rise))
+  report = format.Flat(Report.of(pool_id, open.year, valued, open.stock))
   fingerprint = report.value.fingerprint()
   line = at else return Preview { report, purchases: [], fingerprint }
   purchases = purchase.options(open, line)

@@ -29,24 +29,27 @@ fn FabricYear.was_stocked(self) -> Bool {
 // What a quality's fabrics share. A new one has no `last_price`, and an unbought one no `price`.
 data Averages { last_price: Price?, price: Price? }
 
-// Returns a line for each fabric that was in stock at any time in the year, and the year's rise.
+// A year's lines, and the rise that any estimated prices in them came from.
+pub data PricedStock { lines: List<Line>, rise: Rise? = none }
+
+// Gives a line to each fabric that was in stock at any time in the year.
 // Pass all of the pool's fabrics, since one that sold out last year may still give a last price.
-pub fn price_year(fabrics: [FabricYear], follow_rise: Bool) -> (List<Line>, Rise?) {
-  claim if succeeds { share_prices(result.0) }
-  claim if not follow_rise { succeeds and result.1 is none }
-  claim if succeeds and result.1 is none {
-    every line in result.0 { not line.estimated }
+pub fn price_year(fabrics: [FabricYear], follow_rise: Bool) -> PricedStock {
+  claim if succeeds { share_prices(result.lines) }
+  claim if not follow_rise { succeeds and result.rise is none }
+  claim if succeeds and result.rise is none {
+    every line in result.lines { not line.estimated }
   }
 
   // No cloth is left out, however it came to be there.
   claim if succeeds {
-    result.0.sum(line => line.closing.units) == fabrics.sum(fabric => fabric.closing.units)
+    result.lines.sum(line => line.closing.units) == fabrics.sum(fabric => fabric.closing.units)
   }
 
   // Neither of these reads a closing length or a return.
-  claim if succeeds and follow_rise { (result.1?.units else 0) == rise_in(fabrics) }
+  claim if succeeds and follow_rise { (result.rise?.units else 0) == rise_in(fabrics) }
   claim if succeeds {
-    every line in result.0 { is_priced(line, fabrics, result.1 else 1) }
+    every line in result.lines { is_priced(line, fabrics, result.rise else 1) }
   }
 
   averages = averages_of(fabrics)
@@ -60,7 +63,7 @@ pub fn price_year(fabrics: [FabricYear], follow_rise: Bool) -> (List<Line>, Rise
     f => if f.was_stocked() { f.closing.units } else { 0 },
     f => f.closing.units,
   )
-  (lines, rise)
+  PricedStock { lines, rise }
 }
 
 fn pool_rise(fabrics: [FabricYear], averages: Map<Quality, Averages>) -> Rise? {
@@ -261,8 +264,8 @@ pub proof fn returns_move_no_price(after: [FabricYear], before: [FabricYear], fo
   require differ_by_returns(after, before)
   claim if price_year(after, follow_rise) returns now
       and price_year(before, follow_rise) returns was {
-    now.1 == was.1 and every a in now.0 {
-      every b in was.0 {
+    now.rise == was.rise and every a in now.lines {
+      every b in was.lines {
         if quality_of(a) == quality_of(b) { a.last_price == b.last_price and a.price == b.price }
       }
     }

@@ -9,7 +9,7 @@ fn harris(
 }
 
 fn prices_of(fabrics: [FabricYear]) -> List<(Price, Price)> {
-  price_year(fabrics, false).0.map(line => (line.last_price, line.price))
+  price_year(fabrics, false).lines.map(line => (line.last_price, line.price))
 }
 
 test "a pattern that sold out last year counts only if its quality has no opening stock" {
@@ -33,13 +33,13 @@ test "only exactly the same name makes one quality" {
 
 test "the rise counts all of a bought quality's opening stock, whichever pattern came" {
   plain = FabricYear { ..harris(10, 100, 1, 10), quality: none }
-  expect price_year([harris(10, 300), harris(none, 0, 1, 14), plain], true).1 == 1.3
+  expect price_year([harris(10, 300), harris(none, 0, 1, 14), plain], true).rise == 1.3
 }
 
 test "a quality that's restocked after selling out neither gives the rise nor follows it" {
   restocked = FabricYear { ..harris(10, 0, 5, 30), quality: none }
-  expect price_year([harris(10, 100), restocked], true).1 is none
+  expect price_year([harris(10, 100), restocked], true).rise is none
 
-  (lines, rise) = price_year([harris(10, 100, 1, 11), restocked], true)
+  PricedStock { lines, rise } = price_year([harris(10, 100, 1, 11), restocked], true)
   expect rise == 1.1 and (lines[1].last_price, lines[1].estimated) == (10, false)
 }

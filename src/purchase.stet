@@ -21,11 +21,11 @@ pub data Purchase is Json {
 // Returns the purchase of the fabric in lines[at] that would keep the oldest `count` layers.
 fn to_keep(books: Books, costs: Costs, once_bought: i128, count: Int, at: Int) -> Purchase {
   proved require are_costs_of(books, costs, once_bought, at)
-  require 1 <= count <= books.layers.size, 0 <= at < books.lines.size
+  require 1 <= count <= books.layers.size, 0 <= at < books.stock.lines.size
   claim if succeeds { is_purchase(result, books, count, at) }
   claim if is_within_limits(books) and can_quote(books, at) { succeeds }
 
-  (line, metres) = (books.lines[at], length_to_keep(books, costs, once_bought, count, at))
+  (line, metres) = (books.stock.lines[at], length_to_keep(books, costs, once_bought, count, at))
   Purchase {
     keeps_year: books.layers[count - 1].year,
     fabric_id: line.fabric_id,
@@ -39,13 +39,13 @@ fn to_keep(books: Books, costs: Costs, once_bought: i128, count: Int, at: Int) -
 // Returns a purchase for each layer that's about to be released, oldest first. They're
 // alternatives, so the last keeps every layer.
 pub fn options(books: Books, at: Int) -> List<Purchase> {
-  require 0 <= at < books.lines.size
+  require 0 <= at < books.stock.lines.size
   claim never panics
   claim if is_within_limits(books) and can_quote(books, at) { succeeds }
   claim if succeeds { are_options(result, books, books.layers.size, at) }
 
-  costs = price_index.costs_of(books.lines)
-  once_bought = rises.closing_once_bought(books.lines, at)
+  costs = price_index.costs_of(books.stock.lines)
+  once_bought = rises.closing_once_bought(books.stock.lines, at)
   var purchases = List<Purchase>()
   for older in 0..books.layers.size {
     invariant are_options(purchases, books, older, at)
@@ -60,10 +60,10 @@ pub fn options(books: Books, at: Int) -> List<Purchase> {
 // Whether `purchase` is the least of the fabric in lines[at] that keeps the oldest `count` layers.
 pub spec fn is_purchase(purchase: Purchase, books: Books, count: Int, at: Int) -> Bool {
   1 <= count <= books.layers.size
-    and 0 <= at < books.lines.size
+    and 0 <= at < books.stock.lines.size
     and purchase.keeps_year == books.layers[count - 1].year
-    and purchase.fabric_id == books.lines[at].fabric_id
-    and purchase.price == books.lines[at].price
+    and purchase.fabric_id == books.stock.lines[at].fabric_id
+    and purchase.price == books.stock.lines[at].price
     and purchase.cost.units == in_cents(purchase.metres.units * purchase.price.units)
     and (purchase.receive_by.year, purchase.receive_by.month, purchase.receive_by.day)
       == (books.year, 12, 31)
@@ -76,7 +76,7 @@ pub spec fn is_purchase(purchase: Purchase, books: Books, count: Int, at: Int) -
 pub spec fn are_options(purchases: [Purchase], books: Books, count: Int, at: Int) -> Bool {
   safe = count - purchases.size
   0 <= safe <= count <= books.layers.size
-    and 0 <= at < books.lines.size
+    and 0 <= at < books.stock.lines.size
     and (safe == 0 or is_enough(books, safe, at, 0))
     and every i in 0..purchases.size {
       purchases[i].metres > 0 and is_purchase(purchases[i], books, safe + i + 1, at)
@@ -86,9 +86,9 @@ pub spec fn are_options(purchases: [Purchase], books: Books, count: Int, at: Int
 // Whether replacing all of the opening stock by the fabric in lines[at] would cost no more than a
 // trillion.
 pub spec fn can_quote(books: Books, at: Int) -> Bool {
-  0 <= at < books.lines.size
-    and opening_then(books.lines).ceil_div(books.lines[at].last_price.units)
-        * books.lines[at].price.units
+  0 <= at < books.stock.lines.size
+    and opening_then(books.stock.lines).ceil_div(books.stock.lines[at].last_price.units)
+        * books.stock.lines[at].price.units
       <= 1_000_000_000_000_000_000
 }
 
@@ -97,13 +97,13 @@ pub spec fn can_quote(books: Books, at: Int) -> Bool {
 // `once_bought` as soon as any of that fabric has been received at its price.
 fn length_to_keep(books: Books, costs: Costs, once_bought: i128, count: Int, at: Int) -> Length {
   proved require are_costs_of(books, costs, once_bought, at)
-  require 1 <= count <= books.layers.size, 0 <= at < books.lines.size
+  require 1 <= count <= books.layers.size, 0 <= at < books.stock.lines.size
   claim if succeeds { is_enough(books, count, at, result.units) }
   claim if succeeds and result > 0 { not is_enough(books, count, at, result.units - 1) }
 
   claim if is_within_limits(books) { succeeds }
   claim if succeeds {
-    result.units <= opening_then(books.lines).ceil_div(books.lines[at].last_price.units)
+    result.units <= opening_then(books.stock.lines).ceil_div(books.stock.lines[at].last_price.units)
   }
 
   proof layers.are_few(books.layers, books.year)
@@ -113,29 +113,29 @@ fn length_to_keep(books: Books, costs: Costs, once_bought: i128, count: Int, at:
   if needed <= costs.closing_then { return 0 }
   if needed.units <= once_bought { return 0.01 }
 
-  Metres.units((needed.units - Int(once_bought)).ceil_div(books.lines[at].last_price.units))
+  Metres.units((needed.units - Int(once_bought)).ceil_div(books.stock.lines[at].last_price.units))
 }
 
 spec fn are_costs_of(books: Books, costs: Costs, once_bought: Int, at: Int) -> Bool {
-  costs.opening_then.units == opening_then(books.lines)
-    and costs.closing_then.units == closing_then(books.lines)
+  costs.opening_then.units == opening_then(books.stock.lines)
+    and costs.closing_then.units == closing_then(books.stock.lines)
     and once_bought >= 0
-    and once_bought == moved_closing_then(books.lines, moved_rise(books.lines, at))
+    and once_bought == moved_closing_then(books.stock.lines, moved_rise(books.stock.lines, at))
 }
 
 // Buying nothing moves no price.
 spec fn rise_after(books: Books, at: Int, centimetres: Int) -> Int {
-  if centimetres > 0 { moved_rise(books.lines, at) } else { 0 }
+  if centimetres > 0 { moved_rise(books.stock.lines, at) } else { 0 }
 }
 
 spec fn is_enough(books: Books, count: Int, at: Int, centimetres: Int) -> Bool {
-  require 1 <= count <= books.layers.size, 0 <= at < books.lines.size
+  require 1 <= count <= books.layers.size, 0 <= at < books.stock.lines.size
 
   books.layers[..count].sum(layer => layer.base.units) <= base_after(
     books.layers.sum(layer => layer.base.units),
-    opening_then(books.lines),
-    moved_closing_then(books.lines, rise_after(books, at, centimetres))
-      + centimetres * books.lines[at].last_price.units,
+    opening_then(books.stock.lines),
+    moved_closing_then(books.stock.lines, rise_after(books, at, centimetres))
+      + centimetres * books.stock.lines[at].last_price.units,
   )
 }
 
@@ -172,7 +172,7 @@ pub proof fn each_release_has_a_purchase(
   claim purchases.size == valued.releases.size
   claim every i in 0..purchases.size { purchases[i].keeps_year == valued.releases[i].year }
 
-  prove moved_closing_then(books.lines, 0) == closing_then(books.lines)
+  prove moved_closing_then(books.stock.lines, 0) == closing_then(books.stock.lines)
 
   // Both lists begin at the first layer that there isn't stock enough for.
   whole = books.layers.size - valued.releases.size
@@ -206,14 +206,20 @@ pub fn purchase_keeps_layers(
   length: Length,
 ) -> ProofOnly<Bool> {
   proved require is_purchase(purchase, before, count, at),
-    purchase.metres > 0 or moved_rise(before.lines, at) == 0,
+    purchase.metres > 0 or moved_rise(before.stock.lines, at) == 0,
     after.layers == before.layers,
-    is_bought(after.lines, before.lines, at, length.units, rise_after(before, at, length.units))
+    is_bought(
+      after.stock.lines,
+      before.stock.lines,
+      at,
+      length.units,
+      rise_after(before, at, length.units),
+    )
   claim if succeeds { result }
 
   valued = after.valuation()
   spec rise = rise_after(before, at, length.units)
-  proof bought_adds_cost(after.lines, before.lines, at, length.units, rise)
+  proof bought_adds_cost(after.stock.lines, before.stock.lines, at, length.units, rise)
   prove keeps(valued.layers, before.layers, count) == is_enough(before, count, at, length.units)
   proof_only((length >= purchase.metres) == keeps(valued.layers, before.layers, count))
 }
@@ -226,18 +232,18 @@ data QualityTotal { opening: Cost = 0, closing: Cost = 0, newest: Int }
 // quality.
 pub fn most_run_down(books: Books) -> Int? {
   claim never panics
-  claim if are_costs_within_limit(books.lines) { succeeds }
+  claim if are_costs_within_limit(books.stock.lines) { succeeds }
   claim if succeeds {
-    if result is some(at) { 0 <= at < books.lines.size } else { books.lines.is_empty() }
+    if result is some(at) { 0 <= at < books.stock.lines.size } else { books.stock.lines.is_empty() }
   }
 
   var totals = Map<Quality, QualityTotal>()
-  for at, line in books.lines {
+  for at, line in books.stock.lines {
     invariant totals.is_empty() == (at == 0)
     invariant every _, total in totals {
       0 <= total.newest < at
-        and total.opening.units <= opening_then(books.lines[..at])
-        and total.closing.units <= closing_then(books.lines[..at])
+        and total.opening.units <= opening_then(books.stock.lines[..at])
+        and total.closing.units <= closing_then(books.stock.lines[..at])
     }
 
     edit total = totals.get_or_insert(quality_of(line), QualityTotal { newest: at })

@@ -1,6 +1,6 @@
 import random
 import ./layers { Layer }
-import ./pricing { FabricYear }
+import ./pricing { FabricYear, PricedStock }
 
 // The index was 8 last year, so a base of 100 is 20 m of the first fabric, or 26.67 m of the
 // second.
@@ -11,10 +11,12 @@ const run_down = Books {
     Layer { year: 1990, base: 400, value: 1200 },
     Layer { year: 2020, base: 100, value: 700 },
   ],
-  lines: [
-    Line { fabric_id: 1, opening: 225, closing: 150, last_price: 40, price: 50 },
-    Line { fabric_id: 2, opening: 100, closing: 120, last_price: 30, price: 30 },
-  ],
+  stock: PricedStock {
+    lines: [
+      Line { fabric_id: 1, opening: 225, closing: 150, last_price: 40, price: 50 },
+      Line { fabric_id: 2, opening: 100, closing: 120, last_price: 30, price: 30 },
+    ],
+  },
 }
 
 fn lengths_of(at: Int) -> List<(Int, Metres)> {
@@ -36,7 +38,7 @@ fn default_among(fabrics: [(Text?, Length, Price)]) -> Int? {
     Line { fabric_id: i, quality, opening: 100, closing, last_price, price: 1 }
   })
 
-  most_run_down(Books { ..run_down, lines })
+  most_run_down(Books { ..run_down, stock: PricedStock { lines } })
 }
 
 test "the default is the newest fabric of the quality that fell the most in total" {
@@ -51,8 +53,9 @@ test "a tie goes to the quality with the lowest fabric id" {
 }
 
 test "nothing needs buying when nothing is released" {
-  restocked = Line { ..run_down.lines[0], closing: 210 }
-  expect options(Books { ..run_down, lines: [restocked, run_down.lines[1]] }, each(0, 1)).is_empty()
+  restocked = Line { ..run_down.stock.lines[0], closing: 210 }
+  stock = PricedStock { lines: [restocked, run_down.stock.lines[1]] }
+  expect options(Books { ..run_down, stock }, each(0, 1)).is_empty()
 }
 
 // The cheap ones are rounded a long way, and their rises take estimates to the limits.
@@ -75,8 +78,7 @@ fn random_fabric(edit rng: random.Rng, fabric_id: Int, has_returns: Bool) -> Fab
 }
 
 fn books_of(fabrics: [FabricYear], follow_rise: Bool) -> Books {
-  (lines, rise) = pricing.price_year(fabrics, follow_rise)
-  Books { ..run_down, lines, rise }
+  Books { ..run_down, stock: pricing.price_year(fabrics, follow_rise) }
 }
 
 fn with_receipt(take fabrics: List<FabricYear>, of: Purchase, metres: Length) -> List<FabricYear> {
@@ -95,14 +97,16 @@ test "once it's received and the year is priced again, a purchase is just enough
     if fabrics.all(fabric => fabric.opening == 0) { continue }
 
     before = books_of(fabrics, follow_rise)
-    for purchase in options(before, rng.below(before.lines.size)) catch TooLarge(_) { continue } {
+    for purchase in options(before, rng.below(before.stock.lines.size)) catch TooLarge(_) {
+      continue
+    } {
       wanted = before.layers.filter(layer => layer.year <= purchase.keeps_year)
       for metres in [purchase.metres, purchase.metres - 0.01] {
         after = books_of(with_receipt(fabrics, purchase, metres), follow_rise)
         left = after.valuation().layers
         expect (left.first_items(wanted.size) == wanted) == (metres == purchase.metres)
         tried += 1
-        if after.rise != before.rise { moved += 1 }
+        if after.stock.rise != before.stock.rise { moved += 1 }
       }
     }
   }

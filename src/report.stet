@@ -6,6 +6,7 @@ import server/row_ids
 import ./amounts { Amount, Money, Year }
 import ./layers { Layer }
 import ./price_index { Index, Line, index_of }
+import ./pricing { PricedStock }
 import ./rises { Rise }
 import ./valuation { Release, Valuation, profit_of }
 
@@ -90,15 +91,9 @@ spec fn shows_release(shown: ShownRelease, release: Release, year: Year) -> Bool
     and shown.profit.units == release.replacement_cost.units - release.cost.units
 }
 
-pub fn Report.of(
-  pool_id: Int,
-  year: Year,
-  valued: Valuation,
-  take fabrics: List<Line>,
-  rise: Rise?,
-) -> Report {
-  claim shows(result, pool_id, year, valued) and result.fabrics == old fabrics
-  claim result.rise == rise
+pub fn Report.of(pool_id: Int, year: Year, valued: Valuation, take stock: PricedStock) -> Report {
+  claim shows(result, pool_id, year, valued)
+  claim result.fabrics == old stock.lines and result.rise == old stock.rise
 
   base = layers.total_base(valued.layers)
   Report {
@@ -108,10 +103,10 @@ pub fn Report.of(
     current_cost: valued.current_cost,
     reserve: valued.current_cost - valued.value,
     index: if base > 0 { index_of(valued.current_cost, base) } else { none },
-    rise,
+    rise: stock.rise,
     layers: valued.layers.map(layer => ShownLayer.of(layer)),
     released_profit: valued.released_profit(),
     releases: valued.releases.map(release => ShownRelease.of(release, year, valued.layers)),
-    fabrics,
+    fabrics: stock.lines,
   }
 }

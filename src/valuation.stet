@@ -4,22 +4,22 @@ import ./amounts {
   Amount, Money, PositiveAmount, TooLarge, Year, in_cents, is_share, share, to_cents,
 }
 import ./layers { Layer, are_in_order, is_peeled, keeps }
-import ./price_index { Line, base_after, closing_now, closing_then, opening_now, opening_then }
+import ./price_index { base_after, closing_now, closing_then, opening_now, opening_then }
+import ./pricing { PricedStock }
 import ./qualities { are_steady, share_prices }
-import ./rises { Rise }
 
-// All that a year's valuation depends on. `layers` are those that the year began with, and `rise`
-// is what any estimated prices came from.
-pub data Books { year: Year, layers: List<Layer>, lines: List<Line>, rise: Rise? = none }
-  where are_in_order(layers, year) and layers.is_empty() == lines.all(line => line.opening == 0)
+// All that a year's valuation depends on. `layers` are those that the year began with.
+pub data Books { year: Year, layers: List<Layer>, stock: PricedStock }
+  where are_in_order(layers, year)
+    and layers.is_empty() == stock.lines.all(line => line.opening == 0)
 
 // The closing stock at the prices of the pool's base year, in cents.
 pub spec fn year_base(books: Books) -> Int {
-  if books.layers.is_empty() { return in_cents(closing_now(books.lines)) }
+  if books.layers.is_empty() { return in_cents(closing_now(books.stock.lines)) }
   base_after(
     books.layers.sum(layer => layer.base.units),
-    opening_then(books.lines),
-    closing_then(books.lines),
+    opening_then(books.stock.lines),
+    closing_then(books.stock.lines),
   )
 }
 
@@ -112,13 +112,13 @@ pub spec fn is_within_limits(books: Books) -> Bool {
   opening_base = books.layers.sum(layer => layer.base.units)
   base = year_base(books)
   added = if base > opening_base {
-    (2 * in_cents(closing_now(books.lines)) * (base - opening_base) + base) / (2 * base)
+    (2 * in_cents(closing_now(books.stock.lines)) * (base - opening_base) + base) / (2 * base)
   } else {
     0
   }
 
-  max(opening_then(books.lines), opening_now(books.lines)) <= trillion * 10_000
-    and max(closing_then(books.lines), closing_now(books.lines)) <= trillion * 10_000
+  max(opening_then(books.stock.lines), opening_now(books.stock.lines)) <= trillion * 10_000
+    and max(closing_then(books.stock.lines), closing_now(books.stock.lines)) <= trillion * 10_000
     and max(opening_base, base) <= trillion
     and books.layers.sum(layer => layer.value.units) + added <= trillion
 }
@@ -141,7 +141,9 @@ pub fn Books.valuation(self) -> Valuation {
     result.layers.sum(layer => layer.base.units) == year_base(self)
   }
 
-  claim if succeeds { result.current_cost.units == in_cents(closing_now(@lines)) }
+  claim if succeeds {
+    result.current_cost.units == in_cents(closing_now(@stock.lines))
+  }
 
   // A new layer costs its share of the closing stock at this year's prices.
   claim if succeeds and result.layers.get(@layers.size) is some(new) {
@@ -149,25 +151,25 @@ pub fn Books.valuation(self) -> Valuation {
   }
 
   claim if succeeds {
-    are_releases(result.releases, @layers, result.layers, in_cents(opening_now(@lines)))
+    are_releases(result.releases, @layers, result.layers, in_cents(opening_now(@stock.lines)))
   }
 
   // With unchanged quantities the layers stay as they are, whatever prices did.
-  claim if succeeds and (every line in @lines { line.closing == line.opening }) {
+  claim if succeeds and (every line in @stock.lines { line.closing == line.opening }) {
     result.layers == @layers and result.releases.is_empty()
   }
 
   // They also stay if each quality's total length is unchanged, whatever its patterns did.
-  claim if succeeds and share_prices(@lines) and are_steady(@lines) {
+  claim if succeeds and share_prices(@stock.lines) and are_steady(@stock.lines) {
     result.layers == @layers and result.releases.is_empty()
   }
 
   // Unless some fabric's stock grew, no layer is added. Unless some shrank, none is released.
-  claim if succeeds and (every line in @lines { line.closing <= line.opening }) {
+  claim if succeeds and (every line in @stock.lines { line.closing <= line.opening }) {
     is_peeled(result.layers, @layers)
   }
 
-  claim if succeeds and (every line in @lines { line.closing >= line.opening }) {
+  claim if succeeds and (every line in @stock.lines { line.closing >= line.opening }) {
     result.releases.is_empty()
   }
 
@@ -177,14 +179,14 @@ pub fn Books.valuation(self) -> Valuation {
       keeps(result.layers, @layers, count)
         == (@layers[..count].sum(layer => layer.base.units) <= base_after(
           @layers.sum(layer => layer.base.units),
-          opening_then(@lines),
-          closing_then(@lines),
+          opening_then(@stock.lines),
+          closing_then(@stock.lines),
         ))
     }
   }
 
   // Cloth that's gone isn't left on the books, and cloth that's there isn't left off them.
-  claim if succeeds { result.layers.is_empty() == (closing_now(@lines) == 0) }
+  claim if succeeds { result.layers.is_empty() == (closing_now(@stock.lines) == 0) }
 
   // A year never adds more to the books than all of its closing stock costs.
   claim if succeeds {
@@ -198,14 +200,14 @@ pub fn Books.valuation(self) -> Valuation {
   }
 
   proof layers.are_few(@layers, @year)
-  costs = price_index.costs_of(@lines)
+  costs = price_index.costs_of(@stock.lines)
   opening_base = Amount.of(layers.total_base(@layers)) else fail TooLarge {}
   base = price_index.closing_base(opening_base, costs)
-  proof price_index.costs_follow_lengths(@lines)
-  prove if (every line in @lines { line.closing <= line.opening }) { base <= opening_base }
-  prove if (every line in @lines { line.closing >= line.opening }) { base >= opening_base }
-  prove if share_prices(@lines) and are_steady(@lines) { base == opening_base } by {
-    qualities.steady_has_no_growth(@lines)
+  proof price_index.costs_follow_lengths(@stock.lines)
+  prove if (every line in @stock.lines { line.closing <= line.opening }) { base <= opening_base }
+  prove if (every line in @stock.lines { line.closing >= line.opening }) { base >= opening_base }
+  prove if share_prices(@stock.lines) and are_steady(@stock.lines) { base == opening_base } by {
+    qualities.steady_has_no_growth(@stock.lines)
   }
 
   current_cost = to_cents(costs.closing_now)

@@ -1,4 +1,5 @@
 import ./amounts { Length, Price }
+import ./price_index { Line }
 
 // 300 m, which were worth 40.00 a metre last year and 5.00 in 1974.
 const old_layers: List<Layer> = [
@@ -7,9 +8,11 @@ const old_layers: List<Layer> = [
   Layer { year: 2020, base: 100, value: 700 },
 ]
 
+fn only(line: Line) -> PricedStock { PricedStock { lines: [line] } }
+
 fn year_ending_with(closing: Length, price: Price) -> Valuation {
   line = Line { fabric_id: 1, opening: 300, closing, last_price: 40, price }
-  Books { year: 2026, layers: old_layers, lines: [line] }.valuation()
+  Books { year: 2026, layers: old_layers, stock: only(line) }.valuation()
 }
 
 test "a price rise with unchanged quantities adds no layer" {
@@ -45,16 +48,16 @@ test "after prices fall, a release lowers profit" {
 
 test "a first year's stock is one layer, at its cost" {
   line = Line { fabric_id: 1, opening: 0, closing: 12.5, last_price: 8.01, price: 8.01 }
-  year = Books { year: 1974, layers: [], lines: [line] }.valuation()
+  year = Books { year: 1974, layers: [], stock: only(line) }.valuation()
   expect year.layers == [Layer { year: 1974, base: 100.13, value: 100.13 }]
 }
 
 test "a year is valued up to a trillion, and no further" {
   line = Line { fabric_id: 1, opening: 1, closing: 2, last_price: 1, price: 1 }
   nearly = Layer { year: 1974, base: 1, value: 999_999_999_999 }
-  expect Books { year: 2026, layers: [nearly], lines: [line] }.valuation().value
+  expect Books { year: 2026, layers: [nearly], stock: only(line) }.valuation().value
     == 1_000_000_000_000
 
   over = Layer { ..nearly, value: 999_999_999_999.01 }
-  expect Books { year: 2026, layers: [over], lines: [line] }.valuation() fails TooLarge {}
+  expect Books { year: 2026, layers: [over], stock: only(line) }.valuation() fails TooLarge {}
 }

@@ -6,6 +6,7 @@ import ./access { Accountant }
 import ./amounts { Amount, Year }
 import ./layers { Layer }
 import ./price_index { Line }
+import ./pricing { PricedStock }
 import ./rises { Rise }
 import ./valuation { Release, Valuation }
 
@@ -24,19 +25,12 @@ data LayerRow is Row { key: Key, layer: Layer }
 data ReleaseRow is Row { key: Key, release: Release }
 data LineRow is Row { key: Key, line: Line }
 
-pub fn save(
-  accountant: Accountant,
-  edit tx: Tx,
-  key: Key,
-  valued: Valuation,
-  lines: [Line],
-  rise: Rise?,
-) {
+pub fn save(accountant: Accountant, edit tx: Tx, key: Key, valued: Valuation, stock: PricedStock) {
   tx.insert(access.year_ends(accountant), YearEndRow {
     key,
     value: valued.value,
     current_cost: valued.current_cost,
-    rise,
+    rise: stock.rise,
     closed_by: accountant.account_id,
   })
 
@@ -45,7 +39,10 @@ pub fn save(
     access.releases(accountant),
     valued.releases.map(release => ReleaseRow { key, release }),
   )
-  _ = tx.insert_all(access.lines_to_change(accountant), lines.map(line => LineRow { key, line }))
+  _ = tx.insert_all(
+    access.lines_to_change(accountant),
+    stock.lines.map(line => LineRow { key, line }),
+  )
 }
 
 // Only for a pool's opening figures. The year's other rows go with it.
@@ -74,8 +71,7 @@ pub data YearEnd {
   layers: List<Layer>,
   current_cost: Amount,
   releases: List<Release>,
-  lines: List<Line>,
-  rise: Rise?,
+  stock: PricedStock,
 }
 
 pub fn find(accountant: Accountant, edit tx: Tx, key: Key) -> YearEnd? {
@@ -87,7 +83,7 @@ pub fn find(accountant: Accountant, edit tx: Tx, key: Key) -> YearEnd? {
     select * from {access.releases(accountant)}
     where pool_id = {key.pool_id} and closed_year = {key.closed_year} order by year
     """)
-  lines = lines_of(edit tx, key)
+  stock = PricedStock { lines: lines_of(edit tx, key), rise: saved.rise }
   left = layers_of(accountant, edit tx, key)
-  YearEnd { layers: left, current_cost: saved.current_cost, releases, lines, rise: saved.rise }
+  YearEnd { layers: left, current_cost: saved.current_cost, releases, stock }
 }

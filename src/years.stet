@@ -31,7 +31,7 @@ fn show_preview(accountant: Accountant, edit tx: Tx, id: Int, to_buy: ToBuy) -> 
   open = books.of_open_year(accountant, edit tx, pool)
   at = match to_buy.fabric_id {
     some(fabric_id) => some(
-      open.lines.find_where(line => line.fabric_id == fabric_id)
+      open.stock.lines.find_where(line => line.fabric_id == fabric_id)
         else fail error.conflict("this pool hasn't stocked that fabric in {open.year}", "no_price")
     )
     none => within_limit(pool, () => purchase.most_run_down(open))
@@ -45,8 +45,8 @@ data Agreed is Json { value: Money, released_profit: Money, fingerprint: Text }
 
 fn close(accountant: Accountant, edit tx: Tx, id: Int, year: Year, agreed: Agreed) -> Report {
   // Nothing is saved but the figures that have the agreed fingerprint.
-  claim before year_ends.save(_, _, key, saved, lines, rise) {
-    Report.of(key.pool_id, key.closed_year, saved, lines, rise).fingerprint() == agreed.fingerprint
+  claim before year_ends.save(_, _, key, saved, stock) {
+    Report.of(key.pool_id, key.closed_year, saved, stock).fingerprint() == agreed.fingerprint
   }
 
   pool = pools.find(edit tx, id)
@@ -64,7 +64,7 @@ fn close(accountant: Accountant, edit tx: Tx, id: Int, year: Year, agreed: Agree
 
   open = books.of_open_year(accountant, edit tx, pool)
   valued = within_limit(pool, () => open.valuation())
-  report = Report.of(id, year, valued, open.lines, open.rise)
+  report = Report.of(id, year, valued, open.stock)
   if valued.value != agreed.value
       or valued.released_profit() != agreed.released_profit
       or report.fingerprint() != agreed.fingerprint {
@@ -72,7 +72,7 @@ fn close(accountant: Accountant, edit tx: Tx, id: Int, year: Year, agreed: Agree
   }
 
   key = Key { pool_id: id, closed_year: year }
-  year_ends.save(accountant, edit tx, key, valued, open.lines, open.rise)
+  year_ends.save(accountant, edit tx, key, valued, open.stock)
   tx.must_change(
     "update {access.pools_to_change(accountant)} set open_year = {year + 1} where id = {id}"
   )
@@ -84,7 +84,7 @@ fn show_closed(accountant: Accountant, edit tx: Tx, id: Int, year: Year) -> Repo
   saved = year_ends.find(accountant, edit tx, Key { pool_id: id, closed_year: year })
     else fail error.not_found("this pool hasn't closed {year}")
   valued = within_limit(pool, () => Valuation.of(saved.layers, saved.current_cost, saved.releases))
-  Report.of(id, year, valued, saved.lines, saved.rise)
+  Report.of(id, year, valued, saved.stock)
 }
 
 // A pool has no value for a year that it hasn't closed, and then neither has the whole stock. The
