@@ -8,10 +8,9 @@ import ./fabrics { Fabric }
 import ./layers { Layer }
 import ./plans
 import ./pools { Pool }
-import ./price_index { Line }
 import ./pricing { FabricYear }
 import ./valuation { Books }
-import ./year_ends
+import ./year_ends { SavedLine, YearEnd }
 
 // What a fabric's entries came to in the year. `paid` is what its receipts cost, in millionths.
 data Trade is Row { fabric_id: Int, change: Metres, received: Length, paid: i128, returned: Length }
@@ -24,8 +23,8 @@ pub fn of_open_year(accountant: Accountant, edit tx: Tx, pool: Pool) -> Books {
 
 // The year after `open`, starting from the layers and the lines that closing `open` would save.
 pub fn of_next_year(edit tx: Tx, pool: Pool, open: Books) -> Books {
-  valued = within_limit(pool, () => open.valuation())
-  of_year(edit tx, pool, open.year + 1, valued.layers, open.stock.lines)
+  end = YearEnd.of(within_limit(pool, () => open.valuation()), open.stock)
+  of_year(edit tx, pool, open.year + 1, end.valued.layers, end.lines)
 }
 
 // Has a line for each fabric that was in stock at any time in the year.
@@ -34,7 +33,7 @@ fn of_year(
   pool: Pool,
   year: Year,
   take last_layers: List<Layer>,
-  last_lines: [Line],
+  last_lines: [SavedLine],
 ) -> Books {
   in_pool = fabrics.in_pool(edit tx, pool)
   trades = trades_of(edit tx, in_pool.map(fabric => fabric.id.value), year)
@@ -63,7 +62,7 @@ fn trades_of(edit tx: Tx, fabric_ids: [Int], year: Year) -> List<Trade> {
     """))
 }
 
-fn year_of(fabric: Fabric, last_year: Line?, trade: Trade?) -> FabricYear {
+fn year_of(fabric: Fabric, last_year: SavedLine?, trade: Trade?) -> FabricYear {
   opening = last_year?.closing else 0
 
   // The database can miss a shortage if a statement from outside races one of the service's.
@@ -82,8 +81,8 @@ fn year_of(fabric: Fabric, last_year: Line?, trade: Trade?) -> FabricYear {
 }
 
 // Runs a sum, and refuses the request if a figure is over the limit.
-pub fn within_limit<T>(pool: Pool, sum: fn() -> T fails TooLarge) -> T {
-  sum() catch _ {
+pub fn within_limit<T>(pool: Pool, sum: fn() -> T fails TooLarge | error.Error) -> T {
+  sum() catch TooLarge(_) {
     fail error.new(422, "a figure in pool {pool.id.value} is over a trillion", "too_large")
   }
 }

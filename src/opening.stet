@@ -16,7 +16,7 @@ import ./pricing { PricedStock }
 import ./report { Report }
 import ./stock
 import ./valuation { Books }
-import ./year_ends
+import ./year_ends { YearEnd }
 
 pub fn add_routes(edit router: access.Router) {
   router.with(http.Options { max_body: 2_000_000 }, group => {
@@ -41,12 +41,12 @@ fn set_opening(accountant: Accountant, edit tx: Tx, id: Int, opening: Opening) -
 
   // Valuing the first year as if nothing had moved leaves its layers as they are.
   still = opening.as_still_year(pool)
-  valued = within_limit(pool, () => still.valuation())
+  end = YearEnd.of(within_limit(pool, () => still.valuation()), still.stock)
   key = pool.opening_figures()
   year_ends.remove(accountant, edit tx, key)
-  year_ends.save(accountant, edit tx, key, valued, still.stock)
+  year_ends.save(accountant, edit tx, key, end)
   stock.refuse_shortage(edit tx, pool, fabric_ids)
-  Report.of(id, key.closed_year, valued, still.stock)
+  Report.of(id, key.closed_year, end)
 }
 
 fn Opening.check(self, pool: Pool, fabric_ids: Set<Int>) {

@@ -5,6 +5,7 @@ import ./layers
 import ./purchase { Purchase, are_options, can_quote }
 import ./report { Report, shows }
 import ./valuation { Books, is_within_limits }
+import ./year_ends { YearEnd }
 
 pub data Preview is Json {
   report: format.Flat<Report>,
@@ -43,10 +44,10 @@ pub fn Preview.of(pool_id: Int, open: Books, at: Int?) -> Preview {
 
   valued = open.valuation()
   proof layers.are_few(open.layers, open.year)
-  report = format.Flat(Report.of(pool_id, open.year, valued, open.stock))
+  report = format.Flat(Report.of(pool_id, open.year, YearEnd.of(valued, open.stock)))
   fingerprint = report.value.fingerprint()
   line = at else return Preview { report, purchases: [], fingerprint }
   purchases = purchase.options(open, line)
-  proof purchase.each_release_has_a_purchase(open, valued, purchases, line)
+  proof purchase.each_release_has_a_purchase(open, open.valuation(), purchases, line)
   Preview { report, purchases, fingerprint }
 }

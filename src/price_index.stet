@@ -4,15 +4,16 @@
 // cost by that. Once the index is rounded, a mere price rise can leave a few cents of "growth". So
 // this goes the other way round, which is the same in exact arithmetic: the base moves by the
 // change in quantities, all at last year's prices, and the index is what's left over.
-import json { Json }
-import sql { Row }
 import ./amounts {
   Amount, Cost, Length, Millionths, Money, PositiveAmount, Price, TooLarge, in_cents,
 }
 
-// One fabric's year. `opening` and `closing` are the lengths in stock at its start and its end.
-// It's `estimated` if the pool's rise gave one of its prices. That's its `last_price` if its
-// quality `is_new`, and otherwise its `price`. Only an open year's purchases need to know which.
+// Which of a line's prices came from the pool's rise. That's the `last_price` of a new quality, or
+// the `price` of an unbought one.
+pub type Estimated = neither | last_price | price
+
+// One fabric's open year. `opening` and `closing` are the lengths in stock at its start and its
+// end.
 pub data Line {
   fabric_id: Int,
   quality: Text? = none,
@@ -20,16 +21,8 @@ pub data Line {
   closing: Length,
   last_price: Price,
   price: Price,
-  estimated: Bool = false,
-  is_new: Bool = false,
-} where not is_new or opening == 0
-
-pub Line is Row { skip is_new }
-
-pub Line is Json {
-  writes_null = true
-  skip is_new
-}
+  estimated: Estimated = :neither,
+} where estimated != :last_price or opening == 0
 
 // A pool's stock at both ends of the year, at both years' prices.
 pub data Costs { opening_then: Cost, opening_now: Cost, closing_then: Cost, closing_now: Cost }

@@ -1,6 +1,6 @@
 // Gives each fabric in an open year its two prices.
 import ./amounts { Length, PerMetre, Price, is_share }
-import ./price_index { Line, opening_now, opening_then }
+import ./price_index { Estimated, Line, opening_now, opening_then }
 import ./qualities { Quality, quality_of, share_prices }
 import ./rises { Rise, deflate, inflate, ratio, rise_of }
 
@@ -38,7 +38,7 @@ pub fn price_year(fabrics: [FabricYear], follow_rise: Bool) -> PricedStock {
   claim if succeeds { share_prices(result.lines) }
   claim if not follow_rise { succeeds and result.rise is none }
   claim if succeeds and result.rise is none {
-    every line in result.lines { not line.estimated }
+    every line in result.lines { line.estimated == :neither }
   }
 
   // No cloth is left out, however it came to be there.
@@ -105,10 +105,10 @@ fn line_of(fabric: FabricYear, averages: Map<Quality, Averages>, rise: Rise?) ->
   claim result.opening == fabric.opening and result.closing == fabric.closing
 
   known = averages.get(fabric.key()) else panic("every fabric's quality is averaged")
-  (last_price, price) = match (known.last_price, known.price) {
-    (some(then), some(now)) => (then, now)
-    (some(then), none) => (then, inflate(then, rise else 1))
-    (none, some(now)) => (deflate(now, rise else 1), now)
+  (last_price, price, missing) = match (known.last_price, known.price) {
+    (some(then), some(now)) => (then, now, Estimated.neither)
+    (some(then), none) => (then, inflate(then, rise else 1), Estimated.price)
+    (none, some(now)) => (deflate(now, rise else 1), now, Estimated.last_price)
     (none, none) => panic("cloth in stock was in last year's report or was received")
   }
 
@@ -119,8 +119,7 @@ fn line_of(fabric: FabricYear, averages: Map<Quality, Averages>, rise: Rise?) ->
     closing: fabric.closing,
     last_price,
     price,
-    estimated: rise is not none and (known.last_price is none or known.price is none),
-    is_new: known.last_price is none,
+    estimated: if rise is none { :neither } else { missing },
   }
 }
 

@@ -41,5 +41,5 @@ test "a quality that's restocked after selling out neither gives the rise nor fo
   expect price_year([harris(10, 100), restocked], true).rise is none
 
   PricedStock { lines, rise } = price_year([harris(10, 100, 1, 11), restocked], true)
-  expect rise == 1.1 and (lines[1].last_price, lines[1].estimated) == (10, false)
+  expect rise == 1.1 and (lines[1].last_price, lines[1].estimated) == (10, :neither)
 }

@@ -5,10 +5,10 @@ import sha256
 import server/row_ids
 import ./amounts { Amount, Money, Year }
 import ./layers { Layer }
-import ./price_index { Index, Line, index_of }
-import ./pricing { PricedStock }
+import ./price_index { Index, index_of }
 import ./rises { Rise }
 import ./valuation { Release, Valuation, profit_of }
+import ./year_ends { SavedLine, YearEnd }
 
 // `reserve` is how far the books' value is below what the stock costs at this year's prices. An
 // empty pool has no `index`.
@@ -23,7 +23,7 @@ pub type Report {
   layers: List<ShownLayer>,
   released_profit: Money,
   releases: List<ShownRelease>,
-  fabrics: List<Line>,
+  fabrics: List<SavedLine>,
 }
   claim @value.units == @layers.sum(layer => layer.value.units)
 
@@ -91,10 +91,11 @@ spec fn shows_release(shown: ShownRelease, release: Release, year: Year) -> Bool
     and shown.profit.units == release.replacement_cost.units - release.cost.units
 }
 
-pub fn Report.of(pool_id: Int, year: Year, valued: Valuation, take stock: PricedStock) -> Report {
-  claim shows(result, pool_id, year, valued)
-  claim result.fabrics == old stock.lines and result.rise == old stock.rise
+pub fn Report.of(pool_id: Int, year: Year, take end: YearEnd) -> Report {
+  claim shows(result, pool_id, year, old end.valued)
+  claim result.fabrics == old end.lines and result.rise == old end.rise
 
+  YearEnd { valued, lines, rise } = take end
   base = layers.total_base(valued.layers)
   Report {
     pool_id,
@@ -103,10 +104,10 @@ pub fn Report.of(pool_id: Int, year: Year, valued: Valuation, take stock: Priced
     current_cost: valued.current_cost,
     reserve: valued.current_cost - valued.value,
     index: if base > 0 { index_of(valued.current_cost, base) } else { none },
-    rise: stock.rise,
+    rise,
     layers: valued.layers.map(layer => ShownLayer.of(layer)),
     released_profit: valued.released_profit(),
     releases: valued.releases.map(release => ShownRelease.of(release, year, valued.layers)),
-    fabrics: stock.lines,
+    fabrics: lines,
   }
 }

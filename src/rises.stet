@@ -71,14 +71,15 @@ fn estimate(price: Price, times: Rise, over: Rise) -> Price {
 // The rise once any of lines[at] has been received at its price, or 0 if that moves no price.
 pub spec fn moved_rise(lines: [Line], at: Int) -> Int {
   bought = lines.get(at) else return 0
-  if not bought.estimated or bought.is_new { return 0 }
+  if bought.estimated != :price { return 0 }
 
-  counted = lines.filter(line => not line.estimated or quality_of(line) == quality_of(bought))
+  counted =
+    lines.filter(line => line.estimated == :neither or quality_of(line) == quality_of(bought))
   ratio(opening_now(counted), opening_then(counted))
 }
 
 pub spec fn moved_last_price(line: Line, rise: Int) -> Int {
-  if rise > 0 and line.estimated and line.is_new {
+  if rise > 0 and line.estimated == :last_price {
     min(ratio(line.price.units, rise), dearest)
   } else {
     line.last_price.units
@@ -109,10 +110,6 @@ pub fn closing_once_bought(lines: [Line], at: Int) -> i128 {
   total
 }
 
-// Of the estimated fabrics, an unbought one may have no opening stock either, if it was returned.
-fn is_unbought(line: Line) -> Bool { line.estimated and not line.is_new }
-fn is_new(line: Line) -> Bool { line.estimated and line.is_new }
-
 // Returns none if the receipt can't move any price.
 fn rise_once_bought(lines: [Line], at: Int) -> Rise? {
   require 0 <= at < lines.size
@@ -120,9 +117,9 @@ fn rise_once_bought(lines: [Line], at: Int) -> Rise? {
   claim if are_costs_within_limit(lines) { succeeds }
   claim if succeeds { (result?.units else 0) == moved_rise(lines, at) }
 
-  if not is_unbought(lines[at]) { return none }
+  if lines[at].estimated != :price { return none }
   bought = quality_of(lines[at])
-  counted = lines.filter(line => not line.estimated or quality_of(line) == bought)
+  counted = lines.filter(line => line.estimated == :neither or quality_of(line) == bought)
   prove opening_then(counted) <= opening_then(lines)
   prove opening_now(counted) <= opening_now(lines)
   prove closing_then(counted) <= closing_then(lines)
@@ -133,5 +130,9 @@ fn rise_once_bought(lines: [Line], at: Int) -> Rise? {
 fn last_price_under(line: Line, moved: Rise?) -> Price {
   claim result.units == moved_last_price(line, moved?.units else 0)
 
-  if moved is some(rise) and is_new(line) { deflate(line.price, rise) } else { line.last_price }
+  if moved is some(rise) and line.estimated == :last_price {
+    deflate(line.price, rise)
+  } else {
+    line.last_price
+  }
 }

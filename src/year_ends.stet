@@ -1,9 +1,10 @@
 // Saves and reads what a pool's years ended with. Each year has its own copy of the layers, so
 // closing one only ever adds rows.
+import json { Json }
 import sql { Row }
 import server/db { Tx }
 import ./access { Accountant }
-import ./amounts { Amount, Year }
+import ./amounts { Amount, Length, Price, Year }
 import ./layers { Layer }
 import ./price_index { Line }
 import ./pricing { PricedStock }
@@ -12,6 +13,50 @@ import ./valuation { Release, Valuation }
 
 // Says which pool's year is meant.
 pub data Key is Row { pool_id: Int, closed_year: Year }
+
+// A line as it's saved and shown, which says only whether one of its prices was estimated. Nothing
+// but an open year's purchases needs to know which.
+pub data SavedLine is Row {
+  fabric_id: Int,
+  quality: Text? = none,
+  opening: Length,
+  closing: Length,
+  last_price: Price,
+  price: Price,
+  estimated: Bool = false,
+}
+
+pub SavedLine is Json { writes_null = true }
+
+fn SavedLine.of(line: Line) -> SavedLine {
+  SavedLine {
+    fabric_id: line.fabric_id,
+    quality: line.quality,
+    opening: line.opening,
+    closing: line.closing,
+    last_price: line.last_price,
+    price: line.price,
+    estimated: line.estimated != :neither,
+  }
+}
+
+// All that closing a year saves.
+pub data YearEnd { valued: Valuation, lines: List<SavedLine>, rise: Rise? }
+
+pub fn YearEnd.of(take valued: Valuation, stock: PricedStock) -> YearEnd {
+  claim result.valued == old valued and result.rise == stock.rise
+  claim result.lines.size == stock.lines.size
+  claim every i, line in stock.lines { is_saved_as(line, result.lines[i]) }
+
+  YearEnd { valued, lines: stock.lines.map(line => SavedLine.of(line)), rise: stock.rise }
+}
+
+spec fn is_saved_as(line: Line, saved: SavedLine) -> Bool {
+  (saved.fabric_id, saved.quality) == (line.fabric_id, line.quality)
+    and (saved.opening, saved.closing) == (line.opening, line.closing)
+    and (saved.last_price, saved.price) == (line.last_price, line.price)
+    and saved.estimated == (line.estimated is :last_price | :price)
+}
 
 data YearEndRow is Row {
   key: Key,
@@ -23,14 +68,15 @@ data YearEndRow is Row {
 
 data LayerRow is Row { key: Key, layer: Layer }
 data ReleaseRow is Row { key: Key, release: Release }
-data LineRow is Row { key: Key, line: Line }
+data LineRow is Row { key: Key, line: SavedLine }
 
-pub fn save(accountant: Accountant, edit tx: Tx, key: Key, valued: Valuation, stock: PricedStock) {
+pub fn save(accountant: Accountant, edit tx: Tx, key: Key, end: YearEnd) {
+  valued = end.valued
   tx.insert(access.year_ends(accountant), YearEndRow {
     key,
     value: valued.value,
     current_cost: valued.current_cost,
-    rise: stock.rise,
+    rise: end.rise,
     closed_by: accountant.account_id,
   })
 
@@ -41,7 +87,7 @@ pub fn save(accountant: Accountant, edit tx: Tx, key: Key, valued: Valuation, st
   )
   _ = tx.insert_all(
     access.lines_to_change(accountant),
-    stock.lines.map(line => LineRow { key, line }),
+    end.lines.map(line => LineRow { key, line }),
   )
 }
 
@@ -60,18 +106,11 @@ pub fn layers_of(accountant: Accountant, edit tx: Tx, key: Key) -> List<Layer> {
     """)
 }
 
-pub fn lines_of(edit tx: Tx, key: Key) -> List<Line> {
-  tx.all<Line>("""
+pub fn lines_of(edit tx: Tx, key: Key) -> List<SavedLine> {
+  tx.all<SavedLine>("""
     select * from {access.lines()}
     where pool_id = {key.pool_id} and closed_year = {key.closed_year} order by fabric_id
     """)
-}
-
-pub data YearEnd {
-  layers: List<Layer>,
-  current_cost: Amount,
-  releases: List<Release>,
-  stock: PricedStock,
 }
 
 pub fn find(accountant: Accountant, edit tx: Tx, key: Key) -> YearEnd? {
@@ -83,7 +122,7 @@ pub fn find(accountant: Accountant, edit tx: Tx, key: Key) -> YearEnd? {
     select * from {access.releases(accountant)}
     where pool_id = {key.pool_id} and closed_year = {key.closed_year} order by year
     """)
-  stock = PricedStock { lines: lines_of(edit tx, key), rise: saved.rise }
-  left = layers_of(accountant, edit tx, key)
-  YearEnd { layers: left, current_cost: saved.current_cost, releases, stock }
+  lines = lines_of(edit tx, key)
+  valued = Valuation.of(layers_of(accountant, edit tx, key), saved.current_cost, releases)
+  YearEnd { valued, lines, rise: saved.rise }
 }

@@ -12,8 +12,7 @@ import ./pools
 import ./preview { Preview }
 import ./purchase
 import ./report { Report }
-import ./valuation { Valuation }
-import ./year_ends { Key }
+import ./year_ends { Key, YearEnd }
 
 pub fn add_routes(edit router: access.Router) {
   router.query("GET /pools/:id/preview", show_preview)
@@ -45,8 +44,8 @@ data Agreed is Json { value: Money, released_profit: Money, fingerprint: Text }
 
 fn close(accountant: Accountant, edit tx: Tx, id: Int, year: Year, agreed: Agreed) -> Report {
   // Nothing is saved but the figures that have the agreed fingerprint.
-  claim before year_ends.save(_, _, key, saved, stock) {
-    Report.of(key.pool_id, key.closed_year, saved, stock).fingerprint() == agreed.fingerprint
+  claim before year_ends.save(_, _, key, end) {
+    Report.of(key.pool_id, key.closed_year, end).fingerprint() == agreed.fingerprint
   }
 
   pool = pools.find(edit tx, id)
@@ -63,16 +62,16 @@ fn close(accountant: Accountant, edit tx: Tx, id: Int, year: Year, agreed: Agree
   }
 
   open = books.of_open_year(accountant, edit tx, pool)
-  valued = within_limit(pool, () => open.valuation())
-  report = Report.of(id, year, valued, open.stock)
-  if valued.value != agreed.value
-      or valued.released_profit() != agreed.released_profit
+  end = YearEnd.of(within_limit(pool, () => open.valuation()), open.stock)
+  report = Report.of(id, year, end)
+  if end.valued.value != agreed.value
+      or end.valued.released_profit() != agreed.released_profit
       or report.fingerprint() != agreed.fingerprint {
     fail error.conflict("those aren't the year's figures, so preview it again", "figures_differ")
   }
 
   key = Key { pool_id: id, closed_year: year }
-  year_ends.save(accountant, edit tx, key, valued, open.stock)
+  year_ends.save(accountant, edit tx, key, end)
   tx.must_change(
     "update {access.pools_to_change(accountant)} set open_year = {year + 1} where id = {id}"
   )
@@ -81,10 +80,10 @@ fn close(accountant: Accountant, edit tx: Tx, id: Int, year: Year, agreed: Agree
 
 fn show_closed(accountant: Accountant, edit tx: Tx, id: Int, year: Year) -> Report {
   pool = pools.find(edit tx, id)
-  saved = year_ends.find(accountant, edit tx, Key { pool_id: id, closed_year: year })
+  key = Key { pool_id: id, closed_year: year }
+  end = within_limit(pool, () => year_ends.find(accountant, edit tx, key))
     else fail error.not_found("this pool hasn't closed {year}")
-  valued = within_limit(pool, () => Valuation.of(saved.layers, saved.current_cost, saved.releases))
-  Report.of(id, year, valued, saved.stock)
+  Report.of(id, year, end)
 }
 
 // A pool has no value for a year that it hasn't closed, and then neither has the whole stock. The
