@@ -1,14 +1,14 @@
-// Reads what a pool's open years are valued from.
-import error
+// Reads what a pool's open years are valued from. It can fail as unworkable.stet says.
 import sql { Row }
 import server/db { Tx }
 import ./access { Accountant }
-import ./amounts { Length, Metres, TooLarge, Year, first_day, last_day }
+import ./amounts { Length, Metres, Year, first_day, last_day }
 import ./fabrics { Fabric }
 import ./layers { Layer }
 import ./plans
 import ./pools { Pool }
 import ./pricing { FabricYear }
+import ./unworkable { Short }
 import ./valuation { Books }
 import ./year_ends { SavedLine, YearEnd }
 
@@ -23,7 +23,7 @@ pub fn of_open_year(accountant: Accountant, edit tx: Tx, pool: Pool) -> Books {
 
 // The year after `open`, starting from the layers and the lines that closing `open` would save.
 pub fn of_next_year(edit tx: Tx, pool: Pool, open: Books) -> Books {
-  end = YearEnd.of(within_limit(pool, () => open.valuation()), open.stock)
+  end = YearEnd.of(open.valuation(), open.stock)
   of_year(edit tx, pool, open.year + 1, end.valued.layers, end.lines)
 }
 
@@ -43,7 +43,10 @@ fn of_year(
     year_of(fabric, last_year.get(fabric.id.value), traded.get(fabric.id.value))
   })
 
-  stock = within_limit(pool, () => pricing.price_year(years, pool.follow_rise))
+  stock = pricing.price_year(years, pool.follow_rise)
+
+  // allow(slow-guard): The proofs rely on Books' rule, and none can see what the database holds.
+  // Checking it takes one pass over the layers and the lines, which is far less than reading them.
   Books { year, layers: last_layers, stock }
 }
 
@@ -64,10 +67,8 @@ fn trades_of(edit tx: Tx, fabric_ids: [Int], year: Year) -> List<Trade> {
 
 fn year_of(fabric: Fabric, last_year: SavedLine?, trade: Trade?) -> FabricYear {
   opening = last_year?.closing else 0
-
-  // The database can miss a shortage if a statement from outside races one of the service's.
   closing = Length.of(opening + (trade?.change else 0))
-    else fail error.new(500, "fabric {fabric.id.value} has less than nothing", "short")
+    else fail Short { fabric_id: fabric.id.value }
   FabricYear {
     fabric_id: fabric.id.value,
     quality: fabric.quality,
@@ -78,16 +79,4 @@ fn year_of(fabric: Fabric, last_year: SavedLine?, trade: Trade?) -> FabricYear {
     paid: trade?.paid else 0,
     returned: trade?.returned else 0,
   }
-}
-
-// Runs a sum, and refuses the request if a figure is over the limit.
-pub fn within_limit<T>(pool: Pool, sum: fn() -> T fails TooLarge | error.Error) -> T {
-  sum() catch TooLarge(_) {
-    fail error.new(422, "a figure in pool {pool.id.value} is over a trillion", "too_large")
-  }
-}
-
-// Returns none if a pool's own figures stop the work. Any other failure is passed on.
-pub fn if_workable<T>(work: fn() -> T fails error.Error) -> T? {
-  work() catch error.Error { source: :app, code: "too_large" | "short", .. } { return none }
 }

@@ -7,7 +7,6 @@ import server/http
 import server/verbs { Verbs }
 import ./access { Accountant }
 import ./amounts { Metres, Price }
-import ./books { within_limit }
 import ./fabrics
 import ./layers { Layer }
 import ./pools { Pool }
@@ -15,6 +14,7 @@ import ./price_index { Line }
 import ./pricing { PricedStock }
 import ./report { Report }
 import ./stock
+import ./unworkable { or_refuse }
 import ./valuation { Books }
 import ./year_ends { YearEnd }
 
@@ -41,7 +41,7 @@ fn set_opening(accountant: Accountant, edit tx: Tx, id: Int, opening: Opening) -
 
   // Valuing the first year as if nothing had moved leaves its layers as they are.
   still = opening.as_still_year(pool)
-  end = YearEnd.of(within_limit(pool, () => still.valuation()), still.stock)
+  end = YearEnd.of(or_refuse(pool, () => still.valuation()), still.stock)
   key = pool.opening_figures()
   year_ends.remove(accountant, edit tx, key)
   year_ends.save(accountant, edit tx, key, end)

@@ -4,11 +4,12 @@ import server/db { Tx }
 import server/http
 import server/verbs { Verbs }
 import ./access { Accountant }
-import ./amounts { Money, TooLarge, Year, has_ended }
-import ./books { if_workable }
+import ./amounts { Money, Year, has_ended }
+import ./books
 import ./layers
 import ./pools { Pool }
 import ./purchase { Purchase, can_quote, is_purchase }
+import ./unworkable { or_none }
 import ./valuation { Books, is_within_limits, profit_of }
 
 pub fn add_routes(edit router: access.Router) { router.query("GET /warnings", list_warnings) }
@@ -37,22 +38,13 @@ fn list_warnings(accountant: Accountant, edit tx: Tx, filter: Filter) -> Warning
   now = Clock.now()
   var items = List<Warning>(), left_out = List<LeftOut>()
   for pool in tx.all<Pool>("select * from {access.pools()} order by id") {
-    first = if_workable(() => books.of_open_year(accountant, edit tx, pool))
-    next = if first is some(open) {
-      if_workable(() => books.of_next_year(edit tx, pool, open))
-    } else {
-      none
-    }
-
-    for later, covered in [first, next] {
-      place = LeftOut { pool_id: pool.id.value, year: pool.open_year + later }
-      open = covered else {
-        left_out.push(place)
-        continue
-      }
-
-      found = warning_for(pool, open, now) catch TooLarge(_) {
-        left_out.push(place)
+    first = or_none(() => books.of_open_year(accountant, edit tx, pool))
+    next = or_none(() => books.of_next_year(edit tx, pool, try first))
+    for (year, covered) in [(pool.open_year, first), (pool.open_year + 1, next)] {
+      // This is none if the year couldn't be worked out, and some(none) if it releases nothing.
+      worked_out = or_none<Warning?>(() => some(warning_for(pool, try covered, now)))
+      found = worked_out else {
+        left_out.push(LeftOut { pool_id: pool.id.value, year })
         continue
       }
 
@@ -92,27 +84,34 @@ fn warning_for(pool: Pool, open: Books, now: Moment) -> Warning? {
   purchases = purchase.options(open, at)
   proof purchase.each_release_has_a_purchase(open, valued, purchases, at)
   keeps_all = purchases.last() else panic("a released layer can be kept")
-  age = open.year - oldest.year
   profit = valued.released_profit()
-  effect = if profit < 0 { "lower" } else { "raise" }
   year_ended = has_ended(open.year, now)
-  (metres, fabric_id, deadline) = (keeps_all.metres, keeps_all.fabric_id, keeps_all.receive_by)
-  advice = if year_ended {
-    "{open.year} has ended, and keeping every layer needed {metres} m more of fabric {fabric_id} "
-      + "by {deadline}."
-  } else {
-    "Receiving {metres} m of fabric {fabric_id} by {deadline} would keep every layer."
-  }
-
   Warning {
     pool_id: pool.id.value,
     year: open.year,
     year_ended,
     oldest_layer: oldest.year,
-    age,
+    age: open.year - oldest.year,
     released_profit: profit,
     purchase: keeps_all,
-    message: "Closing {open.year} would release {pool.name} costs from as far back as "
-      + "{oldest.year}, and {effect} profit by {profit.abs().text().with_commas()}. {advice}",
+    message: "{outlook(pool, open.year, oldest.year, profit)} {advice(keeps_all, year_ended)}",
+  }
+}
+
+// ## The message's two sentences
+
+fn outlook(pool: Pool, year: Year, oldest_layer: Year, profit: Money) -> Text {
+  effect = if profit < 0 { "lower" } else { "raise" }
+  "Closing {year} would release {pool.name} costs from as far back as {oldest_layer}, "
+    + "and {effect} profit by {profit.abs().text().with_commas()}."
+}
+
+fn advice(keeps_all: Purchase, year_ended: Bool) -> Text {
+  (metres, fabric_id, deadline) = (keeps_all.metres, keeps_all.fabric_id, keeps_all.receive_by)
+  if year_ended {
+    "{deadline.year} has ended, and keeping every layer needed {metres} m more of fabric "
+      + "{fabric_id} by {deadline}."
+  } else {
+    "Receiving {metres} m of fabric {fabric_id} by {deadline} would keep every layer."
   }
 }

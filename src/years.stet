@@ -7,11 +7,12 @@ import server/http
 import server/verbs { Verbs }
 import ./access { Accountant }
 import ./amounts { Amount, Money, Year, has_ended }
-import ./books { within_limit }
+import ./books
 import ./pools
 import ./preview { Preview }
 import ./purchase
 import ./report { Report }
+import ./unworkable { or_refuse }
 import ./year_ends { Key, YearEnd }
 
 pub fn add_routes(edit router: access.Router) {
@@ -27,16 +28,16 @@ data ToBuy is http.Query { fabric_id: Int? = none }
 // Shows the open year as it would close if nothing more were recorded.
 fn show_preview(accountant: Accountant, edit tx: Tx, id: Int, to_buy: ToBuy) -> Preview {
   pool = pools.find(edit tx, id)
-  open = books.of_open_year(accountant, edit tx, pool)
+  open = or_refuse(pool, () => books.of_open_year(accountant, edit tx, pool))
   at = match to_buy.fabric_id {
     some(fabric_id) => some(
       open.stock.lines.find_where(line => line.fabric_id == fabric_id)
         else fail error.conflict("this pool hasn't stocked that fabric in {open.year}", "no_price")
     )
-    none => within_limit(pool, () => purchase.most_run_down(open))
+    none => or_refuse(pool, () => purchase.most_run_down(open))
   }
 
-  within_limit(pool, () => Preview.of(id, open, at))
+  or_refuse(pool, () => Preview.of(id, open, at))
 }
 
 // Closing can't be undone, so the accountant repeats these from the preview that they saw.
@@ -61,8 +62,8 @@ fn close(accountant: Accountant, edit tx: Tx, id: Int, year: Year, agreed: Agree
     fail error.conflict("{year} hasn't ended", "year_not_over")
   }
 
-  open = books.of_open_year(accountant, edit tx, pool)
-  end = YearEnd.of(within_limit(pool, () => open.valuation()), open.stock)
+  open = or_refuse(pool, () => books.of_open_year(accountant, edit tx, pool))
+  end = YearEnd.of(or_refuse(pool, () => open.valuation()), open.stock)
   report = Report.of(id, year, end)
   if end.valued.value != agreed.value
       or end.valued.released_profit() != agreed.released_profit
@@ -81,7 +82,7 @@ fn close(accountant: Accountant, edit tx: Tx, id: Int, year: Year, agreed: Agree
 fn show_closed(accountant: Accountant, edit tx: Tx, id: Int, year: Year) -> Report {
   pool = pools.find(edit tx, id)
   key = Key { pool_id: id, closed_year: year }
-  end = within_limit(pool, () => year_ends.find(accountant, edit tx, key))
+  end = or_refuse(pool, () => year_ends.find(accountant, edit tx, key))
     else fail error.not_found("this pool hasn't closed {year}")
   Report.of(id, year, end)
 }
