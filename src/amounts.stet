@@ -29,6 +29,10 @@ pub type Cost = Millionths where 0 <= it <= 1_000_000_000_000
 // A figure would be over a trillion.
 pub data TooLarge {}
 
+// The limit as claims state it. The types above don't use these, so one slip can't move both.
+pub const trillion_in_cents = 1_000_000_000_000 * 100
+pub const trillion_in_millionths = trillion_in_cents * 10_000
+
 pub spec fn in_cents(millionths: Int) -> Int {
   if millionths <= 0 { 0 } else { max((2 * millionths + 10_000) / 20_000, 1) }
 }

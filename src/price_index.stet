@@ -6,6 +6,7 @@
 // change in quantities, all at last year's prices, and the index is what's left over.
 import ./amounts {
   Amount, Cost, Length, Millionths, Money, PositiveAmount, Price, TooLarge, in_cents,
+  trillion_in_cents, trillion_in_millionths,
 }
 
 // Which of a line's prices came from the pool's rise. That's the `last_price` of a new quality, or
@@ -58,7 +59,7 @@ pub proof fn costs_follow_lengths(lines: [Line]) {
 // Adds what a length costs to a total.
 pub fn add_cost(total: Cost, length: Length, price: Price) -> Cost {
   claim if succeeds { result.units == total.units + length.units * price.units }
-  claim fails == (total.units + length.units * price.units > 1_000_000_000_000_000_000)
+  claim fails == (total.units + length.units * price.units > trillion_in_millionths)
 
   added = length.units.checked_mul(price.units) else fail TooLarge {}
   Cost.of(Millionths.units(total.units.checked_add(added) else fail TooLarge {}))
@@ -67,7 +68,7 @@ pub fn add_cost(total: Cost, length: Length, price: Price) -> Cost {
 
 pub spec fn are_costs_within_limit(lines: [Line]) -> Bool {
   max(max(opening_then(lines), opening_now(lines)), max(closing_then(lines), closing_now(lines)))
-    <= 1_000_000_000_000_000_000
+    <= trillion_in_millionths
 }
 
 pub fn costs_of(lines: [Line]) -> Costs {
@@ -115,7 +116,7 @@ pub fn closing_base(opening_base: Amount, costs: Costs) -> Amount {
 
   claim fails
     == (base_after(opening_base.units, costs.opening_then.units, costs.closing_then.units)
-      > 100_000_000_000_000)
+      > trillion_in_cents)
   claim if succeeds and opening_base == 0 { result.units == in_cents(costs.closing_now.units) }
 
   if opening_base == 0 { return amounts.to_cents(costs.closing_now) }

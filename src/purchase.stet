@@ -1,7 +1,9 @@
 // Works out the purchase that would keep old layers.
 import json { Json }
 import time { Date }
-import ./amounts { Amount, Cost, Length, Metres, Price, TooLarge, Year, in_cents }
+import ./amounts {
+  Amount, Cost, Length, Metres, Price, TooLarge, Year, in_cents, trillion_in_millionths,
+}
 import ./layers { keeps }
 import ./price_index { Costs, Line, are_costs_within_limit, base_after, closing_then, opening_then }
 import ./qualities { Quality, quality_of }
@@ -89,7 +91,7 @@ pub spec fn can_quote(books: Books, at: Int) -> Bool {
   0 <= at < books.stock.lines.size
     and opening_then(books.stock.lines).ceil_div(books.stock.lines[at].last_price.units)
         * books.stock.lines[at].price.units
-      <= 1_000_000_000_000_000_000
+      <= trillion_in_millionths
 }
 
 // Returns the shortest length of the fabric in lines[at] whose receipt would keep the oldest

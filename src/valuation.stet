@@ -2,6 +2,7 @@
 import sql { Row }
 import ./amounts {
   Amount, Money, PositiveAmount, TooLarge, Year, in_cents, is_share, share, to_cents,
+  trillion_in_cents, trillion_in_millionths,
 }
 import ./layers { Layer, are_in_order, is_peeled, keeps }
 import ./price_index { base_after, closing_now, closing_then, opening_now, opening_then }
@@ -103,9 +104,6 @@ pub spec fn are_releases(
   }
 }
 
-// The most cents that a figure may have.
-const trillion = 100_000_000_000_000
-
 // Whether none of these is over a trillion: the stock's cost at either end of the year and at
 // either year's prices, its base at either end, and the opening layers' value with any new layer's.
 pub spec fn is_within_limits(books: Books) -> Bool {
@@ -117,10 +115,11 @@ pub spec fn is_within_limits(books: Books) -> Bool {
     0
   }
 
-  max(opening_then(books.stock.lines), opening_now(books.stock.lines)) <= trillion * 10_000
-    and max(closing_then(books.stock.lines), closing_now(books.stock.lines)) <= trillion * 10_000
-    and max(opening_base, base) <= trillion
-    and books.layers.sum(layer => layer.value.units) + added <= trillion
+  max(opening_then(books.stock.lines), opening_now(books.stock.lines)) <= trillion_in_millionths
+    and max(closing_then(books.stock.lines), closing_now(books.stock.lines))
+      <= trillion_in_millionths
+    and max(opening_base, base) <= trillion_in_cents
+    and books.layers.sum(layer => layer.value.units) + added <= trillion_in_cents
 }
 
 pub fn Books.valuation(self) -> Valuation {
