@@ -1,4 +1,5 @@
 // No route breaks the database's own rules, so these tests try to by hand.
+import server/test_db
 import ../main { with_server }
 import ./by_hand { broken_by, sell_by_hand }
 import ./shop {
@@ -7,6 +8,22 @@ import ./shop {
 }
 
 with main
+
+const database_source: [u8] = embed "../database.stet"
+
+test "database.stet begins with today's tables and their columns" {
+  with_server(() => {
+    described = database_source.utf8_lossy().replace("//", "").words().list().join(" ")
+    tables = test_db.rows("""
+      select table_name || ' (' || string_agg(column_name, ', ' order by ordinal_position) || ')'
+      from information_schema.columns
+      where table_schema = current_schema and table_name !~ '^(st_.*|acted_once)$'
+      group by table_name
+      """)
+    expect tables.size == 8
+    expect tables.filter_map(row => row[0]).filter(line => not described.contains(line)) == []
+  })
+}
 
 // ## Closed years
 
