@@ -2,13 +2,21 @@
 # Takes a large pool through two years, once for each point at which Postgres might last have
 # renewed its statistics. Every request has to be about as quick as it is when they're up to date,
 # and get the same reply.
-import sys, time
+import sys
 
 sys.dont_write_bytecode = True
-from service import running, send, sql
+from large_books import (
+    add_entries_unchecked,
+    add_fabrics,
+    empty_database,
+    freeze_statistics,
+    open_pool,
+    renew_statistics,
+    stopwatch,
+)
+from service import close, running, send, sql
 
 SMALL, LARGE, ONLY = range(1, 501), range(501, 20_501), range(20_501, 20_502)
-TABLES = ["pool", "fabric", "entry", "year_end", "layer", "released", "stock_line"]
 POINTS = ["no fabrics", "one fabric", "small pool", "fabrics", "entries", "opening", "close"]
 
 
@@ -17,15 +25,14 @@ class Run:
         self.renewals, self.requests = POINTS[: POINTS.index(last_renewal) + 1], []
 
     def call(self, method, path, body=None):
-        start = time.time()
-        status, reply = send(method, path, body)
+        (status, reply), seconds = stopwatch(lambda: send(method, path, body))
         assert status < 300, (self.renewals[-1], method, path, status, reply)
-        self.requests.append((f"{method} {path}", reply, time.time() - start))
+        self.requests.append((f"{method} {path}", reply, seconds))
         return reply
 
     def renew(self, point):
         if point in self.renewals:
-            sql("analyze " + ", ".join(TABLES))
+            renew_statistics()
 
     def reach(self, point, pool=1, fabric=SMALL[0]):
         self.renew(point)
@@ -37,35 +44,24 @@ class Run:
             self.open(3, ONLY)
 
     def open(self, pool, fabrics):
-        layers = [dict(year=1974, base=1000, value=1000)]
-        stock = [dict(fabric_id=fabric, metres=100, price=10) for fabric in fabrics]
-        self.call("PUT", f"/pools/{pool}/opening", dict(layers=layers, stock=stock))
+        open_pool(pool, [(1974, 1000, 1000)], fabrics, call=self.call)
 
     def close(self, pool):
-        seen = self.call("GET", f"/pools/{pool}/preview")
-        agreed = {name: seen[name] for name in ("value", "released_profit", "fingerprint")}
-        self.call("POST", f"/pools/{pool}/years/{seen['year']}/close", agreed)
-
-
-def add_fabrics(pool, ids):
-    sql(f"insert into fabric select n, n, {pool} from generate_series({ids[0]}, {ids[-1]}) n")
+        close(pool, self.call("GET", f"/pools/{pool}/preview"), call=self.call)
 
 
 def sell_each_fabric(year):
-    """Skips the rules' triggers, which would only make this slow."""
-    sql(f"""
-        alter table entry disable trigger user;
+    add_entries_unchecked(f"""
         insert into entry (kind, fabric_id, date, metres, recorded_by)
         select 'sale', id, make_date({year}, 1 + id::int % 12, 1), 1, 1
-        from fabric where pool_id = 2 order by id;
-        alter table entry enable trigger user""")
+        from fabric where pool_id = 2 order by id""")
 
 
 def keep_books(last_renewal):
-    sql("set client_min_messages = error; drop schema public cascade; create schema public")
+    empty_database()
     run = Run(last_renewal)
     with running():
-        sql(";".join(f"alter table {table} set (autovacuum_enabled = false)" for table in TABLES))
+        freeze_statistics()
         for name, first_year in ("Small", 2000), ("Large", 2025), ("Tiny", 2000):
             run.call("POST", "/pools", dict(name=name, first_year=first_year))
         run.renew("no fabrics")

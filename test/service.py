@@ -24,7 +24,7 @@ def call(method, path, body=None):
     return reply
 
 
-def close(pool, preview):
+def close(pool, preview, call=call):
     agreed = {name: preview[name] for name in ("value", "released_profit", "fingerprint")}
     return call("POST", f"/pools/{pool}/years/{preview['year']}/close", agreed)
 
