@@ -1,16 +1,27 @@
 # Old Layers of Cloth Cost
 
-An HTTP service on Postgres that values one cloth merchant's stock in yearly layers, newest used first (dollar-value LIFO). Clerks record bolts received, lengths sold and cloth that tailors bring back. An accountant groups fabrics into pools, sees which old layers are about to be released into profit and what purchase would keep them, and closes each year.
+This is an HTTP service, on Postgres, that values one cloth merchant's stock as though the newest cloth sells first (dollar-value LIFO). Such books can hold costs from decades ago, and running the stock down releases them into profit. The service warns of that, and names the purchase that would prevent it.
 
-## Running it
-Build it with `stet build`, and start it on Postgres 14 or later. It makes its own tables. To upgrade from a build that has no returns, stop every copy of that first. The table of entries is then rewritten, which takes a few seconds for a million, and the old build won't start again.
+Clerks record bolts received, lengths sold and cloth that tailors bring back. An accountant groups fabrics into pools, and previews and closes each pool's years.
 
-    export ADMIN_TOKEN=$(openssl rand -hex 16)    # the admin is an accountant too
-    kit/bin/with-database tmp/main &              # a development database, unless DATABASE_URL is set
+## The terms
+- A **pool** is a group of fabrics that are valued together.
+- Its **base** is what its stock would cost at the prices of one fixed year. So the base moves with quantities, and not with prices.
+- Its **index** is what the stock costs at this year's prices, divided by the base.
+- A **layer** is what's left of one year's growth in the base. Its **value** is what that growth cost in its own year, and the pool's value is the sum of its layers' values.
+- When the base shrinks, the newest layers are **released**. Profit then rises by however much more that cloth would cost to replace.
+- A **quality** is one cloth in many patterns, which share a price. It's made of a pool's fabrics that have exactly the same `quality`, or of one fabric that has none.
 
-It listens on 127.0.0.1:8080, unless `HOST` or `PORT` says otherwise. `HOSTS` lists any other names that it answers to.
+## Closing a year
+You need Stet, Postgres 14 or later, and curl 7.82 or later. This builds the service, starts it and waits until it answers. It makes its own tables, in a development database unless `DATABASE_URL` names another.
 
-    api() { path=$1; shift; curl -s "127.0.0.1:8080$path" -H "Authorization: Bearer $ADMIN_TOKEN" "$@"; echo; }
+    stet build
+    export ADMIN_TOKEN=$(openssl rand -hex 16)
+    kit/bin/with-database tmp/main &
+    curl -s --retry 60 --retry-delay 1 --retry-connrefused 127.0.0.1:8080/healthz; echo
+    api() { route=$1; shift; curl -s "127.0.0.1:8080$route" -H "Authorization: Bearer $ADMIN_TOKEN" "$@"; echo; }
+
+The admin is an accountant too. With the books still empty, make a pool, bring in its layers and stock from earlier books, and record a year's trade:
 
     api /pools --json '{"name": "Wool", "first_year": 2026}'
     api /fabrics --json '{"name": "Tweed", "pool_id": 1}'
@@ -20,117 +31,111 @@ It listens on 127.0.0.1:8080, unless `HOST` or `PORT` says otherwise. `HOSTS` li
     api /receipts --json '{"fabric_id": 1, "date": "2026-03-02", "metres": 50, "price": 44}'
     api /sales --json '{"fabric_id": 1, "date": "2026-09-14", "metres": 200}'
     api /warnings
-
-That warns: "Closing 2026 would release Wool costs from as far back as 1974, and raise profit by 4,850.00. 2026 has ended, and keeping every layer needed 150.00 m more of fabric 1 by 2026-12-31." Before the end of 2026, its last sentence was "Receiving 150.00 m of fabric 1 by 2026-12-31 would keep every layer." The preview also shows that 50 m would keep just the layer of 1974. Say that such a delivery came in December, and hasn't been recorded yet:
-
     api /pools/1/preview
+
+The warning says: "Closing 2026 would release Wool costs from as far back as 1974, and raise profit by 4,850.00. 2026 has ended, and keeping every layer needed 150.00 m more of fabric 1 by 2026-12-31." The preview shows that 50 m would keep just the layer of 1974. Say that such a delivery came in December. Record it, preview the year again, and close it by repeating three of the preview's figures:
+
     api /receipts --json '{"fabric_id": 1, "date": "2026-12-18", "metres": 50, "price": 44}'
     api /pools/1/preview
     api /pools/1/years/2026/close --json '{"value": 1000.00, "released_profit": 2900.00,
       "fingerprint": "27b05467e4e0efba74189c02481d93d0"}'
 
+A close is for good. If any figure has changed since the preview, even one fabric's length or price, it gets 409 `figures_differ`.
+
 ## Routes
-| Any employee | |
+| Any employee | What it does |
 |-|-|
-| `POST /receipts` | `fabric_id`, `date`, `metres`, `price` a metre, and an optional `reference`. An [unusual price](#unusual-prices) gets 409 `unusual_price`, unless `confirm_price` is true |
-| `POST /sales` | `fabric_id`, `date`, `metres` and an optional `reference` |
-| `POST /returns` | `sale_id`, `date`, `metres` and an optional `reference`. The entry has the `kind` `return`, that `sale_id` and the sale's `fabric_id`. It gets 400 `bad_return` unless it's of a sale, and dated from that day to 365 days after, and 409 `over_returned` for more than is left of the sale |
-| `GET /entries` | Receipts, sales and returns by date. Filter by `fabric_id`, `from` and `to` |
-| `DELETE /entries/:id` | Removes a mistake from an open year. A sale that has returns gets 409 `has_returns`, unless `with_returns=true` removes it and all of them together |
-| `GET /pools`, `GET /fabrics` | Filter fabrics by `pool_id` |
-| `GET /fabrics/:id` | With the `metres` in stock |
+| `POST /receipts` | Records a `fabric_id`, `date`, `metres` and `price` a metre. |
+| `POST /sales` | Records a `fabric_id`, `date` and `metres`. |
+| `POST /returns` | Records a `sale_id`, `date` and `metres`. |
+| `GET /entries` | Lists entries by date, filtered by `fabric_id`, `from` and `to`. |
+| `DELETE /entries/:id` | Removes a mistake from an open year. |
+| `GET /pools` | Lists the pools. |
+| `GET /fabrics` | Lists the fabrics, filtered by `pool_id`. |
+| `GET /fabrics/:id` | Shows a fabric, with the `metres` in stock. |
 
-| Accountants | |
+| Accountants | What it does |
 |-|-|
-| `POST /pools` | `name`, `first_year` |
-| `PUT /pools/:id/first_year` | Mends a mistyped `first_year`. It gets 409 `pool_in_use` if the pool has closed a year, has opening layers, or has an entry before the new year |
-| `PUT /pools/:id/pricing` | Sets `follow_rise`, which starts false |
-| `POST /fabrics` | `name`, `pool_id`, and an optional `quality` |
-| `PUT /fabrics/:id/quality` | Sets `quality` to a name or null |
-| `PUT /fabrics/:id/pool` | Moves a fabric to another `pool_id` |
-| `PUT /pools/:id/opening` | The `layers` and `stock` from earlier books, if there are any |
-| `GET /pools/:id/preview` | The first year that isn't closed, as it would close now. Each of its `purchases` keeps one more layer. They're of the newest fabric in the quality that was run down the most, unless `fabric_id` chooses another |
-| `GET /warnings` | One for each pool's first open year if it releases a layer, and one for the year after, as it would be if the first were closed now. Later years aren't covered. They come by greatest `age`, then by pool and year. `min_age=20` leaves only decades-old costs. `year_ended` is true once the year has ended in UTC. `left_out` has the `pool_id` and `year` of each covered year that couldn't be worked out, in that order, whatever `min_age` is. It's usually empty, and such a year may be hiding a release |
-| `POST /pools/:id/years/:year/close` | Closes the year for good. Repeat the preview's `value`, `released_profit` and `fingerprint`. If any figure has changed since, even one fabric's length or price, it gets 409 `figures_differ` |
-| `GET /pools/:id/years/:year` | A closed year |
-| `GET /years/:year` | Each pool's value, and their total once all have closed the year |
+| `POST /pools` | Adds a pool with a `name` and a `first_year`. |
+| `PUT /pools/:id/first_year` | Mends a mistyped `first_year`. |
+| `PUT /pools/:id/pricing` | Sets `follow_rise`, which starts false. |
+| `PUT /pools/:id/opening` | Brings in `layers` and `stock` from earlier books. |
+| `POST /fabrics` | Adds a fabric with a `name`, a `pool_id` and perhaps a `quality`. |
+| `PUT /fabrics/:id/quality` | Sets `quality` to a name or null. |
+| `PUT /fabrics/:id/pool` | Moves a fabric to another `pool_id`. |
+| `GET /warnings` | Lists the years that would release a layer. |
+| `GET /pools/:id/preview` | Shows the first open year as it would close now. |
+| `POST /pools/:id/years/:year/close` | Closes that year. |
+| `GET /pools/:id/years/:year` | Shows a closed year. |
+| `GET /years/:year` | Shows each pool's value, and the total once all have closed the year. |
 
-| Only `ADMIN_TOKEN` | |
+| Only `ADMIN_TOKEN` | What it does |
 |-|-|
-| `POST /accounts` | `name`, and a `role` of `clerk` or `accountant` |
-| `GET /accounts` | Each account's `id`, `name` and `role` |
-| `POST /accounts/:id/token` | Gives the account a token, and ends its last one. To shut someone out, do this and hand the token to nobody. Account 1 has only `ADMIN_TOKEN` |
+| `POST /accounts` | Adds a `name`, with a `role` of `clerk` or `accountant`. |
+| `GET /accounts` | Lists the accounts. |
+| `POST /accounts/:id/token` | Gives the account a token, and ends its last one. |
 
-The lists of accounts, entries, pools and fabrics come in pages of up to 200: pass a page's `next` as `after`. A write that's sent again within a day with the same `idempotency-key` header is done only once. A refusal has an `error`, and often a `code` such as `not_enough_stock`, `year_closed` or `figures_differ`. `GET /healthz` needs no token.
+The lists of accounts, entries, pools and fabrics come in pages of up to 200, so pass a page's `next` as `after`. A write that's sent again within a day with the same `idempotency-key` header is done only once. A refusal has an `error`, and often a `code` such as `not_enough_stock`. To shut someone out, give their account a new token and hand it to nobody. `GET /healthz` needs no token.
 
-## Unusual prices
-A receipt is refused if its price is under a fifth of the lowest, or over five times the highest, that the fabrics now in its quality have in the pool's latest closed year. Opening figures count only until the pool has closed a year. If the price is right, send it again with `"confirm_price": true`. A quality that has no such prices isn't checked, so give a new pattern its `quality` before its first receipt.
+### Entries
+Any entry may have a `reference`, such as an invoice's number.
+
+A return has to be of a sale, and dated from that day to 365 days after, or it gets 400 `bad_return`. More than is left of the sale gets 409 `over_returned`. Removing a sale that has returns gets 409 `has_returns`, unless `with_returns=true` removes them all together.
+
+A receipt gets 409 `unusual_price` if its price is under a fifth of the lowest, or over five times the highest, that the fabrics now in its quality have in the pool's latest closed year. Opening figures count only until the pool has closed a year. If the price is right, send it again with `"confirm_price": true`. A quality that has no such prices isn't checked, so give a new pattern its `quality` before its first receipt.
 
 **Enter samples and found cloth at the usual price.** However short a receipt is, it sets its quality's price if it's the year's only one. A swatch that's confirmed at 0.01 can hide nearly all of the next year's released profit, and one within the limit can still hide some.
 
+### Warnings and purchases
+The warnings cover each pool's first open year, and the next as it would be if the first were closed now. They don't cover later years. They come by the `age` of the oldest layer that's touched, greatest first, and `min_age=20` leaves only decades-old costs. `left_out` lists each covered year that couldn't be worked out. It's usually empty, and such a year may be hiding a release.
+
+Each of a preview's `purchases` keeps one more layer. They're of the newest fabric in the quality that was run down the most, unless `fabric_id` chooses another. **Paying another price than the one quoted may keep less,** under `follow_rise` or for a new quality. So preview the year again once the receipt is recorded.
+
 ## How a year is valued
-1. A quality is one cloth in many patterns: a pool's fabrics with exactly the same `quality`, or one fabric that has null. Its fabrics share two prices. `price` is the average of their receipts in the year, weighted by length. `last_price` is the average of their prices in last year's report, weighted by their opening lengths, or the plain average if none has opening stock. Stock is still counted by fabric.
+1. Each quality gets two prices. `price` is the average of its receipts in the year, weighted by length. `last_price` is the average of its fabrics' prices in last year's report, weighted by their opening lengths, or equally if none has opening stock.
 2. A quality with no receipts is unbought, and keeps its `last_price`. One with no fabric in last year's report is new, and its `last_price` is its `price`. With `follow_rise`, those two are `estimated` instead, by multiplying or dividing by the year's `rise`. That's the opening stock of the qualities that were bought, at `price`, over the same stock at `last_price`. If there's no such stock, `rise` is null and nothing is estimated.
-3. The opening and closing stock are both costed at last year's prices. Their ratio is the real growth, and the pool's `base` (its stock at base-year prices) moves by it. The `index` is the stock's `current_cost` over that base.
+3. The opening and the closing stock are both costed at last year's prices, and the base moves by their ratio.
 4. Growth becomes this year's layer, at this year's index. Shrinkage comes off the newest layers, and one that's cut keeps its share of its cost.
-5. A release's `profit` is its `replacement_cost` less its old `cost`. The replacement cost is its share of the opening stock at this year's prices, so it's an estimate, and the books' `value` doesn't depend on it.
+5. A release's `profit` is its `replacement_cost` less its old `cost`. The replacement cost is its share of the opening stock at this year's prices. It's an estimate, and the pool's value doesn't depend on it.
 
-Returned cloth is back in stock from the return's date, and counts in that date's year, even if the sale's is closed. A return isn't a receipt, so it's in no average, and an unbought quality stays unbought.
-
-Both settings apply at once to every open year, and never to a closed one. Opening figures, and years that were closed before there were qualities, show no `quality` and no `rise`, and nothing in them is `estimated`.
-
-A purchase is worked out for its quoted price. **Under a rise, paying another price may keep less,** since that moves the rise, and so the new qualities' last prices. So may buying a new quality for less, with or without a rise. Preview the year again once the receipt is recorded.
-
-NOTES.md has the smaller rules.
+Returned cloth is back in stock from the return's date, and counts in that date's year, even if the sale's is closed. A return isn't a receipt, so it's in no average. NOTES.md has the smaller rules.
 
 ## What's proved, and what's tested
-A year is worked out in three parts. Each fabric's lengths and costs are added up from the database, those totals are priced, and the priced stock is valued. The first part is only tested, and the proofs take its totals on trust. They say nothing of the figures in a year that's refused, and they stop before a reply is turned into JSON.
+`stet prove` checks the proofs, and `stet test --scripts` runs the tests.
 
-**Proved of pricing:**
-- A year's prices and its rise are those of steps 1 and 2 above, each rounded half up and within its limits. A quality's fabrics share both prices.
-- A receipt at the year's rounded average price doesn't move that price.
-- Without `follow_rise` there's no rise, and without a rise nothing is marked `estimated`.
-- The fabrics that are priced hold all of the closing stock. That they hold all of the opening stock too is only tested.
-- A return moves neither the rise nor any quality's prices in its own year. That it isn't added up as a receipt is only tested. It can move the next year's prices.
+### Proved
+The proofs start from each fabric's totals for the year, which they take on trust, and stop before a reply becomes JSON. They say nothing of the figures in a year that's refused. They rely on the opening layers being in order, and being there exactly when there's opening stock, which is checked on every call.
 
-**Proved of valuing,** once the year is priced:
-- The year is valued, unless the stock's cost, its base or the layers' value is over a trillion.
-- With unchanged quantities the layers stay exactly as they were, whatever prices did. They also stay if every quality ends with the total length that it began with, whatever its patterns did.
-- No layer is added unless some fabric's stock grew, and none is released unless some shrank.
-- A year either takes from the newest end of its layers or adds one of its own. No earlier year's layer appears or grows, and they stay in order.
-- The layers' bases add up to the year's base. A layer that's cut keeps its share of its cost, and a new one costs its share of the closing stock, each to the nearest cent.
-- Each layer that isn't kept whole has one release, of just the base and the cost that it lost, and with its share of the replacement cost. The released profit is the sum of theirs.
-- A report has those layers, releases and totals, and its value is the sum of its layers, to the cent.
-- A pool has layers exactly when it has stock, and a year never adds more than its closing stock costs.
-- The preview has one purchase for each released layer. At its quoted price, its length keeps that layer and the older ones, and a centimetre less doesn't. The proof assumes how a receipt moves the prices and the rise, and that a real one does so is only tested.
-- A year that the warnings cover, and don't leave out, has one exactly when it releases a layer. Its purchase is the least of its fabric that keeps every layer, at the quoted price.
-- Making a preview or a warning from the priced year never crashes. It fails only if a figure is over a trillion, or if replacing all of the opening stock by the chosen fabric would cost more than that.
+- **Prices** and the rise are those of steps 1 and 2, rounded half up and within their limits. The priced fabrics hold all of the closing stock. A return moves neither a price nor the rise in its own year.
+- **Inflation makes no layer.** If every quality ends the year with the length that it began with, the layers stay exactly as they were. None is added unless some fabric's stock grew, and none is released unless some shrank.
+- **The newest layers go first.** A year either takes from the newest end or adds one layer of its own, so no earlier year's layer appears or grows.
+- **The figures add up.** A report's value is the sum of its layers, to the cent. Each release is just what its layer lost, and the released profit is the sum of theirs. New layers, cut layers and replacement costs are those of steps 4 and 5, to the nearest cent.
+- **Purchases are just enough.** A preview has one for each released layer. At its quoted price it keeps that layer and the older ones, and a centimetre less doesn't. The proof assumes how a receipt moves the prices and the rise.
+- **Every release is warned of,** in a year that the warnings cover and don't leave out, with the purchase that keeps every layer. A year that releases nothing gets no warning.
+- **A priced year gets its preview and its warning,** without a crash, unless a figure is over a trillion. That includes the cost of replacing all of the opening stock by the chosen fabric.
+- **A close saves only figures that have the fingerprint that was sent,** and a preview's fingerprint is that of the report that it shows.
 
-These proofs take the opening layers to be oldest first, and to be there exactly when there's opening stock. That's checked on every call.
+### Checked by the database
+These are checked on every commit, whichever route or statement made it. src/database/rules.stet has them in full.
 
-**Proved of closing:** a preview's fingerprint is that of the report it shows, and a close saves only figures that have the fingerprint that was sent.
+- Years close one at a time and never reopen. A closed year's figures and entries can't change, and a fabric can't leave or enter closed books.
+- A pool's first year can change only while no saved year or earlier entry depends on it.
+- A saved year's layers add up to its value. None returns or grows, the newest go first, and the releases are just what left them.
+- A sale's returns are of its fabric, come within 365 days, and never add up to more than the sale.
+- No fabric ends a day with less than nothing. That isn't promised for a statement from outside that races one of the service's.
 
-**Checked by the database on every commit,** whichever route or statement made it:
-- A pool's years close one at a time and never reopen. A closed year's rows and entries can't be added to, updated or deleted, and nor can the opening figures once the first year has closed.
-- A pool's first year can only change while it has no closed year or opening figures, and not to a year after one of its entries.
-- A fabric in closed books can't change pools, or bring entries into another pool's closed years.
-- A saved year's layers add up to its value. No layer returns or grows, the newest go first, and the releases are just what left the layers.
-- A sale's returns never add up to more than the sale. Each is of that sale's fabric, within 365 days after it, and the sale can't be deleted before them.
-- No fabric ends a day with less than nothing. That holds for the service's own writes when they race, but isn't promised for a statement from outside that races one. After such a shortage, the fabric's stock and its pool's preview get 500, and the warnings leave that pool out, until the sale is removed.
+### Only tested
+- All reading and writing of the database is only tested. That includes adding up the entries, keeping returns out of the averages, carrying stock and prices into the next year, and that a setting leaves closed years alone.
+- Pricing isn't proved never to crash, or under `follow_rise` to refuse only figures over a trillion. So it isn't proved that a preview, the warnings or a close always get an answer.
+- It's only tested which fabrics make a quality, which a report lists and which are `estimated`, and that they hold all of the opening stock. So are the index, `is_whole_layer` and the total over the pools.
+- The choice of fabric to buy is only tested, as is that a real receipt moves prices as the purchases' proof assumes.
+- The warnings' wording, order and filter are only tested, as are when a year has ended and which years are covered or left out. So is that one pool can't hide another's warning, and that a close doesn't change the next year's.
+- It's only tested that different figures have different fingerprints, and that a close is taken if nothing has changed.
+- Which writes are taken or refused is only tested, including unusual prices and removals. So are roles, tokens, what a clerk can see, retries, races and crashes.
 
-**Only tested:**
-- That every year can be priced. Pricing isn't proved never to crash, or under `follow_rise` to refuse only figures over a trillion. So it isn't proved that a preview, the warnings or a close always get an answer.
-- Which fabrics make one quality, which a report lists, and under a rise, which of them are marked `estimated`, and which a purchase takes to be new.
-- That a closed year's report stays the same when `quality` or `follow_rise` changes.
-- Reading the entries, the settings and the layers from the database, carrying each fabric's length and price into the next year, and writing a closed year's rows.
-- That different figures have different fingerprints, and that a close is taken if its figures haven't changed. A fingerprint is the first 128 bits of the SHA-256 of the report's JSON.
-- The index, `is_whole_layer`, the list of `fabrics`, the choice of fabric to buy, a warning's `message`, when a year has ended, and the order and filter of the warnings.
-- Which years the warnings cover or leave out, that no pool's figures hide another's warning, and that closing the first year changes nothing in the next one's warning.
-- The total over the pools.
-- That a receipt needs confirming exactly when its price is unusual.
-- That a valid write is taken, which random writes check against a plain ledger.
-- The roles, that only the admin manages accounts, that an ended token stops working, and that no reply to a clerk depends on the layers.
-- That every entry in an open year can be removed, in some order.
-- Retries, races and crashes.
+The tests in src/scenes run the real server. In test/, textbook.py compares 550 years of random books with the textbook method in exact fractions. size.py runs a pool of 20,000 fabrics and 200,000 entries, which takes about a second to preview. The three statistics scripts check that such a pool stays quick when Postgres's statistics mislead it.
 
-test/textbook.py compares 550 years of random books with the textbook method in exact fractions. It changes the qualities and `follow_rise` in 350 of them, and takes back cloth in 150. test/size.py runs a pool of 20,000 fabrics, 225 layers and 200,000 entries, which takes about a second to preview, and closes it during steady sales. test/stale_statistics.py, test/any_statistics.py and test/lopsided_statistics.py check that such a pool stays quick when Postgres's statistics are out of date, or know of only one fabric's entries.
+## Deploying it
+The service listens on 127.0.0.1:8080, unless `HOST` or `PORT` says otherwise. `HOSTS` lists any other names that it answers to. Any number of copies can share a database.
+
+To upgrade from a build that has no returns, stop every copy of that first. The table of entries is then rewritten, which takes a few seconds for a million, and the old build won't start again.
