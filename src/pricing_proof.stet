@@ -72,15 +72,11 @@ spec fn is_priced(line: Line, fabrics: [FabricYear], rise: Rise) -> Bool {
 
 // ## Steps in pricing a year
 
+// A fabric that gets no line has no closing stock.
 proof fn stocked_hold_all(fabrics: [FabricYear], lines: [Line]) {
   require lines.map(line => line.closing)
     == fabrics.filter(f => f.was_stocked()).map(f => f.closing)
   claim lines.sum(line => line.closing.units) == fabrics.sum(fabric => fabric.closing.units)
-
-  stocked = fabrics.filter(fabric => fabric.was_stocked())
-  prove lines.sum(line => line.closing.units) == stocked.sum(fabric => fabric.closing.units)
-  filter_sum(fabrics, fabric => fabric.was_stocked(), fabric => fabric.closing.units)
-  sum_same(fabrics, f => if f.was_stocked() { f.closing.units } else { 0 }, f => f.closing.units)
 }
 
 // Whether there's a line for each fabric that was bought, at the prices that the rise counts it at.

@@ -101,6 +101,7 @@ pub fn closing_once_bought(lines: [Line], at: Int) -> i128 {
   moved = rise_once_bought(lines, at)
   var total: i128 = 0
   for done, line in lines {
+    // The total is the claim's sum so far, and is too small to overflow.
     invariant total == moved_closing_then(lines[..done], moved?.units else 0)
     invariant 0 <= total <= dearest * closing_then(lines[..done])
 
