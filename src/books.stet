@@ -33,11 +33,12 @@ fn of_year(
   pool: Pool,
   year: Year,
   take last_layers: List<Layer>,
-  last_lines: [SavedLine],
+  take last_lines: List<SavedLine>,
 ) -> Books {
   in_pool = fabrics.in_pool(edit tx, pool)
   trades = trades_of(edit tx, in_pool.map(fabric => fabric.id.value), year)
-  last_year = Map.of(last_lines, line => (line.fabric_id, line))
+  var last_year = Map<Int, SavedLine>()
+  for line in take last_lines { last_year[line.fabric_id] = line }
   traded = Map.of(trades, trade => (trade.fabric_id, trade))
   years = in_pool.map(fabric => {
     year_of(fabric, last_year.get(fabric.id.value), traded.get(fabric.id.value))

@@ -28,7 +28,7 @@ pub data SavedLine is Row {
 
 pub SavedLine is Json { writes_null = true }
 
-fn SavedLine.of(line: Line) -> SavedLine {
+fn SavedLine.of(take line: Line) -> SavedLine {
   SavedLine {
     fabric_id: line.fabric_id,
     quality: line.quality,
@@ -43,12 +43,15 @@ fn SavedLine.of(line: Line) -> SavedLine {
 // All that closing a year saves.
 pub data YearEnd { valued: Valuation, lines: List<SavedLine>, rise: Rise? }
 
-pub fn YearEnd.of(take valued: Valuation, stock: PricedStock) -> YearEnd {
-  claim result.valued == old valued and result.rise == stock.rise
-  claim result.lines.size == stock.lines.size
-  claim every i, line in stock.lines { is_saved_as(line, result.lines[i]) }
+pub fn YearEnd.of(take valued: Valuation, take stock: PricedStock) -> YearEnd {
+  claim result.valued == old valued and result.rise == old stock.rise
+  claim result.lines.size == old stock.lines.size
+  claim every i, line in old stock.lines { is_saved_as(line, result.lines[i]) }
 
-  YearEnd { valued, lines: stock.lines.map(line => SavedLine.of(line)), rise: stock.rise }
+  // Unlike `map`, this doesn't copy each line's quality.
+  var lines = List<SavedLine>()
+  for line in take stock.lines { lines.push(SavedLine.of(line)) }
+  YearEnd { valued, lines, rise: stock.rise }
 }
 
 spec fn is_saved_as(line: Line, saved: SavedLine) -> Bool {
